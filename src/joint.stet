@@ -1,0 +1,84 @@
+// The relay between two neighboring stages. It never waits, so one loop can serve every joint.
+import exec
+import net
+
+// The size of a Linux pipe. Holding no more than this keeps the stages about as tightly coupled as
+// they are in a plain pipeline.
+pub const chunk_bytes = 65_536
+
+pub type State =
+  | open
+  | finished   // The writer ended its output, and all of that was passed on.
+  | abandoned  // The reader went away first.
+
+// `source` is a pipe from the stage before, and `sink` is a pipe to the stage after. The first
+// `sent` bytes of `chunk` have been passed on.
+pub type Joint {
+  source: net.Conn,
+  sink: net.Conn,
+  chunk: List<u8> = [],
+  sent: Size = 0,
+  pub readonly state: State = :open,
+  received: ProofOnly<List<u8>> = proof_only([]),
+  delivered: ProofOnly<List<u8>> = proof_only([]),
+}
+  claim @sent <= @chunk.size <= chunk_bytes
+
+  // No byte is lost, repeated or moved, and a finished joint has held nothing back.
+  claim @received == @delivered + @chunk[@sent..]
+  claim if @state is :finished { @delivered == @received }
+
+pub fn Joint.new(take source: net.Conn, take sink: net.Conn) -> Joint { Joint { source, sink } }
+
+fn Joint.is_holding_bytes(self) -> Bool { @sent < @chunk.size }
+
+// Returns what has to happen before `pump` can do more.
+pub fn Joint.awaited(self) -> exec.Awaited? {
+  if @state is not :open { return none }
+  if @is_holding_bytes() { :writable(@sink.id()) } else { :readable(@source.id()) }
+}
+
+// Moves what can be moved at once. It reads just one chunk, so that other joints get their turn.
+pub fn Joint.pump(edit self) {
+  @send()
+  if @state is :open and not @is_holding_bytes() {
+    @receive()
+    @send()
+  }
+}
+
+fn Joint.receive(edit self) {
+  require @state is :open and not @is_holding_bytes()
+
+  @chunk.clear()
+  @sent = 0
+  @chunk.reserve(chunk_bytes)
+  outcome = Net.read_some(@source, edit @chunk, chunk_bytes)
+  @received = proof_only(@received + @chunk)
+  match outcome {
+    :ok(_) => {}
+    :closed if @chunk.is_empty() => @close(:finished)
+    :closed | :broken => panic("reading a pipe gives bytes or its end")
+  }
+}
+
+fn Joint.send(edit self) {
+  if @state is not :open or not @is_holding_bytes() { return }
+  match Net.write_some(@sink, @chunk[@sent..]) {
+    :sent(count) => {
+      @delivered = proof_only(@delivered + @chunk[@sent..@sent + count])
+      @sent += count
+    }
+    :closed => @close(:abandoned)
+    :secured => panic("a pipe doesn't use TLS")
+  }
+}
+
+// The reader now sees its input end, and the writer gets SIGPIPE if it writes again.
+fn Joint.close(edit self, state: State) {
+  require state is not :finished or @sent == @chunk.size
+
+  Net.close(@source)
+  Net.close(@sink)
+  @state = state
+}

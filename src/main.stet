@@ -1,0 +1,26 @@
+// holdup [--shell PROGRAM] STAGE...
+import cli
+import io
+import ./pipeline
+
+// As with env and timeout, this code means that the tool itself failed.
+const own_failure: u8 = 125
+
+// Runs the stages as a pipeline, and reports which of them holds up the rest.
+data Options {
+  stages: Commands,     // a shell command, such as 'gzip -dc reads.gz'
+  shell: cli.Setting?,  // the shell that runs each stage, in place of sh
+}
+
+Options is cli.Cli { stages as "STAGE", shell as "--shell PROGRAM" }
+
+type Commands = List<Text> where it.size > 0
+
+fn main() -> u8 {
+  options = cli.read<Options>("holdup") catch e { return cli.report(e) }
+  statuses = pipeline.run(options.shell?.setting() else "sh", options.stages) catch e {
+    return io.report(own_failure, "holdup: {e}")
+  }
+
+  statuses[statuses.size - 1].code()
+}

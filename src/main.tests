@@ -1,0 +1,23 @@
+// These tests run the real main on a simulated machine, whose stages play scripts.
+import exec { Script }
+import server/scenarios { run_command }
+
+with scenarios
+
+fn with_tool(scene: fn()) { scenarios.run(main, autostart: false, scene) }
+
+// Makes the stage whose command is `name` play the script.
+fn define_stage(name: Str, script: Script) { Exec.register("sh", script, [name]) }
+
+test "a stage gets just what the one before it wrote" (pieces: List<Text>) {
+  with_tool(() => {
+    define_stage("write", Script { steps: pieces.map(piece => :stdout(piece)) })
+    define_stage("read", Script { steps: [:read_to_end] })
+    expect run_command("write read").exit_code == 0
+    expect Exec.stdin_of(1) == pieces.join("")
+  })
+}
+
+test "at least one stage is needed" {
+  with_tool(() => { expect run_command("").exit_code == 2 })
+}

@@ -1,0 +1,59 @@
+// One stage of the pipeline, as a child process.
+import error
+import exec
+import system
+import tasks
+
+pub type Status = exited(Int) | killed(Int)
+
+// Returns the exit code as a shell reports it.
+pub fn Status.code(self) -> u8 {
+  match self {
+    :exited(code) => u8(code)
+    :killed(signal) => u8(128 + signal)
+  }
+}
+
+// `status` is none while the stage runs.
+pub type Stage { child: exec.Child, pub readonly status: Status? = none }
+
+// The stage stays in our process group, so that it can use the terminal as it would from a shell.
+pub fn Stage.start(shell: Setting, command: Str, input: exec.Stdio, output: exec.Stdio) -> Stage {
+  options = exec.Start {
+    input,
+    output,
+    error: :inherit,
+    group: :inherit,
+    passes_inherited_fds: true,
+  }
+
+  match exec.start(exec.any_program(shell, ["-c", "--", command]), options) {
+    :started(child) => {
+      Exec.defer_reaping(child, true)  // No wait uses up its status, or frees its process ID.
+      Stage { child }
+    }
+    :not_runnable => fail error.other("can't start {shell}: it isn't a program")
+    :failed(cause) => fail error.other("can't start {shell}: {cause}")
+  }
+}
+
+pub fn Stage.is_running(self) -> Bool { @status is none }
+
+pub fn Stage.awaited(self) -> exec.Awaited? {
+  if @is_running() { :child(@child.id()) } else { none }
+}
+
+// Collects the stage's status if it has ended.
+pub fn Stage.check(edit self) {
+  if not Exec.has_ended(@child) {
+    // This uses up any news that the stage was stopped, which would keep waking the loop.
+    _ = tasks.limit_waits(1ms, () => Exec.wait(@child))
+    return
+  }
+
+  @status = match exec.wait_for_end(@child) {
+    :exited(code) => :exited(code)
+    :killed(signal) => :killed(signal)
+    :gone | :timed_out => panic("a stage that has ended has a status")
+  }
+}
