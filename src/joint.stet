@@ -1,4 +1,5 @@
 // The relay between two neighboring stages. It never waits, so one loop can serve every joint.
+import error
 import exec
 import net
 
@@ -8,8 +9,9 @@ pub const chunk_bytes = 65_536
 
 pub type State =
   | open
-  | finished   // The writer ended its output, and all of that was passed on.
-  | abandoned  // The reader went away first.
+  | finished     // The writer ended its output, and all of that was passed on.
+  | abandoned    // The reader went away first.
+  | handed_over  // Background processes outlived the stages, and another program relays for them.
 
 // `source` is a pipe from the stage before, and `sink` is a pipe to the stage after. The first
 // `sent` bytes of `chunk` have been passed on.
@@ -26,7 +28,7 @@ pub type Joint {
 
   // No byte is lost, repeated or moved, and a finished joint has held nothing back.
   claim @received == @delivered + @chunk[@sent..]
-  claim if @state is :finished { @delivered == @received }
+  claim if @state is :finished | :handed_over { @delivered == @received }
 
 pub fn Joint.new(take source: net.Conn, take sink: net.Conn) -> Joint { Joint { source, sink } }
 
@@ -36,6 +38,42 @@ fn Joint.is_holding_bytes(self) -> Bool { @sent < @chunk.size }
 pub fn Joint.awaited(self) -> exec.Awaited? {
   if @state is not :open { return none }
   if @is_holding_bytes() { :writable(@sink.id()) } else { :readable(@source.id()) }
+}
+
+// Returns what happens when the reader may have gone, which `check_reader` then looks into.
+pub fn Joint.reader_watch(self) -> exec.Awaited? {
+  // The write end of a pipe only counts as readable once it has no reader.
+  if @state is :open { :readable(@sink.id()) } else { none }
+}
+
+// A plain pipe stops its writer at the first write after the reader has gone. If we only found out
+// by passing that write on, a writer that then went quiet would never be stopped.
+pub fn Joint.check_reader(edit self) {
+  @pump()  // A reader that leaves after the end of its input hasn't abandoned it.
+  if @state is not :open { return }
+
+  // A target is reported again and again until a read of it has found nothing.
+  var nothing = List<u8>()
+  _ = Net.read_some(@sink, edit nothing, 1)
+  if Net.peek(@sink) is :broken { @close(:abandoned) }
+}
+
+// A shell returns once the stages have ended, and what they left in the background carries on. So
+// that it can here too, this leaves the joint to a `cat`, once we hold none of its bytes.
+pub fn Joint.hand_over(edit self) {
+  @check_reader()
+  if @state is not :open or @is_holding_bytes() { return }
+  options = exec.Start {
+    input: :conn(@source.id()),
+    output: :conn(@sink.id()),
+    input_permit: exec.any_input(),
+  }
+
+  if exec.start_detached("cat", options) is not :started(_) {
+    fail error.other("can't start cat, to relay for a stage's background process")
+  }
+
+  @close(:handed_over)
 }
 
 // Moves what can be moved at once. It reads just one chunk, so that other joints get their turn.
@@ -76,7 +114,7 @@ fn Joint.send(edit self) {
 
 // The reader now sees its input end, and the writer gets SIGPIPE if it writes again.
 fn Joint.close(edit self, state: State) {
-  require state is not :finished or @sent == @chunk.size
+  require state is :abandoned or @sent == @chunk.size
 
   Net.close(@source)
   Net.close(@sink)

@@ -1,7 +1,9 @@
 // holdup [--shell PROGRAM] STAGE...
 import cli
 import io
+import ./outcome
 import ./pipeline
+import ./report
 
 // As with env and timeout, this code means that the tool itself failed.
 const own_failure: u8 = 125
@@ -18,9 +20,10 @@ type Commands = List<Text> where it.size > 0
 
 fn main() -> u8 {
   options = cli.read<Options>("holdup") catch e { return cli.report(e) }
-  statuses = pipeline.run(options.shell?.setting() else "sh", options.stages) catch e {
+  run = pipeline.run(options.shell?.setting() else "sh", options.stages) catch e {
     return io.report(own_failure, "holdup: {e}")
   }
 
-  statuses[statuses.size - 1].code()
+  io.print_error(report.render(options.stages, run))
+  u8(outcome.exit_code(run.outcomes))
 }

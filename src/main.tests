@@ -21,3 +21,15 @@ test "a stage gets just what the one before it wrote" (pieces: List<Text>) {
 test "at least one stage is needed" {
   with_tool(() => { expect run_command("").exit_code == 2 })
 }
+
+test "a failure in the middle is reported, and the others finish" {
+  with_tool(() => {
+    define_stage("write", Script { steps: [:stdout("reads")] })
+    define_stage("crash", Script { steps: [:read_to_end, :stdout("half")], code: 3 })
+    define_stage("read", Script { steps: [:read_to_end] })
+    result = run_command("write crash read")
+    expect result.exit_code == 3
+    expect result.stderr.contains("Stage 2 (crash) FAILED with exit code 3.")
+    expect Exec.stdin_of(2) == "half"
+  })
+}

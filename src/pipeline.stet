@@ -5,25 +5,27 @@ import net
 import system
 import tasks
 import ./joint { Joint }
-import ./stage { Stage, Status }
+import ./outcome { Outcome }
+import ./stage { Stage }
+
+// `has_leftovers` says that background processes were still using a joint at the end.
+pub data Run { outcomes: List<Outcome>, has_leftovers: Bool }
 
 // `joints[i]` is between `stages[i]` and `stages[i + 1]`.
 type Pipeline { stages: List<Stage> = [], joints: List<Joint> = [] }
 
 // What the loop has to look into after a wait, besides pumping the joints.
-type Event = stage_changed(Size)
+type Event = stage_changed(Size) | reader_changed(Size)
 
-// Runs the commands as a pipeline, and returns how each one ended.
-pub fn run(shell: Setting, commands: [Text]) -> List<Status> {
+// Runs the commands as a pipeline, to its end.
+pub fn run(shell: Setting, commands: [Text]) -> Run {
   var pipeline = Pipeline.start(shell, commands)
-  while not pipeline.is_over() {
-    for event in pipeline.wait(1s) { pipeline.handle(event) }
+  while not pipeline.is_over() { pipeline.advance(pipeline.wait(1s)) }
 
-    // The runtime may not tell of one joint while another is busy, so all of them are tried.
-    for edit joint in pipeline.joints { joint.pump() }
+  Run {
+    outcomes: List.filled_by(commands.size, index => pipeline.outcome(index)),
+    has_leftovers: pipeline.joints.any(joint => joint.state is :handed_over),
   }
-
-  pipeline.stages.map(stage => stage.status else panic("every stage has ended"))
 }
 
 fn new_pipe() -> (net.Conn, net.Conn) {
@@ -57,8 +59,10 @@ fn Pipeline.start(shell: Setting, commands: [Text]) -> Pipeline {
   pipeline
 }
 
+fn Pipeline.has_running_stage(self) -> Bool { @stages.any(stage => stage.is_running()) }
+
 fn Pipeline.is_over(self) -> Bool {
-  @stages.all(stage => not stage.is_running()) and @joints.all(joint => joint.state is not :open)
+  not @has_running_stage() and @joints.all(joint => joint.state is not :open)
 }
 
 // Waits for at most `limit`, and returns the events that may have happened.
@@ -68,6 +72,12 @@ fn Pipeline.wait(self, limit: Duration) -> List<Event> {
     target = stage.awaited() else continue
     targets.push(target)
     events.push(:stage_changed(index))
+  }
+
+  for index, joint in @joints {
+    target = joint.reader_watch() else continue
+    targets.push(target)
+    events.push(:reader_changed(index))
   }
 
   targets.append(@joints.filter_map(joint => joint.awaited()))
@@ -81,8 +91,28 @@ fn Pipeline.wait(self, limit: Duration) -> List<Event> {
   }
 }
 
-fn Pipeline.handle(edit self, event: Event) {
-  match event {
-    :stage_changed(index) => @stages[index].check()
+// Does all that can be done without waiting.
+fn Pipeline.advance(edit self, events: [Event]) {
+  // The runtime may not tell of one joint while another is busy, so all of them are tried.
+  for edit joint in @joints { joint.pump() }
+  for event in events {
+    match event {
+      :stage_changed(index) => @stages[index].check()
+      :reader_changed(index) => @joints[index].check_reader()
+    }
   }
+
+  if not @has_running_stage() {
+    for edit joint in @joints { joint.hand_over() }
+  }
+}
+
+fn Pipeline.outcome(self, index: Size) -> Outcome {
+  status = @stages[index].status else panic("every stage has ended")
+  outcome.judge(status, left_input: @is_abandoned(index - 1), lost_reader: @is_abandoned(index))
+}
+
+// The ends of the pipeline have no joint, so SIGPIPE in the last stage is a failure, as in a shell.
+fn Pipeline.is_abandoned(self, joint_index: Int) -> Bool {
+  @joints.get(joint_index) is some(joint) and joint.state is :abandoned
 }

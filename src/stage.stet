@@ -3,16 +3,7 @@ import error
 import exec
 import system
 import tasks
-
-pub type Status = exited(Int) | killed(Int)
-
-// Returns the exit code as a shell reports it.
-pub fn Status.code(self) -> u8 {
-  match self {
-    :exited(code) => u8(code)
-    :killed(signal) => u8(128 + signal)
-  }
-}
+import ./outcome { Status }
 
 // `status` is none while the stage runs.
 pub type Stage { child: exec.Child, pub readonly status: Status? = none }
