@@ -2,6 +2,7 @@
 import error
 import exec
 import net
+import ./blame { Flow }
 
 // The size of a Linux pipe. Holding no more than this keeps the stages about as tightly coupled as
 // they are in a plain pipeline.
@@ -21,6 +22,7 @@ pub type Joint {
   chunk: List<u8> = [],
   sent: Size = 0,
   pub readonly state: State = :open,
+  uncounted_bytes: Int = 0,
   received: ProofOnly<List<u8>> = proof_only([]),
   delivered: ProofOnly<List<u8>> = proof_only([]),
 }
@@ -34,10 +36,21 @@ pub fn Joint.new(take source: net.Conn, take sink: net.Conn) -> Joint { Joint { 
 
 fn Joint.is_holding_bytes(self) -> Bool { @sent < @chunk.size }
 
+pub fn Joint.flow(self) -> Flow {
+  if @state is not :open { return :closed }
+  if @is_holding_bytes() { :awaiting_room } else { :awaiting_data }
+}
+
+// Returns how many bytes have been passed on since the last call.
+pub fn Joint.count_bytes(edit self) -> Int { replace(edit @uncounted_bytes, 0) }
+
 // Returns what has to happen before `pump` can do more.
 pub fn Joint.awaited(self) -> exec.Awaited? {
-  if @state is not :open { return none }
-  if @is_holding_bytes() { :writable(@sink.id()) } else { :readable(@source.id()) }
+  match @flow() {
+    :awaiting_data => :readable(@source.id())
+    :awaiting_room => :writable(@sink.id())
+    :closed => none
+  }
 }
 
 // Returns what happens when the reader may have gone, which `check_reader` then looks into.
@@ -106,6 +119,7 @@ fn Joint.send(edit self) {
     :sent(count) => {
       @delivered = proof_only(@delivered + @chunk[@sent..@sent + count])
       @sent += count
+      @uncounted_bytes += count
     }
     :closed => @close(:abandoned)
     :secured => panic("a pipe doesn't use TLS")

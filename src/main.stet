@@ -24,6 +24,6 @@ fn main() -> u8 {
     return io.report(own_failure, "holdup: {e}")
   }
 
-  io.print_error(report.render(options.stages, run))
+  io.print_error(report.render(options.stages, run).trim_end())
   u8(outcome.exit_code(run.outcomes))
 }

@@ -33,3 +33,14 @@ test "a failure in the middle is reported, and the others finish" {
     expect Exec.stdin_of(2) == "half"
   })
 }
+
+test "the time goes to a slow reader, and not to the writer behind it" {
+  with_tool(() => {
+    define_stage("write", Script { steps: [:stdout("x".repeat(400_000))] })
+    define_stage("slow", Script { steps: [:sleep(5s), :read_to_end] })
+    lines = run_command("write slow").stderr.lines().map(line => line.words().list().join(" "))
+    expect lines.any(line => line.starts_with("1 write 0% 0% 100%"))
+    expect lines.any(line => line.starts_with("2 slow 100% 0% 0%"))
+    expect lines.any(line => line.starts_with("1 > 2 400.0 kB"))
+  })
+}

@@ -6,10 +6,17 @@ import system
 import tasks
 import ./joint { Joint }
 import ./outcome { Outcome }
+import ./recorder { Recorder }
+import ./span { Snapshot, Span }
 import ./stage { Stage }
 
 // `has_leftovers` says that background processes were still using a joint at the end.
-pub data Run { outcomes: List<Outcome>, has_leftovers: Bool }
+pub data Run {
+  spans: List<Span>,
+  suspended: Duration,
+  outcomes: List<Outcome>,
+  has_leftovers: Bool,
+}
 
 // `joints[i]` is between `stages[i]` and `stages[i + 1]`.
 type Pipeline { stages: List<Stage> = [], joints: List<Joint> = [] }
@@ -20,9 +27,20 @@ type Event = stage_changed(Size) | reader_changed(Size)
 // Runs the commands as a pipeline, to its end.
 pub fn run(shell: Setting, commands: [Text]) -> Run {
   var pipeline = Pipeline.start(shell, commands)
-  while not pipeline.is_over() { pipeline.advance(pipeline.wait(1s)) }
+  var recorder = Recorder(commands.size, Clock.monotonic())
+  while not pipeline.is_over() {
+    snapshot = pipeline.snapshot()
+    pipeline.advance(pipeline.wait(recorder.time_to_wait()))
+    recorder.record(snapshot, Clock.monotonic())
+    if recorder.is_cut_due() or pipeline.is_over() {
+      pipeline.sample(edit recorder.current)
+      recorder.cut()
+    }
+  }
 
   Run {
+    spans: recorder.spans(),
+    suspended: recorder.suspended,
     outcomes: List.filled_by(commands.size, index => pipeline.outcome(index)),
     has_leftovers: pipeline.joints.any(joint => joint.state is :handed_over),
   }
@@ -105,6 +123,18 @@ fn Pipeline.advance(edit self, events: [Event]) {
   if not @has_running_stage() {
     for edit joint in @joints { joint.hand_over() }
   }
+}
+
+fn Pipeline.snapshot(self) -> Snapshot {
+  Snapshot {
+    is_running: @stages.map(stage => stage.is_running()),
+    flows: @joints.map(joint => joint.flow()),
+  }
+}
+
+// Adds to the span what has been counted since the last sample.
+fn Pipeline.sample(edit self, edit span: Span) {
+  for index, edit joint in @joints { span.joints[index].bytes += joint.count_bytes() }
 }
 
 fn Pipeline.outcome(self, index: Size) -> Outcome {

@@ -1,43 +1,67 @@
 // The report, as text.
 import printf
+import unicode
 import ./pipeline { Run }
+import ./span { Span }
+import ./words { percent }
 
-const max_name_chars = 16
+pub fn render(commands: [Text], run: Run) -> Text {
+  whole = span.total(run.spans)
+  sections = [summary(commands, run, whole), stage_table(commands, whole), joint_table(whole)]
+  sections.filter(section => not section.is_empty()).join("\n")
+}
 
-pub fn render(commands: [Text], run: Run) -> Text { endings(commands, run).join("\n") }
+// Says how long the run took, and names everything that didn't end in the usual way.
+fn summary(commands: [Text], run: Run, whole: Span) -> Text {
+  var text = "Ran {commands.size.with_noun("stage", "stages")} in {words.time(whole.length)}.\n"
+  if run.suspended > 0s {
+    text.add("That leaves out {words.time(run.suspended.micros())} for which it was suspended.\n")
+  }
 
-// Returns a sentence for everything that didn't end in the usual way.
-fn endings(commands: [Text], run: Run) -> List<Text> {
-  var lines = List<Text>()
   for index, outcome in run.outcomes {
     if outcome is :finished { continue }
-    lines.push("Stage {index + 1} ({short_name(commands[index])}) {outcome.describe()}.")
+    text.add("Stage {index + 1} ({words.program_name(commands[index])}) {outcome.describe()}.\n")
   }
 
   if run.has_leftovers {
-    lines.push("Background processes outlived the stages, and are still connected.")
+    text.add("Background processes outlived the stages, and are still connected.\n")
   }
 
-  lines
+  text
 }
 
-// Returns the name of the program that a command starts with.
-fn short_name(command: Str) -> Text {
-  words = command.split_in(ascii_set(" \t\n()\{};|&<>")).list()
-  program = words.first_where(word => not word.is_empty() and not word.has('=')) else ""
-  (folder, name) = program.cut_last('/')
-  shorten(name else folder, max_name_chars)
+fn stage_table(commands: [Text], whole: Span) -> Text {
+  var rows: List<List<Text>> = [["Stage", "Holding up", "Starved", "Backed up"]]
+  for index, tally in whole.stages {
+    rows.push([
+      "{index + 1} {words.shorten(commands[index], 32)}",
+      percent(whole.blame_on(:stage(index)), whole.length),
+      percent(tally.starved, whole.length),
+      percent(tally.backed_up, whole.length),
+    ])
+  }
+
+  table_of_numbers(rows)
 }
 
-// Returns the text as one safe line of at most `max_chars` characters.
-fn shorten(text: Str, max_chars: Size) -> Text {
-  line = printf.replace_control_chars(text.words().list().join(" "))
-  if line.char_count() <= max_chars { return line }
-  var start = ""
-  for char in line.char_list().first_items(max_chars - 3) { start.push_char(char) }
-  "{start}..."
+fn joint_table(whole: Span) -> Text {
+  if whole.joints.is_empty() { return "" }
+  var rows: List<List<Text>> = [["Joint", "Passed", "Waiting for data", "Waiting for next stage"]]
+  for index, tally in whole.joints {
+    rows.push([
+      "{index + 1} > {index + 2}",
+      printf.format_size(tally.bytes, :decimal),
+      words.time(tally.awaiting_data),
+      words.time(tally.awaiting_room),
+    ])
+  }
+
+  table_of_numbers(rows)
 }
 
-expect short_name("LC_ALL=C /usr/bin/sort -k2") == "sort"
-expect short_name("(sleep 1; cat)") == "sleep" and short_name("") == ""
-expect shorten("a\n  b\u{1b}", 9) == "a b\u{fffd}" and shorten("ééééééé", 6) == "ééé..."
+// The first column has labels, and the rest have numbers.
+fn table_of_numbers(rows: [List<Text>]) -> Text {
+  alignments =
+    List<unicode.Align>.filled_by(rows[0].size, column => if column == 0 { :left } else { :right })
+  unicode.format_table(rows, alignments)
+}

@@ -1,0 +1,30 @@
+import ./blame { Flow }
+import ./span { Snapshot }
+
+data Pass { is_running: [Bool; 3], flows: [Flow; 2], elapsed: u16 }
+
+test "a coarse history adds up to the same as one long span" (passes: List<Pass>) {
+  var history = History.new(detail: 3), whole = Span(0, 3)
+  history.push(whole)
+  for pass in passes {
+    snapshot = Snapshot { is_running: copy pass.is_running[..], flows: copy pass.flows[..] }
+    var next = Span(whole.end(), 3)
+    next.record(snapshot, Int(pass.elapsed) + 1)
+    whole.record(snapshot, Int(pass.elapsed) + 1)
+    history.push(next)
+  }
+
+  expect history.spans.size < 6
+  expect span.total(history.spans) == whole
+  expect whole.blame.values().sum() == whole.length
+}
+
+test "a whole afternoon is kept in a bounded number of even spans" {
+  var history = History.new(detail: 100)
+  for index in 0..20_000 {
+    history.push(Span { ..Span(index * 1_000_000, 1), length: 1_000_000 })
+    expect history.spans.size < 200
+  }
+
+  expect history.spans.all(kept => kept.length <= 2 * 200_000_000)
+}

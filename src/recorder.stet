@@ -1,0 +1,60 @@
+// Times the passes of the relay, and cuts the run into spans.
+import ./history { History }
+import ./span { Snapshot, Span }
+
+// The loop never waits for longer than this.
+const longest_wait = 500ms
+
+// So a pass that takes longer than this was suspended, as by Ctrl-Z, and that's no stage's fault.
+const longest_pass = 2s
+
+const span_length = 50ms
+
+pub type Recorder {
+  history: History,
+  pub current: Span,
+  last_pass: MonotonicTime,
+  next_cut: MonotonicTime,
+  pub readonly suspended: Duration = 0s,
+}
+
+pub fn Recorder.new(stage_count: Size, now: MonotonicTime) -> Recorder {
+  Recorder {
+    history: History.new(),
+    current: Span(0, stage_count),
+    last_pass: now,
+    next_cut: now + span_length,
+  }
+}
+
+// Counts the time since the last call as spent in this state.
+pub fn Recorder.record(edit self, snapshot: Snapshot, now: MonotonicTime) {
+  elapsed = now - @last_pass
+  @last_pass = now
+  if elapsed > longest_pass {
+    @suspended += elapsed
+  } else {
+    @current.record(snapshot, elapsed.micros())
+  }
+}
+
+pub fn Recorder.is_cut_due(self) -> Bool { @last_pass >= @next_cut }
+
+pub fn Recorder.time_to_wait(self) -> Duration { min(@next_cut - @last_pass, longest_wait) }
+
+// Ends the current span, and begins the next.
+pub fn Recorder.cut(edit self) {
+  next = Span(@current.end(), @current.stages.size)
+  @history.push(replace(edit @current, next))
+  @next_cut = @last_pass + span_length
+}
+
+pub fn Recorder.spans(self) -> List<Span> { @history.spans }
+
+test "time for which we were suspended is left out" {
+  snapshot = Snapshot { is_running: [true], flows: [] }
+  start = Clock.monotonic()
+  var recorder = Recorder(1, start)
+  for time in [10ms, 1h, 1h + 5ms] { recorder.record(snapshot, start + time) }
+  expect recorder.current.length == 15_000 and recorder.suspended == 1h - 10ms
+}

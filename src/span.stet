@@ -1,0 +1,88 @@
+// What was measured over a stretch of time. Two stretches add up to a longer one.
+import ./blame { Flow }
+
+pub type Micros = Int
+
+// Something that can hold up the pipeline.
+pub type Party = stage(Size)
+
+pub data StageTally { alive: Micros = 0, starved: Micros = 0, backed_up: Micros = 0 }
+pub data JointTally { bytes: Int = 0, awaiting_data: Micros = 0, awaiting_room: Micros = 0 }
+
+// The state of the pipeline between two passes of the relay.
+pub data Snapshot { is_running: List<Bool>, flows: List<Flow> }
+
+// Each microsecond of `length` is blamed on exactly one party.
+pub data Span {
+  start: Micros,
+  length: Micros = 0,
+  blame: Map<Party, Micros> = Map(),
+  stages: List<StageTally>,
+  joints: List<JointTally>,
+}
+
+pub fn Span.new(start: Micros, stage_count: Size) -> Span {
+  Span {
+    start,
+    stages: List.filled(stage_count, StageTally {}),
+    joints: List.filled(stage_count - 1, JointTally {}),
+  }
+}
+
+pub fn Span.end(self) -> Micros { @start + @length }
+
+pub fn Span.blame_on(self, party: Party) -> Micros { @blame.get(party) else 0 }
+
+// Lengthens the span by a time for which the pipeline was in one state.
+pub fn Span.record(edit self, snapshot: Snapshot, elapsed: Micros) {
+  @length += elapsed
+  @blame.get_or_insert(:stage(blame.culprit(snapshot.is_running, snapshot.flows)), 0) += elapsed
+
+  for index, flow in snapshot.flows {
+    match flow {
+      :awaiting_data => @joints[index].awaiting_data += elapsed
+      :awaiting_room => @joints[index].awaiting_room += elapsed
+      :closed => {}
+    }
+  }
+
+  for index, is_running in snapshot.is_running {
+    if not is_running { continue }
+    edit tally = @stages[index]
+    tally.alive += elapsed
+    if blame.is_backed_up(snapshot.flows, index) {
+      tally.backed_up += elapsed
+    } else if blame.is_starved(snapshot.flows, index) {
+      tally.starved += elapsed
+    }
+  }
+}
+
+// Lengthens the span by the one that follows it.
+pub fn Span.absorb(edit self, next: Span) {
+  @length += next.length
+  for party, time in next.blame { @blame.get_or_insert(party, 0) += time }
+  for index, tally in next.stages { @stages[index].add(tally) }
+  for index, tally in next.joints { @joints[index].add(tally) }
+}
+
+fn StageTally.add(edit self, other: StageTally) {
+  @alive += other.alive
+  @starved += other.starved
+  @backed_up += other.backed_up
+}
+
+fn JointTally.add(edit self, other: JointTally) {
+  @bytes += other.bytes
+  @awaiting_data += other.awaiting_data
+  @awaiting_room += other.awaiting_room
+}
+
+// Returns one span for several that follow each other.
+pub fn total(spans: [Span]) -> Span {
+  require spans.size > 0
+
+  var sum = copy spans[0]
+  for span in spans[1..] { sum.absorb(span) }
+  sum
+}
