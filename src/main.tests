@@ -1,5 +1,6 @@
 // These tests run the real main on a simulated machine, whose stages play scripts.
 import exec { Script }
+import sim
 import server/scenarios { run_command }
 
 with scenarios
@@ -35,6 +36,8 @@ test "a failure in the middle is reported, and the others finish" {
 }
 
 test "the time goes to a slow reader, and not to the writer behind it" {
+  // The shares below are exact, so the fakes mustn't take time of their own.
+  sim.set_max_delay(0ms)
   with_tool(() => {
     define_stage("write", Script { steps: [:stdout("x".repeat(400_000))] })
     define_stage("slow", Script { steps: [:sleep(5s), :read_to_end] })

@@ -4,6 +4,7 @@ import exec
 import net
 import system
 import tasks
+import unix
 import ./joint { Joint }
 import ./outcome { Outcome }
 import ./recorder { Recorder }
@@ -33,8 +34,9 @@ pub fn run(shell: Setting, commands: [Text]) -> Run {
     pipeline.advance(pipeline.wait(recorder.time_to_wait()))
     recorder.record(snapshot, Clock.monotonic())
     if recorder.is_cut_due() or pipeline.is_over() {
+      cpu_before = own_cpu()
       pipeline.sample(edit recorder.current)
-      recorder.cut()
+      recorder.cut(sampling_cost: own_cpu() - cpu_before)
     }
   }
 
@@ -45,6 +47,9 @@ pub fn run(shell: Setting, commands: [Text]) -> Run {
     has_leftovers: pipeline.joints.any(joint => joint.state is :handed_over),
   }
 }
+
+// Returns the processor time that this loop has used.
+fn own_cpu() -> Duration { Process.read_clock(:thread) / 1000 * 1us }
 
 fn new_pipe() -> (net.Conn, net.Conn) {
   match Exec.pipe() {
@@ -135,6 +140,10 @@ fn Pipeline.snapshot(self) -> Snapshot {
 // Adds to the span what has been counted since the last sample.
 fn Pipeline.sample(edit self, edit span: Span) {
   for index, edit joint in @joints { span.joints[index].bytes += joint.count_bytes() }
+  for index, edit stage in @stages {
+    stage.sample()
+    span.stages[index].cpu += stage.count_cpu()
+  }
 }
 
 fn Pipeline.outcome(self, index: Size) -> Outcome {

@@ -8,7 +8,7 @@ const longest_wait = 500ms
 // So a pass that takes longer than this was suspended, as by Ctrl-Z, and that's no stage's fault.
 const longest_pass = 2s
 
-const span_length = 50ms
+const shortest_span = 30ms
 
 pub type Recorder {
   history: History,
@@ -23,7 +23,7 @@ pub fn Recorder.new(stage_count: Size, now: MonotonicTime) -> Recorder {
     history: History.new(),
     current: Span(0, stage_count),
     last_pass: now,
-    next_cut: now + span_length,
+    next_cut: now + shortest_span,
   }
 }
 
@@ -43,10 +43,13 @@ pub fn Recorder.is_cut_due(self) -> Bool { @last_pass >= @next_cut }
 pub fn Recorder.time_to_wait(self) -> Duration { min(@next_cut - @last_pass, longest_wait) }
 
 // Ends the current span, and begins the next.
-pub fn Recorder.cut(edit self) {
+pub fn Recorder.cut(edit self, sampling_cost: Duration) {
   next = Span(@current.end(), @current.stages.size)
   @history.push(replace(edit @current, next))
-  @next_cut = @last_pass + span_length
+
+  // Sampling pauses the relay, so it's kept to a twentieth of the time. The random part keeps it
+  // from falling into step with a stage that works to a rhythm.
+  @next_cut = @last_pass + max(shortest_span, sampling_cost * 20) + Random.below(40_000) * 1us
 }
 
 pub fn Recorder.spans(self) -> List<Span> { @history.spans }

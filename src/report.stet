@@ -31,13 +31,14 @@ fn summary(commands: [Text], run: Run, whole: Span) -> Text {
 }
 
 fn stage_table(commands: [Text], whole: Span) -> Text {
-  var rows: List<List<Text>> = [["Stage", "Holding up", "Starved", "Backed up"]]
+  var rows: List<List<Text>> = [["Stage", "Holding up", "Starved", "Backed up", "CPU time"]]
   for index, tally in whole.stages {
     rows.push([
       "{index + 1} {words.shorten(commands[index], 32)}",
       percent(whole.blame_on(:stage(index)), whole.length),
       percent(tally.starved, whole.length),
       percent(tally.backed_up, whole.length),
+      words.time(tally.cpu),
     ])
   }
 

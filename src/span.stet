@@ -6,7 +6,13 @@ pub type Micros = Int
 // Something that can hold up the pipeline.
 pub type Party = stage(Size)
 
-pub data StageTally { alive: Micros = 0, starved: Micros = 0, backed_up: Micros = 0 }
+pub data StageTally {
+  alive: Micros = 0,
+  starved: Micros = 0,
+  backed_up: Micros = 0,
+  cpu: Micros = 0,
+}
+
 pub data JointTally { bytes: Int = 0, awaiting_data: Micros = 0, awaiting_room: Micros = 0 }
 
 // The state of the pipeline between two passes of the relay.
@@ -70,6 +76,7 @@ fn StageTally.add(edit self, other: StageTally) {
   @alive += other.alive
   @starved += other.starved
   @backed_up += other.backed_up
+  @cpu += other.cpu
 }
 
 fn JointTally.add(edit self, other: JointTally) {

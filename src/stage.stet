@@ -4,9 +4,15 @@ import exec
 import system
 import tasks
 import ./outcome { Status }
+import ./procfs
+import ./span { Micros }
 
-// `status` is none while the stage runs.
-pub type Stage { child: exec.Child, pub readonly status: Status? = none }
+pub type Stage {
+  child: exec.Child,
+  pub readonly status: Status? = none,  // none while it runs
+  cpu: Micros = 0,                      // the most that it has been seen to have used
+  counted_cpu: Micros = 0,
+}
 
 // The stage stays in our process group, so that it can use the terminal as it would from a shell.
 pub fn Stage.start(shell: Setting, command: Str, input: exec.Stdio, output: exec.Stdio) -> Stage {
@@ -42,9 +48,19 @@ pub fn Stage.check(edit self) {
     return
   }
 
+  if Exec.resource_usage(@child) is :ok(user, kernel, _) { @cpu = max(@cpu, user + kernel) }
   @status = match exec.wait_for_end(@child) {
     :exited(code) => :exited(code)
     :killed(signal) => :killed(signal)
     :gone | :timed_out => panic("a stage that has ended has a status")
   }
 }
+
+// Looks at the stage's processes in /proc.
+pub fn Stage.sample(edit self) {
+  if not @is_running() { return }
+  @cpu = max(@cpu, procfs.tree(Exec.pid(@child)).cpu())
+}
+
+// Returns the processor time that the stage has used since the last call.
+pub fn Stage.count_cpu(edit self) -> Micros { @cpu - replace(edit @counted_cpu, @cpu) }
