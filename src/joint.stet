@@ -82,11 +82,15 @@ pub fn Joint.hand_over(edit self) {
     input_permit: exec.any_input(),
   }
 
-  if exec.start_detached("cat", options) is not :started(_) {
+  if as_cleanup(() => exec.start_detached("cat", options)) is not :started(_) {
     fail error.other("can't start cat, to relay for a stage's background process")
   }
 
   @close(:handed_over)
+}
+
+pub fn Joint.abandon(edit self) {
+  if @state is :open { @close(:abandoned) }
 }
 
 // Moves what can be moved at once. It reads just one chunk, so that other joints get their turn.

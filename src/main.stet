@@ -1,6 +1,7 @@
 // holdup [--shell PROGRAM] STAGE...
 import cli
 import io
+import sockets
 import ./outcome
 import ./pipeline
 import ./report
@@ -25,5 +26,8 @@ fn main() -> u8 {
   }
 
   io.print_error(report.render(options.stages, run).trim_end())
+
+  // A shell script only stops at Ctrl-C if the program that it was running died of it.
+  if run.interruption is some(signal) { Signals.exit_with_signal(signal) }
   u8(outcome.exit_code(run.outcomes))
 }

@@ -65,7 +65,7 @@ pub fn Outcome.describe(self) -> Text {
   }
 }
 
-fn signal_name(number: unix.SignalNumber) -> Text {
+pub fn signal_name(number: unix.SignalNumber) -> Text {
   signal = unix.SignalKind.of_number(number) else return "signal {number}"
   "SIG{signal.name.upper_ascii()}"
 }

@@ -2,6 +2,7 @@
 import error
 import exec
 import net
+import sockets
 import system
 import tasks
 import unix
@@ -11,41 +12,69 @@ import ./recorder { Recorder }
 import ./span { Snapshot, Span }
 import ./stage { Stage }
 
-// `has_leftovers` says that background processes were still using a joint at the end.
+// After a signal, the stages get this long to end by themselves, since Ctrl-C has reached them too.
+const time_before_forwarding = 500ms
+const time_before_killing = 5s
+
 pub data Run {
   spans: List<Span>,
   suspended: Duration,
   outcomes: List<Outcome>,
-  has_leftovers: Bool,
+  has_leftovers: Bool,  // Background processes were still using a joint at the end.
+  interruption: unix.SignalKind?,
 }
 
 // `joints[i]` is between `stages[i]` and `stages[i + 1]`.
-type Pipeline { stages: List<Stage> = [], joints: List<Joint> = [] }
+type Pipeline { stages: List<Stage> = [], joints: List<Joint> = [], recorder: Recorder }
 
 // What the loop has to look into after a wait, besides pumping the joints.
 type Event = stage_changed(Size) | reader_changed(Size)
 
-// Runs the commands as a pipeline, to its end.
+// Runs the commands as a pipeline, until it ends or a signal tells us to stop it.
 pub fn run(shell: Setting, commands: [Text]) -> Run {
   var pipeline = Pipeline.start(shell, commands)
-  var recorder = Recorder(commands.size, Clock.monotonic())
-  while not pipeline.is_over() {
-    snapshot = pipeline.snapshot()
-    pipeline.advance(pipeline.wait(recorder.time_to_wait()))
-    recorder.record(snapshot, Clock.monotonic())
-    if recorder.is_cut_due() or pipeline.is_over() {
-      cpu_before = own_cpu()
-      pipeline.sample(edit recorder.current)
-      recorder.cut(sampling_cost: own_cpu() - cpu_before)
-    }
-  }
+  (_, interruption) =
+    sockets.until_signal([:int, :term, :hup, :quit], 10s, () => pipeline.relay(forever))
+  if interruption is some(signal) { pipeline.stop(signal) }
 
   Run {
-    spans: recorder.spans(),
-    suspended: recorder.suspended,
+    spans: pipeline.recorder.spans(),
+    suspended: pipeline.recorder.suspended,
     outcomes: List.filled_by(commands.size, index => pipeline.outcome(index)),
     has_leftovers: pipeline.joints.any(joint => joint.state is :handed_over),
+    interruption,
   }
+}
+
+// Relays and measures until the pipeline is over, the time is up or this task is canceled.
+fn Pipeline.relay(edit self, limit: Duration) {
+  started = Clock.monotonic()
+  while not @is_over() and not tasks.is_canceled() {
+    snapshot = @snapshot()
+    @advance(@wait(@recorder.time_to_wait()))
+    now = Clock.monotonic()
+    @recorder.record(snapshot, now)
+    if @recorder.is_cut_due() or @is_over() { @sample() }
+    if now - started >= limit { return }
+  }
+}
+
+// The relay goes on meanwhile, so a stage can write its last words.
+fn Pipeline.stop(edit self, signal: unix.SignalKind) {
+  @relay(time_before_forwarding)
+  @signal_stages(signal)
+  @relay(time_before_killing)
+  @signal_stages(:kill)
+
+  // Whatever still holds a pipe open mustn't keep us.
+  for edit joint in @joints { joint.abandon() }
+  @relay(forever)
+  @sample()
+}
+
+// The last stage goes first, so that none takes the death of its writer for the end of its input.
+fn Pipeline.signal_stages(self, signal: unix.SignalKind) {
+  for stage in reverse @stages { stage.signal(signal) }
 }
 
 // Returns the processor time that this loop has used.
@@ -61,7 +90,7 @@ fn new_pipe() -> (net.Conn, net.Conn) {
 // The first stage gets our own input, and the last our own output. Relaying those would take input
 // that the stage never asked for, and hide that a stream is a file or a terminal.
 fn Pipeline.start(shell: Setting, commands: [Text]) -> Pipeline {
-  var pipeline = Pipeline {}
+  var pipeline = Pipeline { recorder: Recorder(commands.size, Clock.monotonic()) }
 
   // Our copies of the stages' own ends of the pipes, which close when this function returns.
   var inputs = List<net.Conn>(), outputs = List<net.Conn>()
@@ -137,13 +166,17 @@ fn Pipeline.snapshot(self) -> Snapshot {
   }
 }
 
-// Adds to the span what has been counted since the last sample.
-fn Pipeline.sample(edit self, edit span: Span) {
+// Ends the current span, with what has been counted since the last one.
+fn Pipeline.sample(edit self) {
+  cpu_before = own_cpu()
+  edit span = @recorder.current
   for index, edit joint in @joints { span.joints[index].bytes += joint.count_bytes() }
   for index, edit stage in @stages {
     stage.sample()
     span.stages[index].cpu += stage.count_cpu()
   }
+
+  @recorder.cut(sampling_cost: own_cpu() - cpu_before)
 }
 
 fn Pipeline.outcome(self, index: Size) -> Outcome {

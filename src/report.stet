@@ -1,6 +1,7 @@
 // The report, as text.
 import printf
 import unicode
+import ./outcome
 import ./pipeline { Run }
 import ./span { Span }
 import ./words { percent }
@@ -14,13 +15,19 @@ pub fn render(commands: [Text], run: Run) -> Text {
 // Says how long the run took, and names everything that didn't end in the usual way.
 fn summary(commands: [Text], run: Run, whole: Span) -> Text {
   var text = "Ran {commands.size.with_noun("stage", "stages")} in {words.time(whole.length)}.\n"
+  if run.interruption is some(signal) {
+    text.add(
+      "The run was INTERRUPTED by {outcome.signal_name(signal.number)}, so its output may be incomplete.\n"
+    )
+  }
+
   if run.suspended > 0s {
     text.add("That leaves out {words.time(run.suspended.micros())} for which it was suspended.\n")
   }
 
-  for index, outcome in run.outcomes {
-    if outcome is :finished { continue }
-    text.add("Stage {index + 1} ({words.program_name(commands[index])}) {outcome.describe()}.\n")
+  for index, ending in run.outcomes {
+    if ending is :finished { continue }
+    text.add("Stage {index + 1} ({words.program_name(commands[index])}) {ending.describe()}.\n")
   }
 
   if run.has_leftovers {

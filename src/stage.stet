@@ -3,6 +3,7 @@ import error
 import exec
 import system
 import tasks
+import unix
 import ./outcome { Status }
 import ./procfs
 import ./span { Micros }
@@ -52,7 +53,21 @@ pub fn Stage.check(edit self) {
   @status = match exec.wait_for_end(@child) {
     :exited(code) => :exited(code)
     :killed(signal) => :killed(signal)
-    :gone | :timed_out => panic("a stage that has ended has a status")
+    :timed_out => none  // We've been told to stop, and will ask again as we do.
+    :gone => panic("a stage that has ended has a status")
+  }
+}
+
+// Signals the stage's shell and all that it has started, as a terminal would.
+pub fn Stage.signal(self, signal: unix.SignalKind) {
+  if not @is_running() { return }
+  shell = Exec.pid(@child)
+  descendants = procfs.tree(shell).processes.filter(process => process.pid != shell)
+
+  // These fail for a process that has just ended, or that sudo has put out of our reach.
+  _ = Exec.signal(@child, signal, false)
+  for process in descendants {
+    _ = ProcessControl.signal_exact(process.pid, process.stat.start_time, signal)
   }
 }
 
