@@ -1,6 +1,7 @@
 // The report, as text.
 import printf
 import unicode
+import ./explain
 import ./outcome
 import ./pipeline { Run }
 import ./span { Span }
@@ -8,9 +9,18 @@ import ./words { percent }
 
 pub fn render(commands: [Text], run: Run) -> Text {
   whole = span.total(run.spans)
-  sections = [summary(commands, run, whole), stage_table(commands, whole), joint_table(whole)]
+  sections = [
+    summary(commands, run, whole),
+    paragraph(explain.sentences(commands, run.spans)),
+    stage_table(commands, whole),
+    joint_table(whole),
+  ]
+
   sections.filter(section => not section.is_empty()).join("\n")
 }
+
+// Every line but the first is indented.
+fn paragraph(lines: [Text]) -> Text { "{lines.join("\n  ")}\n" }
 
 // Says how long the run took, and names everything that didn't end in the usual way.
 fn summary(commands: [Text], run: Run, whole: Span) -> Text {

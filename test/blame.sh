@@ -7,3 +7,31 @@ set -eu
 profile 0 'sh -c "ulimit -t 1; while :; do :; done"; true' cat
 expect_report '^1 sh .* (0\.9|1\.[01]).s$'
 expect_report '^2 cat .* 0\.0.s$'
+
+# Passes on 64 kB at a time, with a pause after each.
+cat > throttle <<'END'
+#!/bin/sh
+exec python3 -Sc "
+import sys, time
+while data := sys.stdin.buffer.read(65536):
+    time.sleep($1)
+    sys.stdout.buffer.write(data)
+"
+END
+chmod +x throttle
+
+# The slow stage is found wherever it is, and those that wait for it are innocent.
+source='head -c 4000000 /dev/zero'
+profile 0 "$source" cat './throttle 0.03' cat cat
+expect_report '^Bottleneck: stage 3 '
+expect_report 'Backed up behind it: stage 1 \(head\), stage 2 \(cat\)\.'
+expect_report 'Starved by it: stage 4 \(cat\), stage 5 \(cat\)\.'
+
+profile 0 "$source" './throttle 0.01' cat './throttle 0.04'
+expect_report '^Bottleneck: stage 4 '
+
+profile 0 "$source | ./throttle 0.04" cat './throttle 0.01'
+expect_report '^Bottleneck: stage 1 '
+
+profile 0 'sleep 1' 'cat; sleep 1'
+expect_report '^Close call'

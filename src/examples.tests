@@ -1,0 +1,33 @@
+// Builds runs for tests, a span at a time.
+import ./blame { Flow }
+import ./span { Snapshot, Span }
+
+pub const span_length = 50_000
+
+// Adds `count` spans in one state. `flows` has a character for each joint: `<` if it's waiting for
+// data, `>` if it's waiting for room, and `x` if it's closed, and the stage before it has ended.
+pub fn add_spans(edit spans: List<Span>, count: Int, flows: Str) {
+  snapshot = Snapshot {
+    is_running: flows.bytes.map(symbol => symbol != 'x') + [true],
+    flows: flows.bytes.map(symbol => flow_of(symbol)),
+  }
+
+  for _ in 0..count {
+    var next = Span(spans.last()?.end() else 0, flows.size + 1)
+    next.record(snapshot, span_length)
+    spans.push(next)
+  }
+}
+
+table flow_of(symbol: u8) -> Flow {
+  '<'  => :awaiting_data
+  '>'  => :awaiting_room
+  else => :closed
+}
+
+// Returns a run with the given number of spans in each state.
+pub fn run_of(states: [(Int, Str)]) -> List<Span> {
+  var spans = List<Span>()
+  for (count, flows) in states { add_spans(edit spans, count, flows) }
+  spans
+}

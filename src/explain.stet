@@ -1,0 +1,53 @@
+// Puts a verdict into sentences.
+import ./span { Party, Span }
+import ./verdict { Suspect, while_blamed }
+import ./words { percent }
+
+pub fn party_name(commands: [Text], party: Party) -> Text {
+  match party {
+    :stage(index) => "stage {index + 1} ({words.program_name(commands[index])})"
+  }
+}
+
+// Returns a headline about the spans, and then its supporting sentences.
+pub fn sentences(commands: [Text], spans: [Span]) -> List<Text> {
+  found = verdict.judge(spans) else return ["Too short to judge."]
+  length = spans.sum(span => span.length)
+  leader = found.leader
+  label = if found.rivals.is_empty() { "Bottleneck" } else { "Close call" }
+  var lines: List<Text> = [
+    "{label}: {party_name(commands, leader.party)} held things up for {percent(leader.blamed, length)} of the time.",
+  ]
+
+  for rival in found.rivals {
+    lines.push(
+      "But {party_name(commands, rival.party)} did so for {percent(rival.blamed, length)}."
+    )
+  }
+
+  lines + victims(commands, spans, leader)
+}
+
+// Names the stages that waited for the leader for a good part of its time.
+fn victims(commands: [Text], spans: [Span], leader: Suspect) -> List<Text> {
+  var backed_up = List<Text>(), starved = List<Text>()
+  for index in 0..commands.size {
+    if leader.party == :stage(index) { continue }
+    is_upstream = match leader.party {
+      :stage(position) => index < position
+    }
+
+    waited = while_blamed(spans, leader.party, span => {
+      if is_upstream { span.stages[index].backed_up } else { span.stages[index].starved }
+    })
+
+    if 3 * waited < leader.blamed { continue }
+    edit names = if is_upstream { backed_up } else { starved }
+    names.push(party_name(commands, :stage(index)))
+  }
+
+  var lines = List<Text>()
+  if not backed_up.is_empty() { lines.push("Backed up behind it: {backed_up.join(", ")}.") }
+  if not starved.is_empty() { lines.push("Starved by it: {starved.join(", ")}.") }
+  lines
+}
