@@ -1,14 +1,17 @@
 // Builds runs for tests, a span at a time.
 import ./blame { Flow }
+import ./posture { Posture }
 import ./span { Snapshot, Span }
 
 pub const span_length = 50_000
 
 // Adds `count` spans in one state. `flows` has a character for each joint: `<` if it's waiting for
 // data, `>` if it's waiting for room, and `x` if it's closed, and the stage before it has ended.
-pub fn add_spans(edit spans: List<Span>, count: Int, flows: Str) {
+// `postures` may have one for each stage.
+pub fn add_spans(edit spans: List<Span>, count: Int, flows: Str, postures: Str) {
   snapshot = Snapshot {
     is_running: flows.bytes.map(symbol => symbol != 'x') + [true],
+    postures: List.filled_by(flows.size + 1, index => posture_of(postures.get(index) else '?')),
     flows: flows.bytes.map(symbol => flow_of(symbol)),
   }
 
@@ -25,9 +28,25 @@ table flow_of(symbol: u8) -> Flow {
   else => :closed
 }
 
+table posture_of(symbol: u8) -> Posture {
+  'R'  => :running
+  'D'  => :on_disk
+  'S'  => :asleep
+  'r'  => :reading
+  'w'  => :writing
+  else => :unknown
+}
+
 // Returns a run with the given number of spans in each state.
 pub fn run_of(states: [(Int, Str)]) -> List<Span> {
   var spans = List<Span>()
-  for (count, flows) in states { add_spans(edit spans, count, flows) }
+  for (count, flows) in states { add_spans(edit spans, count, flows, "") }
+  spans
+}
+
+// The same, with the stages' postures.
+pub fn sampled_run_of(states: [(Int, Str, Str)]) -> List<Span> {
+  var spans = List<Span>()
+  for (count, flows, postures) in states { add_spans(edit spans, count, flows, postures) }
   spans
 }

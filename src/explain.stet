@@ -19,6 +19,7 @@ pub fn sentences(commands: [Text], spans: [Span]) -> List<Text> {
     "{label}: {party_name(commands, leader.party)} held things up for {percent(leader.blamed, length)} of the time.",
   ]
 
+  if leader.party is :stage(index) { lines.push(cause(spans, leader, index)) }
   for rival in found.rivals {
     lines.push(
       "But {party_name(commands, rival.party)} did so for {percent(rival.blamed, length)}."
@@ -26,6 +27,23 @@ pub fn sentences(commands: [Text], spans: [Span]) -> List<Text> {
   }
 
   lines + victims(commands, spans, leader)
+}
+
+// Says what the stage was doing while it held things up.
+fn cause(spans: [Span], leader: Suspect, stage: Size) -> Text {
+  cpu = while_blamed(spans, leader.party, span => span.stages[stage].cpu)
+  running = while_blamed(spans, leader.party, span => span.stages[stage].running)
+  on_disk = while_blamed(spans, leader.party, span => span.stages[stage].on_disk)
+  asleep = while_blamed(spans, leader.party, span => span.stages[stage].asleep)
+  usage = "{percent(cpu, leader.blamed)} CPU"
+  if 4 * cpu >= 3 * leader.blamed { return "It was computing, at {usage}." }
+  if 2 * on_disk > leader.blamed { return "It was mostly waiting for a disk, at {usage}." }
+  if 2 * asleep > leader.blamed { return "It was mostly asleep, at {usage}." }
+  if 4 * running >= 3 * leader.blamed and 3 * cpu < 2 * running {
+    return "It was competing for a processor, and got {usage}."
+  }
+
+  "It ran at {usage}."
 }
 
 // Names the stages that waited for the leader for a good part of its time.

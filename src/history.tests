@@ -1,13 +1,19 @@
 import ./blame { Flow }
+import ./posture { Posture }
 import ./span { Snapshot }
 
-data Pass { is_running: [Bool; 3], flows: [Flow; 2], elapsed: u16 }
+data Pass { is_running: [Bool; 3], postures: [Posture; 3], flows: [Flow; 2], elapsed: u16 }
 
 test "a coarse history adds up to the same as one long span" (passes: List<Pass>) {
   var history = History.new(detail: 3), whole = Span(0, 3)
   history.push(whole)
   for pass in passes {
-    snapshot = Snapshot { is_running: copy pass.is_running[..], flows: copy pass.flows[..] }
+    snapshot = Snapshot {
+      is_running: copy pass.is_running[..],
+      postures: copy pass.postures[..],
+      flows: copy pass.flows[..],
+    }
+
     var next = Span(whole.end(), 3)
     next.record(snapshot, Int(pass.elapsed) + 1)
     whole.record(snapshot, Int(pass.elapsed) + 1)

@@ -8,9 +8,10 @@ import tasks
 import unix
 import ./joint { Joint }
 import ./outcome { Outcome }
+import ./procfs { StreamId }
 import ./recorder { Recorder }
 import ./span { Snapshot, Span }
-import ./stage { Stage }
+import ./stage { Connection, Stage }
 
 // After a signal, the stages get this long to end by themselves, since Ctrl-C has reached them too.
 const time_before_forwarding = 500ms
@@ -80,32 +81,46 @@ fn Pipeline.signal_stages(self, signal: unix.SignalKind) {
 // Returns the processor time that this loop has used.
 fn own_cpu() -> Duration { Process.read_clock(:thread) / 1000 * 1us }
 
-fn new_pipe() -> (net.Conn, net.Conn) {
+// Returns the read end, the write end, and the pipe's name in /proc. The runtime doesn't give out a
+// descriptor's number, so that's found by looking for a stream that we didn't have before.
+fn new_pipe() -> (net.Conn, net.Conn, StreamId?) {
+  before = Set.of(procfs.written_streams(Process.pid()))
   match Exec.pipe() {
-    :ok(read_end, write_end) => (read_end, write_end)
+    :ok(read_end, write_end) => {
+      stream = procfs.written_streams(Process.pid()).first_where(open => not before.has(open))
+      (read_end, write_end, stream)
+    }
     :failed(cause) => fail error.other("can't make a pipe: {cause}")
   }
+}
+
+fn own_stream(descriptor: Int) -> Connection {
+  Connection { stdio: :inherit, stream: procfs.descriptor(Process.pid(), descriptor)?.stream }
 }
 
 // The first stage gets our own input, and the last our own output. Relaying those would take input
 // that the stage never asked for, and hide that a stream is a file or a terminal.
 fn Pipeline.start(shell: Setting, commands: [Text]) -> Pipeline {
-  var pipeline = Pipeline { recorder: Recorder(commands.size, Clock.monotonic()) }
+  var joints = List<Joint>()
+  var inputs: List<Connection> = [own_stream(0)]
+  var outputs = List<Connection>()
 
   // Our copies of the stages' own ends of the pipes, which close when this function returns.
-  var inputs = List<net.Conn>(), outputs = List<net.Conn>()
+  var stage_ends = List<net.Conn>()
   for _ in 1..commands.size {
-    (source, output) = new_pipe()
-    (input, sink) = new_pipe()
-    pipeline.joints.push(Joint(source, sink))
-    outputs.push(output)
-    inputs.push(input)
+    (source, output, output_stream) = new_pipe()
+    (input, sink, input_stream) = new_pipe()
+    joints.push(Joint(source, sink))
+    outputs.push(Connection { stdio: :conn(output.id()), stream: output_stream })
+    inputs.push(Connection { stdio: :conn(input.id()), stream: input_stream })
+    stage_ends.push(output)
+    stage_ends.push(input)
   }
 
+  outputs.push(own_stream(1))
+  var pipeline = Pipeline { joints, recorder: Recorder(commands.size, Clock.monotonic()) }
   for index, command in commands {
-    input: exec.Stdio = if index == 0 { :inherit } else { :conn(inputs[index - 1].id()) }
-    output: exec.Stdio = if index == outputs.size { :inherit } else { :conn(outputs[index].id()) }
-    pipeline.stages.push(Stage.start(shell, command, input, output))
+    pipeline.stages.push(Stage.start(shell, command, inputs[index], outputs[index]))
   }
 
   pipeline
@@ -162,6 +177,7 @@ fn Pipeline.advance(edit self, events: [Event]) {
 fn Pipeline.snapshot(self) -> Snapshot {
   Snapshot {
     is_running: @stages.map(stage => stage.is_running()),
+    postures: @stages.map(stage => stage.posture),
     flows: @joints.map(joint => joint.flow()),
   }
 }

@@ -6,6 +6,10 @@ import ./span { Micros }
 // /proc counts processor time in hundredths of a second, whatever the kernel's own tick is.
 const micros_per_tick = 10_000
 
+// Flags of open(2).
+const access_mode = 3
+const write_only = 1
+
 // `cpu` includes the children that the process has waited for.
 pub data Stat { state: u8, cpu: Micros, thread_count: Int, start_time: Int }
 
@@ -13,6 +17,11 @@ pub data Process { pid: Int, stat: Stat, thread_ids: List<Int> }
 
 // `is_complete` is false if some process may have children that aren't listed.
 pub data Tree { processes: List<Process> = [], is_complete: Bool = true }
+
+// Names a pipe or another open file, in the same way for every process that has it open.
+pub data StreamId { mount: Int, inode: Int }
+
+pub data Descriptor { stream: StreamId, flags: Int }
 
 // Returns a process and its descendants. A parent is read before its children, so the time of a
 // child that ends meanwhile may be missed, but is never counted twice.
@@ -41,6 +50,43 @@ fn read_process(pid: Int) -> Process? {
   if stat.thread_count <= 1 { return Process { pid, stat, thread_ids: [pid] } }
   names = io.list_names("/proc/{pid}/task") catch _ { return none }
   Process { pid, stat, thread_ids: names.filter_map(name => name.to_int()) }
+}
+
+pub fn thread_state(pid: Int, thread: Int) -> u8? {
+  parse_stat(try read("/proc/{pid}/task/{thread}/stat"))?.state
+}
+
+// Returns the name of the kernel function that a thread sleeps in, or "0" if it's awake or hidden.
+pub fn wait_channel(pid: Int, thread: Int) -> List<u8>? { read("/proc/{pid}/task/{thread}/wchan") }
+
+// For a thread that's blocked in a read or a write, this is the descriptor's number.
+pub fn first_call_argument(pid: Int, thread: Int) -> Int? {
+  call = try read("/proc/{pid}/task/{thread}/syscall")
+  Int.of(try (try (try call.words().get(1)).strip_prefix("0x")).parse_digits(16))
+}
+
+// Returns none before Linux 5.14, which added the inode.
+pub fn descriptor(pid: Int, number: Int) -> Descriptor? {
+  info = try read("/proc/{pid}/fdinfo/{number}")
+  Descriptor {
+    stream: StreamId {
+      mount: try info_field(info, "mnt_id:", 10),
+      inode: try info_field(info, "ino:", 10),
+    },
+    flags: try info_field(info, "flags:", 8),
+  }
+}
+
+// Returns the streams that a process has open for writing alone, as the write end of a pipe is.
+pub fn written_streams(pid: Int) -> List<StreamId> {
+  names = io.list_names("/proc/{pid}/fdinfo") catch _ { return [] }
+  descriptors = names.filter_map(name => descriptor(pid, try name.to_int()))
+  descriptors.filter(open => (open.flags & access_mode) == write_only).map(open => open.stream)
+}
+
+fn info_field(info: [u8], label: Str, radix: Int) -> Int? {
+  line = try info.split('\n').first_where(line => line.starts_with(label))
+  Int.of(try line[label.size..].trim().parse_digits(radix))
 }
 
 fn read(path: Path) -> List<u8>? {

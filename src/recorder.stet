@@ -55,7 +55,7 @@ pub fn Recorder.cut(edit self, sampling_cost: Duration) {
 pub fn Recorder.spans(self) -> List<Span> { @history.spans }
 
 test "time for which we were suspended is left out" {
-  snapshot = Snapshot { is_running: [true], flows: [] }
+  snapshot = Snapshot { is_running: [true], postures: [:unknown], flows: [] }
   start = Clock.monotonic()
   var recorder = Recorder(1, start)
   for time in [10ms, 1h, 1h + 5ms] { recorder.record(snapshot, start + time) }

@@ -1,5 +1,6 @@
 // What was measured over a stretch of time. Two stretches add up to a longer one.
 import ./blame { Flow }
+import ./posture { Posture }
 
 pub type Micros = Int
 
@@ -11,12 +12,17 @@ pub data StageTally {
   starved: Micros = 0,
   backed_up: Micros = 0,
   cpu: Micros = 0,
+
+  // Unlike the times above, these are estimated from samples of its posture.
+  running: Micros = 0,
+  on_disk: Micros = 0,
+  asleep: Micros = 0,
 }
 
 pub data JointTally { bytes: Int = 0, awaiting_data: Micros = 0, awaiting_room: Micros = 0 }
 
 // The state of the pipeline between two passes of the relay.
-pub data Snapshot { is_running: List<Bool>, flows: List<Flow> }
+pub data Snapshot { is_running: List<Bool>, postures: List<Posture>, flows: List<Flow> }
 
 // Each microsecond of `length` is blamed on exactly one party.
 pub data Span {
@@ -56,6 +62,13 @@ pub fn Span.record(edit self, snapshot: Snapshot, elapsed: Micros) {
     if not is_running { continue }
     edit tally = @stages[index]
     tally.alive += elapsed
+    match snapshot.postures[index] {
+      :running => tally.running += elapsed
+      :on_disk => tally.on_disk += elapsed
+      :asleep => tally.asleep += elapsed
+      :writing | :reading | :polling | :unknown => {}
+    }
+
     if blame.is_backed_up(snapshot.flows, index) {
       tally.backed_up += elapsed
     } else if blame.is_starved(snapshot.flows, index) {
@@ -72,11 +85,17 @@ pub fn Span.absorb(edit self, next: Span) {
   for index, tally in next.joints { @joints[index].add(tally) }
 }
 
+// Returns the time for which the stage was seen not to be waiting for a neighbor.
+pub fn StageTally.busy(self) -> Micros { @running + @on_disk + @asleep }
+
 fn StageTally.add(edit self, other: StageTally) {
   @alive += other.alive
   @starved += other.starved
   @backed_up += other.backed_up
   @cpu += other.cpu
+  @running += other.running
+  @on_disk += other.on_disk
+  @asleep += other.asleep
 }
 
 fn JointTally.add(edit self, other: JointTally) {

@@ -5,21 +5,27 @@ import system
 import tasks
 import unix
 import ./outcome { Status }
+import ./posture { Posture, Streams }
 import ./procfs
 import ./span { Micros }
 
+// What a stage is given as its input or output, and how /proc names that.
+pub data Connection { stdio: exec.Stdio, stream: procfs.StreamId? }
+
 pub type Stage {
   child: exec.Child,
-  pub readonly status: Status? = none,  // none while it runs
-  cpu: Micros = 0,                      // the most that it has been seen to have used
+  streams: Streams,
+  pub readonly posture: Posture = :unknown,  // at the last sample
+  pub readonly status: Status? = none,       // none while it runs
+  cpu: Micros = 0,                           // the most that it has been seen to have used
   counted_cpu: Micros = 0,
 }
 
 // The stage stays in our process group, so that it can use the terminal as it would from a shell.
-pub fn Stage.start(shell: Setting, command: Str, input: exec.Stdio, output: exec.Stdio) -> Stage {
+pub fn Stage.start(shell: Setting, command: Str, input: Connection, output: Connection) -> Stage {
   options = exec.Start {
-    input,
-    output,
+    input: input.stdio,
+    output: output.stdio,
     error: :inherit,
     group: :inherit,
     passes_inherited_fds: true,
@@ -28,7 +34,7 @@ pub fn Stage.start(shell: Setting, command: Str, input: exec.Stdio, output: exec
   match exec.start(exec.any_program(shell, ["-c", "--", command]), options) {
     :started(child) => {
       Exec.defer_reaping(child, true)  // No wait uses up its status, or frees its process ID.
-      Stage { child }
+      Stage { child, streams: Streams { input: input.stream, output: output.stream } }
     }
     :not_runnable => fail error.other("can't start {shell}: it isn't a program")
     :failed(cause) => fail error.other("can't start {shell}: {cause}")
@@ -74,7 +80,9 @@ pub fn Stage.signal(self, signal: unix.SignalKind) {
 // Looks at the stage's processes in /proc.
 pub fn Stage.sample(edit self) {
   if not @is_running() { return }
-  @cpu = max(@cpu, procfs.tree(Exec.pid(@child)).cpu())
+  tree = procfs.tree(Exec.pid(@child))
+  @cpu = max(@cpu, tree.cpu())
+  @posture = posture.observe(tree, @streams)
 }
 
 // Returns the processor time that the stage has used since the last call.

@@ -24,6 +24,7 @@ chmod +x throttle
 source='head -c 4000000 /dev/zero'
 profile 0 "$source" cat './throttle 0.03' cat cat
 expect_report '^Bottleneck: stage 3 '
+expect_report 'It was mostly asleep'
 expect_report 'Backed up behind it: stage 1 \(head\), stage 2 \(cat\)\.'
 expect_report 'Starved by it: stage 4 \(cat\), stage 5 \(cat\)\.'
 

@@ -1,0 +1,78 @@
+// What a stage's processes are doing at one instant, by where the kernel has them waiting.
+import ./procfs { StreamId, Tree }
+
+// A stage has the first of these that any of its threads has. So one that's blocked on its output
+// is `writing`, however hard its other threads spin.
+pub type Posture =
+  | writing  // blocked on the stage's own output
+  | reading  // blocked on the stage's own input
+  | polling  // waiting for one of several streams, which may be either of those
+  | unknown
+  | running  // on a processor, or in line for one
+  | on_disk
+  | asleep  // waiting for something of its own, such as a timer or a child
+
+// A stage's own input and output, if they could be identified.
+pub data Streams { input: StreamId? = none, output: StreamId? = none }
+
+pub fn observe(tree: Tree, streams: Streams) -> Posture {
+  var postures: List<Posture> = if tree.is_complete { [] } else { [:unknown] }
+  for process in tree.processes {
+    for thread in process.thread_ids {
+      if observe_thread(process.pid, thread, streams) is some(posture) { postures.push(posture) }
+    }
+  }
+
+  postures.min_by(posture => Int(posture)) else :unknown
+}
+
+// Returns none for a thread that has ended.
+fn observe_thread(pid: Int, thread: Int, streams: Streams) -> Posture? {
+  // A thread that wakes between two reads gives an answer that makes no sense, so look again.
+  for _ in 0..3 {
+    posture = match try procfs.thread_state(pid, thread) {
+      'R' => Posture.running
+      'D' => :on_disk
+      'T' | 't' => :asleep
+      'Z' | 'X' => return none
+      else => observe_sleeper(pid, thread, streams)
+    }
+
+    if posture is not :unknown { return posture }
+  }
+
+  :unknown
+}
+
+fn observe_sleeper(pid: Int, thread: Int, streams: Streams) -> Posture {
+  channel = procfs.wait_channel(pid, thread) else return :unknown
+  if has_any(channel, own_waits) { return :asleep }
+  if has_any(channel, poll_waits) { return :polling }
+  if not has_any(channel, stream_waits) { return :unknown }
+
+  descriptor = procfs.first_call_argument(pid, thread) else return :unknown
+  stream = procfs.descriptor(pid, descriptor)?.stream else return :unknown
+  streams.posture_on(stream, descriptor)
+}
+
+// Parts of the names of the kernel functions in which a thread sleeps.
+const own_waits: List<Text> = [
+  "nanosleep", "do_wait", "futex", "sigsuspend", "sigtimedwait", "pause",
+]
+
+const poll_waits: List<Text> = ["poll", "select"]
+
+const stream_waits: List<Text> = [
+  "pipe_read", "pipe_write", "wait_woken", "unix_stream", "sock_alloc_send",
+]
+
+fn has_any(channel: [u8], parts: [Text]) -> Bool { parts.any(part => channel.contains(part)) }
+
+fn Streams.posture_on(self, stream: StreamId, descriptor: Int) -> Posture {
+  // A terminal may be both, and then the descriptor's number tells them apart.
+  if @input == stream and (@output != stream or descriptor == 0) { return :reading }
+  if @output == stream { return :writing }
+
+  // It's a pipe inside the stage, or a connection of its own.
+  if @input is none or @output is none { :unknown } else { :asleep }
+}

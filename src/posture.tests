@@ -1,0 +1,56 @@
+import system { FakeDisk }
+import ./procfs { Process, Stat }
+
+with Fs, Disk, FileInfo, FileControl = FakeDisk.new()
+
+const input = StreamId { mount: 20, inode: 100 }
+const output = StreamId { mount: 20, inode: 101 }
+
+fn write(path: Str, text: Str) { Fs.files[path] = copy text.bytes }
+
+// Each thread has a state, a wait channel, and the first argument of its system call. Descriptors 0
+// and 1 are the stage's own streams, and 2 is some other pipe.
+fn posture_of(threads: [(Str, Str, Int)], streams: Streams = Streams { input, output }) -> Posture {
+  for number in 0..3 {
+    write("/proc/7/fdinfo/{number}", "pos:\t0\nflags:\t01\nmnt_id:\t20\nino:\t{100 + number}\n")
+  }
+
+  for id, (state, channel, argument) in threads {
+    write("/proc/7/task/{id}/stat", "7 (a) {state} 1 1 1 0 -1 0 0 0 0 0 0 0 0 0 20 0 1 0 5 0\n")
+    write("/proc/7/task/{id}/wchan", channel)
+    write("/proc/7/task/{id}/syscall", "0 0x{argument.hex(1)} 0x7ffe 0x1000\n")
+  }
+
+  stat = Stat { state: 'S', cpu: 0, thread_count: threads.size, start_time: 5 }
+  process = Process { pid: 7, stat, thread_ids: List.filled_by(threads.size, id => id) }
+  observe(Tree { processes: [process] }, streams)
+}
+
+test "a single thread" {
+  expect posture_of([("R", "0", 0)]) == :running
+  expect posture_of([("D", "folio_wait_bit_common", 0)]) == :on_disk
+  expect posture_of([("S", "hrtimer_nanosleep", 0)]) == :asleep
+  expect posture_of([("S", "anon_pipe_read", 0)]) == :reading
+  expect posture_of([("S", "pipe_write", 1)]) == :writing
+  expect posture_of([("S", "do_poll.constprop.0", 0)]) == :polling
+}
+
+test "a stage that's blocked on its output isn't busy, though another thread runs" {
+  expect posture_of([("R", "0", 0), ("S", "pipe_write", 1), ("S", "pipe_read", 0)]) == :writing
+}
+
+test "waiting on a pipe inside the stage is the stage's own affair" {
+  expect posture_of([("S", "do_wait", 0), ("S", "pipe_write", 2), ("R", "0", 0)]) == :running
+}
+
+test "what the kernel won't tell us never counts as being busy" {
+  expect posture_of([("R", "0", 0), ("S", "0", 0)]) == :unknown
+  expect posture_of([("S", "pipe_read", 9)]) == :unknown
+  expect posture_of([("S", "pipe_read", 0)], Streams {}) == :unknown
+  expect posture_of([("Z", "0", 0)]) == :unknown
+}
+
+test "reading and writing one terminal are told apart" {
+  terminal = Streams { input: output, output }
+  expect terminal.posture_on(output, 0) == :reading and terminal.posture_on(output, 1) == :writing
+}
