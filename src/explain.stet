@@ -21,8 +21,13 @@ pub fn sentences(commands: [Text], spans: [Span]) -> List<Text> {
 
   if leader.party is :stage(index) { lines.push(cause(spans, leader, index)) }
   for rival in found.rivals {
+    name = party_name(commands, rival.party)
     lines.push(
-      "But {party_name(commands, rival.party)} did so for {percent(rival.blamed, length)}."
+      if rival.shares_blame(leader) {
+        "But {name} held things up for {percent(rival.blamed, length)}."
+      } else {
+        "But {name} was busy for {percent(rival.busy, leader.blamed)} of that time, so it's about as slow."
+      }
     )
   }
 

@@ -12,11 +12,14 @@ expect sentences(commands, run_of([(95, "><"), (5, "<<")])) == [
 expect sentences(commands, run_of([(55, ">>"), (45, "<<")])) == [
   "Close call: stage 3 (gzip) held things up for 55% of the time.",
   "It ran at 0% CPU.",
-  "But stage 1 (zcat) did so for 45%.",
+  "But stage 1 (zcat) held things up for 45%.",
   "Backed up behind it: stage 1 (zcat), stage 2 (awk).",
 ]
 
 expect sentences(commands, run_of([(1, "<<")])) == ["Too short to judge."]
+
+expect sentences(commands, sampled_run_of([(19, "><", "RRr"), (1, "><", "wRr")]))[2]
+  == "But stage 1 (zcat) was busy for 95% of that time, so it's about as slow."
 
 fn cause_of(postures: Str, cpu_per_span: Int) -> Text {
   var spans = sampled_run_of([(10, "><", postures)])

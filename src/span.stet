@@ -45,6 +45,17 @@ pub fn Span.end(self) -> Micros { @start + @length }
 
 pub fn Span.blame_on(self, party: Party) -> Micros { @blame.get(party) else 0 }
 
+pub fn Span.parties(self) -> List<Party> {
+  List<Party>.filled_by(@stages.size, index => :stage(index))
+}
+
+// Returns the time for which the party was seen to be at work.
+pub fn Span.busy(self, party: Party) -> Micros {
+  match party {
+    :stage(index) => @stages[index].busy()
+  }
+}
+
 // Lengthens the span by a time for which the pipeline was in one state.
 pub fn Span.record(edit self, snapshot: Snapshot, elapsed: Micros) {
   @length += elapsed

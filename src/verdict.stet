@@ -6,46 +6,64 @@ pub const shortest_judged: Micros = 200_000
 
 pub data Suspect { party: Party, blamed: Micros }
 
+// `busy` is how much of the leader's time the party spent at work, and not waiting for anyone.
+pub data Rival { party: Party, blamed: Micros, busy: Micros }
+
 // The evidence is close unless `rivals` is empty.
-pub data Verdict { leader: Suspect, rivals: List<Suspect> }
+pub data Verdict { leader: Suspect, rivals: List<Rival> }
 
 // Returns none if the spans are too short to judge.
 pub fn judge(spans: [Span]) -> Verdict? {
   whole = span.total(spans)
   if whole.length < shortest_judged { return none }
-  decide(whole.blame.map((party, blamed) => Suspect { party, blamed }))
+  parties = whole.parties()
+  leader = most_blamed(parties.map(party => Suspect { party, blamed: whole.blame_on(party) }))
+  decide(leader, parties.map(party => Rival {
+    party,
+    blamed: whole.blame_on(party),
+    busy: while_blamed(spans, leader.party, span => span.busy(party)),
+  }))
 }
 
-fn decide(suspects: [Suspect]) -> Verdict {
+fn most_blamed(suspects: [Suspect]) -> Suspect {
   require suspects.size > 0
+  claim suspects.has(result)
+  claim every suspect in suspects { suspect.blamed <= result.blamed }
 
-  // Nobody was blamed for longer than the leader.
-  claim suspects.has(result.leader)
-  claim every suspect in suspects { suspect.blamed <= result.leader.blamed }
+  suspects.max_by(suspect => suspect.blamed) else panic("there's a suspect")
+}
 
-  // A verdict is only clear if the leader has over half as much blame again as anyone else.
+fn decide(leader: Suspect, candidates: [Rival]) -> Verdict {
+  claim result.leader == leader
+
+  // A verdict is only clear if the leader has over half as much blame again as anyone else, and
+  // everyone else had over 15% of its time to spare.
   claim if result.rivals.is_empty() {
-    every suspect in suspects {
-      suspect.party == result.leader.party or 3 * suspect.blamed < 2 * result.leader.blamed
+    every other in candidates {
+      other.party == leader.party
+        or (3 * other.blamed < 2 * leader.blamed and 100 * other.busy < 85 * leader.blamed)
     }
   }
 
   // A close call isn't made up.
   claim every rival in result.rivals {
-    suspects.has(rival)
-      and rival.party != result.leader.party
-      and shares_blame(rival, result.leader)
+    candidates.has(rival)
+      and rival.party != leader.party
+      and (3 * rival.blamed >= 2 * leader.blamed or 100 * rival.busy >= 85 * leader.blamed)
   }
 
-  leader = suspects.max_by(suspect => suspect.blamed) else panic("there's a suspect")
-  rivals =
-    suspects.filter(suspect => suspect.party != leader.party and shares_blame(suspect, leader))
+  rivals = candidates.filter(other => {
+    other.party != leader.party and (other.shares_blame(leader) or other.is_as_busy(leader))
+  })
+
   Verdict { leader, rivals }
 }
 
-pub fn shares_blame(suspect: Suspect, leader: Suspect) -> Bool {
-  3 * suspect.blamed >= 2 * leader.blamed
-}
+pub fn Rival.shares_blame(self, leader: Suspect) -> Bool { 3 * @blamed >= 2 * leader.blamed }
+
+// Once the pipes have filled, the slower of two stages gets all the blame, even if it's only slower
+// by a hair. What gives that away is that the other one hardly waits.
+fn Rival.is_as_busy(self, leader: Suspect) -> Bool { 100 * @busy >= 85 * leader.blamed }
 
 // Adds up a measure over the time for which `party` was blamed. Where a span's blame is shared, the
 // measure is taken to be spread evenly over it.

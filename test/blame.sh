@@ -36,3 +36,11 @@ expect_report '^Bottleneck: stage 1 '
 
 profile 0 'sleep 1' 'cat; sleep 1'
 expect_report '^Close call'
+
+# Twins are a close call, whichever of them happens to be behind.
+profile 0 "$source" './throttle 0.04' './throttle 0.04'
+expect_report '^Close call'
+
+# A stage that burns a processor while it's backed up is still innocent.
+profile 0 "(while :; do :; done) & $source; kill \$!" './throttle 0.03'
+expect_report '^Bottleneck: stage 2 '
