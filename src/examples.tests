@@ -1,6 +1,6 @@
 // Builds runs for tests, a span at a time.
 import ./blame { Flow }
-import ./posture { Posture }
+import ./posture { Posture, Sighting }
 import ./span { Snapshot, Span }
 
 pub const span_length = 50_000
@@ -11,7 +11,9 @@ pub const span_length = 50_000
 pub fn add_spans(edit spans: List<Span>, count: Int, flows: Str, postures: Str) {
   snapshot = Snapshot {
     is_running: flows.bytes.map(symbol => symbol != 'x') + [true],
-    postures: List.filled_by(flows.size + 1, index => posture_of(postures.get(index) else '?')),
+    sightings: List.filled_by(flows.size + 1, index => Sighting {
+      posture: posture_of(postures.get(index) else '?'),
+    }),
     flows: flows.bytes.map(symbol => flow_of(symbol)),
   }
 

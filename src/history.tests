@@ -1,8 +1,8 @@
 import ./blame { Flow }
-import ./posture { Posture }
+import ./posture { Sighting }
 import ./span { Snapshot }
 
-data Pass { is_running: [Bool; 3], postures: [Posture; 3], flows: [Flow; 2], elapsed: u16 }
+data Pass { is_running: [Bool; 3], sightings: [Sighting; 3], flows: [Flow; 2], elapsed: u16 }
 
 test "a coarse history adds up to the same as one long span" (passes: List<Pass>) {
   var history = History.new(detail: 3), whole = Span(0, 3)
@@ -10,7 +10,7 @@ test "a coarse history adds up to the same as one long span" (passes: List<Pass>
   for pass in passes {
     snapshot = Snapshot {
       is_running: copy pass.is_running[..],
-      postures: copy pass.postures[..],
+      sightings: copy pass.sightings[..],
       flows: copy pass.flows[..],
     }
 

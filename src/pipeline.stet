@@ -177,7 +177,7 @@ fn Pipeline.advance(edit self, events: [Event]) {
 fn Pipeline.snapshot(self) -> Snapshot {
   Snapshot {
     is_running: @stages.map(stage => stage.is_running()),
-    postures: @stages.map(stage => stage.posture),
+    sightings: @stages.map(stage => stage.sighting),
     flows: @joints.map(joint => joint.flow()),
   }
 }
@@ -189,7 +189,7 @@ fn Pipeline.sample(edit self) {
   for index, edit joint in @joints { span.joints[index].bytes += joint.count_bytes() }
   for index, edit stage in @stages {
     stage.sample()
-    span.stages[index].cpu += stage.count_cpu()
+    span.add_cpu(index, stage.count_cpu())
   }
 
   @recorder.cut(sampling_cost: own_cpu() - cpu_before)

@@ -10,12 +10,16 @@ pub type Posture =
   | unknown
   | running  // on a processor, or in line for one
   | on_disk
-  | asleep  // waiting for something of its own, such as a timer or a child
+  | asleep  // waiting for something of its own, such as a timer
+  | parent  // waiting for a child, as a shell does
+
+// `is_threaded` says that it has several threads or processes, not counting parents.
+pub data Sighting { posture: Posture = :unknown, is_threaded: Bool = false }
 
 // A stage's own input and output, if they could be identified.
 pub data Streams { input: StreamId? = none, output: StreamId? = none }
 
-pub fn observe(tree: Tree, streams: Streams) -> Posture {
+pub fn observe(tree: Tree, streams: Streams) -> Sighting {
   var postures: List<Posture> = if tree.is_complete { [] } else { [:unknown] }
   for process in tree.processes {
     for thread in process.thread_ids {
@@ -23,7 +27,10 @@ pub fn observe(tree: Tree, streams: Streams) -> Posture {
     }
   }
 
-  postures.min_by(posture => Int(posture)) else :unknown
+  Sighting {
+    posture: postures.min_by(posture => Int(posture)) else :unknown,
+    is_threaded: postures.count(posture => posture is not :parent) > 1,
+  }
 }
 
 // Returns none for a thread that has ended.
@@ -46,6 +53,7 @@ fn observe_thread(pid: Int, thread: Int, streams: Streams) -> Posture? {
 
 fn observe_sleeper(pid: Int, thread: Int, streams: Streams) -> Posture {
   channel = procfs.wait_channel(pid, thread) else return :unknown
+  if channel.contains("do_wait") { return :parent }
   if has_any(channel, own_waits) { return :asleep }
   if has_any(channel, poll_waits) { return :polling }
   if not has_any(channel, stream_waits) { return :unknown }
@@ -56,9 +64,7 @@ fn observe_sleeper(pid: Int, thread: Int, streams: Streams) -> Posture {
 }
 
 // Parts of the names of the kernel functions in which a thread sleeps.
-const own_waits: List<Text> = [
-  "nanosleep", "do_wait", "futex", "sigsuspend", "sigtimedwait", "pause",
-]
+const own_waits: List<Text> = ["nanosleep", "futex", "sigsuspend", "sigtimedwait", "pause"]
 
 const poll_waits: List<Text> = ["poll", "select"]
 

@@ -10,7 +10,10 @@ fn write(path: Str, text: Str) { Fs.files[path] = copy text.bytes }
 
 // Each thread has a state, a wait channel, and the first argument of its system call. Descriptors 0
 // and 1 are the stage's own streams, and 2 is some other pipe.
-fn posture_of(threads: [(Str, Str, Int)], streams: Streams = Streams { input, output }) -> Posture {
+fn sighting_of(
+  threads: [(Str, Str, Int)],
+  streams: Streams = Streams { input, output },
+) -> Sighting {
   for number in 0..3 {
     write("/proc/7/fdinfo/{number}", "pos:\t0\nflags:\t01\nmnt_id:\t20\nino:\t{100 + number}\n")
   }
@@ -24,6 +27,13 @@ fn posture_of(threads: [(Str, Str, Int)], streams: Streams = Streams { input, ou
   stat = Stat { state: 'S', cpu: 0, thread_count: threads.size, start_time: 5 }
   process = Process { pid: 7, stat, thread_ids: List.filled_by(threads.size, id => id) }
   observe(Tree { processes: [process] }, streams)
+}
+
+fn posture_of(threads: [(Str, Str, Int)]) -> Posture { sighting_of(threads).posture }
+
+test "a shell that waits for its one command doesn't make a stage threaded" {
+  expect not sighting_of([("S", "do_wait", 0), ("R", "0", 0)]).is_threaded
+  expect sighting_of([("S", "futex_wait", 0), ("R", "0", 0)]).is_threaded
 }
 
 test "a single thread" {
@@ -46,7 +56,7 @@ test "waiting on a pipe inside the stage is the stage's own affair" {
 test "what the kernel won't tell us never counts as being busy" {
   expect posture_of([("R", "0", 0), ("S", "0", 0)]) == :unknown
   expect posture_of([("S", "pipe_read", 9)]) == :unknown
-  expect posture_of([("S", "pipe_read", 0)], Streams {}) == :unknown
+  expect sighting_of([("S", "pipe_read", 0)], Streams {}).posture == :unknown
   expect posture_of([("Z", "0", 0)]) == :unknown
 }
 

@@ -1,5 +1,6 @@
 // Times the passes of the relay, and cuts the run into spans.
 import ./history { History }
+import ./posture
 import ./span { Snapshot, Span }
 
 // The loop never waits for longer than this.
@@ -55,7 +56,7 @@ pub fn Recorder.cut(edit self, sampling_cost: Duration) {
 pub fn Recorder.spans(self) -> List<Span> { @history.spans }
 
 test "time for which we were suspended is left out" {
-  snapshot = Snapshot { is_running: [true], postures: [:unknown], flows: [] }
+  snapshot = Snapshot { is_running: [true], sightings: [posture.Sighting {}], flows: [] }
   start = Clock.monotonic()
   var recorder = Recorder(1, start)
   for time in [10ms, 1h, 1h + 5ms] { recorder.record(snapshot, start + time) }

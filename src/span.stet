@@ -1,6 +1,6 @@
 // What was measured over a stretch of time. Two stretches add up to a longer one.
 import ./blame { Flow }
-import ./posture { Posture }
+import ./posture { Sighting }
 
 pub type Micros = Int
 
@@ -12,17 +12,19 @@ pub data StageTally {
   starved: Micros = 0,
   backed_up: Micros = 0,
   cpu: Micros = 0,
+  blamed_cpu: Micros = 0,  // the part of `cpu` that it used while it was blamed
 
   // Unlike the times above, these are estimated from samples of its posture.
   running: Micros = 0,
   on_disk: Micros = 0,
   asleep: Micros = 0,
+  threaded: Micros = 0,
 }
 
 pub data JointTally { bytes: Int = 0, awaiting_data: Micros = 0, awaiting_room: Micros = 0 }
 
 // The state of the pipeline between two passes of the relay.
-pub data Snapshot { is_running: List<Bool>, postures: List<Posture>, flows: List<Flow> }
+pub data Snapshot { is_running: List<Bool>, sightings: List<Sighting>, flows: List<Flow> }
 
 // Each microsecond of `length` is blamed on exactly one party.
 pub data Span {
@@ -49,13 +51,6 @@ pub fn Span.parties(self) -> List<Party> {
   List<Party>.filled_by(@stages.size, index => :stage(index))
 }
 
-// Returns the time for which the party was seen to be at work.
-pub fn Span.busy(self, party: Party) -> Micros {
-  match party {
-    :stage(index) => @stages[index].busy()
-  }
-}
-
 // Lengthens the span by a time for which the pipeline was in one state.
 pub fn Span.record(edit self, snapshot: Snapshot, elapsed: Micros) {
   @length += elapsed
@@ -73,10 +68,12 @@ pub fn Span.record(edit self, snapshot: Snapshot, elapsed: Micros) {
     if not is_running { continue }
     edit tally = @stages[index]
     tally.alive += elapsed
-    match snapshot.postures[index] {
+    sighting = snapshot.sightings[index]
+    if sighting.is_threaded { tally.threaded += elapsed }
+    match sighting.posture {
       :running => tally.running += elapsed
       :on_disk => tally.on_disk += elapsed
-      :asleep => tally.asleep += elapsed
+      :asleep | :parent => tally.asleep += elapsed
       :writing | :reading | :polling | :unknown => {}
     }
 
@@ -86,6 +83,17 @@ pub fn Span.record(edit self, snapshot: Snapshot, elapsed: Micros) {
       tally.starved += elapsed
     }
   }
+}
+
+// Call this once the span's time has been recorded.
+pub fn Span.add_cpu(edit self, stage: Size, cpu: Micros) {
+  @stages[stage].cpu += cpu
+  @stages[stage].blamed_cpu += @share(cpu, :stage(stage))
+}
+
+// Returns the part of an amount that falls in a party's time, if it's spread evenly over the span.
+pub fn Span.share(self, amount: Int, party: Party) -> Int {
+  if @length == 0 { 0 } else { Int(i128(amount) * @blame_on(party) / @length) }
 }
 
 // Lengthens the span by the one that follows it.
@@ -104,9 +112,11 @@ fn StageTally.add(edit self, other: StageTally) {
   @starved += other.starved
   @backed_up += other.backed_up
   @cpu += other.cpu
+  @blamed_cpu += other.blamed_cpu
   @running += other.running
   @on_disk += other.on_disk
   @asleep += other.asleep
+  @threaded += other.threaded
 }
 
 fn JointTally.add(edit self, other: JointTally) {

@@ -5,7 +5,7 @@ import system
 import tasks
 import unix
 import ./outcome { Status }
-import ./posture { Posture, Streams }
+import ./posture { Sighting, Streams }
 import ./procfs
 import ./span { Micros }
 
@@ -15,9 +15,9 @@ pub data Connection { stdio: exec.Stdio, stream: procfs.StreamId? }
 pub type Stage {
   child: exec.Child,
   streams: Streams,
-  pub readonly posture: Posture = :unknown,  // at the last sample
-  pub readonly status: Status? = none,       // none while it runs
-  cpu: Micros = 0,                           // the most that it has been seen to have used
+  pub readonly sighting: Sighting = Sighting {},  // at the last sample
+  pub readonly status: Status? = none,            // none while it runs
+  cpu: Micros = 0,                                // the most that it has been seen to have used
   counted_cpu: Micros = 0,
 }
 
@@ -82,7 +82,7 @@ pub fn Stage.sample(edit self) {
   if not @is_running() { return }
   tree = procfs.tree(Exec.pid(@child))
   @cpu = max(@cpu, tree.cpu())
-  @posture = posture.observe(tree, @streams)
+  @sighting = posture.observe(tree, @streams)
 }
 
 // Returns the processor time that the stage has used since the last call.

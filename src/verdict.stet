@@ -21,7 +21,7 @@ pub fn judge(spans: [Span]) -> Verdict? {
   decide(leader, parties.map(party => Rival {
     party,
     blamed: whole.blame_on(party),
-    busy: while_blamed(spans, leader.party, span => span.busy(party)),
+    busy: time_at_work(spans, whole, leader, party),
   }))
 }
 
@@ -65,14 +65,31 @@ pub fn Rival.shares_blame(self, leader: Suspect) -> Bool { 3 * @blamed >= 2 * le
 // by a hair. What gives that away is that the other one hardly waits.
 fn Rival.is_as_busy(self, leader: Suspect) -> Bool { 100 * @busy >= 85 * leader.blamed }
 
-// Adds up a measure over the time for which `party` was blamed. Where a span's blame is shared, the
-// measure is taken to be spread evenly over it.
-pub fn while_blamed(spans: [Span], party: Party, measure: fn(Span) -> Int) -> Int {
-  var sum = 0
-  for span in spans {
-    if span.length == 0 { continue }
-    sum += Int(i128(measure(span)) * span.blame_on(party) / span.length)
+// Returns how much of the leader's time a party spent at work. Samples alone would put that too
+// low, since a fast stage runs dry while we pause to take one, and a threaded stage may keep one
+// thread waiting for input while the rest work flat out. So its processor time counts too.
+fn time_at_work(spans: [Span], whole: Span, leader: Suspect, party: Party) -> Micros {
+  match party {
+    :stage(index) => {
+      sampled = while_blamed(spans, leader.party, span => span.stages[index].busy())
+      cpu = while_blamed(spans, leader.party, span => span.stages[index].cpu)
+      processors = top_speed(whole, index) else return sampled
+      max(sampled, (F64(cpu) / processors).to_int_clamped(0, leader.blamed))
+    }
   }
+}
 
-  sum
+// Returns how many processors the stage uses when it works flat out, if that's known. A threaded
+// stage only shows it while it's holding things up, by computing.
+fn top_speed(whole: Span, stage: Size) -> F64? {
+  tally = whole.stages[stage]
+  if 10 * tally.threaded <= tally.alive { return 1.0 }
+  blamed = whole.blame_on(:stage(stage))
+  if 10 * blamed < whole.length or 2 * tally.blamed_cpu < blamed { return none }
+  F64(tally.blamed_cpu) / F64(blamed)
+}
+
+// Adds up a measure over the time for which `party` was blamed.
+pub fn while_blamed(spans: [Span], party: Party, measure: fn(Span) -> Int) -> Int {
+  spans.sum(span => span.share(measure(span), party))
 }

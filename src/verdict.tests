@@ -21,6 +21,30 @@ test "being busy at some other time doesn't make a rival" {
   expect named(sampled_run_of([(50, "<<", "Rrr"), (100, "x<", "?Rr")])) == [:stage(1)]
 }
 
+test "a stage that keeps its one thread on a processor is a rival, whatever the samples say" {
+  var spans = sampled_run_of([(20, "<", "Rr")])
+  for edit span in spans { span.add_cpu(1, 45_000) }
+  expect named(spans) == [:stage(0), :stage(1)]
+}
+
+// The second stage is threaded, and uses three processors while it's blamed.
+fn threaded_run(spans_blamed: Int, cpu_otherwise: Int) -> List<Span> {
+  var spans = sampled_run_of([(80, "<", "Rr"), (spans_blamed, ">", "wR")])
+  for index, edit span in spans {
+    span.stages[1].threaded = span.length
+    span.add_cpu(1, if index < 80 { cpu_otherwise } else { 150_000 })
+  }
+
+  spans
+}
+
+test "a threaded stage is measured against its own top speed" {
+  expect named(threaded_run(20, cpu_otherwise: 145_000)) == [:stage(0), :stage(1)]
+  expect named(threaded_run(20, cpu_otherwise: 60_000)) == [:stage(0)]
+  expect named([span.total(threaded_run(20, cpu_otherwise: 60_000))]) == [:stage(0)]
+  expect named(threaded_run(0, cpu_otherwise: 145_000)) == [:stage(0)]
+}
+
 test "a measure is only counted while the party is blamed" {
   spans = run_of([(10, "><"), (30, ">>")])
   expect while_blamed(spans, :stage(1), span => span.stages[0].backed_up) == 500_000
