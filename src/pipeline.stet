@@ -6,6 +6,7 @@ import sockets
 import system
 import tasks
 import unix
+import ./hindsight
 import ./joint { Joint }
 import ./outcome { Outcome }
 import ./procfs { StreamId }
@@ -39,7 +40,7 @@ pub fn run(shell: Setting, commands: [Text]) -> Run {
   if interruption is some(signal) { pipeline.stop(signal) }
 
   Run {
-    spans: pipeline.recorder.spans(),
+    spans: hindsight.revise(pipeline.recorder.spans()),
     suspended: pipeline.recorder.suspended,
     outcomes: List.filled_by(commands.size, index => pipeline.outcome(index)),
     has_leftovers: pipeline.joints.any(joint => joint.state is :handed_over),

@@ -85,6 +85,14 @@ pub fn Span.record(edit self, snapshot: Snapshot, elapsed: Micros) {
   }
 }
 
+pub fn Span.move_blame(edit self, from: Party, to: Party, time: Micros) {
+  require 0 <= time <= @blame_on(from)
+
+  if time == 0 { return }
+  @blame.get_or_insert(from, 0) -= time
+  @blame.get_or_insert(to, 0) += time
+}
+
 // Call this once the span's time has been recorded.
 pub fn Span.add_cpu(edit self, stage: Size, cpu: Micros) {
   @stages[stage].cpu += cpu

@@ -44,3 +44,12 @@ expect_report '^Close call'
 # A stage that burns a processor while it's backed up is still innocent.
 profile 0 "(while :; do :; done) & $source; kill \$!" './throttle 0.03'
 expect_report '^Bottleneck: stage 2 '
+
+# Too little data flows to fill a pipe. The reader is the cause only if it falls behind.
+lines() { echo "for i in \$(seq $1); do echo \$i; sleep $2; done"; }
+per_line() { echo "while read line; do sleep $1; echo \$line; done"; }
+profile 0 "$(lines 15 0.1)" "$(per_line 0.2)" cat
+expect_report '^Bottleneck: stage 2 .* (8.|9.|100)% of'
+
+profile 0 "$(lines 6 0.5)" "$(per_line 0.25)" cat
+expect_report '^Bottleneck: stage 1 .* (8.|9.|100)% of'

@@ -1,0 +1,34 @@
+// Corrects the blame where the waits at the joints are known to mislead. It only ever moves blame
+// from one party to another.
+import ./span { Span }
+
+// The most that passes through a joint in a microsecond while a backlog can hide in its pipe, as a
+// number of bytes. At higher rates a backlog fills the pipe at once, and the relay sees it.
+const trickle_rate = 2
+
+pub fn revise(take spans: List<Span>) -> List<Span> {
+  stage_count = spans[0].stages.size
+  for stage in 1..stage_count { blame_hidden_backlog(edit spans, stage) }
+  spans
+}
+
+// A pipe takes 64 kB before it's full, so if little data flows, a slow stage looks starved while
+// work piles up in front of it. It was the real cause for as long as it had been working without a
+// break when its backlog came to light. A stage that caught up again had cost the run nothing.
+fn blame_hidden_backlog(edit spans: [Span], stage: Size) {
+  var is_behind = false
+  for edit span in reverse spans {
+    if span.length == 0 { continue }
+    input = span.joints[stage - 1]
+    has_no_break = 100 * span.stages[stage].busy() >= 95 * span.length
+    has_backlog = 100 * input.awaiting_data <= 5 * span.length
+    is_trickle = input.bytes <= trickle_rate * span.length
+    is_behind = has_no_break and (has_backlog or (is_behind and is_trickle))
+    if not is_behind { continue }
+
+    span.stages[stage].starved = 0
+    for earlier in 0..stage {
+      span.move_blame(:stage(earlier), :stage(stage), span.blame_on(:stage(earlier)))
+    }
+  }
+}
