@@ -6,6 +6,8 @@ import ./words { percent }
 pub fn party_name(commands: [Text], party: Party) -> Text {
   match party {
     :stage(index) => "stage {index + 1} ({words.program_name(commands[index])})"
+    :input => "the pipeline's input"
+    :output => "the reader of the pipeline's output"
   }
 }
 
@@ -58,6 +60,8 @@ fn victims(commands: [Text], spans: [Span], leader: Suspect) -> List<Text> {
     if leader.party == :stage(index) { continue }
     is_upstream = match leader.party {
       :stage(position) => index < position
+      :input => false
+      :output => true
     }
 
     waited = while_blamed(spans, leader.party, span => {

@@ -9,6 +9,7 @@ const trickle_rate = 2
 pub fn revise(take spans: List<Span>) -> List<Span> {
   stage_count = spans[0].stages.size
   for stage in 1..stage_count { blame_hidden_backlog(edit spans, stage) }
+  for edit span in spans { blame_ends(edit span) }
   spans
 }
 
@@ -20,7 +21,9 @@ fn blame_hidden_backlog(edit spans: [Span], stage: Size) {
   for edit span in reverse spans {
     if span.length == 0 { continue }
     input = span.joints[stage - 1]
-    has_no_break = 100 * span.stages[stage].busy() >= 95 * span.length
+    is_last = stage == span.joints.size
+    occupied = span.stages[stage].busy() + (if is_last { span.output_full } else { 0 })
+    has_no_break = 100 * occupied >= 95 * span.length
     has_backlog = 100 * input.awaiting_data <= 5 * span.length
     is_trickle = input.bytes <= trickle_rate * span.length
     is_behind = has_no_break and (has_backlog or (is_behind and is_trickle))
@@ -31,4 +34,16 @@ fn blame_hidden_backlog(edit spans: [Span], stage: Size) {
       span.move_blame(:stage(earlier), :stage(stage), span.blame_on(:stage(earlier)))
     }
   }
+}
+
+// No joint shows that the first stage is starved, or that the last is backed up.
+fn blame_ends(edit span: Span) {
+  last = span.joints.size
+  backed_up = min(span.output_full, span.blame_on(:stage(last)))
+  span.move_blame(:stage(last), :output, backed_up)
+  span.stages[last].backed_up += backed_up
+
+  starved = min(span.input_dry, span.blame_on(:stage(0)))
+  span.move_blame(:stage(0), :input, starved)
+  span.stages[0].starved += starved
 }

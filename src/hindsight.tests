@@ -38,3 +38,15 @@ test "without samples, nothing is revised" {
   spans = run_of([(60, "<<"), (40, "x<")])
   expect revise(spans) == spans
 }
+
+test "the first stage is innocent while it waits for our own input" {
+  var spans = run_of([(10, "<"), (10, ">")])
+  for edit span in spans { span.input_dry = span.length }
+  expect blame_on(:input, spans) == 10 and blame_on(:stage(1), spans) == 10
+}
+
+test "the last stage is innocent while it waits for our own reader, even at a trickle" {
+  var spans = sampled_run_of([(10, "<", "Sw"), (10, ">", "ww")])
+  for edit span in spans { span.output_full = span.length }
+  expect blame_on(:output, spans) == 20
+}

@@ -6,9 +6,11 @@ import sockets
 import system
 import tasks
 import unix
+import ./ends { Ends }
 import ./hindsight
 import ./joint { Joint }
 import ./outcome { Outcome }
+import ./posture { Posture }
 import ./procfs { StreamId }
 import ./recorder { Recorder }
 import ./span { Snapshot, Span }
@@ -27,7 +29,13 @@ pub data Run {
 }
 
 // `joints[i]` is between `stages[i]` and `stages[i + 1]`.
-type Pipeline { stages: List<Stage> = [], joints: List<Joint> = [], recorder: Recorder }
+type Pipeline {
+  stages: List<Stage> = [],
+  joints: List<Joint> = [],
+  recorder: Recorder,
+  ends: Ends = Ends {},
+  some_pipe: StreamId?,
+}
 
 // What the loop has to look into after a wait, besides pumping the joints.
 type Event = stage_changed(Size) | reader_changed(Size)
@@ -119,7 +127,13 @@ fn Pipeline.start(shell: Setting, commands: [Text]) -> Pipeline {
   }
 
   outputs.push(own_stream(1))
-  var pipeline = Pipeline { joints, recorder: Recorder(commands.size, Clock.monotonic()) }
+  (_, _, some_pipe) = new_pipe()
+  var pipeline = Pipeline {
+    joints,
+    some_pipe,
+    recorder: Recorder(commands.size, Clock.monotonic()),
+  }
+
   for index, command in commands {
     pipeline.stages.push(Stage.start(shell, command, inputs[index], outputs[index]))
   }
@@ -180,6 +194,7 @@ fn Pipeline.snapshot(self) -> Snapshot {
     is_running: @stages.map(stage => stage.is_running()),
     sightings: @stages.map(stage => stage.sighting),
     flows: @joints.map(joint => joint.flow()),
+    ends: @ends,
   }
 }
 
@@ -193,7 +208,25 @@ fn Pipeline.sample(edit self) {
     span.add_cpu(index, stage.count_cpu())
   }
 
+  @ends.sample(first: @posture(0), last: @posture(@joints.size))
   @recorder.cut(sampling_cost: own_cpu() - cpu_before)
+}
+
+// Returns the posture of a stage at its last sample, with polling resolved where it can be.
+fn Pipeline.posture(self, stage: Size) -> Posture {
+  posture = @stages[stage].sighting.posture
+  if posture is not :polling { return posture }
+  may_lack_input = match @joints.get(stage - 1) {
+    some(joint) => joint.flow() is :awaiting_data
+    none => ends.is_polled_pipe(Process.pid(), 0, @some_pipe)
+  }
+
+  may_lack_room = match @joints.get(stage) {
+    some(joint) => joint.flow() is :awaiting_room
+    none => ends.is_polled_pipe(Process.pid(), 1, @some_pipe)
+  }
+
+  ends.resolve_polling(may_lack_input, may_lack_room)
 }
 
 fn Pipeline.outcome(self, index: Size) -> Outcome {

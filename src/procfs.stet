@@ -9,6 +9,7 @@ const micros_per_tick = 10_000
 // Flags of open(2).
 const access_mode = 3
 const write_only = 1
+const nonblocking = 0x800
 
 // `cpu` includes the children that the process has waited for.
 pub data Stat { state: u8, cpu: Micros, thread_count: Int, start_time: Int }
@@ -22,6 +23,8 @@ pub data Tree { processes: List<Process> = [], is_complete: Bool = true }
 pub data StreamId { mount: Int, inode: Int }
 
 pub data Descriptor { stream: StreamId, flags: Int }
+
+pub fn Descriptor.is_nonblocking(self) -> Bool { (@flags & nonblocking) != 0 }
 
 // Returns a process and its descendants. A parent is read before its children, so the time of a
 // child that ends meanwhile may be missed, but is never counted twice.

@@ -59,6 +59,11 @@ fn stage_table(commands: [Text], whole: Span) -> Text {
     ])
   }
 
+  for party in whole.parties() {
+    if party is :stage(_) or 200 * whole.blame_on(party) <= whole.length { continue }
+    rows.push([explain.party_name(commands, party), percent(whole.blame_on(party), whole.length)])
+  }
+
   table_of_numbers(rows)
 }
 

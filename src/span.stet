@@ -1,11 +1,15 @@
 // What was measured over a stretch of time. Two stretches add up to a longer one.
 import ./blame { Flow }
+import ./ends { Ends }
 import ./posture { Sighting }
 
 pub type Micros = Int
 
 // Something that can hold up the pipeline.
-pub type Party = stage(Size)
+pub type Party =
+  | stage(Size)
+  | input   // whatever feeds the first stage
+  | output  // whatever reads the last
 
 pub data StageTally {
   alive: Micros = 0,
@@ -24,7 +28,12 @@ pub data StageTally {
 pub data JointTally { bytes: Int = 0, awaiting_data: Micros = 0, awaiting_room: Micros = 0 }
 
 // The state of the pipeline between two passes of the relay.
-pub data Snapshot { is_running: List<Bool>, sightings: List<Sighting>, flows: List<Flow> }
+pub data Snapshot {
+  is_running: List<Bool>,
+  sightings: List<Sighting>,
+  flows: List<Flow>,
+  ends: Ends = Ends {},
+}
 
 // Each microsecond of `length` is blamed on exactly one party.
 pub data Span {
@@ -33,6 +42,8 @@ pub data Span {
   blame: Map<Party, Micros> = Map(),
   stages: List<StageTally>,
   joints: List<JointTally>,
+  input_dry: Micros = 0,
+  output_full: Micros = 0,
 }
 
 pub fn Span.new(start: Micros, stage_count: Size) -> Span {
@@ -48,13 +59,16 @@ pub fn Span.end(self) -> Micros { @start + @length }
 pub fn Span.blame_on(self, party: Party) -> Micros { @blame.get(party) else 0 }
 
 pub fn Span.parties(self) -> List<Party> {
-  List<Party>.filled_by(@stages.size, index => :stage(index))
+  List<Party>.filled_by(@stages.size, index => :stage(index)) + [:input, :output]
 }
 
 // Lengthens the span by a time for which the pipeline was in one state.
 pub fn Span.record(edit self, snapshot: Snapshot, elapsed: Micros) {
   @length += elapsed
   @blame.get_or_insert(:stage(blame.culprit(snapshot.is_running, snapshot.flows)), 0) += elapsed
+
+  if snapshot.ends.is_input_dry() { @input_dry += elapsed }
+  if snapshot.ends.is_output_full() { @output_full += elapsed }
 
   for index, flow in snapshot.flows {
     match flow {
@@ -107,6 +121,8 @@ pub fn Span.share(self, amount: Int, party: Party) -> Int {
 // Lengthens the span by the one that follows it.
 pub fn Span.absorb(edit self, next: Span) {
   @length += next.length
+  @input_dry += next.input_dry
+  @output_full += next.output_full
   for party, time in next.blame { @blame.get_or_insert(party, 0) += time }
   for index, tally in next.stages { @stages[index].add(tally) }
   for index, tally in next.joints { @joints[index].add(tally) }

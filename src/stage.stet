@@ -79,7 +79,11 @@ pub fn Stage.signal(self, signal: unix.SignalKind) {
 
 // Looks at the stage's processes in /proc.
 pub fn Stage.sample(edit self) {
-  if not @is_running() { return }
+  if not @is_running() {
+    @sighting = Sighting {}
+    return
+  }
+
   tree = procfs.tree(Exec.pid(@child))
   @cpu = max(@cpu, tree.cpu())
   @sighting = posture.observe(tree, @streams)

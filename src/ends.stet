@@ -1,0 +1,47 @@
+// Whether the pipeline is waiting for its own input or output. Those aren't relayed, so the only
+// evidence is the posture of the first and last stages.
+import ./posture { Posture }
+import ./procfs { StreamId }
+
+// A stage that's the bottleneck never waits at all. So one that's seen waiting is being held up,
+// even if the next few samples catch it at work on what it was given.
+const samples_remembered = 5
+
+// Each counts the samples for which that end is still held responsible.
+pub data Ends { input: Size = 0, output: Size = 0 }
+
+pub fn Ends.sample(edit self, first: Posture, last: Posture) {
+  @input = if first is :reading { samples_remembered } else { max(@input - 1, 0) }
+  @output = if last is :writing { samples_remembered } else { max(@output - 1, 0) }
+}
+
+pub fn Ends.is_input_dry(self) -> Bool { @input > 0 }
+
+pub fn Ends.is_output_full(self) -> Bool { @output > 0 }
+
+// /proc doesn't say what a program such as xz is polling for. But it's plain enough if only one of
+// the stage's streams could be keeping it.
+pub table resolve_polling(may_lack_input: Bool, may_lack_room: Bool) -> Posture {
+  true  | false => :reading
+  false | true  => :writing
+  _     | _     => :polling
+}
+
+// Whether a stage has set one of our own streams up for polling. It shares our open file, so we see
+// the flag that it sets. `some_pipe` is any pipe, since they all have the same mount.
+pub fn is_polled_pipe(pid: Int, descriptor: Int, some_pipe: StreamId?) -> Bool {
+  procfs.descriptor(pid, descriptor) is some(open)
+    and open.is_nonblocking()
+    and open.stream.mount == some_pipe?.mount
+}
+
+test "an end is held responsible for a few samples after it's seen to be" {
+  var ends = Ends {}
+  ends.sample(first: :reading, last: :reading)
+  for _ in 0..samples_remembered {
+    expect ends.is_input_dry() and not ends.is_output_full()
+    ends.sample(first: :writing, last: :running)
+  }
+
+  expect not ends.is_input_dry()
+}

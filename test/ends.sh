@@ -1,0 +1,37 @@
+#!/bin/bash
+# No stage is blamed for what's slow outside the pipeline.
+set -eu
+. "$(dirname "$0")/helpers"
+
+if ! grep -q '^ino:' /proc/self/fdinfo/0; then
+  echo "this kernel's /proc doesn't identify pipes" > "$SKIP_FILE"
+  exit 0
+fi
+
+slow_writer() { for _ in $(seq 20); do sleep 0.1; head -c 1000 /dev/urandom; done; }
+slow_reader() { sleep 2; cat > /dev/null; }
+
+# This one polls its streams, as xz does, where cat blocks on them.
+cat > poller <<'END'
+import os, select
+os.set_blocking(0, False)
+os.set_blocking(1, False)
+while select.select([0], [], []) and (data := os.read(0, 4096)):
+    select.select([], [1], [])
+    os.write(1, data)
+END
+python=$(python3 -c 'import sys; print(sys.executable)')
+
+for copier in cat "$python -S poller"; do
+  slow_writer | profile 0 "$copier" cat
+  expect_report "^Bottleneck: the pipeline's input"
+  expect_report 'Starved by it: stage 1 .*, stage 2 '
+
+  "$PROGRAM" 'head -c 1000000 /dev/zero' "$copier" 2> report | slow_reader
+  expect_report "^Bottleneck: the reader of the pipeline's output"
+  expect_report 'Backed up behind it: stage 1 .*, stage 2 '
+done
+
+# A first stage that waits on a pipe of its own is to blame, though our input is quiet too.
+sleep 1.2 | profile 0 'sleep 1 | cat' cat
+expect_report '^Bottleneck: stage 1 '
