@@ -8,6 +8,7 @@ pub fn party_name(commands: [Text], party: Party) -> Text {
     :stage(index) => "stage {index + 1} ({words.program_name(commands[index])})"
     :input => "the pipeline's input"
     :output => "the reader of the pipeline's output"
+    :relay => "this profiler's own copying"
   }
 }
 
@@ -33,7 +34,8 @@ pub fn sentences(commands: [Text], spans: [Span]) -> List<Text> {
     )
   }
 
-  lines + victims(commands, spans, leader)
+  // The joints say nothing about who waits for the relay, since it isn't keeping up with them.
+  if leader.party is :relay { lines } else { lines + victims(commands, spans, leader) }
 }
 
 // Says what the stage was doing while it held things up.
@@ -60,7 +62,7 @@ fn victims(commands: [Text], spans: [Span], leader: Suspect) -> List<Text> {
     if leader.party == :stage(index) { continue }
     is_upstream = match leader.party {
       :stage(position) => index < position
-      :input => false
+      :input | :relay => false
       :output => true
     }
 

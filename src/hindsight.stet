@@ -9,7 +9,11 @@ const trickle_rate = 2
 pub fn revise(take spans: List<Span>) -> List<Span> {
   stage_count = spans[0].stages.size
   for stage in 1..stage_count { blame_hidden_backlog(edit spans, stage) }
-  for edit span in spans { blame_ends(edit span) }
+  for edit span in spans {
+    blame_relay(edit span)
+    blame_ends(edit span)
+  }
+
   spans
 }
 
@@ -33,6 +37,14 @@ fn blame_hidden_backlog(edit spans: [Span], stage: Size) {
     for earlier in 0..stage {
       span.move_blame(:stage(earlier), :stage(stage), span.blame_on(:stage(earlier)))
     }
+  }
+}
+
+// When the stages are faster than we can copy, they're all waiting for us, whatever the joints say.
+fn blame_relay(edit span: Span) {
+  if 100 * span.copying < 80 * span.length { return }
+  for stage in 0..span.stages.size {
+    span.move_blame(:stage(stage), :relay, span.blame_on(:stage(stage)))
   }
 }
 

@@ -50,3 +50,12 @@ test "the last stage is innocent while it waits for our own reader, even at a tr
   for edit span in spans { span.output_full = span.length }
   expect blame_on(:output, spans) == 20
 }
+
+test "no stage is blamed while the relay itself can't keep up" {
+  var spans = run_of([(30, "<<")])
+  for index, edit span in spans {
+    span.copying = if index < 10 { 45_000 } else { 30_000 }
+  }
+
+  expect blame_on(:relay, spans) == 10 and blame_on(:stage(0), spans) == 20
+}

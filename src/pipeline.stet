@@ -61,9 +61,11 @@ fn Pipeline.relay(edit self, limit: Duration) {
   started = Clock.monotonic()
   while not @is_over() and not tasks.is_canceled() {
     snapshot = @snapshot()
-    @advance(@wait(@recorder.time_to_wait()))
+    events = @wait(@recorder.time_to_wait())
+    woke = Clock.monotonic()
+    @advance(events)
     now = Clock.monotonic()
-    @recorder.record(snapshot, now)
+    @recorder.record(snapshot, now, copying: now - woke)
     if @recorder.is_cut_due() or @is_over() { @sample() }
     if now - started >= limit { return }
   }

@@ -28,14 +28,15 @@ pub fn Recorder.new(stage_count: Size, now: MonotonicTime) -> Recorder {
   }
 }
 
-// Counts the time since the last call as spent in this state.
-pub fn Recorder.record(edit self, snapshot: Snapshot, now: MonotonicTime) {
+// Counts the time since the last call as spent in this state. The relay was at work for `copying`.
+pub fn Recorder.record(edit self, snapshot: Snapshot, now: MonotonicTime, copying: Duration) {
   elapsed = now - @last_pass
   @last_pass = now
   if elapsed > longest_pass {
     @suspended += elapsed
   } else {
     @current.record(snapshot, elapsed.micros())
+    @current.copying += copying.micros()
   }
 }
 
@@ -59,6 +60,6 @@ test "time for which we were suspended is left out" {
   snapshot = Snapshot { is_running: [true], sightings: [posture.Sighting {}], flows: [] }
   start = Clock.monotonic()
   var recorder = Recorder(1, start)
-  for time in [10ms, 1h, 1h + 5ms] { recorder.record(snapshot, start + time) }
+  for time in [10ms, 1h, 1h + 5ms] { recorder.record(snapshot, start + time, copying: 0s) }
   expect recorder.current.length == 15_000 and recorder.suspended == 1h - 10ms
 }

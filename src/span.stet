@@ -10,6 +10,7 @@ pub type Party =
   | stage(Size)
   | input   // whatever feeds the first stage
   | output  // whatever reads the last
+  | relay   // this program
 
 pub data StageTally {
   alive: Micros = 0,
@@ -44,6 +45,7 @@ pub data Span {
   joints: List<JointTally>,
   input_dry: Micros = 0,
   output_full: Micros = 0,
+  copying: Micros = 0,  // the time that the relay spent moving bytes, and not waiting
 }
 
 pub fn Span.new(start: Micros, stage_count: Size) -> Span {
@@ -59,7 +61,7 @@ pub fn Span.end(self) -> Micros { @start + @length }
 pub fn Span.blame_on(self, party: Party) -> Micros { @blame.get(party) else 0 }
 
 pub fn Span.parties(self) -> List<Party> {
-  List<Party>.filled_by(@stages.size, index => :stage(index)) + [:input, :output]
+  List<Party>.filled_by(@stages.size, index => :stage(index)) + [:input, :output, :relay]
 }
 
 // Lengthens the span by a time for which the pipeline was in one state.
@@ -123,6 +125,7 @@ pub fn Span.absorb(edit self, next: Span) {
   @length += next.length
   @input_dry += next.input_dry
   @output_full += next.output_full
+  @copying += next.copying
   for party, time in next.blame { @blame.get_or_insert(party, 0) += time }
   for index, tally in next.stages { @stages[index].add(tally) }
   for index, tally in next.joints { @joints[index].add(tally) }

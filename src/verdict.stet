@@ -76,6 +76,7 @@ fn time_at_work(spans: [Span], whole: Span, leader: Suspect, party: Party) -> Mi
       processors = top_speed(whole, index) else return sampled
       max(sampled, (F64(cpu) / processors).to_int_clamped(0, leader.blamed))
     }
+    :relay => while_blamed(spans, leader.party, span => span.copying)
     :input | :output => 0  // We can't see what they do.
   }
 }

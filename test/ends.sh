@@ -35,3 +35,7 @@ done
 # A first stage that waits on a pipe of its own is to blame, though our input is quiet too.
 sleep 1.2 | profile 0 'sleep 1 | cat' cat
 expect_report '^Bottleneck: stage 1 '
+
+# Nor is any blamed for our own limits. We copy at every joint, and each stage only does so once.
+profile 0 'head -c 1000000000 /dev/zero' cat cat cat cat cat cat cat
+expect_report "profiler's own copying"
