@@ -1,6 +1,7 @@
 // Builds runs for tests, a span at a time.
 import ./blame { Flow }
 import ./posture { Posture, Sighting }
+import ./progress { Step }
 import ./span { Snapshot, Span }
 
 pub const span_length = 50_000
@@ -50,5 +51,20 @@ pub fn run_of(states: [(Int, Str)]) -> List<Span> {
 pub fn sampled_run_of(states: [(Int, Str, Str)]) -> List<Span> {
   var spans = List<Span>()
   for (count, flows, postures) in states { add_spans(edit spans, count, flows, postures) }
+  spans
+}
+
+// Returns a run of three stages with a sort in the middle, given the flows as it reads and writes.
+pub fn sort_run(reading: Str, writing: Str) -> List<Span> {
+  var spans = run_of([(40, reading), (20, "x<"), (40, writing)])
+  for index, edit span in spans {
+    span.step = Step {
+      stage: if index < 40 { 0 } else { 1 },
+      is_writing: index < 40 or index >= 60,
+    }
+
+    if span.step.is_writing { span.joints[span.step.stage].bytes = 1_000_000 }
+  }
+
   spans
 }

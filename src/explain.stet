@@ -1,4 +1,5 @@
 // Puts a verdict into sentences.
+import ./phases { Phase }
 import ./span { Party, Span }
 import ./verdict { Suspect, while_blamed }
 import ./words { percent }
@@ -10,6 +11,29 @@ pub fn party_name(commands: [Text], party: Party) -> Text {
     :output => "the reader of the pipeline's output"
     :relay => "this profiler's own copying"
   }
+}
+
+// Says what the pipeline was doing in a phase.
+pub fn activity(commands: [Text], phase: Phase) -> Text {
+  if phase.gatherer() is some(stage) {
+    return "{party_name(commands, :stage(stage))} is reading, and writes nothing"
+  }
+
+  stage = phase.step.stage
+  name = party_name(commands, :stage(stage))
+  whole = span.total(phase.spans)
+  if 2 * whole.stages[stage].alive < whole.length { return "{name} has ended" }
+  if stage == 0 {
+    return if phase.step.is_writing or commands.size == 1 {
+      "data is flowing"
+    } else {
+      "{name} hasn't written yet"
+    }
+  }
+
+  if phase.step.is_writing { return "{name} has all its input, and is writing" }
+  if stage == commands.size - 1 { return "{name} has all its input, and is finishing" }
+  "{name} has all its input, and isn't writing yet"
 }
 
 // Returns a headline about the spans, and then its supporting sentences.

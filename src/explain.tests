@@ -1,4 +1,4 @@
-import ./examples { run_of, sampled_run_of }
+import ./examples { run_of, sampled_run_of, sort_run }
 
 const commands: List<Text> = ["zcat reads.gz", "awk -f filter", "gzip"]
 
@@ -31,3 +31,10 @@ expect cause_of("wRr", 190_000) == "It was computing, at 380% CPU."
 expect cause_of("wRr", 20_000) == "It was competing for a processor, and got 40% CPU."
 expect cause_of("wDr", 5_000) == "It was mostly waiting for a disk, at 10% CPU."
 expect cause_of("wSr", 0) == "It was mostly asleep, at 0% CPU."
+
+expect phases.divide(sort_run("<<", "x>")).map(phase => activity(["zcat", "sort", "gzip"], phase))
+  == [
+    "stage 2 (sort) is reading, and writes nothing",
+    "stage 2 (sort) has all its input, and isn't writing yet",
+    "stage 2 (sort) has all its input, and is writing",
+  ]

@@ -1,5 +1,6 @@
 import ./blame { Flow }
 import ./posture { Sighting }
+import ./progress { Step }
 import ./span { Snapshot }
 
 data Pass { is_running: [Bool; 3], sightings: [Sighting; 3], flows: [Flow; 2], elapsed: u16 }
@@ -33,4 +34,14 @@ test "a whole afternoon is kept in a bounded number of even spans" {
   }
 
   expect history.spans.all(kept => kept.length <= 2 * 200_000_000)
+}
+
+test "however long the run, a short step keeps its own span" {
+  var history = History.new(detail: 10)
+  for index in 0..1000 {
+    step = Step { stage: if index < 500 { 0 } else { 1 }, is_writing: index != 500 }
+    history.push(Span { ..Span(index * 1000, 2), length: 1000, step })
+  }
+
+  expect history.spans.filter(kept => not kept.step.is_writing).map(kept => kept.length) == [1000]
 }

@@ -22,7 +22,8 @@ pub type Joint {
   chunk: List<u8> = [],
   sent: Size = 0,
   pub readonly state: State = :open,
-  uncounted_bytes: Int = 0,
+  pub readonly bytes_passed: Int = 0,
+  bytes_counted: Int = 0,
   received: ProofOnly<List<u8>> = proof_only([]),
   delivered: ProofOnly<List<u8>> = proof_only([]),
 }
@@ -42,7 +43,9 @@ pub fn Joint.flow(self) -> Flow {
 }
 
 // Returns how many bytes have been passed on since the last call.
-pub fn Joint.count_bytes(edit self) -> Int { replace(edit @uncounted_bytes, 0) }
+pub fn Joint.count_bytes(edit self) -> Int {
+  @bytes_passed - replace(edit @bytes_counted, @bytes_passed)
+}
 
 // Returns what has to happen before `pump` can do more.
 pub fn Joint.awaited(self) -> exec.Awaited? {
@@ -123,7 +126,7 @@ fn Joint.send(edit self) {
     :sent(count) => {
       @delivered = proof_only(@delivered + @chunk[@sent..@sent + count])
       @sent += count
-      @uncounted_bytes += count
+      @bytes_passed += count
     }
     :closed => @close(:abandoned)
     :secured => panic("a pipe doesn't use TLS")

@@ -12,6 +12,7 @@ import ./joint { Joint }
 import ./outcome { Outcome }
 import ./posture { Posture }
 import ./procfs { StreamId }
+import ./progress { Progress }
 import ./recorder { Recorder }
 import ./span { Snapshot, Span }
 import ./stage { Connection, Stage }
@@ -34,6 +35,7 @@ type Pipeline {
   joints: List<Joint> = [],
   recorder: Recorder,
   ends: Ends = Ends {},
+  progress: Progress = Progress {},
   some_pipe: StreamId?,
 }
 
@@ -66,7 +68,7 @@ fn Pipeline.relay(edit self, limit: Duration) {
     @advance(events)
     now = Clock.monotonic()
     @recorder.record(snapshot, now, copying: now - woke)
-    if @recorder.is_cut_due() or @is_over() { @sample() }
+    if @recorder.is_cut_due(@progress.step) or @is_over() { @sample() }
     if now - started >= limit { return }
   }
 }
@@ -189,6 +191,9 @@ fn Pipeline.advance(edit self, events: [Event]) {
   if not @has_running_stage() {
     for edit joint in @joints { joint.hand_over() }
   }
+
+  fed = (@joints.find_last_where(joint => joint.state is :finished) else -1) + 1
+  @progress.update(stage: fed, written: @joints.get(fed)?.bytes_passed else 0)
 }
 
 fn Pipeline.snapshot(self) -> Snapshot {
@@ -211,7 +216,7 @@ fn Pipeline.sample(edit self) {
   }
 
   @ends.sample(first: @posture(0), last: @posture(@joints.size))
-  @recorder.cut(sampling_cost: own_cpu() - cpu_before)
+  @recorder.cut(@progress.step, sampling_cost: own_cpu() - cpu_before)
 }
 
 // Returns the posture of a stage at its last sample, with polling resolved where it can be.

@@ -1,6 +1,7 @@
 // Times the passes of the relay, and cuts the run into spans.
 import ./history { History }
 import ./posture
+import ./progress { Step }
 import ./span { Snapshot, Span }
 
 // The loop never waits for longer than this.
@@ -40,13 +41,15 @@ pub fn Recorder.record(edit self, snapshot: Snapshot, now: MonotonicTime, copyin
   }
 }
 
-pub fn Recorder.is_cut_due(self) -> Bool { @last_pass >= @next_cut }
+pub fn Recorder.is_cut_due(self, step: Step) -> Bool {
+  @last_pass >= @next_cut or step != @current.step
+}
 
 pub fn Recorder.time_to_wait(self) -> Duration { min(@next_cut - @last_pass, longest_wait) }
 
-// Ends the current span, and begins the next.
-pub fn Recorder.cut(edit self, sampling_cost: Duration) {
-  next = Span(@current.end(), @current.stages.size)
+// Ends the current span, and begins the next, in `step`.
+pub fn Recorder.cut(edit self, step: Step, sampling_cost: Duration) {
+  next = Span { ..Span(@current.end(), @current.stages.size), step }
   @history.push(replace(edit @current, next))
 
   // Sampling pauses the relay, so it's kept to a twentieth of the time. The random part keeps it

@@ -3,15 +3,18 @@ import printf
 import unicode
 import ./explain
 import ./outcome
+import ./phases { Phase }
 import ./pipeline { Run }
 import ./span { Span }
 import ./words { percent }
 
 pub fn render(commands: [Text], run: Run) -> Text {
   whole = span.total(run.spans)
+  found = phases.divide(run.spans)
   sections = [
     summary(commands, run, whole),
     paragraph(explain.sentences(commands, run.spans)),
+    phase_list(commands, found),
     stage_table(commands, whole),
     joint_table(whole),
   ]
@@ -45,6 +48,20 @@ fn summary(commands: [Text], run: Run, whole: Span) -> Text {
   }
 
   text
+}
+
+// A run with one phase has had its verdict already.
+fn phase_list(commands: [Text], found: [Phase]) -> Text {
+  if found.size == 1 { return "" }
+  var paragraphs = List<Text>()
+  for index, phase in found {
+    whole = span.total(phase.spans)
+    times = "{words.time(whole.start)} to {words.time(whole.end())}"
+    title = "Phase {index + 1}, {times}: {explain.activity(commands, phase)}"
+    paragraphs.push(paragraph([title] + explain.sentences(commands, phase.spans)))
+  }
+
+  paragraphs.join("\n")
 }
 
 fn stage_table(commands: [Text], whole: Span) -> Text {

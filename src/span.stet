@@ -2,6 +2,7 @@
 import ./blame { Flow }
 import ./ends { Ends }
 import ./posture { Sighting }
+import ./progress { Step }
 
 pub type Micros = Int
 
@@ -39,6 +40,7 @@ pub data Snapshot {
 // Each microsecond of `length` is blamed on exactly one party.
 pub data Span {
   start: Micros,
+  step: Step = Step {},
   length: Micros = 0,
   blame: Map<Party, Micros> = Map(),
   stages: List<StageTally>,
