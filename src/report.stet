@@ -6,6 +6,8 @@ import ./outcome
 import ./phases { Phase }
 import ./pipeline { Run }
 import ./span { Span }
+import ./timeline
+import ./verdict
 import ./words { percent }
 
 pub fn render(commands: [Text], run: Run) -> Text {
@@ -14,6 +16,11 @@ pub fn render(commands: [Text], run: Run) -> Text {
   sections = [
     summary(commands, run, whole),
     paragraph(explain.sentences(commands, run.spans)),
+    if whole.length < verdict.shortest_judged {
+      ""
+    } else {
+      timeline.draw(commands, run.spans, found)
+    },
     phase_list(commands, found),
     stage_table(commands, whole),
     joint_table(whole),
@@ -27,7 +34,8 @@ fn paragraph(lines: [Text]) -> Text { "{lines.join("\n  ")}\n" }
 
 // Says how long the run took, and names everything that didn't end in the usual way.
 fn summary(commands: [Text], run: Run, whole: Span) -> Text {
-  var text = "Ran {commands.size.with_noun("stage", "stages")} in {words.time(whole.length)}.\n"
+  var text =
+    "holdup ran {commands.size.with_noun("stage", "stages")} in {words.time(whole.length)}.\n"
   if run.interruption is some(signal) {
     text.add(
       "The run was INTERRUPTED by {outcome.signal_name(signal.number)}, so its output may be incomplete.\n"
