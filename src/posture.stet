@@ -55,7 +55,11 @@ fn observe_sleeper(pid: Int, thread: Int, streams: Streams) -> Posture {
   channel = procfs.wait_channel(pid, thread) else return :unknown
   if channel.contains("do_wait") { return :parent }
   if has_any(channel, own_waits) { return :asleep }
-  if has_any(channel, poll_waits) { return :polling }
+  if has_any(channel, poll_waits) {
+    // Older Pythons and Perls sleep by calling select with no descriptors.
+    return if procfs.first_call_argument(pid, thread) == 0 { :asleep } else { :polling }
+  }
+
   if not has_any(channel, stream_waits) { return :unknown }
 
   descriptor = procfs.first_call_argument(pid, thread) else return :unknown

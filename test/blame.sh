@@ -51,5 +51,8 @@ per_line() { echo "while read line; do sleep $1; echo \$line; done"; }
 profile 0 "$(lines 15 0.1)" "$(per_line 0.2)" cat
 expect_report '^Bottleneck: stage 2 .* (8.|9.|100)% of'
 
+profile 0 "$(lines 15 0.1)" 'perl -ne "select undef, undef, undef, 0.2; print"'
+expect_report '^Bottleneck: stage 2 .* (8.|9.|100)% of'
+
 profile 0 "$(lines 6 0.5)" "$(per_line 0.25)" cat
 expect_report '^Bottleneck: stage 1 .* (8.|9.|100)% of'
