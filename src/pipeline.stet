@@ -95,13 +95,15 @@ fn Pipeline.signal_stages(self, signal: unix.SignalKind) {
 fn own_cpu() -> Duration { Process.read_clock(:thread) / 1000 * 1us }
 
 // Returns the read end, the write end, and the pipe's name in /proc. The runtime doesn't give out a
-// descriptor's number, so that's found by looking for a stream that we didn't have before.
+// descriptor's number, so that's found by looking for one that we didn't have before.
 fn new_pipe() -> (net.Conn, net.Conn, StreamId?) {
-  before = Set.of(procfs.written_streams(Process.pid()))
+  pid = Process.pid()
+  before = Set.of(procfs.descriptor_numbers(pid))
   match Exec.pipe() {
     :ok(read_end, write_end) => {
-      stream = procfs.written_streams(Process.pid()).first_where(open => not before.has(open))
-      (read_end, write_end, stream)
+      numbers = procfs.descriptor_numbers(pid).filter(number => not before.has(number))
+      added = numbers.filter_map(number => procfs.descriptor(pid, number))
+      (read_end, write_end, added.first_where(open => open.is_write_only())?.stream)
     }
     :failed(cause) => fail error.other("can't make a pipe: {cause}")
   }

@@ -24,6 +24,8 @@ pub data StreamId { mount: Int, inode: Int }
 
 pub data Descriptor { stream: StreamId, flags: Int }
 
+pub fn Descriptor.is_write_only(self) -> Bool { (@flags & access_mode) == write_only }
+
 pub fn Descriptor.is_nonblocking(self) -> Bool { (@flags & nonblocking) != 0 }
 
 // Returns a process and its descendants. A parent is read before its children, so the time of a
@@ -80,11 +82,10 @@ pub fn descriptor(pid: Int, number: Int) -> Descriptor? {
   }
 }
 
-// Returns the streams that a process has open for writing alone, as the write end of a pipe is.
-pub fn written_streams(pid: Int) -> List<StreamId> {
+// Returns the numbers of a process's open descriptors.
+pub fn descriptor_numbers(pid: Int) -> List<Int> {
   names = io.list_names("/proc/{pid}/fdinfo") catch _ { return [] }
-  descriptors = names.filter_map(name => descriptor(pid, try name.to_int()))
-  descriptors.filter(open => (open.flags & access_mode) == write_only).map(open => open.stream)
+  names.filter_map(name => name.to_int())
 }
 
 fn info_field(info: [u8], label: Str, radix: Int) -> Int? {

@@ -33,3 +33,6 @@ test "$("$PROGRAM" --shell bash 'cat <(echo {1..3})' cat 2> report)" = '1 2 3'
 
 # A volume that doesn't fit in 32 bits.
 test "$("$PROGRAM" 'head -c 5000000000 /dev/zero' 'wc -c' 2> report)" = 5000000000
+
+# A very long pipeline.
+expect_same $(yes cat | head -n 200)
