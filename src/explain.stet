@@ -23,12 +23,11 @@ pub fn activity(commands: [Text], phase: Phase) -> Text {
   name = party_name(commands, :stage(stage))
   whole = span.total(phase.spans)
   if 2 * whole.stages[stage].alive < whole.length { return "{name} has ended" }
+  if commands.size == 1 { return "{name} is running" }
   if stage == 0 {
-    return if phase.step.is_writing or commands.size == 1 {
-      "data is flowing"
-    } else {
-      "{name} hasn't written yet"
-    }
+    if not phase.step.is_writing { return "{name} hasn't written yet" }
+    is_flowing = whole.joints.any(joint => joint.bytes > 0)
+    return if is_flowing { "data is flowing" } else { "no data is flowing" }
   }
 
   if phase.step.is_writing { return "{name} has all its input, and is writing" }
@@ -53,7 +52,7 @@ pub fn sentences(commands: [Text], spans: [Span]) -> List<Text> {
       if rival.shares_blame(leader) {
         "But {name} held things up for {percent(rival.blamed, length)}."
       } else {
-        "But {name} was busy for {percent(rival.busy, leader.blamed)} of that time, so it's about as slow."
+        "But {name} was busy for {percent(rival.busy, leader.blamed)} of that time too, so it may be nearly as slow."
       }
     )
   }

@@ -1,3 +1,4 @@
+import ./progress { Step }
 import ./examples { run_of, sampled_run_of, sort_run }
 
 const commands: List<Text> = ["zcat reads.gz", "awk -f filter", "gzip"]
@@ -19,7 +20,7 @@ expect sentences(commands, run_of([(55, ">>"), (45, "<<")])) == [
 expect sentences(commands, run_of([(1, "<<")])) == ["Too short to judge."]
 
 expect sentences(commands, sampled_run_of([(19, "><", "RRr"), (1, "><", "wRr")]))[2]
-  == "But stage 1 (zcat) was busy for 95% of that time, so it's about as slow."
+  == "But stage 1 (zcat) was busy for 95% of that time too, so it may be nearly as slow."
 
 fn cause_of(postures: Str, cpu_per_span: Int) -> Text {
   var spans = sampled_run_of([(10, "><", postures)])
@@ -38,3 +39,6 @@ expect phases.divide(sort_run("<<", "x>")).map(phase => activity(["zcat", "sort"
     "stage 2 (sort) has all its input, and isn't writing yet",
     "stage 2 (sort) has all its input, and is writing",
   ]
+
+expect activity(commands, Phase { step: Step { is_writing: true }, spans: run_of([(10, "<<")]) })
+  == "no data is flowing"
