@@ -14,7 +14,14 @@ pub type Posture =
   | parent  // waiting for a child, as a shell does
 
 // `is_threaded` says that it has several threads or processes, not counting parents.
-pub data Sighting { posture: Posture = :unknown, is_threaded: Bool = false }
+// `is_stale` says that it was carried over from the sample before.
+pub data Sighting { posture: Posture = :unknown, is_threaded: Bool = false, is_stale: Bool = false }
+
+// A sample is unknown if it catches a process as it ends or falls asleep. One such sample mustn't
+// look like a break in the stage's work, so the sighting before it stands.
+pub fn Sighting.update(edit self, seen: Sighting) {
+  if seen.posture is :unknown and not @is_stale { @is_stale = true } else { self = seen }
+}
 
 // A stage's own input and output, if they could be identified.
 pub data Streams { input: StreamId? = none, output: StreamId? = none }

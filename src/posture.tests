@@ -65,3 +65,15 @@ test "reading and writing one terminal are told apart" {
   terminal = Streams { input: output, output }
   expect terminal.posture_on(output, 0) == :reading and terminal.posture_on(output, 1) == :writing
 }
+
+test "one unknown sample is passed over, but two in a row aren't" {
+  var sighting = Sighting {}
+  seen: List<Posture> = [:asleep, :unknown, :asleep, :unknown, :unknown, :unknown, :reading]
+  var kept = List<Posture>()
+  for posture in seen {
+    sighting.update(Sighting { posture })
+    kept.push(sighting.posture)
+  }
+
+  expect kept == [:asleep, :asleep, :asleep, :asleep, :unknown, :unknown, :reading]
+}

@@ -86,7 +86,7 @@ pub fn Stage.sample(edit self) {
 
   tree = procfs.tree(Exec.pid(@child))
   @cpu = max(@cpu, tree.cpu())
-  @sighting = posture.observe(tree, @streams)
+  @sighting.update(posture.observe(tree, @streams))
 }
 
 // Returns the processor time that the stage has used since the last call.
