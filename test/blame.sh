@@ -4,8 +4,8 @@ set -eu
 . "$(dirname "$0")/helpers"
 
 # Processor time is counted for a stage's descendants too.
-profile 0 'sh -c "ulimit -t 1; while :; do :; done"; true' cat
-expect_report '^1 sh .* (0\.9|1\.[01]).s$'
+profile 0 'perl -e "1 while (times)[0] + (times)[1] < 1"; true' cat
+expect_report '^1 perl .* (0\.9|1\.[01]).s$'
 expect_report '^2 cat .* 0\.0.s$'
 
 # Passes on 64 kB at a time, with a pause after each.
