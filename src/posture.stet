@@ -62,16 +62,17 @@ fn observe_sleeper(pid: Int, thread: Int, streams: Streams) -> Posture {
   channel = procfs.wait_channel(pid, thread) else return :unknown
   if channel.contains("do_wait") { return :parent }
   if has_any(channel, own_waits) { return :asleep }
+
+  // There's no argument if the thread has woken meanwhile.
+  argument = procfs.first_call_argument(pid, thread) else return :unknown
   if has_any(channel, poll_waits) {
     // Older Pythons and Perls sleep by calling select with no descriptors.
-    return if procfs.first_call_argument(pid, thread) == 0 { :asleep } else { :polling }
+    return if argument == 0 { :asleep } else { :polling }
   }
 
   if not has_any(channel, stream_waits) { return :unknown }
-
-  descriptor = procfs.first_call_argument(pid, thread) else return :unknown
-  stream = procfs.descriptor(pid, descriptor)?.stream else return :unknown
-  streams.posture_on(stream, descriptor)
+  stream = procfs.descriptor(pid, argument)?.stream else return :unknown
+  streams.posture_on(stream, descriptor: argument)
 }
 
 // Parts of the names of the kernel functions in which a thread sleeps.

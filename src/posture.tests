@@ -77,3 +77,9 @@ test "one unknown sample is passed over, but two in a row aren't" {
 
   expect kept == [:asleep, :asleep, :asleep, :asleep, :unknown, :unknown, :reading]
 }
+
+test "a sleeper that wakes between two reads isn't taken to be polling" {
+  write("/proc/7/task/7/wchan", "poll_schedule_timeout")
+  write("/proc/7/task/7/syscall", "running\n")
+  expect observe_sleeper(7, 7, Streams { input, output }) == :unknown
+}
