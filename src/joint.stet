@@ -121,6 +121,13 @@ fn Joint.receive(edit self) {
 }
 
 fn Joint.send(edit self) {
+  // What's written is just what has arrived and hasn't been delivered, and what the pipe accepts of
+  // it counts as delivered.
+  claim before Net.write_some(_, bytes) { old @delivered + bytes == old @received }
+  claim every Net.write_some(_, bytes) returned answer {
+    if answer is :sent(count) { @delivered == old @delivered + bytes[..count] }
+  }
+
   if @state is not :open or not @is_holding_bytes() { return }
   match Net.write_some(@sink, @chunk[@sent..]) {
     :sent(count) => {
