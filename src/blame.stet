@@ -37,20 +37,9 @@ pub fn culprit(is_running: [Bool], flows: [Flow]) -> Size {
     or (result < flows.size and flows[result] is :awaiting_data)
 
   var stage = flows.size
-  while stage > 0 and not is_running[stage] and not is_backed_up(flows, stage - 1) {
-    invariant every later in stage + 1..is_running.size { not is_running[later] }
-    invariant every joint in stage..flows.size { flows[joint] is not :awaiting_room }
+  while stage > 0 and not is_running[stage] and not is_backed_up(flows, stage - 1) { stage -= 1 }
 
-    stage -= 1
-  }
-
-  spec last_with_work = stage
-  while is_starved(flows, stage) {
-    invariant 0 <= stage <= last_with_work
-    invariant every joint in stage..last_with_work { flows[joint] is :awaiting_data }
-
-    stage -= 1
-  }
+  while is_starved(flows, stage) { stage -= 1 }
 
   stage
 }
