@@ -14,3 +14,25 @@
 5. A stage that reads everything before it writes has its phases judged separately.
 6. When the evidence is close, the report says so.
 7. Profiling all afternoon takes no more memory than profiling for a few minutes.
+
+## Other rules that a user would notice
+- The first stage reads our own input, and the last writes our own output, with no relay. All the
+  stages share our standard error.
+- A stage gets our environment, apart from variables that begin with `STET_`. It never starts with
+  SIGPIPE ignored, even if we did. Both come from the runtime.
+- A stage has "quit before its input ended" if it stops reading while its joint is still open. If
+  all of its input had already fitted into its 64 kB pipe, that can't be seen, and isn't reported.
+- When the reader of our own output quits, the last stage dies of SIGPIPE and we exit with 141.
+- We wait for every stage, as a shell does, but not for what they leave in the background. If such
+  processes still use a joint, a `cat` is left to relay for them, and the report says so.
+- At SIGINT, SIGTERM, SIGHUP or SIGQUIT the stages get half a second to end, then that signal, and
+  five seconds later SIGKILL. We then report, and end by the same signal.
+- A suspension of over two seconds, as by Ctrl-Z, is left out of the times.
+- A run that's shorter than 0.2 s is too short to judge.
+- A phase ends when a stage has been given all its input, when it first writes after that, or when
+  the blame moves and stays. One that would be shorter than 0.2 s or 1% of the run joins a neighbor.
+- The table of joints has the waits as they were timed. The blame may differ from them, since a
+  stage that falls behind on a trickle of data is blamed though its pipe never filled.
+- Blaming the input or the output needs Linux 5.14, and the right to read `/proc/PID/syscall` of our
+  own children. Without those, their blame stays on the first or last stage.
+- /proc is sampled about 20 times a second, or less often if that would take over 5% of the time.
