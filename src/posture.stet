@@ -1,5 +1,6 @@
 // What a stage's processes are doing at one instant, by where the kernel has them waiting.
-import ./procfs { StreamId, Tree }
+import ./procfs { Stat, StreamId, Tree }
+import ./span { Micros }
 
 // A stage has the first of these that any of its threads has. So one that's blocked on its output
 // is `writing`, however hard its other threads spin.
@@ -14,8 +15,14 @@ pub type Posture =
   | parent  // waiting for a child, as a shell does
 
 // `is_threaded` says that it has several threads or processes, not counting parents.
+// `is_flat_out` says that its busiest thread is running, even if another waits for a stream.
 // `is_stale` says that it was carried over from the sample before.
-pub data Sighting { posture: Posture = :unknown, is_threaded: Bool = false, is_stale: Bool = false }
+pub data Sighting {
+  posture: Posture = :unknown,
+  is_threaded: Bool = false,
+  is_flat_out: Bool = false,
+  is_stale: Bool = false,
+}
 
 // A sample is unknown if it catches a process as it ends or falls asleep. One such sample mustn't
 // look like a break in the stage's work, so the sighting before it stands.
@@ -26,25 +33,30 @@ pub fn Sighting.update(edit self, seen: Sighting) {
 // A stage's own input and output, if they could be identified.
 pub data Streams { input: StreamId? = none, output: StreamId? = none }
 
-pub fn observe(tree: Tree, streams: Streams) -> Sighting {
+pub fn observe(tree: Tree, streams: Streams, uptime: Micros) -> Sighting {
   var postures: List<Posture> = if tree.is_complete { [] } else { [:unknown] }
+  var stats = List<Stat>()
   for process in tree.processes {
     for thread in process.thread_ids {
-      if observe_thread(process.pid, thread, streams) is some(posture) { postures.push(posture) }
+      (posture, stat) = observe_thread(process.pid, thread, streams) else continue
+      postures.push(posture)
+      stats.push(stat)
     }
   }
 
   Sighting {
     posture: postures.min_by(posture => Int(posture)) else :unknown,
     is_threaded: postures.count(posture => posture is not :parent) > 1,
+    is_flat_out: stats.max_by(stat => stat.load(uptime))?.state == 'R',
   }
 }
 
 // Returns none for a thread that has ended.
-fn observe_thread(pid: Int, thread: Int, streams: Streams) -> Posture? {
+fn observe_thread(pid: Int, thread: Int, streams: Streams) -> (Posture, Stat)? {
   // A thread that wakes between two reads gives an answer that makes no sense, so look again.
   for _ in 0..3 {
-    posture = match try procfs.thread_state(pid, thread) {
+    stat = try procfs.thread_stat(pid, thread)
+    posture = match stat.state {
       'R' => Posture.running
       'D' => :on_disk
       'T' | 't' => :asleep
@@ -52,10 +64,10 @@ fn observe_thread(pid: Int, thread: Int, streams: Streams) -> Posture? {
       else => observe_sleeper(pid, thread, streams)
     }
 
-    if posture is not :unknown { return posture }
+    if posture is not :unknown { return (posture, stat) }
   }
 
-  :unknown
+  (:unknown, try procfs.thread_stat(pid, thread))
 }
 
 fn observe_sleeper(pid: Int, thread: Int, streams: Streams) -> Posture {

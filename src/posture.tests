@@ -24,9 +24,12 @@ fn sighting_of(
     write("/proc/7/task/{id}/syscall", "0 0x{argument.hex(1)} 0x7ffe 0x1000\n")
   }
 
-  stat = Stat { state: 'S', cpu: 0, thread_count: threads.size, start_time: 5 }
-  process = Process { pid: 7, stat, thread_ids: List.filled_by(threads.size, id => id) }
-  observe(Tree { processes: [process] }, streams)
+  observe(tree_of(threads.size), streams, uptime: 1_000_000)
+}
+
+fn tree_of(thread_count: Size) -> Tree {
+  stat = Stat { state: 'S', cpu: 0, children_cpu: 0, thread_count, start_time: 5 }
+  Tree { processes: [Process { pid: 7, stat, thread_ids: List.filled_by(thread_count, id => id) }] }
 }
 
 fn posture_of(threads: [(Str, Str, Int)]) -> Posture { sighting_of(threads).posture }
@@ -34,6 +37,29 @@ fn posture_of(threads: [(Str, Str, Int)]) -> Posture { sighting_of(threads).post
 test "a shell that waits for its one command doesn't make a stage threaded" {
   expect not sighting_of([("S", "do_wait", 0), ("R", "0", 0)]).is_threaded
   expect sighting_of([("S", "futex_wait", 0), ("R", "0", 0)]).is_threaded
+}
+
+// Each thread has a state, and its processor time and its age in ticks.
+fn is_flat_out(threads: [(Str, Int, Int)]) -> Bool {
+  for id, (state, cpu, age) in threads {
+    write(
+      "/proc/7/task/{id}/stat",
+      "7 (a) {state} 1 1 1 0 -1 0 0 0 0 0 {cpu} 0 900 0 20 0 1 0 {1000 - age} 0\n",
+    )
+  }
+
+  observe(tree_of(threads.size), Streams { input, output }, uptime: 10_000_000).is_flat_out
+}
+
+test "a stage is flat out when its busiest thread is running" {
+  expect is_flat_out([("S", 10, 500), ("R", 400, 500)])
+  expect not is_flat_out([("R", 10, 500), ("S", 400, 500)])
+
+  // A pool with time to spare, in which some worker is always running.
+  expect not is_flat_out([("S", 10, 500), ("R", 160, 500), ("S", 170, 500), ("S", 165, 500)])
+
+  // A worker for just one batch, beside a reader that has used more time over the whole run.
+  expect is_flat_out([("S", 50, 1000), each(("R", 5, 5), ("R", 0, 0))])
 }
 
 test "a single thread" {

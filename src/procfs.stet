@@ -11,8 +11,8 @@ const access_mode = 3
 const write_only = 1
 const nonblocking = 0x800
 
-// `cpu` includes the children that the process has waited for.
-pub data Stat { state: u8, cpu: Micros, thread_count: Int, start_time: Int }
+// `children_cpu` is that of the children that the process has waited for.
+pub data Stat { state: u8, cpu: Micros, children_cpu: Micros, thread_count: Int, start_time: Int }
 
 pub data Process { pid: Int, stat: Stat, thread_ids: List<Int> }
 
@@ -27,6 +27,13 @@ pub data Descriptor { stream: StreamId, flags: Int }
 pub fn Descriptor.is_write_only(self) -> Bool { (@flags & access_mode) == write_only }
 
 pub fn Descriptor.is_nonblocking(self) -> Bool { (@flags & nonblocking) != 0 }
+
+// Returns the share of its life that a thread has spent on a processor. One that's running gets the
+// tick that it has begun, or a new worker would look idle.
+pub fn Stat.load(self, uptime: Micros) -> F64 {
+  age = uptime - @start_time * micros_per_tick
+  F64(@cpu + (if @state == 'R' { micros_per_tick } else { 0 })) / F64(max(age, micros_per_tick))
+}
 
 // Returns a process and its descendants. A parent is read before its children, so the time of a
 // child that ends meanwhile may be missed, but is never counted twice.
@@ -48,7 +55,9 @@ pub fn tree(root: Int) -> Tree {
   found
 }
 
-pub fn Tree.cpu(self) -> Micros { @processes.sum(process => process.stat.cpu) }
+pub fn Tree.cpu(self) -> Micros {
+  @processes.sum(process => process.stat.cpu + process.stat.children_cpu)
+}
 
 fn read_process(pid: Int) -> Process? {
   stat = try parse_stat(try read("/proc/{pid}/stat"))
@@ -57,8 +66,8 @@ fn read_process(pid: Int) -> Process? {
   Process { pid, stat, thread_ids: names.filter_map(name => name.to_int()) }
 }
 
-pub fn thread_state(pid: Int, thread: Int) -> u8? {
-  parse_stat(try read("/proc/{pid}/task/{thread}/stat"))?.state
+pub fn thread_stat(pid: Int, thread: Int) -> Stat? {
+  parse_stat(try read("/proc/{pid}/task/{thread}/stat"))
 }
 
 // Returns the name of the kernel function that a thread sleeps in, or "0" if it's awake or hidden.
@@ -102,15 +111,20 @@ fn parse_stat(line: [u8]) -> Stat? {
   (_, after_name) = line.cut_last(')')
   fields = (try after_name).words().list()
 
-  // Fields are numbered as in proc(5). From 14 to 17 are the times in user and system mode.
-  var ticks = 0
-  for number in 14..=17 { ticks += try stat_field(fields, number) }
+  // Fields are numbered as in proc(5).
   Stat {
     state: try (try fields.first()).first(),
-    cpu: try ticks.checked_mul(micros_per_tick),
+    cpu: try cpu_fields(fields, 14),
+    children_cpu: try cpu_fields(fields, 16),
     thread_count: try stat_field(fields, 20),
     start_time: try stat_field(fields, 22),
   }
+}
+
+// Adds a time in user mode to the time in system mode that follows it.
+fn cpu_fields(fields: [[u8]], number: Int) -> Micros? {
+  ticks = (try stat_field(fields, number)) + (try stat_field(fields, number + 1))
+  ticks.checked_mul(micros_per_tick)
 }
 
 fn stat_field(fields: [[u8]], number: Int) -> Int? { (try fields.get(number - 3)).to_int() }

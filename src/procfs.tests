@@ -10,7 +10,7 @@ fn write(path: Str, text: Str) { Fs.files[path] = copy text.bytes }
 
 test "a program's name can't pose as the other fields" (name: Text) {
   expect parse_stat(stat_line("{name}) R 9", "S", 4, 2).bytes)
-    == Stat { state: 'S', cpu: 100_000, thread_count: 2, start_time: 10393 }
+    == Stat { state: 'S', cpu: 50_000, children_cpu: 50_000, thread_count: 2, start_time: 10393 }
 }
 
 expect parse_stat("") is none and parse_stat("7 (cat) R 1 1") is none

@@ -25,6 +25,7 @@ pub data StageTally {
   on_disk: Micros = 0,
   asleep: Micros = 0,
   threaded: Micros = 0,
+  flat_out: Micros = 0,
 }
 
 pub data JointTally { bytes: Int = 0, awaiting_data: Micros = 0, awaiting_room: Micros = 0 }
@@ -88,6 +89,7 @@ pub fn Span.record(edit self, snapshot: Snapshot, elapsed: Micros) {
     tally.alive += elapsed
     sighting = snapshot.sightings[index]
     if sighting.is_threaded { tally.threaded += elapsed }
+    if sighting.is_flat_out { tally.flat_out += elapsed }
     match sighting.posture {
       :running => tally.running += elapsed
       :on_disk => tally.on_disk += elapsed
@@ -146,6 +148,7 @@ fn StageTally.add(edit self, other: StageTally) {
   @on_disk += other.on_disk
   @asleep += other.asleep
   @threaded += other.threaded
+  @flat_out += other.flat_out
 }
 
 fn JointTally.add(edit self, other: JointTally) {

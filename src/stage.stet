@@ -86,7 +86,7 @@ pub fn Stage.sample(edit self) {
 
   tree = procfs.tree(Exec.pid(@child))
   @cpu = max(@cpu, tree.cpu())
-  @sighting.update(posture.observe(tree, @streams))
+  @sighting.update(posture.observe(tree, @streams, uptime: Process.read_clock(:since_boot) / 1000))
 }
 
 // Returns the processor time that the stage has used since the last call.
