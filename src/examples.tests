@@ -1,23 +1,28 @@
 // Builds runs for tests, a span at a time.
+import random
 import ./blame { Flow }
+import ./ends { Ends }
+import ./history { History }
 import ./posture { Posture, Sighting }
 import ./progress { Step }
 import ./span { Snapshot, Span }
 
 pub const span_length = 50_000
 
-// Adds `count` spans in one state. `flows` has a character for each joint: `<` if it's waiting for
-// data, `>` if it's waiting for room, and `x` if it's closed, and the stage before it has ended.
-// `postures` may have one for each stage.
-pub fn add_spans(edit spans: List<Span>, count: Int, flows: Str, postures: Str) {
-  snapshot = Snapshot {
+// `flows` has a character for each joint: `<` if it's waiting for data, `>` if it's waiting for
+// room, and `x` if it's closed, and the stage before it has ended. `postures` may have one for each
+// stage.
+fn snapshot_of(flows: Str, postures: Str) -> Snapshot {
+  Snapshot {
     is_running: flows.bytes.map(symbol => symbol != 'x') + [true],
-    sightings: List.filled_by(flows.size + 1, index => Sighting {
-      posture: posture_of(postures.get(index) else '?'),
-    }),
+    sightings: List.filled_by(flows.size + 1, index => sighting_of(postures.get(index) else '?')),
     flows: flows.bytes.map(symbol => flow_of(symbol)),
   }
+}
 
+// Adds `count` spans in one state.
+pub fn add_spans(edit spans: List<Span>, count: Int, flows: Str, postures: Str) {
+  snapshot = snapshot_of(flows, postures)
   for _ in 0..count {
     var next = Span(spans.last()?.end() else 0, flows.size + 1)
     next.record(snapshot, span_length)
@@ -31,13 +36,23 @@ table flow_of(symbol: u8) -> Flow {
   else => :closed
 }
 
+// `B` is a stage that does both: it computes on one thread, and waits for input on another. `T`
+// is a threaded stage that only computes.
+fn sighting_of(symbol: u8) -> Sighting {
+  Sighting {
+    posture: posture_of(symbol),
+    is_threaded: symbol is 'B' | 'T',
+    is_flat_out: symbol is 'B' | 'T' | 'R',
+  }
+}
+
 table posture_of(symbol: u8) -> Posture {
-  'R'  => :running
-  'D'  => :on_disk
-  'S'  => :asleep
-  'r'  => :reading
-  'w'  => :writing
-  else => :unknown
+  'R' or 'T' => :running
+  'D'        => :on_disk
+  'S'        => :asleep
+  'r' or 'B' => :reading
+  'w'        => :writing
+  else       => :unknown
 }
 
 // Returns a run with the given number of spans in each state.
@@ -52,6 +67,34 @@ pub fn sampled_run_of(states: [(Int, Str, Str)]) -> List<Span> {
   var spans = List<Span>()
   for (count, flows, postures) in states { add_spans(edit spans, count, flows, postures) }
   spans
+}
+
+// Returns what would be recorded of a run that spends so many milliseconds in each state. The
+// joints are timed exactly, but the stages are only sampled, and `detail` limits the history.
+pub fn recording_of(states: [(Int, Text, Text)], seed: u16, detail: Size) -> List<Span> {
+  stage_count = states[0].2.size
+  var rng = random.new(seed), history = History.new(detail), current = Span(0, stage_count)
+  var sightings = List.filled(stage_count, Sighting {}), ends = Ends {}, until_sample = 30
+  for (duration, flows, postures) in states {
+    actual = snapshot_of(flows, postures)
+    var left = duration
+    while left > 0 {
+      elapsed = min(left, until_sample)
+      current.record(Snapshot { ..actual, sightings, ends }, 1000 * elapsed)
+      left -= elapsed
+      until_sample -= elapsed
+      if until_sample > 0 { continue }
+
+      sightings = actual.sightings
+      ends.sample(first: sightings[0].posture, last: sightings[stage_count - 1].posture)
+      next = Span(current.end(), stage_count)
+      history.push(replace(edit current, next))
+      until_sample = 30 + rng.below(40)
+    }
+  }
+
+  history.push(current)
+  history.spans
 }
 
 // Returns a run of three stages with a sort in the middle, given the flows as it reads and writes.

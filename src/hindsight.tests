@@ -1,5 +1,6 @@
-import ./examples { run_of, sampled_run_of, span_length }
+import ./examples { recording_of, run_of, sampled_run_of, span_length }
 import ./span { Party }
+import ./verdict
 
 // Returns how many spans' worth of blame the party ends up with.
 fn blame_on(party: Party, spans: List<Span>) -> Int {
@@ -58,4 +59,79 @@ test "no stage is blamed while the relay itself can't keep up" {
   }
 
   expect blame_on(:relay, spans) == 10 and blame_on(:stage(0), spans) == 20
+}
+
+type BatchTime = Int where 100 <= it <= 600
+type CatCount = Int where 0 <= it <= 2
+type Detail = Int where 50 <= it <= 1000
+
+// A feeder, and a worker that takes its data in batches, with some idle stages around the worker.
+data Line { feed_ms: BatchTime, between: CatCount, after: CatCount, detail: Detail, seed: u16 }
+
+// What the worker does while it reads a batch.
+type Habit = works_on_last_batch | rests | spins
+
+fn Line.worker(self) -> Party { :stage(@between + 1) }
+
+fn Line.state(self, duration: Int, flow: Str, worker: Str) -> (Int, Text, Text) {
+  (feeder, idle) = match flow {
+    "<" => ("R", "r")
+    ">" => ("w", "w")
+    else => ("?", "?")
+  }
+
+  flows = flow.repeat(@between + 1) + "<".repeat(@after)
+  (duration, flows, "{feeder}{idle.repeat(@between)}{worker}{"r".repeat(@after)}")
+}
+
+// Returns the revised run of 12 seconds' feed. Alone, the worker takes `percent` of that time.
+fn Line.run(self, habit: Habit, percent: Int) -> List<Span> {
+  work = @feed_ms * percent / 100
+  overlap = if habit is :works_on_last_batch { min(work, @feed_ms) } else { 0 }
+  waiting = if habit is :spins { "B" } else { "r" }
+  var states: List<(Int, Text, Text)> = [@state(@feed_ms, "<", waiting)]
+  for _ in 1..12_000 / @feed_ms {
+    states.push(@state(overlap, "<", "B"))
+    states.push(@state(@feed_ms - overlap, "<", waiting))
+    states.push(@state(work - overlap, ">", "T"))
+  }
+
+  states.push(@state(work, "x", "T"))
+  revise(recording_of(states, @seed, @detail))
+}
+
+// Returns the leader, followed by its rivals.
+fn named(spans: [Span]) -> List<Party> {
+  found = verdict.judge(spans) else return []
+  [found.leader.party] + found.rivals.map(rival => rival.party)
+}
+
+test "a feeder that easily keeps a slower stage supplied isn't blamed" (line: Line, extra: u8) {
+  spans = line.run(:works_on_last_batch, percent: 140 + Int(extra))
+  whole = span.total(spans)
+  expect named(spans) == [line.worker()]
+  expect 100 * whole.blame_on(line.worker()) >= 80 * whole.length
+  expect 100 * whole.stages[line.between + 1].starved <= 10 * whole.length
+}
+
+test "a stage that's about as slow as its feeder is a close call" (line: Line, extra: u8) {
+  suspects = named(line.run(:works_on_last_batch, percent: 95 + extra % 11))
+  expect Set.of(suspects) == Set.of([:stage(0), line.worker()])
+}
+
+test "a stage that easily keeps up with its feeder isn't blamed" (line: Line, percent: u8) {
+  expect named(line.run(:works_on_last_batch, percent % 66)) == [:stage(0)]
+}
+
+test "a stage that stops reading in order to work shares the blame" (line: Line) {
+  whole = span.total(line.run(:rests, percent: 100))
+  expect 100 * whole.blame_on(:stage(0)) >= 42 * whole.length
+  expect 100 * whole.blame_on(line.worker()) >= 42 * whole.length
+}
+
+test "a stage that only burns a processor while it waits is innocent" (line: Line, percent: u8) {
+  spans = line.run(:spins, percent % 6)
+  whole = span.total(spans)
+  expect named(spans) == [:stage(0)]
+  expect 100 * whole.stages[line.between + 1].starved >= 90 * whole.length
 }
