@@ -77,6 +77,8 @@ pub fn recording_of(states: [(Int, Text, Text)], seed: u16, detail: Size) -> Lis
   var sightings = List.filled(stage_count, Sighting {}), ends = Ends {}, until_sample = 30
   for (duration, flows, postures) in states {
     actual = snapshot_of(flows, postures)
+    step = Step { stage: flows.count("x") }
+    if step != current.step { until_sample = 0 }
     var left = duration
     while left > 0 {
       elapsed = min(left, until_sample)
@@ -87,7 +89,7 @@ pub fn recording_of(states: [(Int, Text, Text)], seed: u16, detail: Size) -> Lis
 
       sightings = actual.sightings
       ends.sample(first: sightings[0].posture, last: sightings[stage_count - 1].posture)
-      next = Span(current.end(), stage_count)
+      next = Span { ..Span(current.end(), stage_count), step }
       history.push(replace(edit current, next))
       until_sample = 30 + rng.below(40)
     }

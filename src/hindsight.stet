@@ -1,5 +1,6 @@
 // Corrects the blame where the waits at the joints are known to mislead. It only ever moves blame
 // from one party to another.
+import ./overlap
 import ./span { Span }
 
 // The most that passes through a joint in a microsecond while a backlog can hide in its pipe, as a
@@ -8,7 +9,11 @@ const trickle_rate = 2
 
 pub fn revise(take spans: List<Span>) -> List<Span> {
   stage_count = spans[0].stages.size
-  for stage in 1..stage_count { blame_hidden_backlog(edit spans, stage) }
+  for stage in 0..stage_count {
+    if stage > 0 { blame_hidden_backlog(edit spans, stage) }
+    overlap.revise(edit spans, stage)
+  }
+
   for edit span in spans {
     blame_relay(edit span)
     blame_ends(edit span)
@@ -25,8 +30,7 @@ fn blame_hidden_backlog(edit spans: [Span], stage: Size) {
   for edit span in reverse spans {
     if span.length == 0 { continue }
     input = span.joints[stage - 1]
-    is_last = stage == span.joints.size
-    occupied = span.stages[stage].busy() + (if is_last { span.output_full } else { 0 })
+    occupied = span.stages[stage].busy() + span.output_wait(stage)
     has_no_break = 100 * occupied >= 95 * span.length
     has_backlog = 100 * input.awaiting_data <= 5 * span.length
     is_trickle = input.bytes <= trickle_rate * span.length
@@ -34,9 +38,7 @@ fn blame_hidden_backlog(edit spans: [Span], stage: Size) {
     if not is_behind { continue }
 
     span.stages[stage].starved = 0
-    for earlier in 0..stage {
-      span.move_blame(:stage(earlier), :stage(stage), span.blame_on(:stage(earlier)))
-    }
+    span.excuse_feeders(stage)
   }
 }
 

@@ -61,6 +61,33 @@ test "no stage is blamed while the relay itself can't keep up" {
   expect blame_on(:relay, spans) == 10 and blame_on(:stage(0), spans) == 20
 }
 
+test "a stage that computes while it reads is blamed once its feeder has 15% to spare" {
+  expect blame_on(:stage(1), sampled_run_of([(85, "<", "RB"), (15, ">", "wT")])) == 100
+  expect blame_on(:stage(1), sampled_run_of([(86, "<", "RB"), (14, ">", "wT")])) == 14
+}
+
+test "that holds if it queues all its input, and leaves the joint's waits as they were timed" {
+  spans = sampled_run_of([(10, "<", "Rr"), (50, "<", "RB"), (40, "x", "?T")])
+  expect blame_on(:stage(1), spans) == 90
+  expect span.total(revise(spans)).joints == span.total(spans).joints
+}
+
+test "it holds for the first stage too, whose feeder is our own input" {
+  var spans = sampled_run_of([(60, "<", "Br"), (40, "<", "Tr")])
+  for edit span in spans[..64] { span.input_dry = span.length }
+  expect blame_on(:stage(0), spans) == 100
+}
+
+test "a stage that burns a processor isn't blamed for what follows its last backlog" {
+  spans = sampled_run_of([(30, ">", "wT"), (70, "<", "RB")])
+  expect revise(spans) == spans
+}
+
+test "nor is it at work while it's backed up" {
+  spans = sampled_run_of([(30, "<<", "RBr"), (65, ">>", "wBR"), (5, "x<", "?Tr")])
+  expect blame_on(:stage(1), spans) == 5 and named(revise(spans)) == [:stage(2)]
+}
+
 type BatchTime = Int where 100 <= it <= 600
 type CatCount = Int where 0 <= it <= 2
 type Detail = Int where 50 <= it <= 1000

@@ -113,6 +113,21 @@ pub fn Span.move_blame(edit self, from: Party, to: Party, time: Micros) {
   @blame.get_or_insert(to, 0) += time
 }
 
+// Gives a stage the blame of each one before it, apart from a time that each may keep.
+pub fn Span.excuse_feeders(edit self, stage: Size, except: Micros = 0) {
+  for earlier in 0..stage {
+    @move_blame(:stage(earlier), :stage(stage), max(@blame_on(:stage(earlier)) - except, 0))
+  }
+
+  blamed_cpu = @share(@stages[stage].cpu, :stage(stage))
+  @stages[stage].blamed_cpu = max(@stages[stage].blamed_cpu, blamed_cpu)
+}
+
+// Returns how long a stage waited for the pipeline's own output, which only the last one writes.
+pub fn Span.output_wait(self, stage: Size) -> Micros {
+  if stage == @joints.size { @output_full } else { 0 }
+}
+
 // Call this once the span's time has been recorded.
 pub fn Span.add_cpu(edit self, stage: Size, cpu: Micros) {
   @stages[stage].cpu += cpu
