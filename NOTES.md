@@ -1,10 +1,7 @@
 # Notes
 
 ## Open questions about the spec
-- **What should the exit code be?** A plain pipeline gives its last stage's, which hides a failure
-  further up. The spec wants failures reported, so we give the code of the last stage that failed.
-- **Should a failure stop the other stages?** We assume not, since the output has to be the plain
-  pipeline's. The neighbors see what they would in a shell: the end of their input, or SIGPIPE.
+None.
 
 ## Rules that must always hold
 1. My output is byte for byte what the plain pipeline would have produced.
@@ -14,6 +11,9 @@
 5. A stage that reads everything before it writes has its phases judged separately.
 6. When the evidence is close, the report says so.
 7. Profiling all afternoon takes no more memory than profiling for a few minutes.
+8. The exit code is that of the last stage that failed.
+9. A failure doesn't stop the other stages. Its neighbors see what they would in a shell: the end of
+   their input, or SIGPIPE.
 
 ## Other rules that a user would notice
 - The first stage reads our own input, and the last writes our own output, with no relay. All the
