@@ -111,13 +111,13 @@ fn Line.state(self, duration: Int, flow: Str, worker: Str) -> (Int, Text, Text) 
   (duration, flows, "{feeder}{idle.repeat(@between)}{worker}{"r".repeat(@after)}")
 }
 
-// Returns the revised run of 12 seconds' feed. Alone, the worker takes `percent` of that time.
-fn Line.run(self, habit: Habit, percent: Int) -> List<Span> {
+// Returns the revised run. Alone, the feeder takes `length_ms`, and the worker `percent` of that.
+fn Line.run(self, habit: Habit, percent: Int, length_ms: Int = 12_000) -> List<Span> {
   work = @feed_ms * percent / 100
   overlap = if habit is :works_on_last_batch { min(work, @feed_ms) } else { 0 }
   waiting = if habit is :spins { "B" } else { "r" }
   var states: List<(Int, Text, Text)> = [@state(@feed_ms, "<", waiting)]
-  for _ in 1..12_000 / @feed_ms {
+  for _ in 1..length_ms / @feed_ms {
     states.push(@state(overlap, "<", "B"))
     states.push(@state(@feed_ms - overlap, "<", waiting))
     states.push(@state(work - overlap, ">", "T"))
@@ -144,6 +144,11 @@ test "a feeder that easily keeps a slower stage supplied isn't blamed" (line: Li
 test "a stage that's about as slow as its feeder is a close call" (line: Line, extra: u8) {
   suspects = named(line.run(:works_on_last_batch, percent: 95 + extra % 11))
   expect Set.of(suspects) == Set.of([:stage(0), line.worker()])
+}
+
+test "that's so even if the first and last batches are much of the run" (line: Line, extra: u8) {
+  spans = Line { ..line, feed_ms: 600 }.run(:works_on_last_batch, 95 + extra % 11, length_ms: 3600)
+  expect Set.of(named(spans)) == Set.of([:stage(0), line.worker()])
 }
 
 test "a stage that easily keeps up with its feeder isn't blamed" (line: Line, percent: u8) {

@@ -17,6 +17,12 @@ test "a stage that hardly waits for the leader makes it a close call" {
   expect named(sampled_run_of([(84, "><", "RRr"), (16, "><", "wRr")])) == [:stage(1)]
 }
 
+test "a stage that works beside the leader has its own blame counted as work too" {
+  expect named(sampled_run_of([(15, "<", "Rr"), (70, ">", "RR"), (30, ">", "wR")])).size == 2
+  expect named(sampled_run_of([(14, "<", "Rr"), (70, ">", "RR"), (30, ">", "wR")])).size == 1
+  expect named(sampled_run_of([(30, "<", "Rr"), (66, ">", "RR"), (34, ">", "wR")])).size == 1
+}
+
 test "being busy at some other time doesn't make a rival" {
   expect named(sampled_run_of([(50, "<<", "Rrr"), (100, "x<", "?Rr")])) == [:stage(1)]
 }

@@ -53,6 +53,9 @@ profile 0 'sh feed.sh 120' 'sh batch.sh 0.21 2000000'
 expect_output 24 2000000
 expect_report '^Close call: '
 
+profile 0 'sh feed.sh 80' 'sh batch.sh 0.43 4000000'
+expect_report '^Close call: '
+
 # One that stops reading in order to work shares the blame.
 profile 0 'sh feed.sh 80' 'sh turns.sh 0.4'
 expect_output 8 4000000
