@@ -34,6 +34,7 @@ fn most_blamed(suspects: [Suspect]) -> Suspect {
 }
 
 fn decide(leader: Suspect, candidates: [Rival]) -> Verdict {
+  require leader.blamed >= 0, candidates.all(other => other.blamed >= 0)
   claim result.leader == leader
 
   // A verdict is only clear if the leader has over half as much blame again as anyone else, and
@@ -45,11 +46,22 @@ fn decide(leader: Suspect, candidates: [Rival]) -> Verdict {
     }
   }
 
+  // Nor is it clear if another worked beside the leader for most of its time, and as long in all.
+  claim if result.rivals.is_empty() {
+    every other in candidates {
+      other.party == leader.party
+        or 3 * other.busy < 2 * leader.blamed
+        or 100 * (other.busy + other.blamed) < 85 * leader.blamed
+    }
+  }
+
   // A close call isn't made up.
   claim every rival in result.rivals {
     candidates.has(rival)
       and rival.party != leader.party
-      and (3 * rival.blamed >= 2 * leader.blamed or 100 * rival.busy >= 85 * leader.blamed)
+      and (3 * rival.blamed >= 2 * leader.blamed
+        or (3 * rival.busy >= 2 * leader.blamed
+          and 100 * (rival.busy + rival.blamed) >= 85 * leader.blamed))
   }
 
   rivals = candidates.filter(other => {
@@ -62,8 +74,12 @@ fn decide(leader: Suspect, candidates: [Rival]) -> Verdict {
 pub fn Rival.shares_blame(self, leader: Suspect) -> Bool { 3 * @blamed >= 2 * leader.blamed }
 
 // Once the pipes have filled, the slower of two stages gets all the blame, even if it's only slower
-// by a hair. What gives that away is that the other one hardly waits.
-fn Rival.is_as_busy(self, leader: Suspect) -> Bool { 100 * @busy >= 85 * leader.blamed }
+// by a hair. What gives that away is that the other one hardly waits. If they work side by side,
+// the time that it held things up counts too, since one starts a batch earlier and the other ends
+// later.
+fn Rival.is_as_busy(self, leader: Suspect) -> Bool {
+  3 * @busy >= 2 * leader.blamed and 100 * (@busy + @blamed) >= 85 * leader.blamed
+}
 
 // Returns how much of the leader's time a party spent at work. Samples alone would put that too
 // low, since a fast stage runs dry while we pause to take one, and a threaded stage may keep one
