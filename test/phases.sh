@@ -26,3 +26,14 @@ profile 0 'for i in $(seq 15); do echo; sleep 0.1; done; head -c 3000000 /dev/ze
   'head -c 100000; for i in $(seq 15); do head -c 100000; sleep 0.1; done; cat'
 expect_phase '0\.00s to' 1
 expect_phase 'to [3-9]\..*' 2
+
+# A pause is credited to the stage that pauses, whatever follows it.
+pause='x=$(cat); sleep 1; echo "$x"'
+profile 0 'seq 3; sleep 1' "$pause" 'tr 123 abc' cat
+printf 'a\nb\nc\n' | cmp - out
+expect_phase "stage 2 \(cat\) has all its input, and isn't writing yet" 2
+
+profile 0 'seq 3; sleep 1' "$pause" "$pause" cat
+seq 3 | cmp - out
+expect_phase "stage 2 \(cat\) has all its input, and isn't writing yet" 2
+expect_phase "stage 3 \(cat\) has all its input, and isn't writing yet" 3
