@@ -19,18 +19,22 @@ pub fn activity(commands: [Text], phase: Phase) -> Text {
     return "{party_name(commands, :stage(stage))} is reading, and writes nothing"
   }
 
-  stage = phase.step.stage
+  main = phase.main_part()
+  stage = main.step.stage
   name = party_name(commands, :stage(stage))
-  whole = span.total(phase.spans)
-  if 2 * whole.stages[stage].alive < whole.length { return "{name} has ended" }
+  if 2 * main.stages[stage].alive < main.length { return "{name} has ended" }
   if commands.size == 1 { return "{name} is running" }
   if stage == 0 {
-    if not phase.step.is_writing { return "{name} hasn't written yet" }
-    is_flowing = whole.joints.any(joint => joint.bytes > 0)
+    if not main.step.is_writing { return "{name} hasn't written yet" }
+    is_flowing = main.joints.any(joint => joint.bytes > 0)
     return if is_flowing { "data is flowing" } else { "no data is flowing" }
   }
 
-  if phase.step.is_writing { return "{name} has all its input, and is writing" }
+  if main.step.is_writing or 2 * main.stages[stage].backed_up > main.length {
+    if main.joints[stage].was_written_to() { return "{name} has all its input, and is writing" }
+    return "{name} has all its input, and has stopped writing"
+  }
+
   if stage == commands.size - 1 { return "{name} has all its input, and is finishing" }
   "{name} has all its input, and isn't writing yet"
 }

@@ -40,8 +40,7 @@ expect phases.divide(sort_run("<<", "x>")).map(phase => activity(["zcat", "sort"
     "stage 2 (sort) has all its input, and is writing",
   ]
 
-expect activity(commands, Phase { step: Step { is_writing: true }, spans: run_of([(10, "<<")]) })
-  == "no data is flowing"
+expect title_of(Step { is_writing: true }, "<<", [0, 0]) == "no data is flowing"
 
 type SpanCount = Int where 1 <= it <= 12
 type FilterCount = Int where 0 <= it <= 2
@@ -122,10 +121,11 @@ test "a sort's pause keeps its title, whatever the stages around it last did" {
   expect title_of(Step { stage: 2 }, "xx<<<", [80, 0, 0, 0, 0]) == pause  // A head's last input.
 }
 
-test "a stage is only said to be writing while it writes, or waits to" {
+test "a stage is said to be writing just while it writes, or waits to" {
   step = Step { stage: 1, is_writing: true }
   expect title_of(step, "x<", [0, 0]) == "stage 2 (x) has all its input, and has stopped writing"
-  expect title_of(step, "x>", [0, 0]) == "stage 2 (x) has all its input, and is writing"
+  expect title_of(each(step, Step { stage: 1 }), "x>", [0, 0])
+    == "stage 2 (x) has all its input, and is writing"
 }
 
 test "a sort that has closed its output, to write to a file, is still seen to be reading" {
@@ -140,5 +140,5 @@ test "a sort that has closed its output, to write to a file, is still seen to be
 }
 
 test "a stage isn't reading just because its pipe has filled" {
-  expect title_of(Step { is_writing: true }, "><", [60_000, 0]) == "no data is flowing"
+  expect title_of(Step { is_writing: true }, "><", [60_000, 0]) == "data is flowing"
 }

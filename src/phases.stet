@@ -1,11 +1,11 @@
 // Divides the run into phases that are judged separately. A phase ends when the pipeline moves to
 // its next step, or when the blame moves to someone else and stays there.
-import ./progress { Step }
+import ./joint { chunk_bytes }
 import ./span { Micros, Span }
 import ./verdict { shortest_judged }
 
-// `spans` may include brief steps on either side of `step`.
-pub data Phase { step: Step, spans: List<Span> }
+// `spans` may include brief steps on either side of the main one.
+pub data Phase { spans: List<Span> }
 
 pub fn divide(spans: [Span]) -> List<Phase> {
   run_length = spans.sum(span => span.length)
@@ -14,7 +14,7 @@ pub fn divide(spans: [Span]) -> List<Phase> {
     var start = 0
     for end in blame_shifts(phase.spans, cost: max(shortest_judged, run_length / 40))
         + [phase.spans.size] {
-      phases.push(Phase { step: phase.step, spans: copy phase.spans[start..end] })
+      phases.push(Phase { spans: copy phase.spans[start..end] })
       start = end
     }
   }
@@ -27,7 +27,7 @@ fn by_step(spans: [Span], shortest: Micros) -> List<Phase> {
   var phases = List<Phase>(), opening = List<Span>()
   for group in spans.chunks_by(span => span.step) {
     if group.sum(span => span.length) >= shortest {
-      phases.push(Phase { step: group[0].step, spans: replace(edit opening, []) + group })
+      phases.push(Phase { spans: replace(edit opening, []) + group })
     } else if edit phases.last() is some(last) {
       last.spans.extend(group)
     } else {
@@ -35,7 +35,7 @@ fn by_step(spans: [Span], shortest: Micros) -> List<Phase> {
     }
   }
 
-  if phases.is_empty() { [Phase { step: spans[0].step, spans: opening }] } else { phases }
+  if phases.is_empty() { [Phase { spans: opening }] } else { phases }
 }
 
 // Returns the indexes of the spans at which the bottleneck changes, in order. By Viterbi's method,
@@ -62,14 +62,30 @@ fn blame_shifts(spans: [Span], cost: Micros) -> List<Int> {
 
 data Choice { score: Micros = 0, shifts: List<Int> = [] }
 
-// Returns the first stage that took data in during the phase's own step, and let none out.
+// Returns one span for the step that takes up the most of the phase.
+pub fn Phase.main_part(self) -> Span {
+  parts = @spans.chunks_by(span => span.step).map(group => span.total(group))
+  parts.max_by(part => part.length) else panic("a phase has a span")
+}
+
+// Returns the first stage that was taking data in during the main part, and let none out.
 pub fn Phase.gatherer(self) -> Size? {
-  own_spans = @spans.filter(span => span.step == @step)
-  if own_spans.is_empty() { return none }
-  joints = span.total(own_spans).joints
-  for stage in 1..joints.size {
-    if joints[stage - 1].bytes > 0 and joints[stage].bytes == 0 { return stage }
+  main = @main_part()
+
+  // Until the step's stage writes, those after it are waiting for it, whatever their joints
+  // counted.
+  end = if main.step.is_writing { main.joints.size } else { main.step.stage }
+  for stage in 1..end {
+    if was_reading(main, stage) and not main.joints[stage].was_written_to() { return stage }
   }
 
   none
+}
+
+// Whether a stage's input was open for most of the span, and passed data that didn't just fill the
+// pipe.
+fn was_reading(span: Span, stage: Size) -> Bool {
+  input = span.joints[stage - 1]
+  unread = if input.awaiting_room > input.awaiting_data { chunk_bytes } else { 0 }
+  2 * (input.awaiting_data + input.awaiting_room) > span.length and input.bytes > unread
 }

@@ -1,4 +1,5 @@
 import ./examples { run_of, span_length, sort_run }
+import ./progress { Step }
 import ./span { Party }
 
 // Returns each phase's length in spans, and its leader.

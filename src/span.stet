@@ -38,7 +38,8 @@ pub data Snapshot {
   ends: Ends = Ends {},
 }
 
-// Each microsecond of `length` is blamed on exactly one party.
+// Each microsecond of `length` is blamed on exactly one party. The write that begins a step is
+// counted in the last span of the step before.
 pub data Span {
   start: Micros,
   step: Step = Step {},
@@ -165,6 +166,8 @@ fn StageTally.add(edit self, other: StageTally) {
   @threaded += other.threaded
   @flat_out += other.flat_out
 }
+
+pub fn JointTally.was_written_to(self) -> Bool { @bytes > 0 or @awaiting_room > 0 }
 
 fn JointTally.add(edit self, other: JointTally) {
   @bytes += other.bytes
