@@ -14,6 +14,9 @@ None.
 8. The exit code is that of the last stage that failed.
 9. A failure doesn't stop the other stages. Its neighbors see what they would in a shell: the end of
    their input, or SIGPIPE.
+10. A feeder that easily keeps a slower stage supplied isn't blamed for that stage's slowness.
+11. Two stages that are about equally slow are a close call.
+12. A phase's title says what was happening during that phase.
 
 ## Other rules that a user would notice
 - The first stage reads our own input, and the last writes our own output, with no relay. All the
@@ -31,8 +34,11 @@ None.
 - A run that's shorter than 0.2 s is too short to judge.
 - A phase ends when a stage has been given all its input, when it first writes after that, or when
   the blame moves and stays. One that would be shorter than 0.2 s or 1% of the run joins a neighbor.
+  The title is then that of the longest part.
 - The table of joints has the waits as they were timed. The blame may differ from them, since a
-  stage that falls behind on a trickle of data is blamed though its pipe never filled.
+  stage that falls behind on a trickle of data is blamed though its pipe never filled, and so is
+  a slow one that computes while it reads.
+- A feeder keeps the blame for the first batch, since its reader has nothing to work on until then.
 - Blaming the input or the output needs Linux 5.14, and the right to read `/proc/PID/syscall` of our
   own children. Without those, their blame stays on the first or last stage.
 - /proc is sampled about 20 times a second, or less often if that would take over 5% of the time.
