@@ -62,6 +62,10 @@ test "a stage is flat out when its busiest thread is running" {
   expect is_flat_out([("S", 50, 1000), each(("R", 5, 5), ("R", 0, 0))])
 }
 
+test "an absurd start time doesn't overflow" {
+  expect is_flat_out([("R", 0, -923_720_368_547_758)])
+}
+
 test "a single thread" {
   expect posture_of([("R", "0", 0)]) == :running
   expect posture_of([("D", "folio_wait_bit_common", 0)]) == :on_disk

@@ -31,8 +31,9 @@ pub fn Descriptor.is_nonblocking(self) -> Bool { (@flags & nonblocking) != 0 }
 // Returns the share of its life that a thread has spent on a processor. One that's running gets the
 // tick that it has begun, or a new worker would look idle.
 pub fn Stat.load(self, uptime: Micros) -> F64 {
-  age = uptime - @start_time * micros_per_tick
-  F64(@cpu + (if @state == 'R' { micros_per_tick } else { 0 })) / F64(max(age, micros_per_tick))
+  tick = F64(micros_per_tick)
+  age = F64(uptime) - F64(@start_time) * tick
+  (F64(@cpu) + (if @state == 'R' { tick } else { 0.0 })) / max(age, tick)
 }
 
 // Returns a process and its descendants. A parent is read before its children, so the time of a
@@ -123,7 +124,7 @@ fn parse_stat(line: [u8]) -> Stat? {
 
 // Adds a time in user mode to the time in system mode that follows it.
 fn cpu_fields(fields: [[u8]], number: Int) -> Micros? {
-  ticks = (try stat_field(fields, number)) + (try stat_field(fields, number + 1))
+  ticks = try (try stat_field(fields, number)).checked_add(try stat_field(fields, number + 1))
   ticks.checked_mul(micros_per_tick)
 }
 
