@@ -1,3 +1,4 @@
+import ./hindsight
 import ./progress { Step }
 import ./examples { run_of, sampled_run_of, sort_run }
 
@@ -126,6 +127,17 @@ test "a stage is said to be writing just while it writes, or waits to" {
   expect title_of(step, "x<", [0, 0]) == "stage 2 (x) has all its input, and has stopped writing"
   expect title_of(each(step, Step { stage: 1 }), "x>", [0, 0])
     == "stage 2 (x) has all its input, and is writing"
+}
+
+test "the last stage is writing while it waits for our own reader" {
+  var spans = run_of([(10, "xx")])
+  for edit span in spans {
+    span.step = Step { stage: 2 }
+    span.output_full = span.length
+  }
+
+  expect activity(commands, phases.divide(hindsight.revise(spans))[0])
+    == "stage 3 (gzip) has all its input, and is writing"
 }
 
 test "a sort that has closed its output, to write to a file, is still seen to be reading" {

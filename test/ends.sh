@@ -32,6 +32,14 @@ for copier in cat "$python -S poller"; do
   expect_report 'Backed up behind it: stage 1 .*, stage 2 '
 done
 
+# The last stage may have all its input by the time that it has to wait for our reader.
+"$PROGRAM" 'seq 300000; sleep 1' sort 2> report | (sleep 3; wc -l) > out
+[ "${PIPESTATUS[0]}" = 0 ] && [ "$(cat out)" = 300000 ] || complain 'wrong exit code or output'
+last_phase=$(grep -A 1 '^Phase .*:' report | tail -n 2)
+[[ $last_phase = *'stage 2 (sort) has all its input, and is writing'*'Bottleneck: the reader '* ]] ||
+  complain 'wrong last phase'
+expect_report '^1 > 2 '
+
 # A first stage that waits on a pipe of its own is to blame, though our input is quiet too.
 sleep 1.2 | profile 0 'sleep 1 | cat' cat
 expect_report '^Bottleneck: stage 1 '
