@@ -5,27 +5,35 @@ import ./posture { Sighting }
 import ./progress { Step }
 import ./span { Snapshot }
 
-// One span of a three-stage run, in any state at all.
+type StageCount = Int where 1 <= it <= 4
+type Repeats = Int where 1 <= it <= 4
+
+// Some spans of a run, in any state at all. A run of fewer than four stages uses the first items.
 data Sample {
-  is_running: [Bool; 3],
-  sightings: [Sighting; 3],
-  flows: [Flow; 2],
+  is_running: [Bool; 4],
+  sightings: [Sighting; 4],
+  flows: [Flow; 3],
   is_input_dry: Bool,
   is_output_full: Bool,
+  stages_from_end: u8,  // where the end of the data has got to
   is_writing: Bool,
+  repeats: Repeats,
   length: u16,
   copying: u16,
-  cpu: [u16; 3],
-  bytes: [u16; 2],
+  cpu: [u16; 4],
+  bytes: [u16; 3],
 }
 
 // The times are scaled up so that a few samples are long enough to judge.
-fn Sample.span(self, start: Int) -> Span {
-  var made = Span { ..Span(start, 3), step: Step { is_writing: @is_writing } }
+fn Sample.span(self, start: Int, stage_count: StageCount) -> Span {
+  last = stage_count - 1
+  stage = last - Int(@stages_from_end) % stage_count
+  step = Step { stage, is_writing: @is_writing and stage < last }
+  var made = Span { ..Span(start, stage_count), step }
   snapshot = Snapshot {
-    is_running: copy @is_running[..],
-    sightings: copy @sightings[..],
-    flows: copy @flows[..],
+    is_running: copy @is_running[..stage_count],
+    sightings: copy @sightings[..stage_count],
+    flows: copy @flows[..last],
     ends: Ends {
       input: if @is_input_dry { 1 } else { 0 },
       output: if @is_output_full { 1 } else { 0 },
@@ -34,22 +42,26 @@ fn Sample.span(self, start: Int) -> Span {
 
   made.record(snapshot, 20 * Int(@length))
   made.copying = min(20 * Int(@copying), made.length)
-  for stage, cpu in @cpu { made.add_cpu(stage, 20 * Int(cpu)) }
-  for joint, bytes in @bytes { made.joints[joint].bytes = bytes }
+  for index, cpu in @cpu[..stage_count] { made.add_cpu(index, 20 * Int(cpu)) }
+  for joint, bytes in @bytes[..last] { made.joints[joint].bytes = bytes }
   made
 }
 
-fn spans_of(first: Sample, rest: [Sample]) -> List<Span> {
-  var spans: List<Span> = [first.span(0)]
-  for sample in rest { spans.push(sample.span(spans[spans.size - 1].end())) }
+data AnyRun { stage_count: StageCount, first: Sample, rest: List<Sample> }
+
+fn AnyRun.spans(self) -> List<Span> {
+  var spans = List<Span>()
+  for sample in [@first] + @rest {
+    for _ in 0..sample.repeats {
+      spans.push(sample.span(spans.last()?.end() else 0, @stage_count))
+    }
+  }
+
   spans
 }
 
-test "hindsight neither loses blame, nor gives it to a stage that's backed up" (
-  first: Sample,
-  rest: List<Sample>,
-) {
-  measured = spans_of(first, rest)
+test "hindsight neither loses blame, nor gives it to a stage that's backed up" (drawn: AnyRun) {
+  measured = drawn.spans()
   for index, revised in hindsight.revise(measured) {
     expect revised.blame.values().sum() == revised.length
     for stage, joint in measured[index].joints {
@@ -58,19 +70,18 @@ test "hindsight neither loses blame, nor gives it to a stage that's backed up" (
   }
 }
 
-test "any run gets a report with a verdict" (
-  first: Sample,
-  rest: List<Sample>,
-  commands: [Text; 3],
-) {
+test "any run gets a whole report" (drawn: AnyRun, commands: [Text; 4]) {
   run = Run {
-    spans: hindsight.revise(spans_of(first, rest)),
+    spans: hindsight.revise(drawn.spans()),
     suspended: 0s,
-    outcomes: [:finished, :finished, :finished],
+    outcomes: List.filled(drawn.stage_count, :finished),
     has_leftovers: false,
     interruption: none,
   }
 
-  headline = render(commands, run).lines()[2]
-  expect ["Bottleneck: ", "Close call: ", "Too short"].any(label => headline.starts_with(label))
+  lines = render(commands[..drawn.stage_count], run).lines()
+  expect ["Bottleneck: ", "Close call: ", "Too short"].any(label => lines[2].starts_with(label))
+  count = drawn.stage_count
+  expect lines.any(line => line.starts_with("Stage "))
+  expect count == 1 or lines[lines.size - 1].starts_with("{count - 1} > {count} ")
 }
