@@ -30,13 +30,19 @@ pub fn activity(commands: [Text], phase: Phase) -> Text {
     return if is_flowing { "data is flowing" } else { "no data is flowing" }
   }
 
-  if main.step.is_writing or 2 * main.stages[stage].backed_up > main.length {
-    if main.joints[stage].was_written_to() { return "{name} has all its input, and is writing" }
-    return "{name} has all its input, and has stopped writing"
-  }
+  "{name} has all its input, and {output_activity(main)}"
+}
 
-  if stage == commands.size - 1 { return "{name} has all its input, and is finishing" }
-  "{name} has all its input, and isn't writing yet"
+// Says what the step's stage was doing about its output.
+fn output_activity(main: Span) -> Str {
+  stage = main.step.stage
+  is_backed_up = 2 * main.stages[stage].backed_up > main.length
+
+  // The last stage has no joint after it, so it's only seen to write when it has to wait.
+  output = main.joints.get(stage)
+    else return if is_backed_up { "is writing" } else { "is finishing" }
+  if not main.step.is_writing and not is_backed_up { return "isn't writing yet" }
+  if output.was_written_to() { "is writing" } else { "has stopped writing" }
 }
 
 // Returns a headline about the spans, and then its supporting sentences.
