@@ -37,22 +37,23 @@ table flow_of(symbol: u8) -> Flow {
 }
 
 // `B` is a stage that does both: it computes on one thread, and waits for input on another. `T`
-// is a threaded stage that only computes.
+// is a threaded stage that only computes. `W` computes while its output is blocked, `A` does all
+// three, and `b` waits for both of its streams.
 fn sighting_of(symbol: u8) -> Sighting {
   Sighting {
     posture: posture_of(symbol),
-    is_threaded: symbol is 'B' | 'T',
-    is_flat_out: symbol is 'B' | 'T' | 'R',
+    is_threaded: symbol is 'A' | 'B' | 'T' | 'W' | 'b',
+    is_flat_out: symbol is 'A' | 'B' | 'R' | 'T' | 'W',
   }
 }
 
 table posture_of(symbol: u8) -> Posture {
-  'R' or 'T' => :running
-  'D'        => :on_disk
-  'S'        => :asleep
-  'r' or 'B' => :reading
-  'w'        => :writing
-  else       => :unknown
+  'R' or 'T'               => :running
+  'D'                      => :on_disk
+  'S'                      => :asleep
+  'r' or 'B'               => :reading
+  'w' or 'W' or 'A' or 'b' => :writing
+  else                     => :unknown
 }
 
 // Returns a run with the given number of spans in each state.

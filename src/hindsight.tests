@@ -1,4 +1,5 @@
 import ./examples { recording_of, run_of, sampled_run_of, span_length }
+import ./phases
 import ./span { Party }
 import ./verdict
 
@@ -166,4 +167,133 @@ test "a stage that only burns a processor while it waits is innocent" (line: Lin
   whole = span.total(spans)
   expect named(spans) == [:stage(0)]
   expect 100 * whole.stages[line.between + 1].starved >= 90 * whole.length
+}
+
+type Period = Int where 300 <= it <= 900
+type Easy = Int where 0 <= it <= 60  // a percentage of the slowest party's time
+type Place = stage | outside
+
+// A worker that reads one batch, computes on a second and writes a third, all at once. It may have
+// no feeder, and its feeder and its reader may be outside the pipeline.
+data Chain {
+  feeder: Place?,
+  reader: Place,
+  between: CatCount,  // idle stages after the worker
+  period_ms: Period,
+  detail: Detail,
+  seed: u16,
+}
+
+fn Chain.worker_index(self) -> Size {
+  if @feeder == :stage { 1 } else { 0 }
+}
+
+fn Chain.worker(self) -> Party { :stage(@worker_index()) }
+
+fn Chain.reader_party(self) -> Party {
+  if @reader is :stage { :stage(@worker_index() + @between + 1) } else { :output }
+}
+
+table worker_symbol(reads: Bool, computes: Bool, writes: Bool) -> Str {
+  true  | true  | true  => "A"
+  true  | true  | false => "B"
+  true  | false | true  => "b"
+  true  | false | false => "r"
+  false | true  | true  => "W"
+  false | true  | false => "T"
+  false | false | _     => "w"
+}
+
+// `feed` is the flow that the feeder's joint has, or would have if there were one.
+fn Chain.state(self, duration: Int, feed: Str, computes: Bool, writes: Bool) -> (Int, Text, Text) {
+  var flows = "", postures = ""
+  if @feeder == :stage {
+    flows.add(feed)
+    postures.add(if feed == "<" { "S" } else { "w" })
+  }
+
+  postures.add(worker_symbol(feed == "<", computes, writes))
+  postures.add((if writes { "w" } else { "r" }).repeat(@between))
+  if @reader is :stage {
+    postures.add(if writes { "S" } else { "r" })
+  }
+
+  (duration, flows.pad_end(postures.size - 1, if writes { '>' } else { '<' }), postures)
+}
+
+// Returns the revised run, given each party's time for a batch as a percentage of the period.
+fn Chain.run(self, feed: Int, work: Int, send: Int) -> List<Span> {
+  batches = 20_000 / @period_ms
+  var states = List<(Int, Text, Text)>()
+  for turn in 0..batches + 2 {
+    reading = if @feeder is not none and turn < batches { @period_ms * feed / 100 } else { 0 }
+    computing = if 1 <= turn <= batches { @period_ms * work / 100 } else { 0 }
+    writing = if turn >= 2 { @period_ms * send / 100 } else { 0 }
+    var now = 0
+    for end in [reading, computing, writing].sorted() {
+      flow = if turn >= batches { "x" } else if now < reading { "<" } else { ">" }
+      states.push(@state(end - now, flow, computes: now < computing, writes: now < writing))
+      now = end
+    }
+  }
+
+  revise(recording_of(states, @seed, @detail))
+}
+
+// The verdict, the table of stages and the phases all have to say so.
+fn expect_bottleneck(spans: [Span], party: Party) {
+  whole = span.total(spans)
+  expect named(spans) == [party]
+  expect 100 * whole.blame_on(party) >= 80 * whole.length
+  if party is :stage(index) {
+    expect 100 * whole.stages[index].backed_up <= 20 * whole.length
+  }
+
+  for phase in phases.divide(spans) {
+    if 5 * span.total(phase.spans).length > whole.length { expect named(phase.spans) == [party] }
+  }
+}
+
+test "a reader that easily keeps up isn't blamed for a slow stage" (
+  chain: Chain,
+  feed: Easy,
+  send: Easy,
+) {
+  expect_bottleneck(chain.run(feed, work: 100, send), chain.worker())
+}
+
+test "nor is it blamed for what's slow further back" (chain: Chain, work: Easy, send: Easy) {
+  feeder = chain.feeder else :stage
+  spans = Chain { ..chain, feeder }.run(feed: 100, work, send)
+  expect_bottleneck(spans, if feeder is :stage { :stage(0) } else { :input })
+}
+
+test "a reader that really is slower is blamed" (chain: Chain, feed: Easy, work: Easy) {
+  expect_bottleneck(chain.run(feed, work, send: 100), chain.reader_party())
+}
+
+test "a stage that's about as slow as its reader is a close call" (
+  chain: Chain,
+  feed: Easy,
+  extra: u8,
+) {
+  suspects = named(chain.run(feed, work: 100, send: 95 + extra % 11))
+  expect Set.of(suspects) == Set.of([chain.worker(), chain.reader_party()])
+}
+
+test "a stage that only burns a processor while it's backed up is innocent" (
+  chain: Chain,
+  before_ms: Period,
+  after_ms: Period,
+) {
+  states = [
+    chain.state(before_ms, ">", computes: true, writes: false),
+    chain.state(12_000, ">", computes: true, writes: true),
+    chain.state(after_ms, "x", computes: true, writes: false),
+  ]
+
+  spans = revise(recording_of(states, chain.seed, chain.detail))
+  whole = span.total(spans)
+  expect named(spans) == [chain.reader_party()]
+  expect 100 * whole.stages[chain.worker_index()].backed_up >= 80 * whole.length
 }
