@@ -1,20 +1,15 @@
 // Corrects the blame for a stage that computes on one batch while it reads the next. Its joint
 // waits for data meanwhile, but more data wouldn't make it finish any sooner.
 import ./span { Micros, Span }
-
-// A shorter backlog may be a stage that's exiting, or a reader in line for a processor.
-const shortest_backlog: Micros = 75_000
-
-// A stage that takes quick turns at reading and computing can look flat out for a few samples.
-const shortest_stretch: Micros = 1_000_000
+import ./stretches
 
 pub fn revise(edit spans: [Span], stage: Size) {
   // Computing is only known to be work if a backlog comes of it. After the last one, the stage may
   // just be burning a processor.
   end = end_of_last_backlog(spans, stage)
-  for stretch in flat_out_stretches(spans[..end], stage) {
+  for stretch in stretches.nearly_unbroken(spans[..end], span => span.stages[stage].flat_out) {
     edit during = spans[stretch.start..stretch.end]
-    if is_behind(during, stage) {
+    if stretches.is_significant(during, span => backlog(span, stage)) {
       for edit span in during { blame_overlap(edit span, stage) }
     }
   }
@@ -37,49 +32,14 @@ fn backlog(span: Span, stage: Size) -> Micros {
   max(span.blame_on(:stage(stage)) - span.output_wait(stage) - (span.length - computing), 0)
 }
 
-// Whether the stage left its feeder enough time to spare for the call not to be close.
-fn is_behind(spans: [Span], stage: Size) -> Bool {
-  100 * spans.sum(span => backlog(span, stage)) >= 15 * spans.sum(span => span.length)
-}
-
 // Returns the index after the last spans in which the stage was behind, or 0 if it never was.
 fn end_of_last_backlog(spans: [Span], stage: Size) -> Size {
-  var end = spans.size, time = 0
-  for index, span in reverse spans {
-    if not is_behind(spans[index..index + 1], stage) {
-      end = index
-      time = 0
-      continue
-    }
-
-    // One sample that finds the first stage between two reads shows no backlog.
-    time += max(backlog(span, stage) - (if stage == 0 { span.input_dry } else { 0 }), 0)
-    if time >= shortest_backlog { return end }
-  }
-
-  0
-}
-
-// A range of spans, by their indexes.
-data Stretch { start: Size, end: Size }
-
-// Finds each second in which the stage was at least 85% flat out, and joins those that meet.
-fn flat_out_stretches(spans: [Span], stage: Size) -> List<Stretch> {
-  var stretches = List<Stretch>()
-  for start, first in spans {
-    last =
-      spans[start..].find_where(span => span.end() >= first.start + shortest_stretch) else break
-    end = start + last + 1
-    flat_out = spans[start..end].sum(span => span.stages[stage].flat_out)
-    if 100 * flat_out < 85 * (spans[end - 1].end() - first.start) { continue }
-    if edit stretches.last() is some(previous) and previous.end >= start {
-      previous.end = end
-    } else {
-      stretches.push(Stretch { start, end })
-    }
-  }
-
-  stretches
+  // One sample that finds the first stage between two reads shows no backlog.
+  stretches.end_of_last_spell(spans, span => backlog(span, stage), doubt: span => if stage == 0 {
+    span.input_dry
+  } else {
+    0
+  })
 }
 
 // Whatever feeds the stage keeps just the blame for the stage's breaks.

@@ -1,0 +1,57 @@
+// Finds the parts of a run in which something went on for long enough to count as evidence. Each
+// `measure` returns how long it went on in a span.
+import ./span { Micros, Span }
+
+// A shorter spell may be a stage that's exiting, or one that's in line for a processor.
+const shortest_spell: Micros = 75_000
+
+// A stage that takes quick turns at computing and waiting can look flat out for a few samples.
+const shortest_stretch: Micros = 1_000_000
+
+// Whether it takes 15% of the time, which leaves another stage too much to spare for a close call.
+pub fn is_significant(spans: [Span], measure: fn(Span) -> Micros) -> Bool {
+  100 * spans.sum(measure) >= 15 * spans.sum(span => span.length)
+}
+
+// Returns the index after the last spell in which the measure was significant, or 0 if there's
+// none. `doubt` is the part of it that may be an accident of sampling.
+pub fn end_of_last_spell(
+  spans: [Span],
+  measure: fn(Span) -> Micros,
+  doubt: fn(Span) -> Micros,
+) -> Size {
+  var end = spans.size, time = 0
+  for index, span in reverse spans {
+    if not is_significant(spans[index..index + 1], measure) {
+      end = index
+      time = 0
+      continue
+    }
+
+    time += max(measure(span) - doubt(span), 0)
+    if time >= shortest_spell { return end }
+  }
+
+  0
+}
+
+// A range of spans, by their indexes.
+pub data Stretch { start: Size, end: Size }
+
+// Finds each second that's at least 85% taken up by the measure, and joins those that meet.
+pub fn nearly_unbroken(spans: [Span], measure: fn(Span) -> Micros) -> List<Stretch> {
+  var stretches = List<Stretch>()
+  for start, first in spans {
+    last =
+      spans[start..].find_where(span => span.end() >= first.start + shortest_stretch) else break
+    end = start + last + 1
+    if 100 * spans[start..end].sum(measure) < 85 * (spans[end - 1].end() - first.start) { continue }
+    if edit stretches.last() is some(previous) and previous.end >= start {
+      previous.end = end
+    } else {
+      stretches.push(Stretch { start, end })
+    }
+  }
+
+  stretches
+}
