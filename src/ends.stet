@@ -19,6 +19,11 @@ pub fn Ends.is_input_dry(self) -> Bool { @input > 0 }
 
 pub fn Ends.is_output_full(self) -> Bool { @output > 0 }
 
+// These go by the last sample alone.
+pub fn Ends.is_input_blocked(self) -> Bool { @input == samples_remembered }
+
+pub fn Ends.is_output_blocked(self) -> Bool { @output == samples_remembered }
+
 // /proc doesn't say what a program such as xz is polling for. But it's plain enough if only one of
 // the stage's streams could be keeping it.
 pub table resolve_polling(may_lack_input: Bool, may_lack_room: Bool) -> Posture {
@@ -38,8 +43,9 @@ pub fn is_polled_pipe(pid: Int, descriptor: Int, some_pipe: StreamId?) -> Bool {
 test "an end is held responsible for a few samples after it's seen to be" {
   var ends = Ends {}
   ends.sample(first: :reading, last: :reading)
-  for _ in 0..samples_remembered {
+  for later in 0..samples_remembered {
     expect ends.is_input_dry() and not ends.is_output_full()
+    expect ends.is_input_blocked() == (later == 0)
     ends.sample(first: :writing, last: :running)
   }
 

@@ -44,6 +44,7 @@ fn sighting_of(symbol: u8) -> Sighting {
     posture: posture_of(symbol),
     is_threaded: symbol is 'A' | 'B' | 'T' | 'W' | 'b',
     is_flat_out: symbol is 'A' | 'B' | 'R' | 'T' | 'W',
+    is_reading: symbol is 'A' | 'B' | 'b' | 'r',
   }
 }
 
@@ -89,7 +90,8 @@ pub fn recording_of(states: [(Int, Text, Text)], seed: u16, detail: Size) -> Lis
       if until_sample > 0 { continue }
 
       sightings = actual.sightings
-      ends.sample(first: sightings[0].posture, last: sightings[stage_count - 1].posture)
+      first = if sightings[0].is_reading { Posture.reading } else { sightings[0].posture }
+      ends.sample(first, last: sightings[stage_count - 1].posture)
       next = Span { ..Span(current.end(), stage_count), step }
       history.push(replace(edit current, next))
       until_sample = 30 + rng.below(40)

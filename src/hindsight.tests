@@ -49,8 +49,22 @@ test "the first stage is innocent while it waits for our own input" {
 
 test "the last stage is innocent while it waits for our own reader, even at a trickle" {
   var spans = sampled_run_of([(10, "<", "Sw"), (10, ">", "ww")])
-  for edit span in spans { span.output_full = span.length }
+  for edit span in spans {
+    span.output_full = span.length
+    span.output_blocked = span.length
+  }
+
   expect blame_on(:output, spans) == 20
+}
+
+test "a last stage that has caught up isn't behind, though it waited for our reader just before" {
+  var spans = sampled_run_of([(1, ">", "ww"), (4, "<", "Rr"), (1, ">", "ww")])
+  for index, edit span in spans {
+    span.output_full = span.length
+    if index is 0 | 5 { span.output_blocked = span.length }
+  }
+
+  expect blame_on(:stage(0), spans) == 4
 }
 
 test "no stage is blamed while the relay itself can't keep up" {

@@ -217,7 +217,8 @@ fn Pipeline.sample(edit self) {
     span.add_cpu(index, stage.count_cpu())
   }
 
-  @ends.sample(first: @posture(0), last: @posture(@joints.size))
+  first = if @stages[0].sighting.is_reading { Posture.reading } else { @posture(0) }
+  @ends.sample(first, last: @posture(@joints.size))
   @recorder.cut(@progress.step, sampling_cost: own_cpu() - cpu_before)
 }
 

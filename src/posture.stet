@@ -16,11 +16,13 @@ pub type Posture =
 
 // `is_threaded` says that it has several threads or processes, not counting parents.
 // `is_flat_out` says that its busiest thread is running, even if another waits for a stream.
-// `is_stale` says that it was carried over from the sample before.
+// `is_reading` says that a thread is blocked on its input, even if another is blocked on its
+// output. `is_stale` says that it was carried over from the sample before.
 pub data Sighting {
   posture: Posture = :unknown,
   is_threaded: Bool = false,
   is_flat_out: Bool = false,
+  is_reading: Bool = false,
   is_stale: Bool = false,
 }
 
@@ -48,6 +50,7 @@ pub fn observe(tree: Tree, streams: Streams, uptime: Micros) -> Sighting {
     posture: postures.min_by(posture => Int(posture)) else :unknown,
     is_threaded: postures.count(posture => posture is not :parent) > 1,
     is_flat_out: stats.max_by(stat => stat.load(uptime))?.state == 'R',
+    is_reading: postures.has(:reading),
   }
 }
 

@@ -80,6 +80,11 @@ test "a stage that's blocked on its output isn't busy, though another thread run
   expect posture_of([("R", "0", 0), ("S", "pipe_write", 1), ("S", "pipe_read", 0)]) == :writing
 }
 
+test "a stage that's blocked on its output may be waiting for input as well" {
+  expect sighting_of([("S", "pipe_write", 1), ("S", "pipe_read", 0)]).is_reading
+  expect not sighting_of([("S", "pipe_write", 1), ("S", "pipe_read", 2)]).is_reading
+}
+
 test "waiting on a pipe inside the stage is the stage's own affair" {
   expect posture_of([("S", "do_wait", 0), ("S", "pipe_write", 2), ("R", "0", 0)]) == :running
 }

@@ -6,6 +6,7 @@ import ./progress { Step }
 import ./span { Snapshot }
 
 type StageCount = Int where 1 <= it <= 4
+type Memory = Int where 0 <= it <= 5
 type Repeats = Int where 1 <= it <= 4
 
 // Some spans of a run, in any state at all. A run of fewer than four stages uses the first items.
@@ -13,8 +14,7 @@ data Sample {
   is_running: [Bool; 4],
   sightings: [Sighting; 4],
   flows: [Flow; 3],
-  is_input_dry: Bool,
-  is_output_full: Bool,
+  ends: [Memory; 2],
   stages_from_end: u8,  // where the end of the data has got to
   is_writing: Bool,
   repeats: Repeats,
@@ -34,10 +34,7 @@ fn Sample.span(self, start: Int, stage_count: StageCount) -> Span {
     is_running: copy @is_running[..stage_count],
     sightings: copy @sightings[..stage_count],
     flows: copy @flows[..last],
-    ends: Ends {
-      input: if @is_input_dry { 1 } else { 0 },
-      output: if @is_output_full { 1 } else { 0 },
-    },
+    ends: Ends { input: @ends[0], output: @ends[1] },
   }
 
   made.record(snapshot, 20 * Int(@length))

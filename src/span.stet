@@ -49,6 +49,8 @@ pub data Span {
   joints: List<JointTally>,
   input_dry: Micros = 0,
   output_full: Micros = 0,
+  input_blocked: Micros = 0,  // the parts of those two times for which a stage was seen waiting
+  output_blocked: Micros = 0,
   copying: Micros = 0,  // the time that the relay spent moving bytes, and not waiting
 }
 
@@ -75,6 +77,8 @@ pub fn Span.record(edit self, snapshot: Snapshot, elapsed: Micros) {
 
   if snapshot.ends.is_input_dry() { @input_dry += elapsed }
   if snapshot.ends.is_output_full() { @output_full += elapsed }
+  if snapshot.ends.is_input_blocked() { @input_blocked += elapsed }
+  if snapshot.ends.is_output_blocked() { @output_blocked += elapsed }
 
   for index, flow in snapshot.flows {
     match flow {
@@ -126,7 +130,7 @@ pub fn Span.excuse_feeders(edit self, stage: Size, except: Micros = 0) {
 
 // Returns how long a stage waited for the pipeline's own output, which only the last one writes.
 pub fn Span.output_wait(self, stage: Size) -> Micros {
-  if stage == @joints.size { @output_full } else { 0 }
+  if stage == @joints.size { @output_blocked } else { 0 }
 }
 
 // Call this once the span's time has been recorded.
@@ -145,6 +149,8 @@ pub fn Span.absorb(edit self, next: Span) {
   @length += next.length
   @input_dry += next.input_dry
   @output_full += next.output_full
+  @input_blocked += next.input_blocked
+  @output_blocked += next.output_blocked
   @copying += next.copying
   for party, time in next.blame { @blame.get_or_insert(party, 0) += time }
   for index, tally in next.stages { @stages[index].add(tally) }
