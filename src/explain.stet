@@ -36,12 +36,11 @@ pub fn activity(commands: [Text], phase: Phase) -> Text {
 // Says what the step's stage was doing about its output.
 fn output_activity(main: Span) -> Str {
   stage = main.step.stage
-  is_backed_up = 2 * main.stages[stage].backed_up > main.length
+  is_blocked = 2 * (main.stages[stage].backed_up + main.stages[stage].overlapped) > main.length
 
   // The last stage has no joint after it, so it's only seen to write when it has to wait.
-  output = main.joints.get(stage)
-    else return if is_backed_up { "is writing" } else { "is finishing" }
-  if not main.step.is_writing and not is_backed_up { return "isn't writing yet" }
+  output = main.joints.get(stage) else return if is_blocked { "is writing" } else { "is finishing" }
+  if not main.step.is_writing and not is_blocked { return "isn't writing yet" }
   if output.was_written_to() { "is writing" } else { "has stopped writing" }
 }
 

@@ -140,6 +140,18 @@ test "the last stage is writing while it waits for our own reader" {
     == "stage 3 (gzip) has all its input, and is writing"
 }
 
+test "a stage that computes while its output is blocked is still writing" {
+  (flows, stage) = each(("x>", 1), ("xx", 2))
+  var spans = sampled_run_of([(10, flows, "?WW"), (2, flows, "?ww")])
+  for edit span in spans {
+    span.step = Step { stage }
+    span.output_full = span.length
+    span.output_blocked = span.length
+  }
+
+  expect activity(commands, phases.divide(hindsight.revise(spans))[0]).ends_with("and is writing")
+}
+
 test "a sort that has closed its output, to write to a file, is still seen to be reading" {
   var spans = run_of([(10, "<x")])
   for edit span in spans {

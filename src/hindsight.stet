@@ -1,6 +1,7 @@
 // Corrects the blame where the waits at the joints are known to mislead. It only ever moves blame
 // from one party to another.
 import ./overlap
+import ./readers
 import ./span { Span }
 
 // The most that passes through a joint in a microsecond while a backlog can hide in its pipe, as a
@@ -13,6 +14,9 @@ pub fn revise(take spans: List<Span>) -> List<Span> {
     if stage > 0 { blame_hidden_backlog(edit spans, stage) }
     overlap.revise(edit spans, stage)
   }
+
+  // This comes second, or a feeder that's flat out could take the blame of a slower batch worker.
+  for stage in 0..stage_count { readers.revise(edit spans, stage) }
 
   for edit span in spans {
     blame_relay(edit span)
@@ -55,7 +59,7 @@ fn blame_ends(edit span: Span) {
   last = span.joints.size
   backed_up = min(span.output_full, span.blame_on(:stage(last)))
   span.move_blame(:stage(last), :output, backed_up)
-  span.stages[last].backed_up += backed_up
+  span.stages[last].backed_up += min(backed_up, span.length - span.stages[last].overlapped)
 
   starved = min(span.input_dry, span.blame_on(:stage(0)))
   span.move_blame(:stage(0), :input, starved)

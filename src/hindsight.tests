@@ -103,6 +103,13 @@ test "nor is it at work while it's backed up" {
   expect blame_on(:stage(1), spans) == 5 and named(revise(spans)) == [:stage(2)]
 }
 
+test "it is if it later rests, or keeps its reader waiting for more" {
+  sign = each((2, ">", "wS"), (2, "<", "Tr"))
+  spans = revise(sampled_run_of([(90, ">", "WS"), sign, (10, ">", "WS")]))
+  expect span.total(spans).stages[0].overlapped == 90 * span_length
+  expect named(spans) == [:stage(1), :stage(0)]
+}
+
 type BatchTime = Int where 100 <= it <= 600
 type CatCount = Int where 0 <= it <= 2
 type Detail = Int where 50 <= it <= 1000

@@ -26,6 +26,7 @@ pub data StageTally {
   asleep: Micros = 0,
   threaded: Micros = 0,
   flat_out: Micros = 0,
+  overlapped: Micros = 0,  // the part of `running` for which its output was blocked
 }
 
 pub data JointTally { bytes: Int = 0, awaiting_data: Micros = 0, awaiting_room: Micros = 0 }
@@ -128,6 +129,11 @@ pub fn Span.excuse_feeders(edit self, stage: Size, except: Micros = 0) {
   @stages[stage].blamed_cpu = max(@stages[stage].blamed_cpu, blamed_cpu)
 }
 
+// Returns how long a stage waited for the pipeline's own input, which only the first one reads.
+pub fn Span.input_wait(self, stage: Size) -> Micros {
+  if stage == 0 { @input_blocked } else { 0 }
+}
+
 // Returns how long a stage waited for the pipeline's own output, which only the last one writes.
 pub fn Span.output_wait(self, stage: Size) -> Micros {
   if stage == @joints.size { @output_blocked } else { 0 }
@@ -171,6 +177,7 @@ fn StageTally.add(edit self, other: StageTally) {
   @asleep += other.asleep
   @threaded += other.threaded
   @flat_out += other.flat_out
+  @overlapped += other.overlapped
 }
 
 pub fn JointTally.was_written_to(self) -> Bool { @bytes > 0 or @awaiting_room > 0 }
