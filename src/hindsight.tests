@@ -283,7 +283,33 @@ test "a reader that easily keeps up isn't blamed for a slow stage" (
   expect_bottleneck(chain.run(feed, work: 100, send), chain.worker())
 }
 
-test "nor is it blamed for what's slow further back" (chain: Chain, work: Easy, send: Easy) {
+test "that holds for a lone stage whose every backlog is shorter than the input is remembered" {
+  chain = Chain {
+    feeder: :outside,
+    reader: :outside,
+    between: 0,
+    period_ms: 300,
+    detail: 67,
+    seed: 16,
+  }
+
+  expect_bottleneck(chain.run(feed: 54, work: 100, send: 46), :stage(0))
+}
+
+test "a worker that's as slow as its feeder is a close call, whatever its reader does" (
+  chain: Chain,
+  send: Easy,
+  extra: u8,
+) {
+  spans = Chain { ..chain, feeder: :stage }.run(feed: 100, work: 95 + extra % 11, send)
+  expect Set.of(named(spans)) == Set.of([:stage(0), :stage(1)])
+}
+
+test "a reader that keeps up isn't blamed for what's slow further back" (
+  chain: Chain,
+  work: Easy,
+  send: Easy,
+) {
   feeder = chain.feeder else :stage
   spans = Chain { ..chain, feeder }.run(feed: 100, work, send)
   expect_bottleneck(spans, if feeder is :stage { :stage(0) } else { :input })

@@ -7,6 +7,7 @@ pub fn revise(edit spans: [Span], stage: Size) {
   // Computing is only known to be work if a backlog comes of it. After the last one, the stage may
   // just be burning a processor.
   end = end_of_last_backlog(spans, stage)
+  known_end = end_of_known_work(spans, stage)
   for stretch in stretches.nearly_unbroken(spans[..end], span => span.stages[stage].flat_out) {
     edit during = spans[stretch.start..stretch.end]
     if stretches.is_significant(during, span => backlog(span, stage)) {
@@ -14,44 +15,56 @@ pub fn revise(edit spans: [Span], stage: Size) {
     }
   }
 
-  for edit span in spans[..end] { count_as_work(edit span, stage) }
-}
-
-// Returns how long the stage surely computed beside another thread, with room for its output.
-fn overlap(span: Span, stage: Size) -> Micros {
-  tally = span.stages[stage]
-  max(min(tally.flat_out, tally.threaded) - tally.backed_up - span.output_wait(stage), 0)
+  for edit span in spans[..known_end] { count_as_work(edit span, stage) }
 }
 
 // Returns how long the stage surely held things up by computing.
 fn backlog(span: Span, stage: Size) -> Micros {
   tally = span.stages[stage]
 
+  blamed = span.blame_on(:stage(stage)) - span.output_wait(stage)
+
   // The first stage has no joint before it, so only its posture shows that it isn't reading.
-  computing = if stage == 0 { min(tally.flat_out, tally.running) } else { tally.flat_out }
-  max(span.blame_on(:stage(stage)) - span.output_wait(stage) - (span.length - computing), 0)
+  held_up = if stage == 0 { min(blamed, tally.running) } else { blamed }
+  max(held_up - (span.length - tally.flat_out), 0)
 }
 
 // Returns the index after the last spans in which the stage was behind, or 0 if it never was.
-fn end_of_last_backlog(spans: [Span], stage: Size) -> Size {
+pub fn end_of_last_backlog(spans: [Span], stage: Size) -> Size {
+  stretches.end_of_last_spell(spans, span => backlog(span, stage), doubt: _ => 0)
+}
+
+// The same for resting while it's backed up, which a stage that only burns a processor never does.
+pub fn end_of_last_rest(spans: [Span], stage: Size) -> Size {
+  stretches.end_of_last_spell(
+    spans,
+    span => span.room_wait(stage) - span.stages[stage].flat_out,
+    doubt: _ => 0,
+  )
+}
+
+// Returns the index after the last spans in which the stage was surely behind, or rested.
+fn end_of_known_work(spans: [Span], stage: Size) -> Size {
   // One sample that finds the first stage between two reads shows no backlog.
-  stretches.end_of_last_spell(spans, span => backlog(span, stage), doubt: span => if stage == 0 {
-    span.input_dry
-  } else {
-    0
-  })
+  last_backlog = stretches.end_of_last_spell(
+    spans,
+    span => backlog(span, stage),
+    doubt: span => if stage == 0 { span.input_dry } else { 0 },
+  )
+
+  max(last_backlog, end_of_last_rest(spans, stage))
 }
 
 // Whatever feeds the stage keeps just the blame for the stage's breaks.
 fn blame_overlap(edit span: Span, stage: Size) {
-  breaks = span.length - overlap(span, stage)
+  breaks = span.length - span.stages[stage].flat_out_beside_another()
   span.excuse_feeders(stage, except: breaks)
   if stage == 0 { span.input_dry = min(span.input_dry, breaks) }
 }
 
 // The stage was running and not starved, though one of its threads waited for input.
 fn count_as_work(edit span: Span, stage: Size) {
-  worked = overlap(span, stage)
+  worked = max(span.stages[stage].flat_out_beside_another() - span.room_wait(stage), 0)
   edit tally = span.stages[stage]
   tally.running = max(tally.running, worked)
   tally.starved = min(tally.starved, tally.alive - tally.backed_up - worked)

@@ -1,45 +1,120 @@
 // Corrects the blame where a reader is behind for a while, but the stages before it carry on. Its
 // joint waits for room meanwhile, but a faster reader wouldn't make them finish any sooner.
+import ./overlap
 import ./span { Micros, Span }
 import ./stretches
 
 pub fn revise(edit spans: [Span], stage: Size) {
   end = end_of_known_work(spans, stage)
   for edit span in spans[..end] { count_as_work(edit span, stage) }
+
+  // After its reader last caught up, whatever the stage wrote may only have joined a queue.
+  caught_up = end_of_last_starvation(spans, stage)
+
+  // The joint doesn't know what the stage was doing, and the samples catch a fast stage blocked by
+  // our own pause. Either may show that it carried on, but the larger in each span would overstate.
+  excuse_readers(edit spans[..caught_up], stage, span => timed_progress(span, stage))
+  excuse_readers(edit spans[..caught_up], stage, span => sampled_progress(span, stage))
 }
 
-fn wait_for_room(span: Span, stage: Size) -> Micros {
-  span.stages[stage].backed_up + span.output_wait(stage)
-}
-
-// A stage that only burns a processor does so for as long as it's backed up. One that's working
-// gives itself away: it runs out of work and rests, or its reader catches up and waits for more.
-// Returns the index after the last spans that show either.
+// Computing while backed up is known to be work if the stage later rests. Or else it has to hold
+// things up later, and its reader has to catch up while there's more to write.
 fn end_of_known_work(spans: [Span], stage: Size) -> Size {
-  last_wait = spans.last_where(span => wait_for_room(span, stage) > 0)?.start else return 0
-  stretches.end_of_last_spell(
-    spans,
-    span => rest(span, stage) + (if span.start < last_wait { delay(span, stage) } else { 0 }),
-    // The last stage's waits are only sampled, so they need twice the time.
-    doubt: span => if stage == span.joints.size { delay(span, stage) / 2 } else { 0 },
+  last_wait = spans.find_last_where(span => span.room_wait(stage) > 0) else return 0
+  caught_up = end_of_last_starvation(spans[..last_wait], stage)
+  max(
+    overlap.end_of_last_rest(spans, stage),
+    min(overlap.end_of_last_backlog(spans, stage), caught_up),
   )
 }
 
-// Returns how long the stage surely waited for room without computing.
-fn rest(span: Span, stage: Size) -> Micros {
-  max(wait_for_room(span, stage) - span.stages[stage].flat_out, 0)
-}
-
-// Returns how long the stage surely kept its reader waiting.
-fn delay(span: Span, stage: Size) -> Micros {
-  max(span.blame_on(:stage(stage)) - span.input_wait(stage) - span.output_wait(stage), 0)
+fn end_of_last_starvation(spans: [Span], stage: Size) -> Size {
+  // The last stage's waits are only sampled, so it needs twice the time.
+  stretches.end_of_last_spell(
+    spans,
+    span => starvation(span, stage),
+    doubt: span => if stage == span.joints.size { starvation(span, stage) / 2 } else { 0 },
+  )
 }
 
 // The stage was running and not backed up, though one of its threads waited for room.
 fn count_as_work(edit span: Span, stage: Size) {
-  if wait_for_room(span, stage) == 0 { return }
+  if span.room_wait(stage) == 0 { return }
   edit tally = span.stages[stage]
-  tally.overlapped = max(min(tally.flat_out, tally.threaded) - tally.running, 0)
+  tally.overlapped = max(tally.flat_out_beside_another() - tally.running, 0)
   tally.running += tally.overlapped
   tally.backed_up = max(tally.backed_up - tally.overlapped, 0)
+}
+
+// Returns how long the stage's reader waited for it, or for anything before it.
+fn starvation(span: Span, stage: Size) -> Micros {
+  var blamed = 0
+  for party, time in span.blame {
+    if party is :stage(index) and index <= stage { blamed += time }
+  }
+
+  max(blamed - span.output_wait(stage), 0)
+}
+
+// These two return how long the stage wasn't stopped by its reader.
+fn timed_progress(span: Span, stage: Size) -> Micros {
+  tally = span.stages[stage]
+  tally.alive - tally.backed_up - max(span.output_wait(stage) - tally.overlapped, 0)
+}
+
+fn sampled_progress(span: Span, stage: Size) -> Micros {
+  max(span.stages[stage].busy(), span.input_wait(stage))
+}
+
+// Where the stage hardly stopped, readers with time to spare keep just the blame for its stops.
+fn excuse_readers(edit spans: [Span], stage: Size, progress: fn(Span) -> Micros) {
+  for stretch in stretches.nearly_unbroken(spans, progress) {
+    edit during = spans[stretch.start..stretch.end]
+    if not stretches.is_significant(during, span => starvation(span, stage)) { continue }
+    for reader in blamed_after(during, stage) {
+      if not stretches.is_significant(during, span => span.length - span.stages[reader].busy()) {
+        continue
+      }
+
+      for edit span in during {
+        pass_back(edit span, reader, stage, except: span.length - progress(span))
+      }
+    }
+
+    // We can't see our own reader wait. If the stage mostly stops when it's blocked, that reader
+    // may have no time to spare.
+    stops = during.sum(span => span.length - progress(span))
+    if 2 * stops >= during.sum(span => span.output_wait(stage)) { continue }
+    for edit span in during {
+      span.output_full = min(span.output_full, span.length - progress(span))
+    }
+  }
+}
+
+fn blamed_after(spans: [Span], stage: Size) -> Set<Size> {
+  var later = Set<Size>()
+  for span in spans {
+    for party, time in span.blame {
+      if party is :stage(index) and index > stage and time > 0 { later.add(index) }
+    }
+  }
+
+  later
+}
+
+// Gives a reader's blame to the nearest stages, from `stage` back, that weren't starved meanwhile.
+fn pass_back(edit span: Span, reader: Size, stage: Size, except: Micros) {
+  for earlier in reverse 0..=stage {
+    excess = span.blame_on(:stage(reader)) - except
+    if excess <= 0 { return }
+    unstarved = timed_progress(span, earlier) - span.stages[earlier].starved
+    at_work = max(unstarved, sampled_progress(span, earlier))
+    time = min(excess, at_work - span.blame_on(:stage(earlier)))
+    if time <= 0 { continue }
+
+    span.move_blame(:stage(reader), :stage(earlier), time)
+    span.recount_blamed_cpu(earlier)
+    unblamed = span.length - span.blame_on(:stage(earlier))
+    span.stages[earlier].backed_up = min(span.stages[earlier].backed_up, unblamed)
+  }
 }

@@ -57,12 +57,17 @@ fn AnyRun.spans(self) -> List<Span> {
   spans
 }
 
-test "hindsight neither loses blame, nor gives it to a stage that's backed up" (drawn: AnyRun) {
+test "hindsight neither loses blame, nor gives it to a stage that's only backed up" (
+  drawn: AnyRun,
+) {
   measured = drawn.spans()
   for index, revised in hindsight.revise(measured) {
     expect revised.blame.values().sum() == revised.length
     for stage, joint in measured[index].joints {
-      if joint.awaiting_room > 0 { expect revised.blame_on(:stage(stage)) == 0 }
+      tally = measured[index].stages[stage]
+      carried_on =
+        tally.busy() + tally.flat_out_beside_another() + measured[index].input_wait(stage)
+      if joint.awaiting_room > 0 and carried_on == 0 { expect revised.blame_on(:stage(stage)) == 0 }
     }
   }
 }

@@ -125,6 +125,11 @@ pub fn Span.excuse_feeders(edit self, stage: Size, except: Micros = 0) {
     @move_blame(:stage(earlier), :stage(stage), max(@blame_on(:stage(earlier)) - except, 0))
   }
 
+  @recount_blamed_cpu(stage)
+}
+
+// Call this when a stage has been given more blame.
+pub fn Span.recount_blamed_cpu(edit self, stage: Size) {
   blamed_cpu = @share(@stages[stage].cpu, :stage(stage))
   @stages[stage].blamed_cpu = max(@stages[stage].blamed_cpu, blamed_cpu)
 }
@@ -137,6 +142,11 @@ pub fn Span.input_wait(self, stage: Size) -> Micros {
 // Returns how long a stage waited for the pipeline's own output, which only the last one writes.
 pub fn Span.output_wait(self, stage: Size) -> Micros {
   if stage == @joints.size { @output_blocked } else { 0 }
+}
+
+// Returns how long a stage's output was blocked, whoever reads it.
+pub fn Span.room_wait(self, stage: Size) -> Micros {
+  @stages[stage].backed_up + @output_wait(stage)
 }
 
 // Call this once the span's time has been recorded.
@@ -165,6 +175,11 @@ pub fn Span.absorb(edit self, next: Span) {
 
 // Returns the time for which the stage was seen not to be waiting for a neighbor.
 pub fn StageTally.busy(self) -> Micros { @running + @on_disk + @asleep }
+
+// Returns the time for which it could be computing on one thread while another one waits.
+pub fn StageTally.flat_out_beside_another(self) -> Micros {
+  min(min(@flat_out, @threaded), @alive - @on_disk - @asleep)
+}
 
 fn StageTally.add(edit self, other: StageTally) {
   @alive += other.alive
