@@ -15,6 +15,9 @@ pub fn History.push(edit self, take span: Span) {
 fn History.coarsen(edit self) {
   // Afterward any two neighbors are longer than this together, so about `detail` spans are left.
   longest = 2 * @spans[@spans.size - 1].end().ceil_div(@detail)
+
+  // How a run ends tells whether its stages were working, so the newest spans keep their detail.
+  newest = @spans.split_off(@spans.size - @detail / 5)
   for span in take replace(edit @spans, []) {
     if edit @spans.last() is some(last)
         and last.step == span.step
@@ -24,4 +27,6 @@ fn History.coarsen(edit self) {
       @spans.push(span)
     }
   }
+
+  @spans.append(newest)
 }

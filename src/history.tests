@@ -36,6 +36,14 @@ test "a whole afternoon is kept in a bounded number of even spans" {
   expect history.spans.all(kept => kept.length <= 2 * 200_000_000)
 }
 
+test "wherever a run ends, its last spans are as they were recorded" {
+  var history = History.new(detail: 20)
+  for index in 0..1000 {
+    history.push(Span { ..Span(index * 1000, 1), length: 1000 })
+    expect history.spans.last_items(4).all(kept => kept.length == 1000)
+  }
+}
+
 test "however long the run, a short step keeps its own span" {
   var history = History.new(detail: 10)
   for index in 0..1000 {
