@@ -315,6 +315,19 @@ test "a reader that keeps up isn't blamed for what's slow further back" (
   expect_bottleneck(spans, if feeder is :stage { :stage(0) } else { :input })
 }
 
+test "that holds if our own reader catches up for only a sample or two at a time" {
+  chain = Chain {
+    feeder: :outside,
+    reader: :outside,
+    between: 0,
+    period_ms: 300,
+    detail: 93,
+    seed: 0,
+  }
+
+  expect_bottleneck(chain.run(feed: 100, work: 0, send: 59), :input)
+}
+
 test "a reader that really is slower is blamed" (chain: Chain, feed: Easy, work: Easy) {
   expect_bottleneck(chain.run(feed, work, send: 100), chain.reader_party())
 }
@@ -326,6 +339,42 @@ test "a stage that's about as slow as its reader is a close call" (
 ) {
   suspects = named(chain.run(feed, work: 100, send: 95 + extra % 11))
   expect Set.of(suspects) == Set.of([chain.worker(), chain.reader_party()])
+}
+
+test "an input that keeps up doesn't inherit the blame of a reader that's excused" {
+  chain = Chain {
+    feeder: :outside,
+    reader: :outside,
+    between: 0,
+    period_ms: 863,
+    detail: 77,
+    seed: 0,
+  }
+
+  expect not named(chain.run(feed: 46, work: 100, send: 95)).has(:input)
+}
+
+test "a slow last stage is found in a coarse history, though it writes while it reads" {
+  chain = Chain {
+    feeder: :stage,
+    reader: :outside,
+    between: 0,
+    period_ms: 400,
+    detail: 50,
+    seed: 0,
+  }
+
+  expect_bottleneck(chain.run(feed: 58, work: 100, send: 32), :stage(1))
+}
+
+test "the slowest party is named, and one with time to spare isn't" (
+  chain: Chain,
+  feed: Easy,
+  send: u8,
+) {
+  suspects = named(chain.run(feed, work: 100, send: send % 101))
+  expect suspects.has(chain.worker())
+  expect suspects.all(party => party == chain.worker() or party == chain.reader_party())
 }
 
 test "a stage that only burns a processor while it's backed up is innocent" (

@@ -21,11 +21,12 @@ pub fn revise(edit spans: [Span], stage: Size) {
 // Returns how long the stage surely held things up by computing.
 fn backlog(span: Span, stage: Size) -> Micros {
   tally = span.stages[stage]
+  blamed = span.blame_on(:stage(stage))
 
-  blamed = span.blame_on(:stage(stage)) - span.output_wait(stage)
-
-  // The first stage has no joint before it, so only its posture shows that it isn't reading.
-  held_up = if stage == 0 { min(blamed, tally.running) } else { blamed }
+  // The first stage has no joint before it, so only its posture shows that it isn't reading. The
+  // posture helps for the last stage too, whose output may have blocked while another was blamed.
+  by_joint = if stage == 0 { 0 } else { blamed - span.output_wait(stage) }
+  held_up = max(by_joint, min(blamed, tally.running))
   max(held_up - (span.length - tally.flat_out), 0)
 }
 

@@ -9,7 +9,7 @@ pub fn revise(edit spans: [Span], stage: Size) {
   for edit span in spans[..end] { count_as_work(edit span, stage) }
 
   // After its reader last caught up, whatever the stage wrote may only have joined a queue.
-  caught_up = end_of_last_starvation(spans, stage)
+  caught_up = stretches.end_of_last_spell(spans, span => starvation(span, stage), doubt: _ => 0)
 
   // The joint doesn't know what the stage was doing, and the samples catch a fast stage blocked by
   // our own pause. Either may show that it carried on, but the larger in each span would overstate.
@@ -21,19 +21,17 @@ pub fn revise(edit spans: [Span], stage: Size) {
 // things up later, and its reader has to catch up while there's more to write.
 fn end_of_known_work(spans: [Span], stage: Size) -> Size {
   last_wait = spans.find_last_where(span => span.room_wait(stage) > 0) else return 0
-  caught_up = end_of_last_starvation(spans[..last_wait], stage)
+
+  // The last stage's waits are only sampled, so there it takes twice the time.
+  caught_up = stretches.end_of_last_spell(
+    spans[..last_wait],
+    span => starvation(span, stage),
+    doubt: span => if stage == span.joints.size { starvation(span, stage) / 2 } else { 0 },
+  )
+
   max(
     overlap.end_of_last_rest(spans, stage),
     min(overlap.end_of_last_backlog(spans, stage), caught_up),
-  )
-}
-
-fn end_of_last_starvation(spans: [Span], stage: Size) -> Size {
-  // The last stage's waits are only sampled, so it needs twice the time.
-  stretches.end_of_last_spell(
-    spans,
-    span => starvation(span, stage),
-    doubt: span => if stage == span.joints.size { starvation(span, stage) / 2 } else { 0 },
   )
 }
 
@@ -81,12 +79,25 @@ fn excuse_readers(edit spans: [Span], stage: Size, progress: fn(Span) -> Micros)
       }
     }
 
-    // We can't see our own reader wait. If the stage mostly stops when it's blocked, that reader
-    // may have no time to spare.
-    stops = during.sum(span => span.length - progress(span))
-    if 2 * stops >= during.sum(span => span.output_wait(stage)) { continue }
-    for edit span in during {
+    excuse_ends(edit during, stage, progress)
+  }
+}
+
+// The ends' blame is still part of the first and last stages', so this only limits their evidence.
+fn excuse_ends(edit spans: [Span], stage: Size, progress: fn(Span) -> Micros) {
+  // We can't see our own reader wait. If the stage mostly stops when it's blocked, that reader may
+  // have no time to spare.
+  stops = spans.sum(span => span.length - progress(span))
+  if 2 * stops < spans.sum(span => span.output_wait(stage)) {
+    for edit span in spans {
       span.output_full = min(span.output_full, span.length - progress(span))
+    }
+  }
+
+  // An input that keeps up mustn't inherit the blame for the first stage's computing.
+  if stage == 0 and stretches.is_significant(spans, span => span.length - span.input_blocked) {
+    for edit span in spans {
+      span.input_dry = min(span.input_dry, span.length - span.stages[0].overlapped)
     }
   }
 }

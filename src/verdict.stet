@@ -93,7 +93,8 @@ fn time_at_work(spans: [Span], whole: Span, leader: Suspect, party: Party) -> Mi
       max(sampled, (F64(cpu) / processors).to_int_clamped(0, leader.blamed))
     }
     :relay => while_blamed(spans, leader.party, span => span.copying)
-    :input | :output => 0  // We can't see what they do.
+    :output => while_blamed(spans, leader.party, span => span.output_blocked)  // at the least
+    :input => 0  // We can't see what it does.
   }
 }
 

@@ -23,6 +23,13 @@ test "a stage that works beside the leader has its own blame counted as work too
   expect named(sampled_run_of([(30, "<", "Rr"), (66, ">", "RR"), (34, ">", "wR")])).size == 1
 }
 
+test "the reader of our output is at work at least while it blocks the last stage" {
+  blocked = each(84, 85)
+  var spans = run_of([(100, "<")])
+  for edit span in spans[..blocked] { span.output_blocked = span.length }
+  expect named(spans).has(:output) == (blocked == 85)
+}
+
 test "being busy at some other time doesn't make a rival" {
   expect named(sampled_run_of([(50, "<<", "Rrr"), (100, "x<", "?Rr")])) == [:stage(1)]
 }
