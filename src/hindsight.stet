@@ -16,7 +16,7 @@ pub fn revise(take spans: List<Span>) -> List<Span> {
   }
 
   // This comes second, or a feeder that's flat out could take the blame of a slower batch worker.
-  for stage in 0..stage_count { readers.revise(edit spans, stage) }
+  readers.revise(edit spans, stage_count)
 
   for edit span in spans {
     blame_relay(edit span)

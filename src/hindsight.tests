@@ -313,6 +313,10 @@ test "a reader that keeps up isn't blamed for what's slow further back" (
   feeder = chain.feeder else :stage
   spans = Chain { ..chain, feeder }.run(feed: 100, work, send)
   expect_bottleneck(spans, if feeder is :stage { :stage(0) } else { :input })
+
+  // Nor does the worker seem to be backed up behind that reader.
+  whole = span.total(spans)
+  expect 100 * whole.stages[Chain { ..chain, feeder }.worker_index()].backed_up <= 20 * whole.length
 }
 
 test "that holds if our own reader catches up for only a sample or two at a time" {

@@ -4,10 +4,16 @@ import ./overlap
 import ./span { Micros, Span }
 import ./stretches
 
-pub fn revise(edit spans: [Span], stage: Size) {
-  end = end_of_known_work(spans, stage)
-  for edit span in spans[..end] { count_as_work(edit span, stage) }
+pub fn revise(edit spans: [Span], stage_count: Size) {
+  for stage in 0..stage_count {
+    end = end_of_known_work(spans, stage)
+    for edit span in spans[..end] { count_as_work(edit span, stage) }
+  }
 
+  for stage in 0..stage_count { revise_blame(edit spans, stage) }
+}
+
+fn revise_blame(edit spans: [Span], stage: Size) {
   // After its reader last caught up, whatever the stage wrote may only have joined a queue.
   caught_up = stretches.end_of_last_spell(spans, span => starvation(span, stage), doubt: _ => 0)
 
@@ -127,5 +133,15 @@ fn pass_back(edit span: Span, reader: Size, stage: Size, except: Micros) {
     span.recount_blamed_cpu(earlier)
     unblamed = span.length - span.blame_on(:stage(earlier))
     span.stages[earlier].backed_up = min(span.stages[earlier].backed_up, unblamed)
+    for between in earlier + 1..reader { count_as_starved(edit span, between, time) }
   }
+}
+
+// A stage that waited for both its neighbors was really waiting for the one that's to blame.
+fn count_as_starved(edit span: Span, stage: Size, limit: Micros) {
+  awaiting_data = span.joints[stage - 1].awaiting_data
+  edit tally = span.stages[stage]
+  time = min(limit, min(tally.backed_up, awaiting_data - tally.starved))
+  tally.backed_up -= time
+  tally.starved += time
 }

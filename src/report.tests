@@ -63,6 +63,10 @@ test "hindsight neither loses blame, nor gives it to a stage that's only backed 
   measured = drawn.spans()
   for index, revised in hindsight.revise(measured) {
     expect revised.blame.values().sum() == revised.length
+    for tally in revised.stages {
+      expect [tally.starved, tally.backed_up].all(time => 0 <= time <= revised.length)
+    }
+
     for stage, joint in measured[index].joints {
       tally = measured[index].stages[stage]
       carried_on =
