@@ -110,6 +110,11 @@ test "it is if it later rests, or keeps its reader waiting for more" {
   expect named(spans) == [:stage(1), :stage(0)]
 }
 
+test "a first stage's joint shows that its reader caught up, even if the samples miss it" {
+  states = List.filled_by(40, index => if index % 2 == 0 { (3, ">", "WS") } else { (2, "<", "Wr") })
+  expect blame_on(:stage(0), sampled_run_of(states)) >= 90
+}
+
 type BatchTime = Int where 100 <= it <= 600
 type CatCount = Int where 0 <= it <= 2
 type Detail = Int where 50 <= it <= 1000

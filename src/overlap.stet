@@ -31,7 +31,7 @@ fn backlog(span: Span, stage: Size) -> Micros {
 }
 
 // Returns the index after the last spans in which the stage was behind, or 0 if it never was.
-pub fn end_of_last_backlog(spans: [Span], stage: Size) -> Size {
+fn end_of_last_backlog(spans: [Span], stage: Size) -> Size {
   stretches.end_of_last_spell(spans, span => backlog(span, stage), doubt: _ => 0)
 }
 

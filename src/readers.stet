@@ -35,10 +35,13 @@ fn end_of_known_work(spans: [Span], stage: Size) -> Size {
     doubt: span => if stage == span.joints.size { starvation(span, stage) / 2 } else { 0 },
   )
 
-  max(
-    overlap.end_of_last_rest(spans, stage),
-    min(overlap.end_of_last_backlog(spans, stage), caught_up),
-  )
+  held_up = stretches.end_of_last_spell(spans, span => delay(span, stage), doubt: _ => 0)
+  max(overlap.end_of_last_rest(spans, stage), min(held_up, caught_up))
+}
+
+// Returns how long the stage surely held things up itself.
+fn delay(span: Span, stage: Size) -> Micros {
+  span.blame_on(:stage(stage)) - span.input_wait(stage) - span.output_wait(stage)
 }
 
 // The stage was running and not backed up, though one of its threads waited for room.
