@@ -10,6 +10,7 @@ const trickle_rate = 2
 
 pub fn revise(take spans: List<Span>) -> List<Span> {
   stage_count = spans[0].stages.size
+  for edit span in spans { blame_blocked_output(edit span) }
   for stage in 0..stage_count {
     if stage > 0 { blame_hidden_backlog(edit spans, stage) }
     overlap.revise(edit spans, stage)
@@ -24,6 +25,12 @@ pub fn revise(take spans: List<Span>) -> List<Span> {
   }
 
   spans
+}
+
+// A full output counts as a full joint does, even if the last stage has room for more input. The
+// last stage holds this blame until `blame_ends` passes it on.
+fn blame_blocked_output(edit span: Span) {
+  span.excuse_feeders(span.joints.size, except: span.length - span.output_blocked)
 }
 
 // A pipe takes 64 kB before it's full, so if little data flows, a slow stage looks starved while

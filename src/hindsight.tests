@@ -263,7 +263,13 @@ fn Chain.run(self, feed: Int, work: Int, send: Int) -> List<Span> {
     }
   }
 
-  revise(recording_of(states, @seed, @detail))
+  // Too much flows for a backlog to hide in a pipe.
+  var spans = recording_of(states, @seed, @detail)
+  for edit span in spans {
+    for edit joint in span.joints { joint.bytes = 10 * span.length }
+  }
+
+  revise(spans)
 }
 
 // The verdict, the table of stages and the phases all have to say so.

@@ -79,12 +79,11 @@ fn excuse_readers(edit spans: [Span], stage: Size, progress: fn(Span) -> Micros)
     edit during = spans[stretch.start..stretch.end]
     if not stretches.is_significant(during, span => starvation(span, stage)) { continue }
     for reader in blamed_after(during, stage) {
-      if not stretches.is_significant(during, span => span.length - span.stages[reader].busy()) {
-        continue
-      }
-
+      has_time = stretches.is_significant(during, span => span.length - span.stages[reader].busy())
       for edit span in during {
-        pass_back(edit span, reader, stage, except: span.length - progress(span))
+        // Even a busy last stage gives up the blame that it only holds for our own reader.
+        own = if has_time { 0 } else { span.blame_on(:stage(reader)) - span.output_wait(reader) }
+        pass_back(edit span, reader, stage, except: max(own, span.length - progress(span)))
       }
     }
 
