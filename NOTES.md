@@ -17,6 +17,9 @@ None.
 10. A feeder that easily keeps a slower stage supplied isn't blamed for that stage's slowness.
 11. Two stages that are about equally slow are a close call.
 12. A phase's title says what was happening during that phase.
+13. Whatever the stages and the reader of my output do, a run that ends gives its report and the
+    right exit code.
+14. A reader that easily keeps up isn't blamed for the slowness of a stage before it.
 
 ## Other rules that a user would notice
 - The first stage reads our own input, and the last writes our own output, with no relay. All the
@@ -37,8 +40,15 @@ None.
   The title is then that of the longest part.
 - The table of joints has the waits as they were timed. The blame may differ from them, since a
   stage that falls behind on a trickle of data is blamed though its pipe never filled, and so is
-  a slow one that computes while it reads.
+  a slow one that computes while it reads or writes. The timeline, the phases and the table of
+  stages follow the blame.
+- A stage that waits for both its neighbors counts as starved if the blame is before it, and as
+  backed up if it's after it.
 - A feeder keeps the blame for the first batch, since its reader has nothing to work on until then.
+  In the same way, a reader keeps the blame for the last batch.
+- The last stage "is writing" only while it waits for the reader of our output. Otherwise, once it
+  has all its input, it "is finishing".
+- In a close call, the reader of our output counts as busy while it blocks the last stage.
 - Blaming the input or the output needs Linux 5.14, and the right to read `/proc/PID/syscall` of our
   own children. Without those, their blame stays on the first or last stage.
 - /proc is sampled about 20 times a second, or less often if that would take over 5% of the time.
