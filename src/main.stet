@@ -20,6 +20,13 @@ Options is cli.Cli { stages as "STAGE", shell as "--shell PROGRAM" }
 type Commands = List<Text> where it.size > 0
 
 fn main() -> u8 {
+  // A run that ends is reported before we exit, and its stages' outcomes give the exit code.
+  claim after pipeline.run returned _ { report.render called and io.print_error called }
+  claim every pipeline.run returned run { result == outcome.exit_code(run.outcomes) }
+  claim before Signals.exit_with_signal(signal) {
+    io.print_error called and last pipeline.run returned run and run.interruption == signal
+  }
+
   options = cli.read<Options>("holdup") catch e { return cli.report(e) }
   run = pipeline.run(options.shell?.setting() else "sh", options.stages) catch e {
     return io.report(own_failure, "holdup: {e}")

@@ -1,5 +1,5 @@
 // These tests run the real main on a simulated machine, whose stages play scripts.
-import exec { Script }
+import exec { Script, ScriptStep }
 import sim
 import server/scenarios { run_command }
 
@@ -45,5 +45,32 @@ test "the time goes to a slow reader, and not to the writer behind it" {
     expect lines.any(line => line.starts_with("1 write 0% 0% 100%"))
     expect lines.any(line => line.starts_with("2 slow 100% 0% 0%"))
     expect lines.any(line => line.starts_with("1 > 2 400.0 kB"))
+  })
+}
+
+type Code = Int where 0 <= it <= 255
+type Pause = Int where 0 <= it <= 3
+
+// A stage that reads all its input, writes a word, and exits some time later.
+data Ending { code: Code, is_success: Bool, pause: Pause }
+
+type Endings = List<Ending> where 1 <= it.size <= 4
+
+test "the last stage that failed gives the exit code, whichever ended last" (endings: Endings) {
+  codes = endings.map(ending => if ending.is_success { 0 } else { ending.code })
+  names = List.filled_by(codes.size, index => "s{index + 1}")
+  with_tool(() => {
+    for index, ending in endings {
+      steps: List<ScriptStep> = [:read_to_end, :stdout(names[index]), :sleep(ending.pause * 100ms)]
+      define_stage(names[index], Script { steps, code: codes[index] })
+    }
+
+    result = run_command(names.join(" "))
+    expect result.exit_code == (codes.last_where(code => code != 0) else 0)
+    for index, code in codes {
+      failure = "Stage {index + 1} ({names[index]}) FAILED with exit code {code}."
+      expect result.stderr.contains(failure) == (code != 0)
+      if index > 0 { expect Exec.stdin_of(index) == names[index - 1] }
+    }
   })
 }

@@ -14,6 +14,9 @@ pub data Failure { status: Status } where status is not :exited(0)
 
 // Returns the exit code as a shell reports it.
 pub fn Status.code(self) -> ExitCode {
+  claim if self is :exited(code) { result == code }
+  claim if self is :killed(signal) { result == 128 + signal }
+
   match self {
     :exited(code) => code
     :killed(signal) => 128 + signal
@@ -45,6 +48,11 @@ pub fn judge(status: Status, left_input: Bool, lost_reader: Bool) -> Outcome {
 // Returns the code of the last stage that failed, as a shell's pipefail option does.
 pub fn exit_code(outcomes: [Outcome]) -> ExitCode {
   claim (result == 0) == outcomes.all(outcome => outcome is not :failed(_))
+  claim every index, outcome in outcomes {
+    if outcome is :failed(failure) and outcomes[index + 1..].all(later => later is not :failed(_)) {
+      result == failure.status.code()
+    }
+  }
 
   for outcome in reverse outcomes {
     if outcome is :failed(failure) { return failure.status.code() }
