@@ -20,6 +20,13 @@ fn snapshot_of(flows: Str, postures: Str) -> Snapshot {
   }
 }
 
+// Returns a span in which every stage waits for the first.
+pub fn span_of(start: Int, length: Int, stage_count: Size, step: Step = Step {}) -> Span {
+  var made = Span(start, stage_count, step)
+  made.record(snapshot_of("<".repeat(stage_count - 1), ""), length)
+  made
+}
+
 // Adds `count` spans in one state.
 pub fn add_spans(edit spans: List<Span>, count: Int, flows: Str, postures: Str) {
   snapshot = snapshot_of(flows, postures)
@@ -92,7 +99,7 @@ pub fn recording_of(states: [(Int, Text, Text)], seed: u16, detail: Size) -> Lis
       sightings = actual.sightings
       first = if sightings[0].is_reading { Posture.reading } else { sightings[0].posture }
       ends.sample(first, last: sightings[stage_count - 1].posture)
-      next = Span { ..Span(current.end(), stage_count), step }
+      next = Span(current.end(), stage_count, step)
       history.push(replace(edit current, next))
       until_sample = 30 + rng.below(40)
     }

@@ -1,4 +1,5 @@
 import ./blame { Flow }
+import ./examples { span_of }
 import ./posture { Sighting }
 import ./progress { Step }
 import ./span { Snapshot }
@@ -29,7 +30,7 @@ test "a coarse history adds up to the same as one long span" (passes: List<Pass>
 test "a whole afternoon is kept in a bounded number of even spans" {
   var history = History.new(detail: 100)
   for index in 0..20_000 {
-    history.push(Span { ..Span(index * 1_000_000, 1), length: 1_000_000 })
+    history.push(span_of(index * 1_000_000, 1_000_000, stage_count: 1))
     expect history.spans.size < 200
   }
 
@@ -39,7 +40,7 @@ test "a whole afternoon is kept in a bounded number of even spans" {
 test "wherever a run ends, its last spans are as they were recorded" {
   var history = History.new(detail: 20)
   for index in 0..1000 {
-    history.push(Span { ..Span(index * 1000, 1), length: 1000 })
+    history.push(span_of(index * 1000, 1000, stage_count: 1))
     expect history.spans.last_items(4).all(kept => kept.length == 1000)
   }
 }
@@ -48,7 +49,7 @@ test "however long the run, a short step keeps its own span" {
   var history = History.new(detail: 10)
   for index in 0..1000 {
     step = Step { stage: if index < 500 { 0 } else { 1 }, is_writing: index != 500 }
-    history.push(Span { ..Span(index * 1000, 2), length: 1000, step })
+    history.push(span_of(index * 1000, 1000, stage_count: 2, step))
   }
 
   expect history.spans.filter(kept => not kept.step.is_writing).map(kept => kept.length) == [1000]

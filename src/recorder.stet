@@ -49,7 +49,7 @@ pub fn Recorder.time_to_wait(self) -> Duration { min(@next_cut - @last_pass, lon
 
 // Ends the current span, and begins the next, in `step`.
 pub fn Recorder.cut(edit self, step: Step, sampling_cost: Duration) {
-  next = Span { ..Span(@current.end(), @current.stages.size), step }
+  next = Span(@current.end(), @current.stage_count, step)
   @history.push(replace(edit @current, next))
 
   // Sampling pauses the relay, so it's kept to a twentieth of the time. The random part keeps it

@@ -29,7 +29,7 @@ fn Sample.span(self, start: Int, stage_count: StageCount) -> Span {
   last = stage_count - 1
   stage = last - Int(@stages_from_end) % stage_count
   step = Step { stage, is_writing: @is_writing and stage < last }
-  var made = Span { ..Span(start, stage_count), step }
+  var made = Span(start, stage_count, step)
   snapshot = Snapshot {
     is_running: copy @is_running[..stage_count],
     sightings: copy @sightings[..stage_count],

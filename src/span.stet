@@ -39,25 +39,36 @@ pub data Snapshot {
   ends: Ends = Ends {},
 }
 
-// Each microsecond of `length` is blamed on exactly one party. The write that begins a step is
-// counted in the last span of the step before.
-pub data Span {
-  start: Micros,
-  step: Step = Step {},
-  length: Micros = 0,
-  blame: Map<Party, Micros> = Map(),
-  stages: List<StageTally>,
-  joints: List<JointTally>,
-  input_dry: Micros = 0,
-  output_full: Micros = 0,
-  input_blocked: Micros = 0,  // the parts of those two times for which a stage was seen waiting
-  output_blocked: Micros = 0,
-  copying: Micros = 0,  // the time that the relay spent moving bytes, and not waiting
+// The write that begins a step is counted in the last span of the step before.
+pub type Span {
+  pub readonly start: Micros,
+  pub readonly stage_count: Size,
+  pub step: Step,
+  pub readonly length: Micros = 0,
+  pub readonly blame: Map<Party, Micros> = Map(),
+  pub stages: List<StageTally>,
+  pub joints: List<JointTally>,
+  pub input_dry: Micros = 0,
+  pub output_full: Micros = 0,
+  pub input_blocked: Micros = 0,  // the parts of those two times for which a stage was seen waiting
+  pub output_blocked: Micros = 0,
+  pub copying: Micros = 0,  // the time that the relay spent moving bytes, and not waiting
+} where stages.size == stage_count, joints.size == stage_count - 1, step.stage < stage_count
+  // Each microsecond is blamed on exactly one party, which is one that the report knows.
+  claim @blame.values().sum() == @length and @length >= 0
+  claim every party, time in @blame { time >= 0 and is_party(party, @stage_count) }
+
+pub spec fn is_party(party: Party, stage_count: Int) -> Bool {
+  if party is :stage(index) { index < stage_count } else { true }
 }
 
-pub fn Span.new(start: Micros, stage_count: Size) -> Span {
+pub fn Span.new(start: Micros, stage_count: Size, step: Step = Step {}) -> Span {
+  require step.stage < stage_count
+
   Span {
     start,
+    stage_count,
+    step,
     stages: List.filled(stage_count, StageTally {}),
     joints: List.filled(stage_count - 1, JointTally {}),
   }
@@ -73,6 +84,10 @@ pub fn Span.parties(self) -> List<Party> {
 
 // Lengthens the span by a time for which the pipeline was in one state.
 pub fn Span.record(edit self, snapshot: Snapshot, elapsed: Micros) {
+  require elapsed >= 0
+  require snapshot.is_running.size == @stage_count, snapshot.sightings.size == @stage_count
+  require snapshot.flows.size == @joints.size
+
   @length += elapsed
   @blame.get_or_insert(:stage(blame.culprit(snapshot.is_running, snapshot.flows)), 0) += elapsed
 
@@ -113,6 +128,15 @@ pub fn Span.record(edit self, snapshot: Snapshot, elapsed: Micros) {
 
 pub fn Span.move_blame(edit self, from: Party, to: Party, time: Micros) {
   require 0 <= time <= @blame_on(from)
+  proved require is_party(to, @stage_count)
+  claim every party: Party {
+    @blame_on(party)
+      == (old self).blame_on(party)
+        - (if party == from { time } else { 0 })
+        + (if party == to { time } else { 0 })
+  }
+
+  claim @length == old @length and @start == old @start and @stage_count == old @stage_count
 
   if time == 0 { return }
   @blame.get_or_insert(from, 0) -= time
@@ -121,6 +145,8 @@ pub fn Span.move_blame(edit self, from: Party, to: Party, time: Micros) {
 
 // Gives a stage the blame of each one before it, apart from a time that each may keep.
 pub fn Span.excuse_feeders(edit self, stage: Size, except: Micros = 0) {
+  require stage < @stage_count, except >= 0
+
   for earlier in 0..stage {
     @move_blame(:stage(earlier), :stage(stage), max(@blame_on(:stage(earlier)) - except, 0))
   }
@@ -162,13 +188,23 @@ pub fn Span.share(self, amount: Int, party: Party) -> Int {
 
 // Lengthens the span by the one that follows it.
 pub fn Span.absorb(edit self, next: Span) {
+  require next.stage_count == @stage_count
+  claim @length == old @length + next.length
+  claim @start == old @start and @stage_count == old @stage_count and @step == old @step
+
   @length += next.length
   @input_dry += next.input_dry
   @output_full += next.output_full
   @input_blocked += next.input_blocked
   @output_blocked += next.output_blocked
   @copying += next.copying
-  for party, time in next.blame { @blame.get_or_insert(party, 0) += time }
+  entries = next.blame.entry_list()
+  for at, entry in entries {
+    invariant @blame.values().sum() == old @length + entries[..at].sum(done => done.value)
+
+    @blame.get_or_insert(entry.key, 0) += entry.value
+  }
+
   for index, tally in next.stages { @stages[index].add(tally) }
   for index, tally in next.joints { @joints[index].add(tally) }
 }
