@@ -82,7 +82,9 @@ pub fn sampled_run_of(states: [(Int, Str, Str)]) -> List<Span> {
 // joints are timed exactly, but the stages are only sampled, and `detail` limits the history.
 pub fn recording_of(states: [(Int, Text, Text)], seed: u16, detail: Size) -> List<Span> {
   stage_count = states[0].2.size
-  var rng = random.new(seed), history = History.new(detail), current = Span(0, stage_count)
+  var rng = random.new(seed)
+  var history = History.new(stage_count, detail)
+  var current = Span(0, stage_count)
   var sightings = List.filled(stage_count, Sighting {}), ends = Ends {}, until_sample = 30
   for (duration, flows, postures) in states {
     actual = snapshot_of(flows, postures)

@@ -7,7 +7,7 @@ import ./span { Snapshot }
 data Pass { is_running: [Bool; 3], sightings: [Sighting; 3], flows: [Flow; 2], elapsed: u16 }
 
 test "a coarse history adds up to the same as one long span" (passes: List<Pass>) {
-  var history = History.new(detail: 3), whole = Span(0, 3)
+  var history = History.new(stage_count: 3, detail: 3), whole = Span(0, 3)
   history.push(whole)
   for pass in passes {
     snapshot = Snapshot {
@@ -28,7 +28,7 @@ test "a coarse history adds up to the same as one long span" (passes: List<Pass>
 }
 
 test "a whole afternoon is kept in a bounded number of even spans" {
-  var history = History.new(detail: 100)
+  var history = History.new(stage_count: 1, detail: 100)
   for index in 0..20_000 {
     history.push(span_of(index * 1_000_000, 1_000_000, stage_count: 1))
     expect history.spans.size < 200
@@ -38,7 +38,7 @@ test "a whole afternoon is kept in a bounded number of even spans" {
 }
 
 test "wherever a run ends, its last spans are as they were recorded" {
-  var history = History.new(detail: 20)
+  var history = History.new(stage_count: 1, detail: 20)
   for index in 0..1000 {
     history.push(span_of(index * 1000, 1000, stage_count: 1))
     expect history.spans.last_items(4).all(kept => kept.length == 1000)
@@ -46,7 +46,7 @@ test "wherever a run ends, its last spans are as they were recorded" {
 }
 
 test "however long the run, a short step keeps its own span" {
-  var history = History.new(detail: 10)
+  var history = History.new(stage_count: 2, detail: 10)
   for index in 0..1000 {
     step = Step { stage: if index < 500 { 0 } else { 1 }, is_writing: index != 500 }
     history.push(span_of(index * 1000, 1000, stage_count: 2, step))

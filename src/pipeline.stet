@@ -12,7 +12,6 @@ import ./joint { Joint }
 import ./outcome { Outcome }
 import ./posture { Posture }
 import ./procfs { StreamId }
-import ./progress { Progress }
 import ./recorder { Recorder }
 import ./span { Snapshot, Span }
 import ./stage { Connection, Stage }
@@ -35,7 +34,6 @@ type Pipeline {
   joints: List<Joint> = [],
   recorder: Recorder,
   ends: Ends = Ends {},
-  progress: Progress = Progress {},
   some_pipe: StreamId?,
 }
 
@@ -68,7 +66,7 @@ fn Pipeline.relay(edit self, limit: Duration) {
     @advance(events)
     now = Clock.monotonic()
     @recorder.record(snapshot, now, copying: now - woke)
-    if @recorder.is_cut_due(@progress.step) or @is_over() { @sample() }
+    if @recorder.is_cut_due() or @is_over() { @sample() }
     if now - started >= limit { return }
   }
 }
@@ -195,7 +193,7 @@ fn Pipeline.advance(edit self, events: [Event]) {
   }
 
   fed = (@joints.find_last_where(joint => joint.state is :finished) else -1) + 1
-  @progress.update(stage: fed, written: @joints.get(fed)?.bytes_passed else 0)
+  @recorder.update_progress(stage: fed, written: @joints.get(fed)?.bytes_passed else 0)
 }
 
 fn Pipeline.snapshot(self) -> Snapshot {
@@ -210,16 +208,15 @@ fn Pipeline.snapshot(self) -> Snapshot {
 // Ends the current span, with what has been counted since the last one.
 fn Pipeline.sample(edit self) {
   cpu_before = own_cpu()
-  edit span = @recorder.current
-  for index, edit joint in @joints { span.joints[index].bytes += joint.count_bytes() }
+  for index, edit joint in @joints { @recorder.add_bytes(index, joint.count_bytes()) }
   for index, edit stage in @stages {
     stage.sample()
-    span.add_cpu(index, stage.count_cpu())
+    @recorder.add_cpu(index, stage.count_cpu())
   }
 
   first = if @stages[0].sighting.is_reading { Posture.reading } else { @posture(0) }
   @ends.sample(first, last: @posture(@joints.size))
-  @recorder.cut(@progress.step, sampling_cost: own_cpu() - cpu_before)
+  @recorder.cut(sampling_cost: own_cpu() - cpu_before)
 }
 
 // Returns the posture of a stage at its last sample, with polling resolved where it can be.

@@ -5,11 +5,19 @@
 // says that it has written since then, which we can't see of the last stage.
 pub data Step { stage: Size = 0, is_writing: Bool = false }
 
+// A run goes through its steps in this order, though it may skip some.
+pub spec fn Step.position(self) -> Int {
+  2 * @stage + (if @is_writing { 1 } else { 0 })
+}
+
 pub data Progress { step: Step = Step {}, written_before: Int = 0 }
 
 // `written` is how many bytes `stage` has written in all.
 pub fn Progress.update(edit self, stage: Size, written: Int) {
-  if stage != @step.stage {
+  claim @step.position() >= (old @step).position()
+  claim @step.stage == max(stage, old @step.stage)
+
+  if stage > @step.stage {
     self = Progress { step: Step { stage }, written_before: written }
   } else if written > @written_before {
     @step.is_writing = true

@@ -1,8 +1,8 @@
 // Times the passes of the relay, and cuts the run into spans.
 import ./history { History }
 import ./posture
-import ./progress { Step }
-import ./span { Snapshot, Span }
+import ./progress { Progress }
+import ./span { Micros, Snapshot, Span }
 
 // The loop never waits for longer than this.
 const longest_wait = 500ms
@@ -14,15 +14,22 @@ const shortest_span = 30ms
 
 pub type Recorder {
   history: History,
-  pub current: Span,
+  current: Span,
+  progress: Progress = Progress {},
   last_pass: MonotonicTime,
   next_cut: MonotonicTime,
   pub readonly suspended: Duration = 0s,
 }
+  claim @history.leads_to(@current)
+  claim @current.step.position() <= @progress.step.position()
+  claim @progress.step.stage < @current.stage_count
+
+  // So a run of any length is kept in at most 2,000 spans, and two more for each stage.
+  claim @history.detail == 1000
 
 pub fn Recorder.new(stage_count: Size, now: MonotonicTime) -> Recorder {
   Recorder {
-    history: History.new(),
+    history: History.new(stage_count),
     current: Span(0, stage_count),
     last_pass: now,
     next_cut: now + shortest_span,
@@ -41,15 +48,28 @@ pub fn Recorder.record(edit self, snapshot: Snapshot, now: MonotonicTime, copyin
   }
 }
 
-pub fn Recorder.is_cut_due(self, step: Step) -> Bool {
-  @last_pass >= @next_cut or step != @current.step
+// `stage` is the last that has been given all its input, and has written `written` bytes in all.
+pub fn Recorder.update_progress(edit self, stage: Size, written: Int) {
+  require stage < @current.stage_count
+
+  @progress.update(stage, written)
+}
+
+pub fn Recorder.add_bytes(edit self, joint: Size, bytes: Int) {
+  @current.joints[joint].bytes += bytes
+}
+
+pub fn Recorder.add_cpu(edit self, stage: Size, cpu: Micros) { @current.add_cpu(stage, cpu) }
+
+pub fn Recorder.is_cut_due(self) -> Bool {
+  @last_pass >= @next_cut or @progress.step != @current.step
 }
 
 pub fn Recorder.time_to_wait(self) -> Duration { min(@next_cut - @last_pass, longest_wait) }
 
-// Ends the current span, and begins the next, in `step`.
-pub fn Recorder.cut(edit self, step: Step, sampling_cost: Duration) {
-  next = Span(@current.end(), @current.stage_count, step)
+// Ends the current span, and begins the next.
+pub fn Recorder.cut(edit self, sampling_cost: Duration) {
+  next = Span(@current.end(), @current.stage_count, @progress.step)
   @history.push(replace(edit @current, next))
 
   // Sampling pauses the relay, so it's kept to a twentieth of the time. The random part keeps it

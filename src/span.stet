@@ -62,6 +62,25 @@ pub spec fn is_party(party: Party, stage_count: Int) -> Bool {
   if party is :stage(index) { index < stage_count } else { true }
 }
 
+// Whether the spans are of one pipeline, and follow each other from time 0 with no gap or overlap.
+pub spec fn is_run(spans: [Span], stage_count: Int) -> Bool {
+  every index, span in spans {
+    span.stage_count == stage_count and span.start >= 0 and span.start == end_of(spans[..index])
+  }
+}
+
+pub spec fn end_of(spans: [Span]) -> Int {
+  if spans.size == 0 { 0 } else { spans[spans.size - 1].start + spans[spans.size - 1].length }
+}
+
+pub proof fn ends_in_order(spans: [Span], stage_count: Int, count: Int) {
+  require is_run(spans, stage_count), 0 <= count <= spans.size
+  claim end_of(spans[..count]) <= end_of(spans)
+  decreases spans.size - count
+
+  if count < spans.size { ends_in_order(spans, stage_count, count + 1) }
+}
+
 pub fn Span.new(start: Micros, stage_count: Size, step: Step = Step {}) -> Span {
   require step.stage < stage_count
 
