@@ -1,14 +1,29 @@
 // Corrects the blame where the waits at the joints are known to mislead. It only ever moves blame
 // from one party to another.
+import ./fairness { are_fair, is_deserved, is_fair, is_same_time }
 import ./overlap
 import ./readers
-import ./span { Span }
+import ./span { Party, Span }
 
 // The most that passes through a joint in a microsecond while a backlog can hide in its pipe, as a
 // number of bytes. At higher rates a backlog fills the pipe at once, and the relay sees it.
 const trickle_rate = 2
 
 pub fn revise(take spans: List<Span>) -> List<Span> {
+  claim result.size == (old spans).size
+  claim every index, revised in result {
+    is_same_time((old spans)[index], revised) and is_deserved((old spans)[index], revised)
+  }
+
+  revise_stages(edit spans)
+  for edit span in spans { blame_others(edit span) }
+  spans
+}
+
+// Moves blame from one stage to another.
+fn revise_stages(edit spans: [Span]) {
+  claim are_fair(old spans, spans)
+
   stage_count = spans[0].stages.size
   for edit span in spans { blame_blocked_output(edit span) }
   for stage in 0..stage_count {
@@ -18,18 +33,21 @@ pub fn revise(take spans: List<Span>) -> List<Span> {
 
   // This comes second, or a feeder that's flat out could take the blame of a slower batch worker.
   readers.revise(edit spans, stage_count)
+}
 
-  for edit span in spans {
-    blame_relay(edit span)
-    blame_ends(edit span)
-  }
+// Moves blame from the stages to the other parties.
+fn blame_others(edit span: Span) {
+  claim is_same_time(old span, span) and is_deserved(old span, span)
 
-  spans
+  blame_relay(edit span)
+  blame_ends(edit span)
 }
 
 // A full output counts as a full joint does, even if the last stage has room for more input. The
 // last stage holds this blame until `blame_ends` passes it on.
 fn blame_blocked_output(edit span: Span) {
+  claim is_fair(old span, span)
+
   span.excuse_feeders(span.joints.size, except: span.length - span.output_blocked)
 }
 
@@ -37,6 +55,8 @@ fn blame_blocked_output(edit span: Span) {
 // work piles up in front of it. It was the real cause for as long as it had been working without a
 // break when its backlog came to light. A stage that caught up again had cost the run nothing.
 fn blame_hidden_backlog(edit spans: [Span], stage: Size) {
+  claim are_fair(old spans, spans)
+
   var is_behind = false
   for edit span in reverse spans {
     if span.length == 0 { continue }
@@ -55,6 +75,13 @@ fn blame_hidden_backlog(edit spans: [Span], stage: Size) {
 
 // When the stages are faster than we can copy, they're all waiting for us, whatever the joints say.
 fn blame_relay(edit span: Span) {
+  claim span.differs_only_in_blame(old span)
+  claim every party: Party {
+    party == :relay or span.blame_on(party) <= (old span).blame_on(party)
+  }
+
+  claim span.blame_on(:relay) == (old span).blame_on(:relay) or 5 * span.copying >= 4 * span.length
+
   if 100 * span.copying < 80 * span.length { return }
   for stage in 0..span.stages.size {
     span.move_blame(:stage(stage), :relay, span.blame_on(:stage(stage)))

@@ -1,9 +1,12 @@
 // Corrects the blame for a stage that computes on one batch while it reads the next. Its joint
 // waits for data meanwhile, but more data wouldn't make it finish any sooner.
+import ./fairness { are_fair, is_fair }
 import ./span { Micros, Span }
 import ./stretches
 
 pub fn revise(edit spans: [Span], stage: Size) {
+  claim are_fair(old spans, spans)
+
   // Computing is only known to be work if a backlog comes of it. After the last one, the stage may
   // just be burning a processor.
   end = end_of_last_backlog(spans, stage)
@@ -58,6 +61,8 @@ fn end_of_known_work(spans: [Span], stage: Size) -> Size {
 
 // Whatever feeds the stage keeps just the blame for the stage's breaks.
 fn blame_overlap(edit span: Span, stage: Size) {
+  claim is_fair(old span, span)
+
   breaks = span.length - span.stages[stage].flat_out_beside_another()
   span.excuse_feeders(stage, except: breaks)
   if stage == 0 { span.input_dry = min(span.input_dry, breaks) }
@@ -65,6 +70,8 @@ fn blame_overlap(edit span: Span, stage: Size) {
 
 // The stage was running and not starved, though one of its threads waited for input.
 fn count_as_work(edit span: Span, stage: Size) {
+  claim is_fair(old span, span)
+
   worked = max(span.stages[stage].flat_out_beside_another() - span.room_wait(stage), 0)
   edit tally = span.stages[stage]
   tally.running = max(tally.running, worked)

@@ -1,10 +1,13 @@
 // Corrects the blame where a reader is behind for a while, but the stages before it carry on. Its
 // joint waits for room meanwhile, but a faster reader wouldn't make them finish any sooner.
+import ./fairness { are_fair, is_fair }
 import ./overlap
 import ./span { Micros, Span }
 import ./stretches
 
 pub fn revise(edit spans: [Span], stage_count: Size) {
+  claim are_fair(old spans, spans)
+
   for stage in 0..stage_count {
     end = end_of_known_work(spans, stage)
     for edit span in spans[..end] { count_as_work(edit span, stage) }
@@ -14,6 +17,8 @@ pub fn revise(edit spans: [Span], stage_count: Size) {
 }
 
 fn revise_blame(edit spans: [Span], stage: Size) {
+  claim are_fair(old spans, spans)
+
   // After its reader last caught up, whatever the stage wrote may only have joined a queue.
   caught_up = stretches.end_of_last_spell(spans, span => starvation(span, stage), doubt: _ => 0)
 
@@ -46,6 +51,8 @@ fn delay(span: Span, stage: Size) -> Micros {
 
 // The stage was running and not backed up, though one of its threads waited for room.
 fn count_as_work(edit span: Span, stage: Size) {
+  claim is_fair(old span, span)
+
   if span.room_wait(stage) == 0 { return }
   edit tally = span.stages[stage]
   tally.overlapped = max(tally.flat_out_beside_another() - tally.running, 0)
@@ -75,6 +82,8 @@ fn sampled_progress(span: Span, stage: Size) -> Micros {
 
 // Where the stage hardly stopped, readers with time to spare keep just the blame for its stops.
 fn excuse_readers(edit spans: [Span], stage: Size, progress: fn(Span) -> Micros) {
+  claim are_fair(old spans, spans)
+
   for stretch in stretches.nearly_unbroken(spans, progress) {
     edit during = spans[stretch.start..stretch.end]
     if not stretches.is_significant(during, span => starvation(span, stage)) { continue }
@@ -93,6 +102,8 @@ fn excuse_readers(edit spans: [Span], stage: Size, progress: fn(Span) -> Micros)
 
 // The ends' blame is still part of the first and last stages', so this only limits their evidence.
 fn excuse_ends(edit spans: [Span], stage: Size, progress: fn(Span) -> Micros) {
+  claim are_fair(old spans, spans)
+
   // We can't see our own reader wait. If the stage mostly stops when it's blocked, that reader may
   // have no time to spare.
   stops = spans.sum(span => span.length - progress(span))
@@ -123,6 +134,8 @@ fn blamed_after(spans: [Span], stage: Size) -> Set<Size> {
 
 // Gives a reader's blame to the nearest stages, from `stage` back, that weren't starved meanwhile.
 fn pass_back(edit span: Span, reader: Size, stage: Size, except: Micros) {
+  claim is_fair(old span, span)
+
   for earlier in reverse 0..=stage {
     excess = span.blame_on(:stage(reader)) - except
     if excess <= 0 { return }
@@ -141,6 +154,8 @@ fn pass_back(edit span: Span, reader: Size, stage: Size, except: Micros) {
 
 // A stage that waited for both its neighbors was really waiting for the one that's to blame.
 fn count_as_starved(edit span: Span, stage: Size, limit: Micros) {
+  claim is_fair(old span, span)
+
   awaiting_data = span.joints[stage - 1].awaiting_data
   edit tally = span.stages[stage]
   time = min(limit, min(tally.backed_up, awaiting_data - tally.starved))

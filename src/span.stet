@@ -1,6 +1,7 @@
 // What was measured over a stretch of time. Two stretches add up to a longer one.
 import ./blame { Flow }
 import ./ends { Ends }
+import ./fairness { is_fair, only_waited }
 import ./posture { Sighting }
 import ./progress { Step }
 
@@ -95,7 +96,11 @@ pub fn Span.new(start: Micros, stage_count: Size, step: Step = Step {}) -> Span 
 
 pub fn Span.end(self) -> Micros { @start + @length }
 
-pub fn Span.blame_on(self, party: Party) -> Micros { @blame.get(party) else 0 }
+pub fn Span.blame_on(self, party: Party) -> Micros {
+  claim 0 <= result <= @length
+
+  @blame.get(party) else 0
+}
 
 pub fn Span.parties(self) -> List<Party> {
   List<Party>.filled_by(@stages.size, index => :stage(index)) + [:input, :output, :relay]
@@ -106,6 +111,15 @@ pub fn Span.record(edit self, snapshot: Snapshot, elapsed: Micros) {
   require elapsed >= 0
   require snapshot.is_running.size == @stage_count, snapshot.sightings.size == @stage_count
   require snapshot.flows.size == @joints.size
+  claim @length == old @length + elapsed
+  claim @start == old @start and @stage_count == old @stage_count and @step == old @step
+
+  // None of the time goes to a stage that has no data to read, or no room to write.
+  claim every joint, flow in snapshot.flows {
+    (flow != :awaiting_data
+        or @blame_on(:stage(joint + 1)) == (old self).blame_on(:stage(joint + 1)))
+      and (flow != :awaiting_room or @blame_on(:stage(joint)) == (old self).blame_on(:stage(joint)))
+  }
 
   @length += elapsed
   @blame.get_or_insert(:stage(blame.culprit(snapshot.is_running, snapshot.flows)), 0) += elapsed
@@ -145,6 +159,14 @@ pub fn Span.record(edit self, snapshot: Snapshot, elapsed: Micros) {
   }
 }
 
+pub spec fn Span.differs_only_in_blame(self, other: Span) -> Bool {
+  fairness.is_same_time(other, self)
+    and @stages == other.stages
+    and (@input_dry, @output_full) == (other.input_dry, other.output_full)
+    and (@input_blocked, @output_blocked) == (other.input_blocked, other.output_blocked)
+    and @copying == other.copying
+}
+
 pub fn Span.move_blame(edit self, from: Party, to: Party, time: Micros) {
   require 0 <= time <= @blame_on(from)
   proved require is_party(to, @stage_count)
@@ -155,7 +177,7 @@ pub fn Span.move_blame(edit self, from: Party, to: Party, time: Micros) {
         + (if party == to { time } else { 0 })
   }
 
-  claim @length == old @length and @start == old @start and @stage_count == old @stage_count
+  claim @differs_only_in_blame(old self)
 
   if time == 0 { return }
   @blame.get_or_insert(from, 0) -= time
@@ -165,8 +187,12 @@ pub fn Span.move_blame(edit self, from: Party, to: Party, time: Micros) {
 // Gives a stage the blame of each one before it, apart from a time that each may keep.
 pub fn Span.excuse_feeders(edit self, stage: Size, except: Micros = 0) {
   require stage < @stage_count, except >= 0
+  claim if not only_waited(old self, stage) or except >= @length { is_fair(old self, self) }
 
   for earlier in 0..stage {
+    invariant @differs_only_in_blame(old self)
+    invariant if not only_waited(old self, stage) or except >= @length { is_fair(old self, self) }
+
     @move_blame(:stage(earlier), :stage(stage), max(@blame_on(:stage(earlier)) - except, 0))
   }
 
@@ -175,6 +201,8 @@ pub fn Span.excuse_feeders(edit self, stage: Size, except: Micros = 0) {
 
 // Call this when a stage has been given more blame.
 pub fn Span.recount_blamed_cpu(edit self, stage: Size) {
+  claim is_fair(old self, self)
+
   blamed_cpu = @share(@stages[stage].cpu, :stage(stage))
   @stages[stage].blamed_cpu = max(@stages[stage].blamed_cpu, blamed_cpu)
 }
