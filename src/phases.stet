@@ -5,18 +5,24 @@ import ./span { Micros, Span }
 import ./verdict { shortest_judged }
 
 // `spans` may include brief steps on either side of the main one.
-pub data Phase { spans: List<Span> }
+pub data Phase { spans: List<Span> } where spans.size > 0
+
+// The phases' spans, one phase after another.
+pub spec fn joined(phases: [Phase]) -> [Span] { phases.flat_map(phase => phase.spans) }
 
 pub fn divide(spans: [Span]) -> List<Phase> {
+  require spans.size > 0
+
+  // The phases cover the run exactly once, in order.
+  claim identical(joined(result), spans)
+
   run_length = spans.sum(span => span.length)
+  steps = by_step(spans, shortest: max(shortest_judged, run_length / 100))
   var phases = List<Phase>()
-  for phase in by_step(spans, shortest: max(shortest_judged, run_length / 100)) {
-    var start = 0
-    for end in blame_shifts(phase.spans, cost: max(shortest_judged, run_length / 40))
-        + [phase.spans.size] {
-      phases.push(Phase { spans: copy phase.spans[start..end] })
-      start = end
-    }
+  for at, phase in steps {
+    invariant identical(joined(phases), joined(steps[..at]))
+
+    phases.append(by_blame(phase.spans, cost: max(shortest_judged, run_length / 40)))
   }
 
   phases
@@ -24,8 +30,19 @@ pub fn divide(spans: [Span]) -> List<Phase> {
 
 // A step that's shorter than `shortest` joins the phase before it, or else the first phase.
 fn by_step(spans: [Span], shortest: Micros) -> List<Phase> {
+  require spans.size > 0
+  claim identical(joined(result), spans)
+
+  // Each step that's long enough has a phase of its own.
+  claim result.size == max(long_steps(spans.chunks_by(span => span.step), shortest), 1)
+
   var phases = List<Phase>(), opening = List<Span>()
-  for group in spans.chunks_by(span => span.step) {
+  groups = spans.chunks_by(span => span.step)
+  for at, group in groups {
+    invariant phases.size == 0 or opening.size == 0
+    invariant identical(joined(phases) + opening, groups[..at].flat_map(done => done))
+    invariant phases.size == long_steps(groups[..at], shortest)
+
     if group.sum(span => span.length) >= shortest {
       phases.push(Phase { spans: replace(edit opening, []) + group })
     } else if edit phases.last() is some(last) {
@@ -38,15 +55,48 @@ fn by_step(spans: [Span], shortest: Micros) -> List<Phase> {
   if phases.is_empty() { [Phase { spans: opening }] } else { phases }
 }
 
+spec fn long_steps(steps: [[Span]], shortest: Int) -> Int {
+  steps.count(step => step.sum(span => span.length) >= shortest)
+}
+
+fn by_blame(spans: [Span], cost: Micros) -> List<Phase> {
+  require spans.size > 0, cost >= 0
+  claim identical(joined(result), spans)
+
+  var phases = List<Phase>(), start = 0
+  shifts = blame_shifts(spans, cost)
+  for at, end in shifts {
+    invariant start == (if at == 0 { 0 } else { shifts[at - 1] })
+    invariant identical(joined(phases), spans[..start])
+
+    phases.push(Phase { spans: copy spans[start..end] })
+    start = end
+  }
+
+  phases.push(Phase { spans: copy spans[start..] })
+  phases
+}
+
+// Whether cutting a list of this size at each of the indexes leaves no part empty.
+spec fn are_cuts(indexes: [Int], size: Int) -> Bool {
+  every at, index in indexes { 0 < index < size and (at == 0 or indexes[at - 1] < index) }
+}
+
 // Returns the indexes of the spans at which the bottleneck changes, in order. By Viterbi's method,
 // it picks a party for each span so that those picked have the most blame, less `cost` for each
 // change. So a brief stall or a quick back and forth doesn't begin a phase.
 fn blame_shifts(spans: [Span], cost: Micros) -> List<Int> {
+  require spans.size > 0, cost >= 0
+  claim are_cuts(result, spans.size)
+
   parties = spans[0].parties()
 
   // For each party, the best choice so far that ends with it.
   var choices = List.filled(parties.size, Choice {})
   for index, span in spans {
+    invariant every choice in choices { are_cuts(choice.shifts, index) }
+    invariant index > 0 or every choice in choices { choice.score == 0 }
+
     best = copy (choices.max_by(choice => choice.score) else panic("there's a party"))
     for position, edit choice in choices {
       if best.score - cost > choice.score {

@@ -48,3 +48,18 @@ test "every span is in exactly one phase, and each of several can be judged" (
   expect phases.flat_map(phase => phase.spans) == spans
   expect phases.size == 1 or phases.all(phase => phase.spans.size * span_length >= shortest_judged)
 }
+
+test "two steps that are long enough to judge never share a phase" (steps: List<(u8, State)>) {
+  var spans = run_of([(1, "<<")]), long_steps = List<Step>()
+  for index, (count, state) in steps.first_items(5) {
+    start = spans.size
+    step = Step { stage: (index + 1) / 2, is_writing: index % 2 == 0 }
+    examples.add_spans(edit spans, count % 16, state.flows, "")
+    for edit span in spans[start..] { span.step = step }
+    if Int(count % 16) * span_length >= shortest_judged { long_steps.push(step) }
+  }
+
+  for phase in divide(spans) {
+    expect long_steps.count(step => phase.spans.any(span => span.step == step)) <= 1
+  }
+}
