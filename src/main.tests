@@ -1,7 +1,9 @@
 // These tests run the real main on a simulated machine, whose stages play scripts.
 import exec { Script, ScriptStep }
 import sim
-import server/scenarios { run_command }
+import tasks
+import unix
+import server/scenarios { run_command, start_command }
 
 with scenarios
 
@@ -72,5 +74,25 @@ test "the last stage that failed gives the exit code, whichever ended last" (end
       expect result.stderr.contains(failure) == (code != 0)
       if index > 0 { expect Exec.stdin_of(index) == names[index - 1] }
     }
+  })
+}
+
+type Delay = Int where 1 <= it <= 2000
+
+test "a signal at any time stops the stages, and gives a report" (ms: Delay, is_stubborn: Bool) {
+  signal: unix.SignalKind = each(:int, :term, :hup, :quit)
+  with_tool(() => {
+    define_stage("write", Script { steps: [:sleep(1s), :stdout("x".repeat(200_000)), :sleep(1h)] })
+    define_stage("stuck", Script { steps: [:sleep(1h)], ignores_signals: is_stubborn })
+    tool = start_command("write stuck")
+    _ = tasks.sleep(ms * 1ms)
+    tool.signal(signal)
+    expect tool.wait_for_exit(7s) == 128 + signal.number
+
+    name = outcome.signal_name(signal.number)
+    killer = if is_stubborn { "SIGKILL" } else { name }
+    expect tool.stderr().contains("The run was INTERRUPTED by {name},")
+    expect tool.stderr().contains("Stage 2 (stuck) FAILED, killed by {killer}.")
+    expect tool.stderr().contains("\n1 > 2 ")
   })
 }

@@ -42,9 +42,14 @@ type Event = stage_changed(Size) | reader_changed(Size)
 
 // Runs the commands as a pipeline, until it ends or a signal tells us to stop it.
 pub fn run(shell: Setting, commands: [Text]) -> Run {
-  var pipeline = Pipeline.start(shell, commands)
-  (_, interruption) =
-    sockets.until_signal([:int, :term, :hup, :quit], 10s, () => pipeline.relay(forever))
+  // Signals are caught before any stage starts, or an early one would leave it running unreported.
+  (started, interruption) = sockets.until_signal([:int, :term, :hup, :quit], 10s, () => {
+    var pipeline = tasks.uncanceled(forever, () => Pipeline.start(shell, commands))
+    pipeline.relay(forever)
+    pipeline
+  })
+
+  var pipeline = started
   if interruption is some(signal) { pipeline.stop(signal) }
 
   Run {

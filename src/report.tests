@@ -1,6 +1,8 @@
+import unix
 import ./blame { Flow }
 import ./ends { Ends }
 import ./hindsight
+import ./outcome { Outcome }
 import ./posture { Sighting }
 import ./progress { Step }
 import ./span { Snapshot }
@@ -76,18 +78,54 @@ test "hindsight neither loses blame, nor gives it to a stage that's only backed 
   }
 }
 
-test "any run gets a whole report" (drawn: AnyRun, commands: [Text; 4]) {
-  run = Run {
-    spans: hindsight.revise(drawn.spans()),
-    suspended: 0s,
-    outcomes: List.filled(drawn.stage_count, :finished),
-    has_leftovers: false,
-    interruption: none,
-  }
+// How a run ended, and what happened to it on the way.
+data Ending {
+  outcomes: [Outcome; 4],
+  suspended_ms: u32?,
+  has_leftovers: Bool,
+  interruption: unix.SignalKind?,
+}
 
-  lines = render(commands[..drawn.stage_count], run).lines()
-  expect ["Bottleneck: ", "Close call: ", "Too short"].any(label => lines[2].starts_with(label))
+fn AnyRun.ended(self, ending: Ending) -> Run {
+  Run {
+    spans: hindsight.revise(@spans()),
+    suspended: Duration.from_ms(ending.suspended_ms else 0),
+    outcomes: copy ending.outcomes[..@stage_count],
+    has_leftovers: ending.has_leftovers,
+    interruption: ending.interruption,
+  }
+}
+
+test "any run gets a whole report" (drawn: AnyRun, ending: Ending, commands: [Text; 4]) {
+  run = drawn.ended(ending)
+  text = render(commands[..drawn.stage_count], run)
+  lines = text.lines()
+  notes = run.outcomes.count(outcome => outcome is not :finished)
+    + [run.suspended > 0s, run.has_leftovers, run.interruption is not none].count(has => has)
+  headline = lines[notes + 2]
+  expect ["Bottleneck: ", "Close call: ", "Too short"].any(label => headline.starts_with(label))
   count = drawn.stage_count
   expect lines.any(line => line.starts_with("Stage "))
   expect count == 1 or lines[lines.size - 1].starts_with("{count - 1} > {count} ")
+}
+
+test "a report opens with all that went wrong, and nothing else" (drawn: AnyRun, ending: Ending) {
+  run = drawn.ended(ending)
+  text = render(List<Text>.filled(drawn.stage_count, "x"), run)
+  (opening, _) = text.cut_text("\n\n")
+  expect opening.contains("The run was INTERRUPTED by SIG") == (run.interruption is not none)
+  expect opening.contains("for which it was suspended") == (run.suspended > 0s)
+  expect opening.contains("Background processes outlived") == run.has_leftovers
+  for index, outcome in run.outcomes {
+    name = "Stage {index + 1} (x) "
+    match outcome {
+      :finished => expect not opening.contains(name)
+      :quit_early => expect opening.contains("{name}quit before its input ended.")
+      :cut_off => expect opening.contains("{name}was cut off when its reader quit.")
+      :failed(failure) => match failure.status {
+        :exited(code) => expect opening.contains("{name}FAILED with exit code {code}.")
+        :killed(_) => expect opening.contains("{name}FAILED, killed by ")
+      }
+    }
+  }
 }

@@ -51,3 +51,9 @@ start "trap '' TERM; $nested" cat
 kill -TERM "$job"
 expect_end 143
 expect_report 'killed by SIGKILL'
+
+# One that comes while the later stages are still being started is no different.
+start "kill -TERM \$PPID; $nested" $(yes cat | head -n 100)
+expect_end 143
+expect_report 'INTERRUPTED by SIGTERM'
+expect_report '^100 > 101 '
