@@ -1,10 +1,14 @@
 // Puts a verdict into sentences.
+must only panic explicitly
+
 import ./phases { Phase }
-import ./span { Party, Span }
+import ./span { Party, Span, are_of, have_stage, is_party, length_of }
 import ./verdict { Suspect, while_blamed }
 import ./words { percent }
 
 pub fn party_name(commands: [Text], party: Party) -> Text {
+  proved require is_party(party, commands.size)
+
   match party {
     :stage(index) => "stage {index + 1} ({words.program_name(commands[index])})"
     :input => "the pipeline's input"
@@ -15,6 +19,8 @@ pub fn party_name(commands: [Text], party: Party) -> Text {
 
 // Says what the pipeline was doing in a phase.
 pub fn activity(commands: [Text], phase: Phase) -> Text {
+  proved require are_of(phase.spans, commands.size)
+
   if phase.gatherer() is some(stage) {
     return "{party_name(commands, :stage(stage))} is reading, and writes nothing"
   }
@@ -46,8 +52,10 @@ fn output_activity(main: Span) -> Str {
 
 // Returns a headline about the spans, and then its supporting sentences.
 pub fn sentences(commands: [Text], spans: [Span]) -> List<Text> {
+  proved require are_of(spans, commands.size)
+
   found = verdict.judge(spans) else return ["Too short to judge."]
-  length = spans.sum(span => span.length)
+  length = length_of(spans)
   leader = found.leader
   label = if found.rivals.is_empty() { "Bottleneck" } else { "Close call" }
   var lines: List<Text> = [
@@ -72,6 +80,8 @@ pub fn sentences(commands: [Text], spans: [Span]) -> List<Text> {
 
 // Says what the stage was doing while it held things up.
 fn cause(spans: [Span], leader: Suspect, stage: Size) -> Text {
+  proved require have_stage(spans, stage)
+
   cpu = while_blamed(spans, leader.party, span => span.stages[stage].cpu)
   running = while_blamed(spans, leader.party, span => span.stages[stage].running)
   on_disk = while_blamed(spans, leader.party, span => span.stages[stage].on_disk)
@@ -89,6 +99,8 @@ fn cause(spans: [Span], leader: Suspect, stage: Size) -> Text {
 
 // Names the stages that waited for the leader for a good part of its time.
 fn victims(commands: [Text], spans: [Span], leader: Suspect) -> List<Text> {
+  proved require are_of(spans, commands.size)
+
   var backed_up = List<Text>(), starved = List<Text>()
   for index in 0..commands.size {
     if leader.party == :stage(index) { continue }

@@ -1,15 +1,19 @@
 // Corrects the blame where the waits at the joints are known to mislead. It only ever moves blame
 // from one party to another.
+must only panic explicitly
+
 import ./fairness { are_fair, is_deserved, is_fair, is_same_time }
 import ./overlap
 import ./readers
-import ./span { Party, Span }
+import ./span { Party, Span, bounded, have_stage }
 
 // The most that passes through a joint in a microsecond while a backlog can hide in its pipe, as a
 // number of bytes. At higher rates a backlog fills the pipe at once, and the relay sees it.
 const trickle_rate = 2
 
 pub fn revise(take spans: List<Span>) -> List<Span> {
+  require spans.size > 0
+  proved require have_stage(spans, 0)
   claim result.size == (old spans).size
   claim every index, revised in result {
     is_same_time((old spans)[index], revised) and is_deserved((old spans)[index], revised)
@@ -22,6 +26,8 @@ pub fn revise(take spans: List<Span>) -> List<Span> {
 
 // Moves blame from one stage to another.
 fn revise_stages(edit spans: [Span]) {
+  require spans.size > 0
+  proved require have_stage(spans, 0)
   claim are_fair(old spans, spans)
 
   stage_count = spans[0].stages.size
@@ -48,13 +54,14 @@ fn blame_others(edit span: Span) {
 fn blame_blocked_output(edit span: Span) {
   claim is_fair(old span, span)
 
-  span.excuse_feeders(span.joints.size, except: span.length - span.output_blocked)
+  span.excuse_feeders(span.joints.size, except: span.time_besides(span.output_blocked))
 }
 
 // A pipe takes 64 kB before it's full, so if little data flows, a slow stage looks starved while
 // work piles up in front of it. It was the real cause for as long as it had been working without a
 // break when its backlog came to light. A stage that caught up again had cost the run nothing.
 fn blame_hidden_backlog(edit spans: [Span], stage: Size) {
+  proved require stage > 0 and have_stage(spans, stage)
   claim are_fair(old spans, spans)
 
   var is_behind = false
@@ -93,9 +100,10 @@ fn blame_ends(edit span: Span) {
   last = span.joints.size
   backed_up = min(span.output_full, span.blame_on(:stage(last)))
   span.move_blame(:stage(last), :output, backed_up)
-  span.stages[last].backed_up += min(backed_up, span.length - span.stages[last].overlapped)
+  edit tally = span.stages[last]
+  tally.backed_up = bounded(tally.backed_up + min(backed_up, span.length - tally.overlapped))
 
   starved = min(span.input_dry, span.blame_on(:stage(0)))
   span.move_blame(:stage(0), :input, starved)
-  span.stages[0].starved += starved
+  span.stages[0].starved = bounded(span.stages[0].starved + starved)
 }

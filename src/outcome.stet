@@ -1,4 +1,6 @@
 // What a stage's ending means, and the exit code of the whole run.
+must only panic explicitly
+
 import unix
 
 pub type ExitCode = Int where 0 <= it <= 255

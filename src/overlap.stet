@@ -1,10 +1,13 @@
 // Corrects the blame for a stage that computes on one batch while it reads the next. Its joint
 // waits for data meanwhile, but more data wouldn't make it finish any sooner.
+must only panic explicitly
+
 import ./fairness { are_fair, is_fair }
-import ./span { Micros, Span }
+import ./span { Measure, Micros, Span, add_up, bounded, have_stage }
 import ./stretches
 
 pub fn revise(edit spans: [Span], stage: Size) {
+  proved require have_stage(spans, stage)
   claim are_fair(old spans, spans)
 
   // Computing is only known to be work if a backlog comes of it. After the last one, the stage may
@@ -22,7 +25,9 @@ pub fn revise(edit spans: [Span], stage: Size) {
 }
 
 // Returns how long the stage surely held things up by computing.
-fn backlog(span: Span, stage: Size) -> Micros {
+fn backlog(span: Span, stage: Size) -> Measure {
+  proved require stage < span.stage_count
+
   tally = span.stages[stage]
   blamed = span.blame_on(:stage(stage))
 
@@ -35,11 +40,17 @@ fn backlog(span: Span, stage: Size) -> Micros {
 
 // Returns the index after the last spans in which the stage was behind, or 0 if it never was.
 fn end_of_last_backlog(spans: [Span], stage: Size) -> Size {
+  proved require have_stage(spans, stage)
+  claim result <= spans.size
+
   stretches.end_of_last_spell(spans, span => backlog(span, stage), doubt: _ => 0)
 }
 
 // The same for resting while it's backed up, which a stage that only burns a processor never does.
 pub fn end_of_last_rest(spans: [Span], stage: Size) -> Size {
+  proved require have_stage(spans, stage)
+  claim result <= spans.size
+
   stretches.end_of_last_spell(
     spans,
     span => span.room_wait(stage) - span.stages[stage].flat_out,
@@ -49,6 +60,9 @@ pub fn end_of_last_rest(spans: [Span], stage: Size) -> Size {
 
 // Returns the index after the last spans in which the stage was surely behind, or rested.
 fn end_of_known_work(spans: [Span], stage: Size) -> Size {
+  proved require have_stage(spans, stage)
+  claim result <= spans.size
+
   // One sample that finds the first stage between two reads shows no backlog.
   last_backlog = stretches.end_of_last_spell(
     spans,
@@ -61,19 +75,21 @@ fn end_of_known_work(spans: [Span], stage: Size) -> Size {
 
 // Whatever feeds the stage keeps just the blame for the stage's breaks.
 fn blame_overlap(edit span: Span, stage: Size) {
+  proved require stage < span.stage_count
   claim is_fair(old span, span)
 
-  breaks = span.length - span.stages[stage].flat_out_beside_another()
+  breaks = span.time_besides(span.stages[stage].flat_out_beside_another())
   span.excuse_feeders(stage, except: breaks)
   if stage == 0 { span.input_dry = min(span.input_dry, breaks) }
 }
 
 // The stage was running and not starved, though one of its threads waited for input.
 fn count_as_work(edit span: Span, stage: Size) {
+  proved require stage < span.stage_count
   claim is_fair(old span, span)
 
   worked = max(span.stages[stage].flat_out_beside_another() - span.room_wait(stage), 0)
   edit tally = span.stages[stage]
-  tally.running = max(tally.running, worked)
-  tally.starved = min(tally.starved, tally.alive - tally.backed_up - worked)
+  tally.running = bounded(max(tally.running, worked))
+  tally.starved = bounded(min(tally.starved, tally.alive - tally.backed_up - worked))
 }

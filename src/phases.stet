@@ -1,7 +1,9 @@
 // Divides the run into phases that are judged separately. A phase ends when the pipeline moves to
 // its next step, or when the blame moves to someone else and stays there.
+must only panic explicitly
+
 import ./joint { chunk_bytes }
-import ./span { Micros, Span }
+import ./span { Micros, Span, are_of, bounded, have_stage, length_of }
 import ./verdict { shortest_judged }
 
 // `spans` may include brief steps on either side of the main one.
@@ -11,12 +13,14 @@ pub data Phase { spans: List<Span> } where spans.size > 0
 pub spec fn joined(phases: [Phase]) -> [Span] { phases.flat_map(phase => phase.spans) }
 
 pub fn divide(spans: [Span]) -> List<Phase> {
+  proved require have_stage(spans, 0)
   require spans.size > 0
 
   // The phases cover the run exactly once, in order.
   claim identical(joined(result), spans)
+  claim every phase in result { are_of(phase.spans, spans[0].stage_count) }
 
-  run_length = spans.sum(span => span.length)
+  run_length = length_of(spans)
   steps = by_step(spans, shortest: max(shortest_judged, run_length / 100))
   var phases = List<Phase>()
   for at, phase in steps {
@@ -43,7 +47,7 @@ fn by_step(spans: [Span], shortest: Micros) -> List<Phase> {
     invariant identical(joined(phases) + opening, groups[..at].flat_map(done => done))
     invariant phases.size == long_steps(groups[..at], shortest)
 
-    if group.sum(span => span.length) >= shortest {
+    if length_of(group) >= shortest {
       phases.push(Phase { spans: replace(edit opening, []) + group })
     } else if edit phases.last() is some(last) {
       last.spans.extend(group)
@@ -103,7 +107,7 @@ fn blame_shifts(spans: [Span], cost: Micros) -> List<Int> {
         choice = Choice { score: best.score - cost, shifts: best.shifts + [index] }
       }
 
-      choice.score += span.blame_on(parties[position])
+      choice.score = bounded(choice.score + span.blame_on(parties[position]))
     }
   }
 
@@ -114,12 +118,18 @@ data Choice { score: Micros = 0, shifts: List<Int> = [] }
 
 // Returns one span for the step that takes up the most of the phase.
 pub fn Phase.main_part(self) -> Span {
+  proved require have_stage(@spans, 0)
+  claim result.stage_count == @spans[0].stage_count
+
   parts = @spans.chunks_by(span => span.step).map(group => span.total(group))
   parts.max_by(part => part.length) else panic("a phase has a span")
 }
 
 // Returns the first stage that was taking data in during the main part, and let none out.
 pub fn Phase.gatherer(self) -> Size? {
+  proved require have_stage(@spans, 0)
+  claim if result is some(stage) { stage < @spans[0].stage_count }
+
   main = @main_part()
 
   // Until the step's stage writes, those after it are waiting for it, whatever their joints
@@ -135,6 +145,8 @@ pub fn Phase.gatherer(self) -> Size? {
 // Whether a stage's input was open for most of the span, and passed data that didn't just fill the
 // pipe.
 fn was_reading(span: Span, stage: Size) -> Bool {
+  proved require 0 < stage < span.stage_count
+
   input = span.joints[stage - 1]
   unread = if input.awaiting_room > input.awaiting_data { chunk_bytes } else { 0 }
   2 * (input.awaiting_data + input.awaiting_room) > span.length and input.bytes > unread

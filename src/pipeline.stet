@@ -36,12 +36,17 @@ type Pipeline {
   ends: Ends = Ends {},
   some_pipe: StreamId?,
 }
+  claim every method { @recorder.stage_count() == (old @recorder).stage_count() }
 
 // What the loop has to look into after a wait, besides pumping the joints.
 type Event = stage_changed(Size) | reader_changed(Size)
 
 // Runs the commands as a pipeline, until it ends or a signal tells us to stop it.
 pub fn run(shell: Setting, commands: [Text]) -> Run {
+  claim if succeeds {
+    span.are_of(result.spans, commands.size) and result.outcomes.size == commands.size
+  }
+
   // Signals are caught before any stage starts, or an early one would leave it running unreported.
   (started, interruption) = sockets.until_signal([:int, :term, :hup, :quit], 10s, () => {
     var pipeline = tasks.uncanceled(forever, () => Pipeline.start(shell, commands))
@@ -119,6 +124,8 @@ fn own_stream(descriptor: Int) -> Connection {
 // The first stage gets our own input, and the last our own output. Relaying those would take input
 // that the stage never asked for, and hide that a stream is a file or a terminal.
 fn Pipeline.start(shell: Setting, commands: [Text]) -> Pipeline {
+  claim if succeeds { result.recorder.stage_count() == commands.size }
+
   var joints = List<Joint>()
   var inputs: List<Connection> = [own_stream(0)]
   var outputs = List<Connection>()

@@ -1,6 +1,5 @@
 // What a stage's processes are doing at one instant, by where the kernel has them waiting.
 import ./procfs { Stat, StreamId, Tree }
-import ./span { Micros }
 
 // A stage has the first of these that any of its threads has. So one that's blocked on its output
 // is `writing`, however hard its other threads spin.
@@ -35,7 +34,7 @@ pub fn Sighting.update(edit self, seen: Sighting) {
 // A stage's own input and output, if they could be identified.
 pub data Streams { input: StreamId? = none, output: StreamId? = none }
 
-pub fn observe(tree: Tree, streams: Streams, uptime: Micros) -> Sighting {
+pub fn observe(tree: Tree, streams: Streams, uptime: Int) -> Sighting {
   var postures: List<Posture> = if tree.is_complete { [] } else { [:unknown] }
   var stats = List<Stat>()
   for process in tree.processes {

@@ -1,7 +1,6 @@
 // Reads /proc. A process can end or be hidden from us at any moment, so a file that can't be read
 // is no error, and just leaves something unknown.
 import io
-import ./span { Micros }
 
 // /proc counts processor time in hundredths of a second, whatever the kernel's own tick is.
 const micros_per_tick = 10_000
@@ -11,8 +10,9 @@ const access_mode = 3
 const write_only = 1
 const nonblocking = 0x800
 
-// `children_cpu` is that of the children that the process has waited for.
-pub data Stat { state: u8, cpu: Micros, children_cpu: Micros, thread_count: Int, start_time: Int }
+// Processor times are in microseconds. `children_cpu` is that of the children that the process has
+// waited for.
+pub data Stat { state: u8, cpu: Int, children_cpu: Int, thread_count: Int, start_time: Int }
 
 pub data Process { pid: Int, stat: Stat, thread_ids: List<Int> }
 
@@ -30,7 +30,7 @@ pub fn Descriptor.is_nonblocking(self) -> Bool { (@flags & nonblocking) != 0 }
 
 // Returns the share of its life that a thread has spent on a processor. One that's running gets the
 // tick that it has begun, or a new worker would look idle.
-pub fn Stat.load(self, uptime: Micros) -> F64 {
+pub fn Stat.load(self, uptime: Int) -> F64 {
   tick = F64(micros_per_tick)
   age = F64(uptime) - F64(@start_time) * tick
   (F64(@cpu) + (if @state == 'R' { tick } else { 0.0 })) / max(age, tick)
@@ -56,7 +56,7 @@ pub fn tree(root: Int) -> Tree {
   found
 }
 
-pub fn Tree.cpu(self) -> Micros {
+pub fn Tree.cpu(self) -> Int {
   @processes.sum(process => process.stat.cpu + process.stat.children_cpu)
 }
 
@@ -123,7 +123,7 @@ fn parse_stat(line: [u8]) -> Stat? {
 }
 
 // Adds a time in user mode to the time in system mode that follows it.
-fn cpu_fields(fields: [[u8]], number: Int) -> Micros? {
+fn cpu_fields(fields: [[u8]], number: Int) -> Int? {
   ticks = try (try stat_field(fields, number)).checked_add(try stat_field(fields, number + 1))
   ticks.checked_mul(micros_per_tick)
 }

@@ -26,8 +26,13 @@ pub type Recorder {
 
   // So a run of any length is kept in at most 2,000 spans, and two more for each stage.
   claim @history.detail == 1000
+  claim every method { @stage_count() == (old self).stage_count() }
+
+pub spec fn Recorder.stage_count(self) -> Int { @current.stage_count }
 
 pub fn Recorder.new(stage_count: Size, now: MonotonicTime) -> Recorder {
+  claim result.stage_count() == stage_count
+
   Recorder {
     history: History.new(stage_count),
     current: Span(0, stage_count),
@@ -56,7 +61,7 @@ pub fn Recorder.update_progress(edit self, stage: Size, written: Int) {
 }
 
 pub fn Recorder.add_bytes(edit self, joint: Size, bytes: Int) {
-  @current.joints[joint].bytes += bytes
+  @current.joints[joint].add_bytes(bytes)
 }
 
 pub fn Recorder.add_cpu(edit self, stage: Size, cpu: Micros) { @current.add_cpu(stage, cpu) }
@@ -77,7 +82,11 @@ pub fn Recorder.cut(edit self, sampling_cost: Duration) {
   @next_cut = @last_pass + max(shortest_span, sampling_cost * 20) + Random.below(40_000) * 1us
 }
 
-pub fn Recorder.spans(self) -> List<Span> { @history.spans }
+pub fn Recorder.spans(self) -> List<Span> {
+  claim result.size > 0 and span.is_run(result, @stage_count())
+
+  if @history.spans.is_empty() { [@current] } else { @history.spans }
+}
 
 test "time for which we were suspended is left out" {
   snapshot = Snapshot { is_running: [true], sightings: [posture.Sighting {}], flows: [] }

@@ -1,16 +1,20 @@
 // The report, as text.
+must only panic explicitly
+
 import printf
 import unicode
 import ./explain
 import ./outcome
 import ./phases { Phase }
 import ./pipeline { Run }
-import ./span { Span }
+import ./span { Span, are_of }
 import ./timeline
 import ./verdict
 import ./words { percent }
 
 pub fn render(commands: [Text], run: Run) -> Text {
+  proved require are_of(run.spans, commands.size) and run.outcomes.size == commands.size
+
   whole = span.total(run.spans)
   found = phases.divide(run.spans)
   sections = [
@@ -34,6 +38,8 @@ fn paragraph(lines: [Text]) -> Text { "{lines.join("\n  ")}\n" }
 
 // Says how long the run took, and names everything that didn't end in the usual way.
 fn summary(commands: [Text], run: Run, whole: Span) -> Text {
+  proved require run.outcomes.size == commands.size
+
   var text =
     "holdup ran {commands.size.with_noun("stage", "stages")} in {words.time(whole.length)}.\n"
   if run.interruption is some(signal) {
@@ -43,7 +49,9 @@ fn summary(commands: [Text], run: Run, whole: Span) -> Text {
   }
 
   if run.suspended > 0s {
-    text.add("That leaves out {words.time(run.suspended.micros())} for which it was suspended.\n")
+    text.add(
+      "That leaves out {words.time(span.bounded(run.suspended.micros()))} for which it was suspended.\n"
+    )
   }
 
   for index, ending in run.outcomes {
@@ -60,6 +68,8 @@ fn summary(commands: [Text], run: Run, whole: Span) -> Text {
 
 // A run with one phase has had its verdict already.
 fn phase_list(commands: [Text], found: [Phase]) -> Text {
+  proved require every phase in found { are_of(phase.spans, commands.size) }
+
   if found.size == 1 { return "" }
   var paragraphs = List<Text>()
   for index, phase in found {
@@ -73,6 +83,8 @@ fn phase_list(commands: [Text], found: [Phase]) -> Text {
 }
 
 fn stage_table(commands: [Text], whole: Span) -> Text {
+  proved require whole.stage_count == commands.size
+
   var rows: List<List<Text>> = [["Stage", "Holding up", "Starved", "Backed up", "CPU time"]]
   for index, tally in whole.stages {
     rows.push([
@@ -109,6 +121,8 @@ fn joint_table(whole: Span) -> Text {
 
 // The first column has labels, and the rest have numbers.
 fn table_of_numbers(rows: [List<Text>]) -> Text {
+  require rows.size > 0
+
   alignments =
     List<unicode.Align>.filled_by(rows[0].size, column => if column == 0 { :left } else { :right })
   unicode.format_table(rows, alignments)

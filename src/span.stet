@@ -1,11 +1,42 @@
 // What was measured over a stretch of time. Two stretches add up to a longer one.
+must only panic explicitly
+
 import ./blame { Flow }
 import ./ends { Ends }
 import ./fairness { is_fair, only_waited }
 import ./posture { Sighting }
 import ./progress { Step }
 
-pub type Micros = Int
+// A time that's kept. The limit is 142 years, which leaves room to work out a percentage.
+pub type Micros = Int where -(1 << 52) <= it <= 1 << 52
+
+pub type Length = Micros where it >= 0
+
+// A few of those, added or subtracted.
+pub type Measure = Int where -(1 << 55) <= it <= 1 << 55
+
+// Every total goes through here, so this is all that the proofs assume about the size of a time.
+pub fn bounded(time: Int) -> Micros {
+  claim result == time
+
+  Micros.of(time) else panic("no time adds up to 142 years")
+}
+
+pub inline fn add_up<T>(items: [T], measure: fn(T) -> Measure) -> Micros {
+  var sum: Micros = 0
+  for item in items { sum = bounded(sum + measure(item)) }
+  sum
+}
+
+pub fn length_of(spans: [Span]) -> Length {
+  claim result == spans.sum(span => span.length)
+
+  var sum: Length = 0
+  for span in spans { sum = bounded(sum + span.length) }
+  sum
+}
+
+fn increase(edit total: Micros, time: Micros) { total = bounded(total + time) }
 
 // Something that can hold up the pipeline.
 pub type Party =
@@ -42,21 +73,21 @@ pub data Snapshot {
 
 // The write that begins a step is counted in the last span of the step before.
 pub type Span {
-  pub readonly start: Micros,
+  pub readonly start: Length,
   pub readonly stage_count: Size,
   pub step: Step,
-  pub readonly length: Micros = 0,
+  pub readonly length: Length = 0,
   pub readonly blame: Map<Party, Micros> = Map(),
   pub stages: List<StageTally>,
   pub joints: List<JointTally>,
-  pub input_dry: Micros = 0,
-  pub output_full: Micros = 0,
+  pub input_dry: Length = 0,
+  pub output_full: Length = 0,
   pub input_blocked: Micros = 0,  // the parts of those two times for which a stage was seen waiting
   pub output_blocked: Micros = 0,
   pub copying: Micros = 0,  // the time that the relay spent moving bytes, and not waiting
 } where stages.size == stage_count, joints.size == stage_count - 1, step.stage < stage_count
   // Each microsecond is blamed on exactly one party, which is one that the report knows.
-  claim @blame.values().sum() == @length and @length >= 0
+  claim @blame.values().sum() == @length
   claim every party, time in @blame { time >= 0 and is_party(party, @stage_count) }
 
 pub spec fn is_party(party: Party, stage_count: Int) -> Bool {
@@ -66,8 +97,20 @@ pub spec fn is_party(party: Party, stage_count: Int) -> Bool {
 // Whether the spans are of one pipeline, and follow each other from time 0 with no gap or overlap.
 pub spec fn is_run(spans: [Span], stage_count: Int) -> Bool {
   every index, span in spans {
-    span.stage_count == stage_count and span.start >= 0 and span.start == end_of(spans[..index])
+    span.stage_count == stage_count and span.start == end_of(spans[..index])
   }
+}
+
+// Whether the spans are of one pipeline, which has this stage.
+pub spec fn have_stage(spans: [Span], stage: Int) -> Bool {
+  every span in spans {
+    stage < span.stage_count and span.stage_count == spans[0].stage_count
+  }
+}
+
+// Whether there are some spans, and all are of a pipeline with so many stages.
+pub spec fn are_of(spans: [Span], stage_count: Int) -> Bool {
+  spans.size > 0 and every span in spans { span.stage_count == stage_count }
 }
 
 pub spec fn end_of(spans: [Span]) -> Int {
@@ -82,7 +125,7 @@ pub proof fn ends_in_order(spans: [Span], stage_count: Int, count: Int) {
   if count < spans.size { ends_in_order(spans, stage_count, count + 1) }
 }
 
-pub fn Span.new(start: Micros, stage_count: Size, step: Step = Step {}) -> Span {
+pub fn Span.new(start: Length, stage_count: Size, step: Step = Step {}) -> Span {
   require step.stage < stage_count
 
   Span {
@@ -94,21 +137,25 @@ pub fn Span.new(start: Micros, stage_count: Size, step: Step = Step {}) -> Span 
   }
 }
 
-pub fn Span.end(self) -> Micros { @start + @length }
+pub fn Span.end(self) -> Length { bounded(@start + @length) }
 
-pub fn Span.blame_on(self, party: Party) -> Micros {
+// Returns the part of the span that a time leaves over, if any.
+pub fn Span.time_besides(self, time: Measure) -> Length { bounded(max(@length - time, 0)) }
+
+pub fn Span.blame_on(self, party: Party) -> Length {
   claim 0 <= result <= @length
 
   @blame.get(party) else 0
 }
 
 pub fn Span.parties(self) -> List<Party> {
+  claim result.size > 0 and every party in result { is_party(party, @stage_count) }
+
   List<Party>.filled_by(@stages.size, index => :stage(index)) + [:input, :output, :relay]
 }
 
 // Lengthens the span by a time for which the pipeline was in one state.
-pub fn Span.record(edit self, snapshot: Snapshot, elapsed: Micros) {
-  require elapsed >= 0
+pub fn Span.record(edit self, snapshot: Snapshot, elapsed: Length) {
   require snapshot.is_running.size == @stage_count, snapshot.sightings.size == @stage_count
   require snapshot.flows.size == @joints.size
   claim @length == old @length + elapsed
@@ -121,18 +168,18 @@ pub fn Span.record(edit self, snapshot: Snapshot, elapsed: Micros) {
       and (flow != :awaiting_room or @blame_on(:stage(joint)) == (old self).blame_on(:stage(joint)))
   }
 
-  @length += elapsed
+  @length = bounded(@length + elapsed)
   @blame.get_or_insert(:stage(blame.culprit(snapshot.is_running, snapshot.flows)), 0) += elapsed
 
-  if snapshot.ends.is_input_dry() { @input_dry += elapsed }
-  if snapshot.ends.is_output_full() { @output_full += elapsed }
-  if snapshot.ends.is_input_blocked() { @input_blocked += elapsed }
-  if snapshot.ends.is_output_blocked() { @output_blocked += elapsed }
+  if snapshot.ends.is_input_dry() { @input_dry = bounded(@input_dry + elapsed) }
+  if snapshot.ends.is_output_full() { @output_full = bounded(@output_full + elapsed) }
+  if snapshot.ends.is_input_blocked() { increase(edit @input_blocked, elapsed) }
+  if snapshot.ends.is_output_blocked() { increase(edit @output_blocked, elapsed) }
 
   for index, flow in snapshot.flows {
     match flow {
-      :awaiting_data => @joints[index].awaiting_data += elapsed
-      :awaiting_room => @joints[index].awaiting_room += elapsed
+      :awaiting_data => increase(edit @joints[index].awaiting_data, elapsed)
+      :awaiting_room => increase(edit @joints[index].awaiting_room, elapsed)
       :closed => {}
     }
   }
@@ -140,21 +187,21 @@ pub fn Span.record(edit self, snapshot: Snapshot, elapsed: Micros) {
   for index, is_running in snapshot.is_running {
     if not is_running { continue }
     edit tally = @stages[index]
-    tally.alive += elapsed
+    increase(edit tally.alive, elapsed)
     sighting = snapshot.sightings[index]
-    if sighting.is_threaded { tally.threaded += elapsed }
-    if sighting.is_flat_out { tally.flat_out += elapsed }
+    if sighting.is_threaded { increase(edit tally.threaded, elapsed) }
+    if sighting.is_flat_out { increase(edit tally.flat_out, elapsed) }
     match sighting.posture {
-      :running => tally.running += elapsed
-      :on_disk => tally.on_disk += elapsed
-      :asleep | :parent => tally.asleep += elapsed
+      :running => increase(edit tally.running, elapsed)
+      :on_disk => increase(edit tally.on_disk, elapsed)
+      :asleep | :parent => increase(edit tally.asleep, elapsed)
       :writing | :reading | :polling | :unknown => {}
     }
 
     if blame.is_backed_up(snapshot.flows, index) {
-      tally.backed_up += elapsed
+      increase(edit tally.backed_up, elapsed)
     } else if blame.is_starved(snapshot.flows, index) {
-      tally.starved += elapsed
+      increase(edit tally.starved, elapsed)
     }
   }
 }
@@ -185,7 +232,7 @@ pub fn Span.move_blame(edit self, from: Party, to: Party, time: Micros) {
 }
 
 // Gives a stage the blame of each one before it, apart from a time that each may keep.
-pub fn Span.excuse_feeders(edit self, stage: Size, except: Micros = 0) {
+pub fn Span.excuse_feeders(edit self, stage: Size, except: Measure = 0) {
   require stage < @stage_count, except >= 0
   claim if not only_waited(old self, stage) or except >= @length { is_fair(old self, self) }
 
@@ -201,9 +248,10 @@ pub fn Span.excuse_feeders(edit self, stage: Size, except: Micros = 0) {
 
 // Call this when a stage has been given more blame.
 pub fn Span.recount_blamed_cpu(edit self, stage: Size) {
+  proved require stage < @stage_count
   claim is_fair(old self, self)
 
-  blamed_cpu = @share(@stages[stage].cpu, :stage(stage))
+  blamed_cpu = bounded(@share(@stages[stage].cpu, :stage(stage)))
   @stages[stage].blamed_cpu = max(@stages[stage].blamed_cpu, blamed_cpu)
 }
 
@@ -218,18 +266,23 @@ pub fn Span.output_wait(self, stage: Size) -> Micros {
 }
 
 // Returns how long a stage's output was blocked, whoever reads it.
-pub fn Span.room_wait(self, stage: Size) -> Micros {
+pub fn Span.room_wait(self, stage: Size) -> Measure {
+  proved require stage < @stage_count
+
   @stages[stage].backed_up + @output_wait(stage)
 }
 
 // Call this once the span's time has been recorded.
 pub fn Span.add_cpu(edit self, stage: Size, cpu: Micros) {
-  @stages[stage].cpu += cpu
-  @stages[stage].blamed_cpu += @share(cpu, :stage(stage))
+  require stage < @stage_count
+
+  increase(edit @stages[stage].cpu, cpu)
+  blamed_cpu = bounded(@share(cpu, :stage(stage)))
+  increase(edit @stages[stage].blamed_cpu, blamed_cpu)
 }
 
 // Returns the part of an amount that falls in a party's time, if it's spread evenly over the span.
-pub fn Span.share(self, amount: Int, party: Party) -> Int {
+pub fn Span.share(self, amount: Measure, party: Party) -> Measure {
   if @length == 0 { 0 } else { Int(i128(amount) * @blame_on(party) / @length) }
 }
 
@@ -239,12 +292,12 @@ pub fn Span.absorb(edit self, next: Span) {
   claim @length == old @length + next.length
   claim @start == old @start and @stage_count == old @stage_count and @step == old @step
 
-  @length += next.length
-  @input_dry += next.input_dry
-  @output_full += next.output_full
-  @input_blocked += next.input_blocked
-  @output_blocked += next.output_blocked
-  @copying += next.copying
+  @length = bounded(@length + next.length)
+  @input_dry = bounded(@input_dry + next.input_dry)
+  @output_full = bounded(@output_full + next.output_full)
+  increase(edit @input_blocked, next.input_blocked)
+  increase(edit @output_blocked, next.output_blocked)
+  increase(edit @copying, next.copying)
   entries = next.blame.entry_list()
   for at, entry in entries {
     invariant @blame.values().sum() == old @length + entries[..at].sum(done => done.value)
@@ -257,38 +310,44 @@ pub fn Span.absorb(edit self, next: Span) {
 }
 
 // Returns the time for which the stage was seen not to be waiting for a neighbor.
-pub fn StageTally.busy(self) -> Micros { @running + @on_disk + @asleep }
+pub fn StageTally.busy(self) -> Measure { @running + @on_disk + @asleep }
 
 // Returns the time for which it could be computing on one thread while another one waits.
-pub fn StageTally.flat_out_beside_another(self) -> Micros {
+pub fn StageTally.flat_out_beside_another(self) -> Measure {
   min(min(@flat_out, @threaded), @alive - @on_disk - @asleep)
 }
 
 fn StageTally.add(edit self, other: StageTally) {
-  @alive += other.alive
-  @starved += other.starved
-  @backed_up += other.backed_up
-  @cpu += other.cpu
-  @blamed_cpu += other.blamed_cpu
-  @running += other.running
-  @on_disk += other.on_disk
-  @asleep += other.asleep
-  @threaded += other.threaded
-  @flat_out += other.flat_out
-  @overlapped += other.overlapped
+  increase(edit @alive, other.alive)
+  increase(edit @starved, other.starved)
+  increase(edit @backed_up, other.backed_up)
+  increase(edit @cpu, other.cpu)
+  increase(edit @blamed_cpu, other.blamed_cpu)
+  increase(edit @running, other.running)
+  increase(edit @on_disk, other.on_disk)
+  increase(edit @asleep, other.asleep)
+  increase(edit @threaded, other.threaded)
+  increase(edit @flat_out, other.flat_out)
+  increase(edit @overlapped, other.overlapped)
 }
 
 pub fn JointTally.was_written_to(self) -> Bool { @bytes > 0 or @awaiting_room > 0 }
 
+pub fn JointTally.add_bytes(edit self, count: Int) {
+  @bytes = @bytes.checked_add(count) else panic("no joint passes 8 exabytes")
+}
+
 fn JointTally.add(edit self, other: JointTally) {
-  @bytes += other.bytes
-  @awaiting_data += other.awaiting_data
-  @awaiting_room += other.awaiting_room
+  @add_bytes(other.bytes)
+  increase(edit @awaiting_data, other.awaiting_data)
+  increase(edit @awaiting_room, other.awaiting_room)
 }
 
 // Returns one span for several that follow each other.
 pub fn total(spans: [Span]) -> Span {
   require spans.size > 0
+  proved require every span in spans { span.stage_count == spans[0].stage_count }
+  claim result.stage_count == spans[0].stage_count and result.start == spans[0].start
 
   var sum = copy spans[0]
   for span in spans[1..] { sum.absorb(span) }

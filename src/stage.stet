@@ -7,7 +7,6 @@ import unix
 import ./outcome { Status }
 import ./posture { Sighting, Streams }
 import ./procfs
-import ./span { Micros }
 
 // What a stage is given as its input or output, and how /proc names that.
 pub data Connection { stdio: exec.Stdio, stream: procfs.StreamId? }
@@ -17,8 +16,8 @@ pub type Stage {
   streams: Streams,
   pub readonly sighting: Sighting = Sighting {},  // at the last sample
   pub readonly status: Status? = none,            // none while it runs
-  cpu: Micros = 0,                                // the most that it has been seen to have used
-  counted_cpu: Micros = 0,
+  cpu: Int = 0,                                   // the most that it has been seen to have used
+  counted_cpu: Int = 0,
 }
 
 // The stage stays in our process group, so that it can use the terminal as it would from a shell.
@@ -90,4 +89,4 @@ pub fn Stage.sample(edit self) {
 }
 
 // Returns the processor time that the stage has used since the last call.
-pub fn Stage.count_cpu(edit self) -> Micros { @cpu - replace(edit @counted_cpu, @cpu) }
+pub fn Stage.count_cpu(edit self) -> Int { @cpu - replace(edit @counted_cpu, @cpu) }

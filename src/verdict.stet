@@ -1,19 +1,28 @@
 // Names the bottleneck of a stretch of the run, and says whether the evidence is close.
-import ./span { Micros, Party, Span }
+must only panic explicitly
+
+import ./span { Length, Measure, Micros, Party, Span, add_up, are_of, have_stage, is_party }
 
 // Anything shorter is mostly programs starting up, and has too few samples to judge by.
 pub const shortest_judged: Micros = 200_000
 
-pub data Suspect { party: Party, blamed: Micros }
+pub data Suspect { party: Party, blamed: Length }
 
 // `busy` is how much of the leader's time the party spent at work, and not waiting for anyone.
-pub data Rival { party: Party, blamed: Micros, busy: Micros }
+pub data Rival { party: Party, blamed: Length, busy: Micros }
 
 // The evidence is close unless `rivals` is empty.
 pub data Verdict { leader: Suspect, rivals: List<Rival> }
 
 // Returns none if the spans are too short to judge.
 pub fn judge(spans: [Span]) -> Verdict? {
+  require spans.size > 0
+  proved require have_stage(spans, 0)
+  claim if result is some(found) {
+    is_party(found.leader.party, spans[0].stage_count)
+      and every rival in found.rivals { is_party(rival.party, spans[0].stage_count) }
+  }
+
   whole = span.total(spans)
   if whole.length < shortest_judged { return none }
   parties = whole.parties()
@@ -34,7 +43,6 @@ fn most_blamed(suspects: [Suspect]) -> Suspect {
 }
 
 fn decide(leader: Suspect, candidates: [Rival]) -> Verdict {
-  require leader.blamed >= 0, candidates.all(other => other.blamed >= 0)
   claim result.leader == leader
 
   // A verdict is only clear if the leader has over half as much blame again as anyone else, and
@@ -85,6 +93,8 @@ fn Rival.is_as_busy(self, leader: Suspect) -> Bool {
 // low, since a fast stage runs dry while we pause to take one, and a threaded stage may keep one
 // thread waiting for input while the rest work flat out. So its processor time counts too.
 fn time_at_work(spans: [Span], whole: Span, leader: Suspect, party: Party) -> Micros {
+  proved require are_of(spans, whole.stage_count) and is_party(party, whole.stage_count)
+
   match party {
     :stage(index) => {
       sampled = while_blamed(spans, leader.party, span => span.stages[index].busy())
@@ -101,6 +111,8 @@ fn time_at_work(spans: [Span], whole: Span, leader: Suspect, party: Party) -> Mi
 // Returns how many processors the stage uses when it works flat out, if that's known. A threaded
 // stage only shows it while it's holding things up, by computing.
 fn top_speed(whole: Span, stage: Size) -> F64? {
+  proved require stage < whole.stage_count
+
   tally = whole.stages[stage]
   if 10 * tally.threaded <= tally.alive { return 1.0 }
   blamed = whole.blame_on(:stage(stage))
@@ -109,6 +121,6 @@ fn top_speed(whole: Span, stage: Size) -> F64? {
 }
 
 // Adds up a measure over the time for which `party` was blamed.
-pub fn while_blamed(spans: [Span], party: Party, measure: fn(Span) -> Int) -> Int {
-  spans.sum(span => span.share(measure(span), party))
+pub inline fn while_blamed(spans: [Span], party: Party, measure: fn(Span) -> Measure) -> Micros {
+  add_up(spans, span => span.share(measure(span), party))
 }

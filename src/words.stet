@@ -1,4 +1,6 @@
 // Numbers and names, as the report shows them.
+must only panic explicitly
+
 import printf
 import ./span { Micros }
 
@@ -24,6 +26,8 @@ pub fn program_name(command: Str) -> Text {
 
 // Returns the text as one safe line of at most `max_chars` characters.
 pub fn shorten(text: Str, max_chars: Size) -> Text {
+  require max_chars >= 3
+
   line = printf.replace_control_chars(text.words().list().join(" "))
   if line.char_count() <= max_chars { return line }
   var start = ""
