@@ -14,6 +14,8 @@ const trickle_rate = 2
 pub fn revise(take spans: List<Span>) -> List<Span> {
   require spans.size > 0
   proved require have_stage(spans, 0)
+  claim terminates
+  claim never panics except [bounded]
   claim result.size == (old spans).size
   claim every index, revised in result {
     is_same_time((old spans)[index], revised) and is_deserved((old spans)[index], revised)

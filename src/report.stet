@@ -14,6 +14,8 @@ import ./words { percent }
 
 pub fn render(commands: [Text], run: Run) -> Text {
   proved require are_of(run.spans, commands.size) and run.outcomes.size == commands.size
+  claim terminates
+  claim never panics except [span.bounded, span.JointTally.add_bytes]
 
   whole = span.total(run.spans)
   found = phases.divide(run.spans)
