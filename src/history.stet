@@ -61,24 +61,28 @@ fn coarsen(edit spans: List<Span>, detail: Detail) {
   prove 2 * span.end_of(spans) <= detail * longest
   newest = spans.split_off(spans.size - detail / 5)
   prove 2 * span.end_of(spans) <= detail * longest
-  spans = merged(spans, longest)
+  spans = merged(replace(edit spans, []), longest)
   proof few_fit(spans.size - 1 - spans[spans.size - 1].step.position(), detail, longest)
   spans.append(newest)
 }
 
 // Joins neighbors of the same step, as long as that makes no span longer than `longest`.
-fn merged(spans: [Span], longest: Micros) -> List<Span> {
+fn merged(take spans: List<Span>, longest: Micros) -> List<Span> {
   proved require spans.size > 0 and longest >= 0
   proved require span.is_run(spans, spans[0].stage_count) and has_ordered_steps(spans)
-  claim is_merger(result, spans, longest)
+  claim is_merger(result, old spans, longest)
 
-  var kept: List<Span> = [spans[0]]
-  for index in 1..spans.size {
-    invariant is_merger(kept, spans[..index], longest)
+  var kept = List<Span>()
+  for index, next in take spans {
+    invariant if index == 0 {
+      kept.size == 0
+    } else {
+      is_merger(kept, (old spans)[..index], longest)
+    }
 
-    next = spans[index]
-    edit last = kept[kept.size - 1]
-    if last.step == next.step and last.length + next.length <= longest {
+    if edit kept.last() is some(last)
+        and last.step == next.step
+        and last.length + next.length <= longest {
       last.absorb(next)
     } else {
       kept.push(next)
