@@ -78,6 +78,18 @@ test "hindsight neither loses blame, nor gives it to a stage that's only backed 
   }
 }
 
+test "a stage that only waits for our own input or output isn't blamed" (drawn: AnyRun) {
+  measured = drawn.spans()
+  for index, revised in hindsight.revise(measured) {
+    for stage, tally in measured[index].stages {
+      waited = max(measured[index].input_wait(stage), measured[index].output_wait(stage))
+      if waited == revised.length and tally.busy() + tally.flat_out_beside_another() == 0 {
+        expect revised.blame_on(:stage(stage)) == 0
+      }
+    }
+  }
+}
+
 // How a run ended, and what happened to it on the way.
 data Ending {
   outcomes: [Outcome; 4],
