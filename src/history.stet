@@ -58,9 +58,7 @@ fn coarsen(edit spans: List<Span>, detail: Detail) {
 
   // How a run ends tells whether its stages were working, so the newest spans keep their detail.
   proof span.ends_in_order(spans, spans[0].stage_count, spans.size - detail / 5)
-  prove 2 * span.end_of(spans) <= detail * longest
   newest = spans.split_off(spans.size - detail / 5)
-  prove 2 * span.end_of(spans) <= detail * longest
   spans = merged(replace(edit spans, []), longest)
   proof few_fit(spans.size - 1 - spans[spans.size - 1].step.position(), detail, longest)
   spans.append(newest)

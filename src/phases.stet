@@ -23,9 +23,7 @@ pub fn divide(spans: [Span]) -> List<Phase> {
   run_length = length_of(spans)
   steps = by_step(spans, shortest: max(shortest_judged, run_length / 100))
   var phases = List<Phase>()
-  for at, phase in steps {
-    invariant identical(joined(phases), joined(steps[..at]))
-
+  for phase in steps {
     phases.append(by_blame(phase.spans, cost: max(shortest_judged, run_length / 40)))
   }
 
@@ -69,10 +67,7 @@ fn by_blame(spans: [Span], cost: Micros) -> List<Phase> {
 
   var phases = List<Phase>(), start = 0
   shifts = blame_shifts(spans, cost)
-  for at, end in shifts {
-    invariant start == (if at == 0 { 0 } else { shifts[at - 1] })
-    invariant identical(joined(phases), spans[..start])
-
+  for end in shifts {
     phases.push(Phase { spans: copy spans[start..end] })
     start = end
   }

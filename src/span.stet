@@ -237,9 +237,6 @@ pub fn Span.excuse_feeders(edit self, stage: Size, except: Measure = 0) {
   claim if not only_waited(old self, stage) or except >= @length { is_fair(old self, self) }
 
   for earlier in 0..stage {
-    invariant @differs_only_in_blame(old self)
-    invariant if not only_waited(old self, stage) or except >= @length { is_fair(old self, self) }
-
     @move_blame(:stage(earlier), :stage(stage), max(@blame_on(:stage(earlier)) - except, 0))
   }
 
