@@ -33,7 +33,7 @@ None.
   processes still use a joint, a `cat` is left to relay for them, and the report says so.
 - At SIGINT, SIGTERM, SIGHUP or SIGQUIT the stages get half a second to end, then that signal, and
   five seconds later SIGKILL. We then report, and end by the same signal. That's so even while the
-  stages are still being started. A second signal ends us at once, with no report.
+  stages are still being started.
 - A suspension of over two seconds, as by Ctrl-Z, is left out of the times.
 - A run that's shorter than 0.2 s is too short to judge.
 - A phase ends when a stage has been given all its input, when it first writes after that, or when
