@@ -32,6 +32,15 @@ for copier in cat "$python -S poller"; do
   expect_report 'Backed up behind it: stage 1 .*, stage 2 '
 done
 
+# A stage that polls for a server's answer, as node and ssh do, isn't waiting for our reader.
+asker="$python -Sc 'import os, select; os.set_blocking(1, False); select.select(os.pipe()[:1], [], [], 1)'"
+"$PROGRAM" 'head -c 1000000 /dev/zero' "$asker" 2> report | cat
+expect_report '^Bottleneck: stage 2 '
+
+# A lone stage that polls has a pipe on both sides.
+slow_writer | "$PROGRAM" "$python -S poller" 2> report | cat > out
+expect_report "^Bottleneck: the pipeline's input"
+
 # The last stage may have all its input by the time that it has to wait for our reader.
 "$PROGRAM" 'seq 300000; sleep 1' sort 2> report | (sleep 3; wc -l) > out
 [ "${PIPESTATUS[0]}" = 0 ] && [ "$(cat out)" = 300000 ] || complain 'wrong exit code or output'
