@@ -1,0 +1,37 @@
+#!/bin/bash
+# Whichever way a stage waits, the blame goes to whoever is slow: our input, the stage or our reader.
+set -eu
+. "$(dirname "$0")/helpers"
+
+if ! grep -q '^ino:' /proc/self/fdinfo/0; then
+  echo "this kernel's /proc doesn't identify pipes" > "$SKIP_FILE"
+  exit 0
+fi
+
+python=$(python3 -c 'import sys; print(sys.executable)')
+cp "$(dirname "$0")/copier.py" .
+head -c 400000 /dev/urandom > in
+
+# Prints a command that copies in the way $1, and is slow if its name $2 is $slow.
+copier() { echo "$python -S copier.py $1 $([ "$2" = "$slow" ] && echo 0.015 || echo 0)"; }
+
+# Runs the stages between two pipes, and expects the blame to go to what's slow.
+expect_blame() {
+  echo "$way, $place, with a slow $slow:"
+  $(copier blocks input) < in | timeout 60 "$PROGRAM" "$@" 2> report | $(copier blocks output) > out
+  cmp in out
+  case $slow in
+    input) expect_report "^Bottleneck: the pipeline's input" ;;
+    stage) expect_report '^Bottleneck: stage . \(python' ;;
+    output) expect_report "^Bottleneck: the reader of the pipeline's output" ;;
+  esac
+}
+
+for way in blocks polls; do
+  for slow in input stage output; do
+    stage=$(copier "$way" stage)
+    place=alone expect_blame "$stage"
+    place=first expect_blame "$stage" cat
+    place=last expect_blame cat "$stage"
+  done
+done
