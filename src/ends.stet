@@ -1,7 +1,6 @@
-// Whether the pipeline is waiting for its own input or output. Those aren't relayed, so the only
-// evidence is the posture of the first and last stages.
+// Whether the pipeline is waiting for its own input or output. Those aren't relayed, so the
+// evidence is the posture of the first and last stages, and whether our own pipes are empty.
 import ./posture { Posture }
-import ./procfs { StreamId }
 
 // A stage that's the bottleneck never waits at all. So one that's seen waiting is being held up,
 // even if the next few samples catch it at work on what it was given.
@@ -30,14 +29,6 @@ pub table resolve_polling(may_lack_input: Bool, may_lack_room: Bool) -> Posture 
   true  | false => :reading
   false | true  => :writing
   _     | _     => :polling
-}
-
-// Whether a stage has set one of our own streams up for polling. It shares our open file, so we see
-// the flag that it sets. `some_pipe` is any pipe, since they all have the same mount.
-pub fn is_polled_pipe(pid: Int, descriptor: Int, some_pipe: StreamId?) -> Bool {
-  procfs.descriptor(pid, descriptor) is some(open)
-    and open.is_nonblocking()
-    and open.stream.mount == some_pipe?.mount
 }
 
 test "an end is held responsible for a few samples after it's seen to be" {

@@ -10,6 +10,7 @@ import ./ends { Ends }
 import ./hindsight
 import ./joint { Joint }
 import ./outcome { Outcome }
+import ./own_pipe { OwnPipe }
 import ./posture { Posture }
 import ./procfs { StreamId }
 import ./recorder { Recorder }
@@ -221,28 +222,32 @@ fn Pipeline.snapshot(self) -> Snapshot {
 fn Pipeline.sample(edit self) {
   cpu_before = own_cpu()
   for index, edit joint in @joints { @recorder.add_bytes(index, joint.count_bytes()) }
+
+  // Each of our pipes is looked at as close in time as can be to the stage that uses it.
+  input = own_pipe.input(@some_pipe)
   for index, edit stage in @stages {
     stage.sample()
     @recorder.add_cpu(index, stage.count_cpu())
   }
 
-  first = if @stages[0].sighting.is_reading { Posture.reading } else { @posture(0) }
-  @ends.sample(first, last: @posture(@joints.size))
+  output = own_pipe.output(@some_pipe)
+  first = if @stages[0].sighting.is_reading { Posture.reading } else { @posture(0, input, output) }
+  @ends.sample(first, last: @posture(@joints.size, input, output))
   @recorder.cut(sampling_cost: own_cpu() - cpu_before)
 }
 
 // Returns the posture of a stage at its last sample, with polling resolved where it can be.
-fn Pipeline.posture(self, stage: Size) -> Posture {
+fn Pipeline.posture(self, stage: Size, input: OwnPipe, output: OwnPipe) -> Posture {
   posture = @stages[stage].sighting.posture
   if posture is not :polling { return posture }
   may_lack_input = match @joints.get(stage - 1) {
     some(joint) => joint.flow() is :awaiting_data
-    none => ends.is_polled_pipe(Process.pid(), 0, @some_pipe)
+    none => input.may_lack_data()
   }
 
   may_lack_room = match @joints.get(stage) {
     some(joint) => joint.flow() is :awaiting_room
-    none => ends.is_polled_pipe(Process.pid(), 1, @some_pipe)
+    none => output.may_lack_room()
   }
 
   ends.resolve_polling(may_lack_input, may_lack_room)
