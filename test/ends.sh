@@ -41,6 +41,25 @@ expect_report '^Bottleneck: stage 2 '
 slow_writer | "$PROGRAM" "$python -S poller" 2> report | cat > out
 expect_report "^Bottleneck: the pipeline's input"
 
+# A stage that stops in order to read or write a batch only waits for a sixth of the time.
+cat > turns.py <<'END'
+import sys, time
+mode, size, pause = sys.argv[1], int(sys.argv[2]), float(sys.argv[3])
+for _ in range(20_000_000 // size):
+    if mode == "read":
+        sys.stdin.buffer.read(size)
+    time.sleep(pause)
+    if mode == "write":
+        sys.stdout.buffer.write(bytes(size))
+        sys.stdout.buffer.flush()
+END
+
+"$PROGRAM" "$python -S turns.py write 1000000 0.25" 2> report | "$python" -S turns.py read 100000 0.005
+expect_report '^Bottleneck: stage 1 '
+
+"$python" -S turns.py write 100000 0.005 | profile 0 "$python -S turns.py read 1000000 0.25"
+expect_report '^Bottleneck: stage 1 '
+
 # The last stage may have all its input by the time that it has to wait for our reader.
 "$PROGRAM" 'seq 300000; sleep 1' sort 2> report | (sleep 3; wc -l) > out
 [ "${PIPESTATUS[0]}" = 0 ] && [ "$(cat out)" = 300000 ] || complain 'wrong exit code or output'
