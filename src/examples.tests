@@ -45,18 +45,19 @@ table flow_of(symbol: u8) -> Flow {
 
 // `B` is a stage that does both: it computes on one thread, and waits for input on another. `T`
 // is a threaded stage that only computes. `W` computes while its output is blocked, `A` does all
-// three, and `b` waits for both of its streams.
+// three, and `b` waits for both of its streams. `C` computes, and reads and writes a little as it
+// goes.
 fn sighting_of(symbol: u8) -> Sighting {
   Sighting {
     posture: posture_of(symbol),
     is_threaded: symbol is 'A' | 'B' | 'T' | 'W' | 'b',
-    is_flat_out: symbol is 'A' | 'B' | 'R' | 'T' | 'W',
+    is_flat_out: symbol is 'A' | 'B' | 'C' | 'R' | 'T' | 'W',
     is_reading: symbol is 'A' | 'B' | 'b' | 'r',
   }
 }
 
 table posture_of(symbol: u8) -> Posture {
-  'R' or 'T'               => :running
+  'C' or 'R' or 'T'        => :running
   'D'                      => :on_disk
   'S'                      => :asleep
   'r' or 'B'               => :reading

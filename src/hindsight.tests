@@ -408,3 +408,42 @@ test "a stage that only burns a processor while it's backed up is innocent" (
   expect named(spans) == [chain.reader_party()]
   expect 100 * whole.stages[chain.worker_index()].backed_up >= 80 * whole.length
 }
+
+type End = input | output
+type Wait = Int where 5 <= it <= 20  // a percentage of the stage's time
+
+// A lone stage that takes turns at working and at waiting for one end of the pipeline.
+data Turns { end: End, detail: Detail, seed: u16 }
+
+fn Turns.party(self) -> Party {
+  if @end is :input { :input } else { :output }
+}
+
+fn Turns.run(self, work_ms: Int, symbol: Str, wait_ms: Int) -> List<Span> {
+  var states = List<(Int, Text, Text)>()
+  for _ in 0..60_000 / (work_ms + wait_ms) {
+    states.push((work_ms, "", symbol))
+    states.push((wait_ms, "", if @end is :input { "r" } else { "w" }))
+  }
+
+  revise(recording_of(states, @seed, @detail))
+}
+
+test "an end that's idle while the stage works is only blamed for the stage's waits" (
+  turns: Turns,
+  period_ms: Period,
+  wait: Wait,
+) {
+  wait_ms = period_ms * wait / 100
+  spans = turns.run(period_ms - wait_ms, "R", wait_ms)
+  whole = span.total(spans)
+  expect named(spans) == [:stage(0)]
+  expect (100 * whole.blame_on(turns.party()) / whole.length - wait).abs() <= 5
+}
+
+test "an end that's never idle is blamed, though the stage is often at work" (
+  turns: Turns,
+  work: Easy,
+) {
+  expect_bottleneck(turns.run(work / 5, "C", wait_ms: 20 - work / 5), turns.party())
+}
