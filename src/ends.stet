@@ -2,16 +2,24 @@
 // evidence is the posture of the first and last stages, and whether our own pipes are empty.
 import ./posture { Posture }
 
-// A stage that's the bottleneck never waits at all. So one that's seen waiting is being held up,
-// even if the next few samples catch it at work on what it was given.
+// A stage that's seen waiting for an end is being held up, even if the next few samples catch it at
+// work on what it was given. That's over as soon as the end is seen to wait for the stage.
 const samples_remembered = 5
 
 // Each counts the samples for which that end is still held responsible.
 pub data Ends { input: Size = 0, output: Size = 0 }
 
-pub fn Ends.sample(edit self, first: Posture, last: Posture) {
-  @input = if first is :reading { samples_remembered } else { max(@input - 1, 0) }
-  @output = if last is :writing { samples_remembered } else { max(@output - 1, 0) }
+// The ends that have been seen to wait for their stage. The input does if the first stage has left
+// it unread since the last sample, and the output's reader does if it has taken all that there is.
+pub data Idle { input: Bool = false, output: Bool = false }
+
+pub fn Ends.sample(edit self, first: Posture, last: Posture, idle: Idle = Idle {}) {
+  @input = samples_left(@input, is_blocked: first is :reading, is_idle: idle.input)
+  @output = samples_left(@output, is_blocked: last is :writing, is_idle: idle.output)
+}
+
+fn samples_left(before: Size, is_blocked: Bool, is_idle: Bool) -> Size {
+  if is_blocked { samples_remembered } else if is_idle { 0 } else { max(before - 1, 0) }
 }
 
 pub fn Ends.is_input_dry(self) -> Bool { @input > 0 }

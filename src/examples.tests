@@ -1,7 +1,7 @@
 // Builds runs for tests, a span at a time.
 import random
 import ./blame { Flow }
-import ./ends { Ends }
+import ./ends { Ends, Idle }
 import ./history { History }
 import ./posture { Posture, Sighting }
 import ./progress { Step }
@@ -80,13 +80,20 @@ pub fn sampled_run_of(states: [(Int, Str, Str)]) -> List<Span> {
 }
 
 // Returns what would be recorded of a run that spends so many milliseconds in each state. The
-// joints are timed exactly, but the stages are only sampled, and `detail` limits the history.
-pub fn recording_of(states: [(Int, Text, Text)], seed: u16, detail: Size) -> List<Span> {
+// joints are timed exactly, but the stages are only sampled, and `detail` limits the history. An
+// end can only be seen to be idle if it's a pipe.
+pub fn recording_of(
+  states: [(Int, Text, Text)],
+  seed: u16,
+  detail: Size,
+  ends_are_pipes: Bool = false,
+) -> List<Span> {
   stage_count = states[0].2.size
   var rng = random.new(seed)
   var history = History.new(stage_count, detail)
   var current = Span(0, stage_count)
   var sightings = List.filled(stage_count, Sighting {}), ends = Ends {}, until_sample = 30
+  var has_read = false
   for (duration, flows, postures) in states {
     actual = snapshot_of(flows, postures)
     step = Step { stage: flows.count("x") }
@@ -95,13 +102,22 @@ pub fn recording_of(states: [(Int, Text, Text)], seed: u16, detail: Size) -> Lis
     while left > 0 {
       elapsed = min(left, until_sample)
       current.record(Snapshot { ..actual, sightings, ends }, 1000 * elapsed)
+      has_read = has_read or actual.sightings[0].is_reading or postures.starts_with("C")
       left -= elapsed
       until_sample -= elapsed
       if until_sample > 0 { continue }
 
       sightings = actual.sightings
       first = if sightings[0].is_reading { Posture.reading } else { sightings[0].posture }
-      ends.sample(first, last: sightings[stage_count - 1].posture)
+      last = sightings[stage_count - 1].posture
+      idle = Idle {
+        input: ends_are_pipes and not has_read,
+        output: ends_are_pipes and last is not :writing and not postures.ends_with("C"),
+      }
+
+      if idle.input { current.excuse_input() }
+      ends.sample(first, last, idle)
+      has_read = false
       next = Span(current.end(), stage_count, step)
       history.push(replace(edit current, next))
       until_sample = 30 + rng.below(40)

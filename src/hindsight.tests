@@ -208,6 +208,7 @@ data Chain {
   period_ms: Period,
   detail: Detail,
   seed: u16,
+  ends_are_pipes: Bool = false,
 }
 
 fn Chain.worker_index(self) -> Size {
@@ -264,7 +265,7 @@ fn Chain.run(self, feed: Int, work: Int, send: Int) -> List<Span> {
   }
 
   // Too much flows for a backlog to hide in a pipe.
-  var spans = recording_of(states, @seed, @detail)
+  var spans = recording_of(states, @seed, @detail, @ends_are_pipes)
   for edit span in spans {
     for edit joint in span.joints { joint.bytes = 10 * span.length }
   }
@@ -403,7 +404,7 @@ test "a stage that only burns a processor while it's backed up is innocent" (
     chain.state(after_ms, "x", computes: true, writes: false),
   ]
 
-  spans = revise(recording_of(states, chain.seed, chain.detail))
+  spans = revise(recording_of(states, chain.seed, chain.detail, chain.ends_are_pipes))
   whole = span.total(spans)
   expect named(spans) == [chain.reader_party()]
   expect 100 * whole.stages[chain.worker_index()].backed_up >= 80 * whole.length
@@ -426,7 +427,7 @@ fn Turns.run(self, work_ms: Int, symbol: Str, wait_ms: Int) -> List<Span> {
     states.push((wait_ms, "", if @end is :input { "r" } else { "w" }))
   }
 
-  revise(recording_of(states, @seed, @detail))
+  revise(recording_of(states, @seed, @detail, ends_are_pipes: true))
 }
 
 test "an end that's idle while the stage works is only blamed for the stage's waits" (

@@ -231,8 +231,14 @@ fn Pipeline.sample(edit self) {
   }
 
   output = own_pipe.output(@some_pipe)
+  idle = ends.Idle {
+    input: @stages[0].has_read_nothing() and input.contents is :something,
+    output: output.contents is :nothing,
+  }
+
+  if idle.input { @recorder.excuse_input() }
   first = if @stages[0].sighting.is_reading { Posture.reading } else { @posture(0, input, output) }
-  @ends.sample(first, last: @posture(@joints.size, input, output))
+  @ends.sample(first, last: @posture(@joints.size, input, output), idle)
   @recorder.cut(sampling_cost: own_cpu() - cpu_before)
 }
 

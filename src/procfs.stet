@@ -60,6 +60,17 @@ pub fn Tree.cpu(self) -> Int {
   @processes.sum(process => process.stat.cpu + process.stat.children_cpu)
 }
 
+// Returns how many bytes the processes have read from any file, with those of the children that
+// they have waited for.
+pub fn Tree.bytes_read(self) -> Int? {
+  var total = 0
+  for process in @processes {
+    total = try total.checked_add(try info_field(try read("/proc/{process.pid}/io"), "rchar:", 10))
+  }
+
+  total
+}
+
 fn read_process(pid: Int) -> Process? {
   stat = try parse_stat(try read("/proc/{pid}/stat"))
   if stat.thread_count <= 1 { return Process { pid, stat, thread_ids: [pid] } }

@@ -66,6 +66,8 @@ pub fn Recorder.add_bytes(edit self, joint: Size, bytes: Int) {
 
 pub fn Recorder.add_cpu(edit self, stage: Size, cpu: Micros) { @current.add_cpu(stage, cpu) }
 
+pub fn Recorder.excuse_input(edit self) { @current.excuse_input() }
+
 pub fn Recorder.is_cut_due(self) -> Bool {
   @last_pass >= @next_cut or @progress.step != @current.step
 }

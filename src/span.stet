@@ -252,6 +252,9 @@ pub fn Span.recount_blamed_cpu(edit self, stage: Size) {
   @stages[stage].blamed_cpu = max(@stages[stage].blamed_cpu, blamed_cpu)
 }
 
+// Call this if the first stage left its input unread for the whole span.
+pub fn Span.excuse_input(edit self) { @input_dry = max(@input_blocked, 0) }
+
 // Returns how long a stage waited for the pipeline's own input, which only the first one reads.
 pub fn Span.input_wait(self, stage: Size) -> Micros {
   if stage == 0 { @input_blocked } else { 0 }

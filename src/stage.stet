@@ -18,6 +18,8 @@ pub type Stage {
   pub readonly status: Status? = none,            // none while it runs
   cpu: Int = 0,                                   // the most that it has been seen to have used
   counted_cpu: Int = 0,
+  tree: procfs.Tree = procfs.Tree {},  // at the last sample
+  bytes_read: Int? = none,
 }
 
 // The stage stays in our process group, so that it can use the terminal as it would from a shell.
@@ -83,9 +85,15 @@ pub fn Stage.sample(edit self) {
     return
   }
 
-  tree = procfs.tree(Exec.pid(@child))
-  @cpu = max(@cpu, tree.cpu())
-  @sighting.update(posture.observe(tree, @streams, uptime: Process.read_clock(:since_boot) / 1000))
+  @tree = procfs.tree(Exec.pid(@child))
+  @cpu = max(@cpu, @tree.cpu())
+  @sighting.update(posture.observe(@tree, @streams, uptime: Process.read_clock(:since_boot) / 1000))
+}
+
+// Whether the stage has surely read nothing since the last call.
+pub fn Stage.has_read_nothing(edit self) -> Bool {
+  before = replace(edit @bytes_read, @tree.bytes_read())
+  before is not none and before == @bytes_read
 }
 
 // Returns the processor time that the stage has used since the last call.
