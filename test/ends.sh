@@ -60,6 +60,13 @@ expect_report '^Bottleneck: stage 1 '
 "$python" -S turns.py write 100000 0.005 | profile 0 "$python -S turns.py read 1000000 0.25"
 expect_report '^Bottleneck: stage 1 '
 
+# A sample of many processes pauses the relay for long enough to let the last stage run dry.
+crowd='for i in $(seq 100); do sleep 20 > /dev/null & all="$all $!"; done; trap "kill $all" EXIT'
+"$PROGRAM" "$crowd; head -c 100000000 /dev/zero" cat 2> report |
+  "$python" -Sc 'import os, time
+while os.read(0, 65536): time.sleep(0.001)'
+expect_report "^Bottleneck: the reader of the pipeline's output"
+
 # The last stage may have all its input by the time that it has to wait for our reader.
 "$PROGRAM" 'seq 300000; sleep 1' sort 2> report | (sleep 3; wc -l) > out
 [ "${PIPESTATUS[0]}" = 0 ] && [ "$(cat out)" = 300000 ] || complain 'wrong exit code or output'
