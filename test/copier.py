@@ -1,9 +1,8 @@
-# copier.py WAY SECONDS
+# copier.py WAY BYTES SECONDS
 # Copies its input to its output, and waits so many seconds after each piece. WAY is how it waits.
 import os, select, sys, time
 
-way, pause = sys.argv[1], float(sys.argv[2])
-piece = 4096
+way, piece, pause = sys.argv[1], int(sys.argv[2]), float(sys.argv[3])
 
 
 def blocks():

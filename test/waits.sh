@@ -10,10 +10,9 @@ fi
 
 python=$(python3 -c 'import sys; print(sys.executable)')
 cp "$(dirname "$0")/copier.py" .
-head -c 400000 /dev/urandom > in
 
 # Prints a command that copies in the way $1, and is slow if its name $2 is $slow.
-copier() { echo "$python -S copier.py $1 $([ "$2" = "$slow" ] && echo 0.015 || echo 0)"; }
+copier() { echo "$python -S copier.py $1 $piece $([ "$2" = "$slow" ] && echo "$pause" || echo 0)"; }
 
 # Runs the stages between two pipes, and expects the blame to go to what's slow.
 expect_blame() {
@@ -27,6 +26,8 @@ expect_blame() {
   esac
 }
 
+piece=4096 pause=0.015
+head -c 400000 /dev/urandom > in
 for way in blocks polls; do
   for slow in input stage output; do
     stage=$(copier "$way" stage)
@@ -34,4 +35,15 @@ for way in blocks polls; do
     place=first expect_blame "$stage" cat
     place=last expect_blame cat "$stage"
   done
+done
+
+# Nor does it matter if data flows so fast that the pipes fill or drain while we take a sample.
+# Sampling this crowd takes a few milliseconds.
+crowd='for i in $(seq 100); do sleep 60 > /dev/null & all="$all $!"; done; trap "kill $all" EXIT; cat'
+way=blocks piece=65536 pause=0.001
+head -c 100000000 /dev/zero > in
+for slow in input stage output; do
+  stage=$(copier "$way" stage)
+  place='before a crowd' expect_blame "$stage" "$crowd"
+  place='after a crowd' expect_blame "$crowd" "$stage"
 done
