@@ -1,5 +1,7 @@
 // Whether the pipeline is waiting for its own input or output. Those aren't relayed, so the
 // evidence is the posture of the first and last stages, and whether our own pipes are empty.
+import ./blame { Flow }
+import ./own_pipe { Contents }
 import ./posture { Posture }
 
 // A stage that's seen waiting for an end is being held up, even if the next few samples catch it at
@@ -37,6 +39,21 @@ pub table resolve_polling(may_lack_input: Bool, may_lack_room: Bool) -> Posture 
   true  | false => :reading
   false | true  => :writing
   _     | _     => :polling
+}
+
+// Where data flows fast, our pause for a sample fills the first stage's joint, though that was
+// waiting for data. If our input was empty too, that's what the stage had been waiting for.
+pub fn first_before_pause(seen: Posture, joint: Flow?, input: Contents) -> Posture {
+  if seen is :writing and joint == :awaiting_data and input is :nothing { :reading } else { seen }
+}
+
+// In the same way, the pause lets the last stage run dry.
+pub fn last_before_pause(seen: Posture, joint: Flow?, output: Contents) -> Posture {
+  if seen is :reading and joint == :awaiting_room and output is :something {
+    :writing
+  } else {
+    seen
+  }
 }
 
 test "an end is held responsible for a few samples after it's seen to be" {

@@ -221,16 +221,21 @@ fn Pipeline.snapshot(self) -> Snapshot {
 // Ends the current span, with what has been counted since the last one.
 fn Pipeline.sample(edit self) {
   cpu_before = own_cpu()
-  for index, edit joint in @joints { @recorder.add_bytes(index, joint.count_bytes()) }
 
-  // Each of our pipes is looked at as close in time as can be to the stage that uses it.
+  // These come first, since they show how things stood before the relay paused.
+  output = own_pipe.output(@some_pipe)
   input = own_pipe.input(@some_pipe)
+  for index, edit joint in @joints { @recorder.add_bytes(index, joint.count_bytes()) }
   for index, edit stage in @stages {
     stage.sample()
     @recorder.add_cpu(index, stage.count_cpu())
   }
 
-  output = own_pipe.output(@some_pipe)
+  @sample_ends(input, output)
+  @recorder.cut(sampling_cost: own_cpu() - cpu_before)
+}
+
+fn Pipeline.sample_ends(edit self, input: OwnPipe, output: OwnPipe) {
   idle = ends.Idle {
     input: @stages[0].has_read_nothing() and input.contents is :something,
     output: output.contents is :nothing,
@@ -238,8 +243,12 @@ fn Pipeline.sample(edit self) {
 
   if idle.input { @recorder.excuse_input() }
   first = if @stages[0].sighting.is_reading { Posture.reading } else { @posture(0, input, output) }
-  @ends.sample(first, last: @posture(@joints.size, input, output), idle)
-  @recorder.cut(sampling_cost: own_cpu() - cpu_before)
+  last = @posture(@joints.size, input, output)
+  @ends.sample(
+    first: ends.first_before_pause(first, @joints.first()?.flow(), input.contents),
+    last: ends.last_before_pause(last, @joints.last()?.flow(), output.contents),
+    idle,
+  )
 }
 
 // Returns the posture of a stage at its last sample, with polling resolved where it can be.
