@@ -22,4 +22,10 @@ def polls():
         os.write(1, data)
 
 
+# As pv and Rust's cat do, it has the kernel move the bytes.
+def splices():
+    while os.splice(0, 1, piece):
+        time.sleep(pause)
+
+
 globals()[way]()

@@ -28,7 +28,7 @@ expect_blame() {
 
 piece=4096 pause=0.015
 head -c 400000 /dev/urandom > in
-for way in blocks polls; do
+for way in blocks polls splices; do
   for slow in input stage output; do
     stage=$(copier "$way" stage)
     place=alone expect_blame "$stage"
