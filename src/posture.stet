@@ -77,8 +77,10 @@ fn observe_sleeper(pid: Int, thread: Int, streams: Streams) -> Posture {
   if channel.contains("do_wait") { return :parent }
   if has_any(channel, own_waits) { return :asleep }
 
-  // There's no argument if the thread has woken meanwhile.
-  argument = procfs.first_call_argument(pid, thread) else return :unknown
+  // The descriptor that splice writes to is its third argument. There are no arguments if the
+  // thread has woken meanwhile.
+  position = if channel.contains("pipe_wait_writable") { 2 } else { 0 }
+  argument = procfs.call_argument(pid, thread, position) else return :unknown
   if has_any(channel, poll_waits) {
     // Older Pythons and Perls sleep by calling select with no descriptors.
     return if argument == 0 { :asleep } else { :polling }
@@ -95,7 +97,7 @@ const own_waits: List<Text> = ["nanosleep", "futex", "sigsuspend", "sigtimedwait
 const poll_waits: List<Text> = ["poll", "select"]
 
 const stream_waits: List<Text> = [
-  "pipe_read", "pipe_write", "wait_woken", "unix_stream", "sock_alloc_send",
+  "pipe_read", "pipe_write", "pipe_wait_", "wait_woken", "unix_stream", "sock_alloc_send",
 ]
 
 fn has_any(channel: [u8], parts: [Text]) -> Bool { parts.any(part => channel.contains(part)) }

@@ -96,6 +96,14 @@ test "what the kernel won't tell us never counts as being busy" {
   expect posture_of([("Z", "0", 0)]) == :unknown
 }
 
+test "a splice waits for the descriptor that it reads, or for the one that it writes" {
+  _ = sighting_of([("S", "pipe_wait_readable", 0)])
+  write("/proc/7/task/0/syscall", "275 0x0 0x0 0x1 0x0 0x10000 0x0 0x7ffc37428ca8 0x7fa8ccb27103\n")
+  expect observe_sleeper(7, 0, Streams { input, output }) == :reading
+  write("/proc/7/task/0/wchan", "pipe_wait_writable")
+  expect observe_sleeper(7, 0, Streams { input, output }) == :writing
+}
+
 test "reading and writing one terminal are told apart" {
   terminal = Streams { input: output, output }
   expect terminal.posture_on(output, 0) == :reading and terminal.posture_on(output, 1) == :writing

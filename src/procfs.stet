@@ -85,10 +85,11 @@ pub fn thread_stat(pid: Int, thread: Int) -> Stat? {
 // Returns the name of the kernel function that a thread sleeps in, or "0" if it's awake or hidden.
 pub fn wait_channel(pid: Int, thread: Int) -> List<u8>? { read("/proc/{pid}/task/{thread}/wchan") }
 
-// For a thread that's blocked in a read or a write, this is the descriptor's number.
-pub fn first_call_argument(pid: Int, thread: Int) -> Int? {
+// Returns an argument of the system call that a thread is blocked in. The first of a read or a
+// write, at position 0, is the descriptor's number.
+pub fn call_argument(pid: Int, thread: Int, position: Size) -> Int? {
   call = try read("/proc/{pid}/task/{thread}/syscall")
-  Int.of(try (try (try call.words().get(1)).strip_prefix("0x")).parse_digits(16))
+  Int.of(try (try (try call.words().get(position + 1)).strip_prefix("0x")).parse_digits(16))
 }
 
 // Returns none before Linux 5.14, which added the inode.
