@@ -82,3 +82,15 @@ expect_report '^Bottleneck: stage 1 '
 # Nor is any blamed for our own limits. We copy at every joint, and each stage only does so once.
 profile 0 'head -c 1000000000 /dev/zero' cat cat cat cat cat cat cat
 expect_report "profiler's own copying"
+
+# A feeder that splices from a quiet socket keeps its pipe locked, and that mustn't stop the relay.
+cat > splicer <<'END'
+import os, socket, time
+quiet, _ = socket.socketpair()
+while not os.path.exists("started"):
+    time.sleep(0.05)
+os.splice(quiet.fileno(), 1, 1)
+END
+timeout 5 "$python" -S splicer | profile 0 'touch started; sleep 1; echo early' cat
+expect_report '^holdup ran 2 stages in [12]\.'
+reject_report suspended
