@@ -3,6 +3,6 @@ stet 55 sha384:26ddffcae810c9e652173bd82c143449b901fbec22662ef3d37be99e9c436ea6b
 // All that this program may access. If its code needs more, stet check says what to add.
 limits src/main.stet
   may read /proc
-  may edit /proc/self/fd/0, /proc/self/fd/1  // Opening a pipe needs this. Nothing is written.
+  may edit /proc/self/fd/1  // Opening a pipe needs this. Nothing is written.
   may run sh -c *, $--shell -c *, cat *
   only src/stage may use exec.any_program

@@ -1,7 +1,6 @@
 // Looks at our own input or output, where that's a pipe, and takes nothing from it.
 import exec
 import net
-import system
 import unix
 import ./procfs { StreamId }
 
@@ -13,26 +12,49 @@ pub type Contents = nothing | something | unknown
 // the flag that it sets. The defaults are for a stream that isn't a pipe.
 pub data OwnPipe { is_polled: Bool = false, contents: Contents = :unknown }
 
-// `some_pipe` is any pipe, since they all have the same mount.
-pub fn input(some_pipe: StreamId?) -> OwnPipe { look(0, "/proc/self/fd/0", some_pipe) }
-
-pub fn output(some_pipe: StreamId?) -> OwnPipe { look(1, "/proc/self/fd/1", some_pipe) }
-
 // Whether a stage that polls could be waiting to read this pipe.
 pub fn OwnPipe.may_lack_data(self) -> Bool { @is_polled and @contents is not :something }
 
 // The same for writing to it.
 pub fn OwnPipe.may_lack_room(self) -> Bool { @is_polled and @contents is not :nothing }
 
-fn look(descriptor: Int, path: Path, some_pipe: StreamId?) -> OwnPipe {
-  open = procfs.descriptor(Process.pid(), descriptor) else return OwnPipe {}
-  if open.stream.mount != some_pipe?.mount { return OwnPipe {} }
-  OwnPipe { is_polled: open.is_nonblocking(), contents: contents_of(path) }
+// Which of our streams are pipes. Opening a pipe waits for its lock, which a feeder may hold for as
+// long as it has nothing to send, so the input is opened just once.
+pub type OwnPipes { input: net.ConnId? = none, is_output_a_pipe: Bool }
+
+// `some_pipe` is any pipe, since they all have the same mount.
+pub fn OwnPipes.new(some_pipe: StreamId?) -> OwnPipes {
+  var pipes = OwnPipes { is_output_a_pipe: is_pipe(1, some_pipe) }
+  if is_pipe(0, some_pipe) and Exec.standard_stream(:input) is :ok(input) { pipes.input = input }
+  pipes
 }
 
-// The pipe is only open for a moment, or the last stage wouldn't get SIGPIPE when our reader quits.
-// Opening it fails if it's another user's.
-fn contents_of(path: Path) -> Contents {
-  :ok(reader) = Exec.open_stream(path, :reads) else return :unknown
+pub fn OwnPipes.look_at_input(self) -> OwnPipe {
+  input = @input else return OwnPipe {}
+  OwnPipe { contents: contents_of(input), is_polled: is_polled(0) }
+}
+
+// Its read end is only open for a moment, or the last stage wouldn't get SIGPIPE when our reader
+// quits. Opening it fails if it's another user's.
+pub fn OwnPipes.look_at_output(self) -> OwnPipe {
+  if not @is_output_a_pipe { return OwnPipe {} }
+  contents = match Exec.open_stream("/proc/self/fd/1", :reads) {
+    :ok(reader) => contents_of(reader.id())
+    else => :unknown
+  }
+
+  OwnPipe { contents, is_polled: is_polled(1) }
+}
+
+fn is_pipe(descriptor: Int, some_pipe: StreamId?) -> Bool {
+  procfs.descriptor(Process.pid(), descriptor) is some(open)
+    and open.stream.mount == some_pipe?.mount
+}
+
+fn is_polled(descriptor: Int) -> Bool {
+  procfs.descriptor(Process.pid(), descriptor) is some(open) and open.is_nonblocking()
+}
+
+fn contents_of(reader: net.ConnId) -> Contents {
   if Net.peek(reader) is :quiet { :nothing } else { :something }
 }

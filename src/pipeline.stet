@@ -10,7 +10,7 @@ import ./ends { Ends }
 import ./hindsight
 import ./joint { Joint }
 import ./outcome { Outcome }
-import ./own_pipe { OwnPipe }
+import ./own_pipe { OwnPipe, OwnPipes }
 import ./posture { Posture }
 import ./procfs { StreamId }
 import ./recorder { Recorder }
@@ -35,7 +35,7 @@ type Pipeline {
   joints: List<Joint> = [],
   recorder: Recorder,
   ends: Ends = Ends {},
-  some_pipe: StreamId?,
+  own_pipes: OwnPipes,
 }
   claim every method { @recorder.stage_count() == (old @recorder).stage_count() }
 
@@ -147,7 +147,7 @@ fn Pipeline.start(shell: Setting, commands: [Text]) -> Pipeline {
   (_, _, some_pipe) = new_pipe()
   var pipeline = Pipeline {
     joints,
-    some_pipe,
+    own_pipes: OwnPipes(some_pipe),
     recorder: Recorder(commands.size, Clock.monotonic()),
   }
 
@@ -223,8 +223,8 @@ fn Pipeline.sample(edit self) {
   cpu_before = own_cpu()
 
   // These come first, since they show how things stood before the relay paused.
-  output = own_pipe.output(@some_pipe)
-  input = own_pipe.input(@some_pipe)
+  output = @own_pipes.look_at_output()
+  input = @own_pipes.look_at_input()
   for index, edit joint in @joints { @recorder.add_bytes(index, joint.count_bytes()) }
   for index, edit stage in @stages {
     stage.sample()
