@@ -57,3 +57,9 @@ start "kill -TERM \$PPID; $nested" $(yes cat | head -n 100)
 expect_end 143
 expect_report 'INTERRUPTED by SIGTERM'
 expect_report '^100 > 101 '
+
+# A program that ignores it is killed too, though its shell has died.
+stubborn='sh -c "trap \"\" INT TERM; echo \$\$ > ready; exec sleep 60"; true'
+start "$stubborn" cat
+kill -TERM "$job"
+expect_end 143
