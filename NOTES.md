@@ -33,7 +33,8 @@ None.
   processes still use a joint, a `cat` is left to relay for them, and the report says so.
 - At SIGINT, SIGTERM, SIGHUP or SIGQUIT the stages get half a second to end, then that signal, and
   five seconds later SIGKILL. We then report, and end by the same signal. That's so even while the
-  stages are still being started.
+  stages are still being started. It goes for every process that a sample has found in a stage, even
+  one in the background, or one whose parent has since ended.
 - A suspension of over two seconds, as by Ctrl-Z, is left out of the times.
 - A run that's shorter than 0.2 s is too short to judge.
 - A phase ends when a stage has been given all its input, when it first writes after that, or when

@@ -62,7 +62,8 @@ pub fn run(shell: Setting, commands: [Text]) -> Run {
     spans: hindsight.revise(pipeline.recorder.spans()),
     suspended: pipeline.recorder.suspended,
     outcomes: List.filled_by(commands.size, index => pipeline.outcome(index)),
-    has_leftovers: pipeline.joints.any(joint => joint.state is :handed_over),
+    has_leftovers: interruption is none
+      and pipeline.joints.any(joint => joint.state is :handed_over),
     interruption,
   }
 }
@@ -84,9 +85,9 @@ fn Pipeline.relay(edit self, limit: Duration) {
 
 // The relay goes on meanwhile, so a stage can write its last words.
 fn Pipeline.stop(edit self, signal: unix.SignalKind) {
-  @relay(time_before_forwarding)
+  @wind_down(time_before_forwarding)
   @signal_stages(signal)
-  @relay(time_before_killing)
+  @wind_down(time_before_killing)
   @signal_stages(:kill)
 
   // Whatever still holds a pipe open mustn't keep us.
@@ -95,9 +96,19 @@ fn Pipeline.stop(edit self, signal: unix.SignalKind) {
   @sample()
 }
 
+// Gives the stages time to end. A signal may end a stage's shell before the program that it ran.
+fn Pipeline.wind_down(edit self, limit: Duration) {
+  deadline = Clock.monotonic() + limit
+  @relay(limit)
+  while @stages.any(stage => stage.has_orphans()) and Clock.monotonic() < deadline {
+    if tasks.sleep(20ms) is not :woke { return }
+    for edit stage in @stages { stage.find_processes() }
+  }
+}
+
 // The last stage goes first, so that none takes the death of its writer for the end of its input.
-fn Pipeline.signal_stages(self, signal: unix.SignalKind) {
-  for stage in reverse @stages { stage.signal(signal) }
+fn Pipeline.signal_stages(edit self, signal: unix.SignalKind) {
+  for edit stage in reverse @stages { stage.signal(signal) }
 }
 
 // Returns the processor time that this loop has used.

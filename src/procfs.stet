@@ -56,6 +56,25 @@ pub fn tree(root: Int) -> Tree {
   found
 }
 
+// Returns those of the processes that are still running outside the tree, and their descendants.
+pub fn Tree.strays(self, known: [Process]) -> List<Process> {
+  var found = List<Process>(), seen = Set.of(@processes.map(process => process.pid))
+  for earlier in known {
+    if seen.has(earlier.pid) { continue }
+
+    // Its ID may have been given to another process.
+    if read_process(earlier.pid)?.stat.start_time != earlier.stat.start_time { continue }
+    for process in tree(earlier.pid).processes {
+      if not seen.has(process.pid) and not process.has_ended() { found.push(process) }
+      seen.add(process.pid)
+    }
+  }
+
+  found
+}
+
+fn Process.has_ended(self) -> Bool { @stat.state is 'Z' | 'X' and @stat.thread_count <= 1 }
+
 pub fn Tree.cpu(self) -> Int {
   @processes.sum(process => process.stat.cpu + process.stat.children_cpu)
 }

@@ -32,3 +32,19 @@ test "a kernel that doesn't list children gives an incomplete tree" {
   write("/proc/10/stat", stat_line("sh", "S", 0, 1))
   expect not tree(10).is_complete
 }
+
+test "a process that leaves a tree is followed, until it ends or its ID is used again" {
+  for pid in [10, 20, 30, 40, 50] {
+    write("/proc/{pid}/stat", stat_line("sh", "S", 0, 1))
+    write("/proc/{pid}/task/{pid}/children", if pid == 10 { "20 30 40 " } else { "" })
+  }
+
+  known = tree(10).processes
+  expect tree(10).strays(known).is_empty()
+
+  write("/proc/10/task/10/children", "")
+  write("/proc/20/task/20/children", "50 ")
+  write("/proc/30/stat", stat_line("sh", "Z", 0, 1))
+  write("/proc/40/stat", stat_line("sh", "S", 0, 1).replace("10393", "20000"))
+  expect tree(10).strays(known).map(process => process.pid) == [20, 50]
+}

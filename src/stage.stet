@@ -19,6 +19,7 @@ pub type Stage {
   cpu: Int = 0,                                   // the most that it has been seen to have used
   counted_cpu: Int = 0,
   tree: procfs.Tree = procfs.Tree {},  // at the last sample
+  orphans: List<procfs.Process> = [],  // those that were in it, and have outlived their parents
   bytes_read: Int? = none,
 }
 
@@ -65,27 +66,36 @@ pub fn Stage.check(edit self) {
   }
 }
 
+// Brings the stage's tree and its orphans up to date.
+pub fn Stage.find_processes(edit self) {
+  tree = if @is_running() { procfs.tree(Exec.pid(@child)) } else { procfs.Tree {} }
+  @orphans = tree.strays(@tree.processes + @orphans)
+  @tree = tree
+}
+
+pub fn Stage.has_orphans(self) -> Bool { not @orphans.is_empty() }
+
 // Signals the stage's shell and all that it has started, as a terminal would.
-pub fn Stage.signal(self, signal: unix.SignalKind) {
-  if not @is_running() { return }
+pub fn Stage.signal(edit self, signal: unix.SignalKind) {
+  @find_processes()
   shell = Exec.pid(@child)
-  descendants = procfs.tree(shell).processes.filter(process => process.pid != shell)
 
   // These fail for a process that has just ended, or that sudo has put out of our reach.
-  _ = Exec.signal(@child, signal, false)
-  for process in descendants {
+  if @is_running() { _ = Exec.signal(@child, signal, false) }
+  for process in @tree.processes + @orphans {
+    if process.pid == shell { continue }
     _ = ProcessControl.signal_exact(process.pid, process.stat.start_time, signal)
   }
 }
 
 // Looks at the stage's processes in /proc.
 pub fn Stage.sample(edit self) {
+  @find_processes()
   if not @is_running() {
     @sighting = Sighting {}
     return
   }
 
-  @tree = procfs.tree(Exec.pid(@child))
   @cpu = max(@cpu, @tree.cpu())
   @sighting.update(posture.observe(@tree, @streams, uptime: Process.read_clock(:since_boot) / 1000))
 }
