@@ -96,3 +96,17 @@ test "a signal at any time stops the stages, and gives a report" (ms: Delay, is_
     expect tool.stderr().contains("\n1 > 2 ")
   })
 }
+
+test "a second Ctrl-C kills the stages at once, and still gives a report" {
+  with_tool(() => {
+    define_stage("stuck", Script { steps: [:sleep(1h)], ignores_signals: true })
+    tool = start_command("stuck")
+    for _ in 0..2 {
+      _ = tasks.sleep(1s)
+      tool.signal(:int)
+    }
+
+    expect tool.wait_for_exit(1s) == 130
+    expect tool.stderr().contains("Stage 1 (stuck) FAILED, killed by SIGKILL.")
+  })
+}
