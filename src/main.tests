@@ -110,3 +110,29 @@ test "a second Ctrl-C kills the stages at once, and still gives a report" {
     expect tool.stderr().contains("Stage 1 (stuck) FAILED, killed by SIGKILL.")
   })
 }
+
+table Request | signal: unix.SignalKind {
+  int         | :int
+  term        | :term
+  hup         | :hup
+  quit        | :quit
+}
+
+type Requests = List<(Delay, Request)> where 1 <= it.size <= 3
+
+test "no series of signals costs the report, or puts off the end" (requests: Requests) {
+  with_tool(() => {
+    define_stage("stuck", Script { steps: [:sleep(1h)], ignores_signals: true })
+    tool = start_command("stuck")
+    _ = tasks.sleep(1s)
+    deadline = Clock.monotonic() + 7s
+    for (ms, request) in requests {
+      tool.signal(request.signal)
+      _ = tasks.sleep(ms * 1ms)
+    }
+
+    code = tool.wait_for_exit(deadline - Clock.monotonic())
+    expect requests.any(((_, request)) => code == 128 + request.signal.number)
+    expect tool.stderr().contains("Stage 1 (stuck) FAILED, killed by SIGKILL.")
+  })
+}

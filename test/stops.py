@@ -22,6 +22,7 @@ senders = {
     "kill": [(os.kill, signal.SIGTERM)],
     "timeout": [(os.killpg, signal.SIGTERM)],
     "Ctrl-C": [(os.killpg, signal.SIGINT)],
+    "Ctrl-C twice": [(os.killpg, signal.SIGINT)] * 2,
 }
 
 
@@ -62,7 +63,7 @@ def problem(habit, place, sender):
             return f"ended with {job.returncode}"
         if f"INTERRUPTED by {kind.name}" not in open(f"{folder}/report").read():
             return "gave no report"
-        if habit == "tidies" and not os.path.exists(f"{folder}/tidy"):
+        if habit == "tidies" and sender != "Ctrl-C twice" and not os.path.exists(f"{folder}/tidy"):
             return "didn't wait for it"
         if not becomes_true(2, lambda: not is_alive(pid)):
             return "left it running"
