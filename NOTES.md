@@ -35,6 +35,8 @@ None.
   five seconds later SIGKILL. We then report, and end by the same signal. That's so even while the
   stages are still being started. It goes for every process that a sample has found in a stage, even
   one in the background, or one whose parent has since ended.
+- Another Ctrl-C during those five seconds brings the SIGKILL forward, and other signals are dropped.
+  If a stage outlasts SIGKILL, as under sudo, a further signal ends us within ten seconds, unreported.
 - A suspension of over two seconds, as by Ctrl-Z, is left out of the times.
 - A run that's shorter than 0.2 s is too short to judge.
 - A phase ends when a stage has been given all its input, when it first writes after that, or when

@@ -28,11 +28,17 @@ fn main() -> u8 {
   }
 
   options = cli.read<Options>("holdup") catch e { return cli.report(e) }
-  run = pipeline.run(options.shell?.setting() else "sh", options.stages) catch e {
+
+  // The pipeline catches the signals that it can act on. Any others would only lose the report.
+  (run, text) = sockets.ignore_signals(pipeline.stop_signals, () => {
+    ended = pipeline.run(options.shell?.setting() else "sh", options.stages)
+    rendered = report.render(options.stages, ended)
+    (ended, rendered)
+  }) catch e {
     return io.report(own_failure, "holdup: {e}")
   }
 
-  io.print_error(report.render(options.stages, run).trim_end())
+  io.print_error(text.trim_end())
 
   // A shell script only stops at Ctrl-C if the program that it was running died of it.
   if run.interruption is some(signal) { Signals.exit_with_signal(signal) }

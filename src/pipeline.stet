@@ -17,6 +17,8 @@ import ./recorder { Recorder }
 import ./span { Snapshot, Span }
 import ./stage { Connection, Stage }
 
+pub const stop_signals: List<unix.SignalKind> = [:int, :term, :hup, :quit]
+
 // After a signal, the stages get this long to end by themselves, since Ctrl-C has reached them too.
 const time_before_forwarding = 500ms
 const time_before_killing = 5s
@@ -49,7 +51,7 @@ pub fn run(shell: Setting, commands: [Text]) -> Run {
   }
 
   // Signals are caught before any stage starts, or an early one would leave it running unreported.
-  (started, interruption) = sockets.until_signal([:int, :term, :hup, :quit], 10s, () => {
+  (started, interruption) = sockets.until_signal(stop_signals, 10s, () => {
     var pipeline = tasks.uncanceled(forever, () => Pipeline.start(shell, commands))
     pipeline.relay(forever)
     pipeline
@@ -87,12 +89,19 @@ fn Pipeline.relay(edit self, limit: Duration) {
 fn Pipeline.stop(edit self, signal: unix.SignalKind) {
   @wind_down(time_before_forwarding)
   @signal_stages(signal)
-  @wind_down(time_before_killing)
+
+  // Another Ctrl-C cuts this wait short.
+  _ = sockets.until_signal([:int], 10s, () => @wind_down(time_before_killing))
   @signal_stages(:kill)
 
   // Whatever still holds a pipe open mustn't keep us.
   for edit joint in @joints { joint.abandon() }
-  @relay(forever)
+
+  // If sudo has put a stage out of our reach, another signal still has to end us.
+  _ = sockets.until_signal(stop_signals, 10s, () => {
+    tasks.uncanceled(forever, () => @relay(forever))
+  })
+
   @sample()
 }
 
