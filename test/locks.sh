@@ -10,8 +10,24 @@ fi
 
 python=$(python3 -c 'import sys; print(sys.executable)')
 cp "$(dirname "$0")/remote.py" .
+fetch="$python -S remote.py fetch"
 send="$python -S remote.py send"
 head -c 8000000 /dev/urandom > in
 
-profile 0 cat "$send" < in
-expect_report '^Bottleneck: stage 2 '
+# Expects the blame to go to $1, with $2 as our feeder, $3 as our reader, and the rest as stages.
+expect_blame() {
+  echo "$2 | holdup ${*:4} | $3"
+  $2 < in | timeout 60 "$PROGRAM" "${@:4}" 2> report | $3 > out
+  cmp in out
+  expect_report "^Bottleneck: $1"
+}
+
+expect_blame 'stage 2 ' cat cat cat "$send"
+expect_blame 'stage 1 ' cat cat "$fetch" cat
+expect_blame 'stage 4 ' cat cat cat cat cat "$send"
+expect_blame 'stage 1 ' cat cat "$fetch" cat cat cat
+
+for stages in cat 'cat cat cat'; do
+  expect_blame "the pipeline's input" "$fetch" cat $stages
+  expect_blame "the reader of the pipeline's output" cat "$send" $stages
+done
