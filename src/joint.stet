@@ -1,4 +1,5 @@
-// The relay between two neighboring stages. It never waits, so one loop can serve every joint.
+// The relay between two neighboring stages. It never waits for data or room, so one loop can serve
+// every joint.
 import error
 import exec
 import net
@@ -65,7 +66,7 @@ pub fn Joint.reader_watch(self) -> exec.Awaited? {
 // A plain pipe stops its writer at the first write after the reader has gone. If we only found out
 // by passing that write on, a writer that then went quiet would never be stopped.
 pub fn Joint.check_reader(edit self) {
-  @pump()  // A reader that leaves after the end of its input hasn't abandoned it.
+  _ = @pump()  // A reader that leaves after the end of its input hasn't abandoned it.
   if @state is not :open { return }
 
   // A target is reported again and again until a read of it has found nothing.
@@ -96,13 +97,21 @@ pub fn Joint.abandon(edit self) {
   if @state is :open { @close(:abandoned) }
 }
 
+pub data PumpTimes { reading: Duration, writing: Duration }
+
 // Moves what can be moved at once. It reads just one chunk, so that other joints get their turn.
-pub fn Joint.pump(edit self) {
+pub fn Joint.pump(edit self) -> PumpTimes {
+  started = Clock.monotonic()
+  var reading = 0s
   @send()
   if @state is :open and not @is_holding_bytes() {
+    emptied = Clock.monotonic()
     @receive()
+    reading = Clock.monotonic() - emptied
     @send()
   }
+
+  PumpTimes { reading, writing: Clock.monotonic() - started - reading }
 }
 
 fn Joint.receive(edit self) {

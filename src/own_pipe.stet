@@ -3,6 +3,7 @@ import exec
 import net
 import unix
 import ./procfs { StreamId }
+import ./stall
 
 // A pipe whose writer has gone counts as holding something, since its reader doesn't have to wait.
 // Whether a pipe is full can't be seen without an ioctl.
@@ -20,11 +21,16 @@ pub fn OwnPipe.may_lack_room(self) -> Bool { @is_polled and @contents is not :no
 
 // Which of our streams are pipes. Opening a pipe waits for its lock, which a feeder may hold for as
 // long as it has nothing to send, so the input is opened just once.
-pub type OwnPipes { input: net.ConnId? = none, is_output_a_pipe: Bool }
+pub type OwnPipes {
+  input: net.ConnId? = none,
+  is_output_a_pipe: Bool,
+  next_opening: MonotonicTime,  // the earliest that the output may be opened again
+  stalls: stall.Detector = stall.Detector(),
+}
 
 // `some_pipe` is any pipe, since they all have the same mount.
 pub fn OwnPipes.new(some_pipe: StreamId?) -> OwnPipes {
-  var pipes = OwnPipes { is_output_a_pipe: is_pipe(1, some_pipe) }
+  var pipes = OwnPipes { is_output_a_pipe: is_pipe(1, some_pipe), next_opening: Clock.monotonic() }
   if is_pipe(0, some_pipe) and Exec.standard_stream(:input) is :ok(input) { pipes.input = input }
   pipes
 }
@@ -34,16 +40,25 @@ pub fn OwnPipes.look_at_input(self) -> OwnPipe {
   OwnPipe { contents: contents_of(input), is_polled: is_polled(0) }
 }
 
+pub fn OwnPipes.look_at_output(edit self) -> OwnPipe {
+  if not @is_output_a_pipe { return OwnPipe {} }
+  OwnPipe { contents: @output_contents(), is_polled: is_polled(1) }
+}
+
 // Its read end is only open for a moment, or the last stage wouldn't get SIGPIPE when our reader
 // quits. Opening it fails if it's another user's.
-pub fn OwnPipes.look_at_output(self) -> OwnPipe {
-  if not @is_output_a_pipe { return OwnPipe {} }
+fn OwnPipes.output_contents(edit self) -> Contents {
+  started = Clock.monotonic()
+  if started < @next_opening { return :unknown }
   contents = match Exec.open_stream("/proc/self/fd/1", :reads) {
     :ok(reader) => contents_of(reader.id())
     else => :unknown
   }
 
-  OwnPipe { contents, is_polled: is_polled(1) }
+  // A reader that keeps the pipe locked may only stop the relay for a twentieth of the time.
+  taken = Clock.monotonic() - started
+  if @stalls.is_stall(taken) { @next_opening = started + taken * 20 }
+  contents
 }
 
 fn is_pipe(descriptor: Int, some_pipe: StreamId?) -> Bool {

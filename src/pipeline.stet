@@ -16,6 +16,7 @@ import ./procfs { StreamId }
 import ./recorder { Recorder }
 import ./span { Snapshot, Span }
 import ./stage { Connection, Stage }
+import ./stall
 
 pub const stop_signals: List<unix.SignalKind> = [:int, :term, :hup, :quit]
 
@@ -38,11 +39,15 @@ type Pipeline {
   recorder: Recorder,
   ends: Ends = Ends {},
   own_pipes: OwnPipes,
+  stalls: stall.Detector = stall.Detector(),
 }
   claim every method { @recorder.stage_count() == (old @recorder).stage_count() }
 
 // What the loop has to look into after a wait, besides pumping the joints.
 type Event = stage_changed(Size) | reader_changed(Size)
+
+// A time for which a stage kept the relay waiting for a pipe's lock.
+data Stall { stage: Size, time: Duration }
 
 // Runs the commands as a pipeline, until it ends or a signal tells us to stop it.
 pub fn run(shell: Setting, commands: [Text]) -> Run {
@@ -77,9 +82,15 @@ fn Pipeline.relay(edit self, limit: Duration) {
     snapshot = @snapshot()
     events = @wait(@recorder.time_to_wait())
     woke = Clock.monotonic()
+    stalled = @pump()
     @advance(events)
     now = Clock.monotonic()
-    @recorder.record(snapshot, now, copying: now - woke)
+    unstalled = now - (stalled?.time else 0s)
+    @recorder.record(snapshot, unstalled, copying: unstalled - woke)
+    if stalled is some(by) {
+      @recorder.record(snapshot.stalled_by(by.stage), now, copying: 0s)
+    }
+
     if @recorder.is_cut_due() or @is_over() { @sample() }
     if now - started >= limit { return }
   }
@@ -210,10 +221,20 @@ fn Pipeline.wait(self, limit: Duration) -> List<Event> {
   }
 }
 
-// Does all that can be done without waiting.
+// The runtime may not tell of one joint while another is busy, so all of them are tried.
+fn Pipeline.pump(edit self) -> Stall? {
+  var longest = Stall { stage: 0, time: 0s }
+  for index, edit joint in @joints {
+    times = joint.pump()
+    if times.reading > longest.time { longest = Stall { stage: index, time: times.reading } }
+    if times.writing > longest.time { longest = Stall { stage: index + 1, time: times.writing } }
+  }
+
+  if @stalls.is_stall(longest.time) { longest } else { none }
+}
+
+// Does the rest of what can be done without waiting.
 fn Pipeline.advance(edit self, events: [Event]) {
-  // The runtime may not tell of one joint while another is busy, so all of them are tried.
-  for edit joint in @joints { joint.pump() }
   for event in events {
     match event {
       :stage_changed(index) => @stages[index].check()

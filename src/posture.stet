@@ -60,7 +60,7 @@ fn observe_thread(pid: Int, thread: Int, streams: Streams) -> (Posture, Stat)? {
     stat = try procfs.thread_stat(pid, thread)
     posture = match stat.state {
       'R' => Posture.running
-      'D' => :on_disk
+      'D' if not is_locked_out(pid, thread) => :on_disk
       'T' | 't' => :asleep
       'Z' | 'X' => return none
       else => observe_sleeper(pid, thread, streams)
@@ -70,6 +70,12 @@ fn observe_thread(pid: Int, thread: Int, streams: Streams) -> (Posture, Stat)? {
   }
 
   (:unknown, try procfs.thread_stat(pid, thread))
+}
+
+// A thread that waits for a pipe's lock has the same state as one that waits for a disk.
+fn is_locked_out(pid: Int, thread: Int) -> Bool {
+  procfs.wait_channel(pid, thread) is some(channel)
+    and has_any(channel, ["pipe_read", "pipe_write"])
 }
 
 fn observe_sleeper(pid: Int, thread: Int, streams: Streams) -> Posture {

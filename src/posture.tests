@@ -72,6 +72,7 @@ test "a single thread" {
   expect posture_of([("S", "hrtimer_nanosleep", 0)]) == :asleep
   expect posture_of([("S", "anon_pipe_read", 0)]) == :reading
   expect posture_of([("S", "pipe_write", 1)]) == :writing
+  expect posture_of([("D", "anon_pipe_read", 0)]) == :reading
   expect posture_of([("S", "do_poll.constprop.0", 0x7ffe00)]) == :polling
   expect posture_of([("S", "do_select", 0)]) == :asleep
 }

@@ -101,6 +101,12 @@ pub fn thread_stat(pid: Int, thread: Int) -> Stat? {
   parse_stat(try read("/proc/{pid}/task/{thread}/stat"))
 }
 
+// Returns how long this thread has been in line for a processor, in all.
+pub fn own_time_queued() -> Duration? {
+  times = try read("/proc/thread-self/schedstat")
+  (try (try times.words().get(1)).to_int()) / 1000 * 1us
+}
+
 // Returns the name of the kernel function that a thread sleeps in, or "0" if it's awake or hidden.
 pub fn wait_channel(pid: Int, thread: Int) -> List<u8>? { read("/proc/{pid}/task/{thread}/wchan") }
 

@@ -71,6 +71,18 @@ pub data Snapshot {
   ends: Ends = Ends {},
 }
 
+// While a stage keeps the relay waiting for a pipe's lock, every open joint is waiting for it.
+pub fn Snapshot.stalled_by(self, stage: Size) -> Snapshot {
+  var flows = copy @flows
+  for joint, edit flow in flows {
+    if flow is not :closed {
+      flow = if joint < stage { :awaiting_room } else { :awaiting_data }
+    }
+  }
+
+  Snapshot { ..self, flows }
+}
+
 // The write that begins a step is counted in the last span of the step before.
 pub type Span {
   pub readonly start: Length,
