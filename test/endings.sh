@@ -50,6 +50,16 @@ touch go
 timeout 20 sh -c 'until [ -e whole ]; do sleep 0.05; done'
 test "$(echo $(cat whole))" = 'early late'
 
+# Nor do they keep us if the joint is full, and its reader only goes on once we have ended.
+rm go whole
+profile 0 'seq 100000 & sleep 0.2' \
+  'exec 3<&0; (timeout 20 sh -c "until [ -e go ]; do sleep 0.05; done"; cat <&3 > part; mv part whole) &'
+expect_report 'Background processes outlived'
+[ ! -e part ] && [ ! -e whole ] || complain 'it waited for the background'
+touch go
+timeout 20 sh -c 'until [ -e whole ]; do sleep 0.05; done'
+seq 100000 | cmp - whole
+
 # When our own reader quits, we end as the plain pipeline does.
 timeout 60 "$PROGRAM" yes cat 2> report | head -n 1 > out
 test "${PIPESTATUS[0]}" = 141
