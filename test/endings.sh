@@ -50,15 +50,19 @@ touch go
 timeout 20 sh -c 'until [ -e whole ]; do sleep 0.05; done'
 test "$(echo $(cat whole))" = 'early late'
 
-# Nor do they keep us if the joint is full, and its reader only goes on once we have ended.
-rm go whole
-profile 0 'seq 100000 & sleep 0.2' \
-  'exec 3<&0; (timeout 20 sh -c "until [ -e go ]; do sleep 0.05; done"; cat <&3 > part; mv part whole) &'
-expect_report 'Background processes outlived'
-[ ! -e part ] && [ ! -e whole ] || complain 'it waited for the background'
-touch go
-timeout 20 sh -c 'until [ -e whole ]; do sleep 0.05; done'
-seq 100000 | cmp - whole
+# That's so however full the joint is, even if its reader only goes on once we have ended.
+for size in 0 65536 65537 131072 131073 196608 1000000; do
+  echo "$size bytes"
+  rm go whole
+  head -c "$size" /dev/urandom > in
+  await='timeout 20 sh -c "until [ -e go ]; do sleep 0.05; done"'
+  profile 0 "(cat in; $await; cat in) & sleep 0.2" "exec 3<&0; ($await; cat <&3 > part; mv part whole) &"
+  expect_report 'Background processes outlived'
+  [ ! -e part ] && [ ! -e whole ] || complain 'it waited for the background'
+  touch go
+  timeout 20 sh -c 'until [ -e whole ]; do sleep 0.05; done'
+  cat in in | cmp - whole
+done
 
 # When our own reader quits, we end as the plain pipeline does.
 timeout 60 "$PROGRAM" yes cat 2> report | head -n 1 > out
