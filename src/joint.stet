@@ -79,18 +79,29 @@ pub fn Joint.check_reader(edit self) {
 // that it can here too, this leaves the joint to a `cat`, once we hold none of its bytes.
 pub fn Joint.hand_over(edit self) {
   @check_reader()
-  if @state is not :open or @is_holding_bytes() { return }
+  while @state is :open and @is_holding_bytes() {
+    // The reader is behind, so a new pipe goes in front of its own, to take what we hold.
+    :ok(read_end, write_end) = Exec.pipe() else fail error.other("can't make a pipe")
+    start_cat(read_end, @sink)
+    @sink = write_end
+    @send()
+  }
+
+  if @state is not :open { return }
+  start_cat(@source, @sink)
+  @close(:handed_over)
+}
+
+fn start_cat(input: net.Conn, output: net.Conn) {
   options = exec.Start {
-    input: :conn(@source.id()),
-    output: :conn(@sink.id()),
+    input: :conn(input.id()),
+    output: :conn(output.id()),
     input_permit: exec.any_input(),
   }
 
   if as_cleanup(() => exec.start_detached("cat", options)) is not :started(_) {
     fail error.other("can't start cat, to relay for a stage's background process")
   }
-
-  @close(:handed_over)
 }
 
 pub fn Joint.abandon(edit self) {
