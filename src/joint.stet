@@ -128,6 +128,9 @@ pub fn Joint.pump(edit self) -> PumpTimes {
 fn Joint.receive(edit self) {
   require @state is :open and not @is_holding_bytes()
 
+  // The reader's input only ends once the writer's output has.
+  claim @state is :open or last Net.read_some returned :closed
+
   @chunk.clear()
   @sent = 0
   @chunk.reserve(chunk_bytes)

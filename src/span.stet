@@ -162,6 +162,9 @@ pub fn Span.blame_on(self, party: Party) -> Length {
 
 pub fn Span.parties(self) -> List<Party> {
   claim result.size > 0 and every party in result { is_party(party, @stage_count) }
+  claim every party: Party {
+    if is_party(party, @stage_count) { result.has(party) }
+  }
 
   List<Party>.filled_by(@stages.size, index => :stage(index)) + [:input, :output, :relay]
 }

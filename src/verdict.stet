@@ -23,22 +23,32 @@ pub fn judge(spans: [Span]) -> Verdict? {
       and every rival in found.rivals { is_party(rival.party, spans[0].stage_count) }
   }
 
+  // Nobody has more blame than the leader, and a clear verdict leaves nobody with two thirds of it.
+  claim (result is none) == (span.total(spans).length < 200_000)
+  claim if result is some(found) {
+    every party: Party {
+      blamed = span.total(spans).blame_on(party)
+      most = span.total(spans).blame_on(found.leader.party)
+      blamed <= most
+        and (party == found.leader.party or 3 * blamed < 2 * most or found.rivals.size > 0)
+    }
+  }
+
   whole = span.total(spans)
   if whole.length < shortest_judged { return none }
-  parties = whole.parties()
-  leader = most_blamed(parties.map(party => Suspect { party, blamed: whole.blame_on(party) }))
-  decide(leader, parties.map(party => Rival {
+  leader = most_blamed(whole)
+  decide(leader, whole.parties().map(party => Rival {
     party,
     blamed: whole.blame_on(party),
     busy: time_at_work(spans, whole, leader, party),
   }))
 }
 
-fn most_blamed(suspects: [Suspect]) -> Suspect {
-  require suspects.size > 0
-  claim suspects.has(result)
-  claim every suspect in suspects { suspect.blamed <= result.blamed }
+fn most_blamed(whole: Span) -> Suspect {
+  claim is_party(result.party, whole.stage_count) and result.blamed == whole.blame_on(result.party)
+  claim every party: Party { whole.blame_on(party) <= result.blamed }
 
+  suspects = whole.parties().map(party => Suspect { party, blamed: whole.blame_on(party) })
   suspects.max_by(suspect => suspect.blamed) else panic("there's a suspect")
 }
 
