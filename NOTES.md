@@ -1,7 +1,21 @@
 # Notes
 
 ## Open questions about the spec
-None.
+1. **Should each joint get a thread of its own?** A program that splices to or from a socket holds
+   its pipe's lock as it waits, and that stops our one relay thread. If the socket's peer is itself
+   waiting for another joint, the run hangs where a shell's would end, which breaks rule 3:
+   `holdup cat 'python3 test/remote.py fetch' cat < big-file`. A wait of over two seconds for a lock
+   is reported as a suspension. Threads would mend both, and lift the limit of 2 GB a second, but
+   the relay and its timing would have to be rewritten.
+2. **Should holdup be let open any file, in order to see every early quit?** One isn't reported if
+   the rest of the input fitted into the stage's 64 kB pipe, as in
+   `holdup 'seq 5000' 'sleep 1; head -n 1'`. Seeing it means opening that pipe again through /proc,
+   which the limits in package.stet rule out.
+3. **Should a verdict be a close call wherever useful work can't be told from outside?** README.md
+   lists those cases. Today each gets a plain "Bottleneck", which can name the wrong stage. The
+   alternative would also hedge the verdicts on threaded compressors, which are now right.
+4. **Do any stages need `STET_` variables, or SIGPIPE to stay ignored?** The runtime passes on
+   neither, so the output of such a stage would differ from the plain pipeline's.
 
 ## Rules that must always hold
 1. My output is byte for byte what the plain pipeline would have produced.
@@ -24,10 +38,7 @@ None.
 ## Other rules that a user would notice
 - The first stage reads our own input, and the last writes our own output, with no relay. All the
   stages share our standard error.
-- A stage gets our environment, apart from variables that begin with `STET_`. It never starts with
-  SIGPIPE ignored, even if we did. Both come from the runtime.
-- A stage has "quit before its input ended" if it stops reading while its joint is still open. If
-  all of its input had already fitted into its 64 kB pipe, that can't be seen, and isn't reported.
+- A stage has "quit before its input ended" if it stops reading while its joint is still open.
 - When the reader of our own output quits, the last stage dies of SIGPIPE and we exit with 141.
 - We wait for every stage, as a shell does, but not for what they leave in the background. If such
   processes still use a joint, a `cat` is left to relay for them, and the report says so.
@@ -35,8 +46,8 @@ None.
   five seconds later SIGKILL. We then report, and end by the same signal. That's so even while the
   stages are still being started. It goes for every process that a sample has found in a stage, even
   one in the background, or one whose parent has since ended.
-- Another Ctrl-C during those five seconds brings the SIGKILL forward, and other signals are dropped.
-  If a stage outlasts SIGKILL, as under sudo, a further signal ends us within ten seconds, unreported.
+- Another Ctrl-C in those five seconds brings the SIGKILL forward, and other signals are dropped. If
+  a stage outlasts SIGKILL, as under sudo, a further signal ends us in ten seconds, with no report.
 - A suspension of over two seconds, as by Ctrl-Z, is left out of the times.
 - A run that's shorter than 0.2 s is too short to judge.
 - A phase ends when a stage has been given all its input, when it first writes after that, or when
@@ -52,6 +63,10 @@ None.
   In the same way, a reader keeps the blame for the last batch.
 - The last stage "is writing" only while it waits for the reader of our output. Otherwise, once it
   has all its input, it "is finishing".
+- Whoever holds a pipe's lock is blamed for the wait. While the relay waits for one, every joint
+  counts as waiting for that stage.
+- Once a stage is seen waiting for our input or output, that end is blamed for five samples, or
+  until it's seen to wait for the stage. That can only be seen of a pipe.
 - In a close call, the reader of our output counts as busy while it blocks the last stage.
 - Blaming the input or the output needs Linux 5.14, and the right to read `/proc/PID/syscall` of our
   own children. Without those, their blame stays on the first or last stage.
