@@ -1,4 +1,5 @@
 import system { FakeDisk }
+import tasks
 
 with Fs, Disk, FileInfo, FileControl = FakeDisk.new()
 
@@ -47,4 +48,19 @@ test "a process that leaves a tree is followed, until it ends or its ID is used 
   write("/proc/30/stat", stat_line("sh", "Z", 0, 1))
   write("/proc/40/stat", stat_line("sh", "S", 0, 1).replace("10393", "20000"))
   expect tree(10).strays(known).map(process => process.pid) == [20, 50]
+}
+
+test "a signal that cancels the relay doesn't make processes seem to have gone" {
+  write("/proc/10/stat", stat_line("sort", "S", 0, each(1, 2)))
+  write("/proc/10/task/10/children", "")
+  expected = tree(10)
+  found = tasks.cancel_when(
+    () => {
+      _ = tasks.sleep(1s)
+      tree(10)
+    },
+    () => {},
+  )
+
+  expect found == expected
 }
