@@ -1,6 +1,7 @@
 // Reads /proc. A process can end or be hidden from us at any moment, so a file that can't be read
 // is no error, and just leaves something unknown.
 import io
+import tasks
 
 // /proc counts processor time in hundredths of a second, whatever the kernel's own tick is.
 const micros_per_tick = 10_000
@@ -93,8 +94,7 @@ pub fn Tree.bytes_read(self) -> Int? {
 fn read_process(pid: Int) -> Process? {
   stat = try parse_stat(try read("/proc/{pid}/stat"))
   if stat.thread_count <= 1 { return Process { pid, stat, thread_ids: [pid] } }
-  names = io.list_names("/proc/{pid}/task") catch _ { return none }
-  Process { pid, stat, thread_ids: names.filter_map(name => name.to_int()) }
+  Process { pid, stat, thread_ids: try list_numbers("/proc/{pid}/task") }
 }
 
 pub fn thread_stat(pid: Int, thread: Int) -> Stat? {
@@ -130,18 +130,21 @@ pub fn descriptor(pid: Int, number: Int) -> Descriptor? {
 }
 
 // Returns the numbers of a process's open descriptors.
-pub fn descriptor_numbers(pid: Int) -> List<Int> {
-  names = io.list_names("/proc/{pid}/fdinfo") catch _ { return [] }
-  names.filter_map(name => name.to_int())
-}
+pub fn descriptor_numbers(pid: Int) -> List<Int> { list_numbers("/proc/{pid}/fdinfo") else [] }
 
 fn info_field(info: [u8], label: Str, radix: Int) -> Int? {
   line = try info.split('\n').first_where(line => line.starts_with(label))
   Int.of(try line[label.size..].trim().parse_digits(radix))
 }
 
+// These two go on after a signal has canceled our task, or every process would seem to have gone.
 fn read(path: Path) -> List<u8>? {
-  io.read(path) catch _ { return none }
+  tasks.uncanceled(forever, () => io.read(path)) catch _ { return none }
+}
+
+fn list_numbers(folder: Path) -> List<Int>? {
+  names = tasks.uncanceled(forever, () => io.list_names(folder)) catch _ { return none }
+  names.filter_map(name => name.to_int())
 }
 
 fn parse_stat(line: [u8]) -> Stat? {
