@@ -67,6 +67,7 @@
   counts as waiting for that stage.
 - Once a stage is seen waiting for our input or output, that end is blamed for five samples, or
   until it's seen to wait for the stage. That can only be seen of a pipe.
+- The relay's wait for a processor counts as copying, unless it then finds little in the pipes.
 - In a close call, the reader of our output counts as busy while it blocks the last stage.
 - Blaming the input or the output needs Linux 5.14, and the right to read `/proc/PID/syscall` of our
   own children. Without those, their blame stays on the first or last stage.

@@ -273,6 +273,7 @@ fn Pipeline.sample(edit self) {
   }
 
   @sample_ends(input, output)
+  if procfs.own_time_queued() is some(queued) { @recorder.add_own_times(own_cpu(), queued) }
   @recorder.cut(sampling_cost: own_cpu() - cpu_before)
 }
 

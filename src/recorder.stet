@@ -1,5 +1,6 @@
 // Times the passes of the relay, and cuts the run into spans.
 import ./history { History }
+import ./joint { chunk_bytes }
 import ./posture
 import ./progress { Progress }
 import ./span { Micros, Snapshot, Span }
@@ -18,6 +19,9 @@ pub type Recorder {
   progress: Progress = Progress {},
   last_pass: MonotonicTime,
   next_cut: MonotonicTime,
+  passes: Int = 0,         // in the current span
+  own_cpu: Duration = 0s,  // the relay's totals at the last sample
+  own_queued: Duration = 0s,
   pub readonly suspended: Duration = 0s,
 }
   claim @history.leads_to(@current)
@@ -50,6 +54,7 @@ pub fn Recorder.record(edit self, snapshot: Snapshot, now: MonotonicTime, copyin
   } else {
     @current.record(snapshot, elapsed.micros())
     @current.copying += copying.micros()
+    @passes += 1
   }
 }
 
@@ -66,6 +71,18 @@ pub fn Recorder.add_bytes(edit self, joint: Size, bytes: Int) {
 
 pub fn Recorder.add_cpu(edit self, stage: Size, cpu: Micros) { @current.add_cpu(stage, cpu) }
 
+// Takes the relay's total times on a processor and in line for one. On a busy machine, much of what
+// seems to be its waiting for the stages is spent in that line, with bytes ready to copy.
+pub fn Recorder.add_own_times(edit self, cpu: Duration, queued: Duration) {
+  running = min((cpu - replace(edit @own_cpu, cpu)).micros(), @current.copying)
+  in_line = (queued - replace(edit @own_queued, queued)).micros()
+
+  // Being late holds nobody up if there's then little in the pipes.
+  if @current.joints.any(joint => 4 * joint.bytes > @passes * chunk_bytes) {
+    @current.copying = max(@current.copying, min(running + in_line, @current.length))
+  }
+}
+
 pub fn Recorder.excuse_input(edit self) { @current.excuse_input() }
 
 pub fn Recorder.is_cut_due(self) -> Bool {
@@ -78,6 +95,7 @@ pub fn Recorder.time_to_wait(self) -> Duration { min(@next_cut - @last_pass, lon
 pub fn Recorder.cut(edit self, sampling_cost: Duration) {
   next = Span(@current.end(), @current.stage_count, @progress.step)
   @history.push(replace(edit @current, next))
+  @passes = 0
 
   // Sampling pauses the relay, so it's kept to a twentieth of the time. The random part keeps it
   // from falling into step with a stage that works to a rhythm.
@@ -96,4 +114,16 @@ test "time for which we were suspended is left out" {
   var recorder = Recorder(1, start)
   for time in [10ms, 1h, 1h + 5ms] { recorder.record(snapshot, start + time, copying: 0s) }
   expect recorder.current.length == 15_000 and recorder.suspended == 1h - 10ms
+}
+
+test "time in line for a processor counts as copying, if the pipes filled meanwhile" {
+  (bytes, expected) = each((chunk_bytes, 45_000), (100, 10_000))
+  sightings = List.filled(2, posture.Sighting {})
+  snapshot = Snapshot { is_running: [true, true], sightings, flows: [:awaiting_data] }
+  start = Clock.monotonic()
+  var recorder = Recorder(2, start)
+  recorder.record(snapshot, start + 50ms, copying: 10ms)
+  recorder.add_bytes(0, bytes)
+  recorder.add_own_times(cpu: 12ms, queued: 35ms)
+  expect recorder.current.copying == expected
 }
