@@ -18,3 +18,6 @@ complain() {
 
 expect_report() { grep -qE -- "$1" report || complain "expected '$1' in the report"; }
 reject_report() { ! grep -qE -- "$1" report || complain "didn't expect '$1' in the report"; }
+
+# Expects the verdict on the whole run to give the party $1 at least 80% of the time.
+expect_bottleneck() { expect_report "^Bottleneck: $1 .*for (8.|9.|100)% of the time"; }

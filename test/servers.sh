@@ -1,0 +1,26 @@
+#!/bin/bash
+# A stage that splices to or from a server is judged like any other.
+set -eu
+. "$(dirname "$0")/helpers"
+
+if ! grep -q '^ino:' /proc/self/fdinfo/0; then
+  echo "this kernel's /proc doesn't identify pipes" > "$SKIP_FILE"
+  exit 0
+fi
+
+python="$(python3 -c 'import sys; print(sys.executable)') -S"
+cp "$(dirname "$0")"/{remote,up}.py .
+
+expect_output() { [ "$(cat out)" = "$1" ] || complain "expected the output '$1'"; }
+
+# A first stage that uploads isn't waiting for an input that's always ready.
+head -c 8000000 /dev/urandom > in
+for rest in cat ''; do
+  cat in | profile 0 "$python remote.py send" $rest
+  cmp in out
+  expect_bottleneck 'stage 1'
+done
+
+yes ACGTACGTA | head -n 100 | profile 0 "$python up.py 0 0.025 10" cat
+expect_output 1000
+expect_bottleneck 'stage 1'
