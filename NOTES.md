@@ -65,6 +65,10 @@
   has all its input, it "is finishing".
 - Whoever holds a pipe's lock is blamed for the wait. While the relay waits for one, every joint
   counts as waiting for that stage.
+- A stage that's blocked in splice, tee or sendfile waits for just one of its two streams. If that's
+  a server, the wait is the stage's own. If it's the lock of our input or output, it's that end's.
+  But a lone stage that splices our input straight to our output may keep the blame for their locks,
+  since /proc doesn't always say which one it's waiting for.
 - Once a stage is seen waiting for our input or output, that end is blamed for five samples, or
   until it's seen to wait for the stage. That can only be seen of a pipe.
 - The relay's wait for a processor counts as copying, unless it then finds little in the pipes.

@@ -272,6 +272,9 @@ fn Pipeline.sample(edit self) {
     @recorder.add_cpu(index, stage.count_cpu())
   }
 
+  // A stage that has just drained a ready input waits for a moment, as its feeder refills the pipe.
+  if @stages[0].sighting.is_reading and input.contents is :something { @stages[0].sample() }
+
   @sample_ends(input, output)
   if procfs.own_time_queued() is some(queued) { @recorder.add_own_times(own_cpu(), queued) }
   @recorder.cut(sampling_cost: own_cpu() - cpu_before)
@@ -293,9 +296,17 @@ fn Pipeline.sample_ends(edit self, input: OwnPipe, output: OwnPipe) {
   )
 }
 
-// Returns the posture of a stage at its last sample, with polling resolved where it can be.
+// Returns the posture of a stage at its last sample, with a wait for either of its streams resolved
+// where it can be.
 fn Pipeline.posture(self, stage: Size, input: OwnPipe, output: OwnPipe) -> Posture {
   posture = @stages[stage].sighting.posture
+
+  // The relay never keeps a pipe locked, so that's done by our feeder or our reader. A lone stage
+  // may hold either lock while it waits for the other, so there it can't be told.
+  if posture is :locked_out and not @joints.is_empty() {
+    return if stage == 0 { :reading } else { :writing }
+  }
+
   if posture is not :polling { return posture }
   may_lack_input = match @joints.get(stage - 1) {
     some(joint) => joint.flow() is :awaiting_data

@@ -1,12 +1,13 @@
 // What a stage's processes are doing at one instant, by where the kernel has them waiting.
-import ./procfs { Stat, StreamId, Tree }
+import ./procfs { Call, Stat, StreamId, Tree }
 
 // A stage has the first of these that any of its threads has. So one that's blocked on its output
 // is `writing`, however hard its other threads spin.
 pub type Posture =
-  | writing  // blocked on the stage's own output
-  | reading  // blocked on the stage's own input
-  | polling  // waiting for one of several streams, which may be either of those
+  | writing     // blocked on the stage's own output
+  | reading     // blocked on the stage's own input
+  | polling     // waiting for one of several streams, which may be either of those
+  | locked_out  // splicing one pipe to another, and waiting for the lock of either
   | unknown
   | running  // on a processor, or in line for one
   | on_disk
@@ -74,27 +75,47 @@ fn observe_thread(pid: Int, thread: Int, streams: Streams) -> (Posture, Stat)? {
 
 // A thread that waits for a pipe's lock has the same state as one that waits for a disk.
 fn is_locked_out(pid: Int, thread: Int) -> Bool {
-  procfs.wait_channel(pid, thread) is some(channel)
-    and has_any(channel, ["pipe_read", "pipe_write"])
+  channel = procfs.wait_channel(pid, thread) else return false
+  has_any(channel, source_waits) or has_any(channel, sink_waits) or has_any(channel, lock_waits)
 }
 
 fn observe_sleeper(pid: Int, thread: Int, streams: Streams) -> Posture {
   channel = procfs.wait_channel(pid, thread) else return :unknown
   if channel.contains("do_wait") { return :parent }
   if has_any(channel, own_waits) { return :asleep }
+  if has_any(channel, lock_waits) { return :locked_out }
 
-  // The descriptor that splice writes to is its third argument. There are no arguments if the
-  // thread has woken meanwhile.
-  position = if channel.contains("pipe_wait_writable") { 2 } else { 0 }
-  argument = procfs.call_argument(pid, thread, position) else return :unknown
+  call = procfs.system_call(pid, thread) else return :unknown
   if has_any(channel, poll_waits) {
     // Older Pythons and Perls sleep by calling select with no descriptors.
-    return if argument == 0 { :asleep } else { :polling }
+    return if call.argument(0) == 0 { :asleep } else { :polling }
   }
 
-  if not has_any(channel, stream_waits) { return :unknown }
-  stream = procfs.descriptor(pid, argument)?.stream else return :unknown
-  streams.posture_on(stream, descriptor: argument)
+  descriptor = awaited_descriptor(pid, call, channel) else return :unknown
+  stream = procfs.descriptor(pid, descriptor)?.stream else return :unknown
+  streams.posture_on(stream, descriptor)
+}
+
+// A call such as splice has two descriptors, and waits for just one of them.
+fn awaited_descriptor(pid: Int, call: Call, channel: [u8]) -> Int? {
+  (source_at, sink_at) = descriptor_positions(call.number)
+  source = try call.argument(source_at)
+  sink = try call.argument(sink_at)
+  if has_any(channel, source_waits) { return source }
+  if has_any(channel, sink_waits) { return sink }
+  if not has_any(channel, two_way_waits) { return none }
+
+  // It's waiting for a socket or a terminal. The other one is a pipe or a file.
+  if (try procfs.descriptor(pid, sink)).is_two_way() { sink } else { source }
+}
+
+// Says which arguments of a system call are the descriptors that it reads and writes. Each call has
+// its number on x86-64, and on ARM64 and RISC-V. Neither is that of another call on a stream.
+table descriptor_positions(number: Int) -> (Size, Size) {
+  275 or 76 => (0, 2)  // splice
+  276 or 77 => (0, 1)  // tee
+  40 or 71  => (1, 0)  // sendfile
+  else      => (0, 0)
 }
 
 // Parts of the names of the kernel functions in which a thread sleeps.
@@ -102,9 +123,20 @@ const own_waits: List<Text> = ["nanosleep", "futex", "sigsuspend", "sigtimedwait
 
 const poll_waits: List<Text> = ["poll", "select"]
 
-const stream_waits: List<Text> = [
-  "pipe_read", "pipe_write", "pipe_wait_", "wait_woken", "unix_stream", "sock_alloc_send",
+// These wait for what a call reads, or for its lock.
+const source_waits: List<Text> = [
+  "pipe_read", "pipe_wait_readable", "ipipe_prep", "splice_to_socket", "unix_stream_read",
+  "unix_stream_data_wait",
 ]
+
+// The same for what it writes.
+const sink_waits: List<Text> = [
+  "pipe_write", "pipe_wait_writable", "opipe_prep", "splice_file_to_pipe", "sock_alloc_send",
+]
+
+const lock_waits: List<Text> = ["pipe_double_lock", "splice_pipe_to_pipe", "do_splice"]
+
+const two_way_waits: List<Text> = ["wait_woken", "unix_stream"]
 
 fn has_any(channel: [u8], parts: [Text]) -> Bool { parts.any(part => channel.contains(part)) }
 

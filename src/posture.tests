@@ -97,12 +97,59 @@ test "what the kernel won't tell us never counts as being busy" {
   expect posture_of([("Z", "0", 0)]) == :unknown
 }
 
+// A call that moves bytes between two descriptors, with its numbers on x86-64 and on ARM64.
+table Move | numbers: (Int, Int) {
+  splice   | (275, 76)
+  tee      | (276, 77)
+  sendfile | (40, 71)
+}
+
+// Returns the posture of a thread that's blocked in that call. Descriptor 3 is a server's socket.
+fn posture_in(move: Move, source: Int, sink: Int, state: Str, channel: Str) -> Posture {
+  _ = sighting_of([(state, channel, 0)])
+  write("/proc/7/fdinfo/3", "pos:\t0\nflags:\t02000002\nmnt_id:\t9\nino:\t500\n")
+  arguments = match move {
+    :splice => "0x{source} 0x0 0x{sink} 0x0"
+    :tee => "0x{source} 0x{sink} 0x10000 0x0"
+    :sendfile => "0x{sink} 0x{source} 0x0 0xffffffffffffffff"
+  }
+
+  write("/proc/7/task/0/syscall", "{each(move.numbers.0, move.numbers.1)} {arguments} 0x7ffc\n")
+  observe(tree_of(1), Streams { input, output }, uptime: 1_000_000).posture
+}
+
 test "a splice waits for the descriptor that it reads, or for the one that it writes" {
-  _ = sighting_of([("S", "pipe_wait_readable", 0)])
-  write("/proc/7/task/0/syscall", "275 0x0 0x0 0x1 0x0 0x10000 0x0 0x7ffc37428ca8 0x7fa8ccb27103\n")
-  expect observe_sleeper(7, 0, Streams { input, output }) == :reading
-  write("/proc/7/task/0/wchan", "pipe_wait_writable")
-  expect observe_sleeper(7, 0, Streams { input, output }) == :writing
+  (state, channel, expected): (Str, Str, Posture) = each(
+    ("S", "pipe_wait_readable", :reading),
+    ("S", "pipe_wait_writable", :writing),
+    ("D", "ipipe_prep.part.0", :reading),
+    ("D", "opipe_prep.part.0", :writing),
+    ("D", "pipe_double_lock", :locked_out),
+  )
+
+  expect posture_in(each(Move.all), 0, 1, state, channel) == expected
+}
+
+test "an upload only waits for its input if that's empty or locked" {
+  (state, channel, expected): (Str, Str, Posture) = each(
+    ("S", "sock_alloc_send_pskb", :asleep),
+    ("S", "wait_woken", :asleep),
+    ("S", "pipe_wait_readable", :reading),
+    ("D", "splice_to_socket", :reading),
+  )
+
+  expect posture_in(each(:splice, :sendfile), 0, 3, state, channel) == expected
+}
+
+test "a download only waits for its output if that's full or locked" {
+  (state, channel, expected): (Str, Str, Posture) = each(
+    ("S", "unix_stream_read_generic", :asleep),
+    ("S", "wait_woken", :asleep),
+    ("S", "pipe_wait_writable", :writing),
+    ("D", "splice_file_to_pipe", :writing),
+  )
+
+  expect posture_in(each(:splice, :sendfile), 3, 1, state, channel) == expected
 }
 
 test "reading and writing one terminal are told apart" {

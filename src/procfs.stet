@@ -9,6 +9,7 @@ const micros_per_tick = 10_000
 // Flags of open(2).
 const access_mode = 3
 const write_only = 1
+const read_write = 2
 const nonblocking = 0x800
 
 // Processor times are in microseconds. `children_cpu` is that of the children that the process has
@@ -27,7 +28,14 @@ pub data Descriptor { stream: StreamId, flags: Int }
 
 pub fn Descriptor.is_write_only(self) -> Bool { (@flags & access_mode) == write_only }
 
+pub fn Descriptor.is_two_way(self) -> Bool { (@flags & access_mode) == read_write }
+
 pub fn Descriptor.is_nonblocking(self) -> Bool { (@flags & nonblocking) != 0 }
+
+// An argument is none if it's too large for an Int.
+pub data Call { number: Int, arguments: List<Int?> }
+
+pub fn Call.argument(self, position: Size) -> Int? { try @arguments.get(position) }
 
 // Returns the share of its life that a thread has spent on a processor. One that's running gets the
 // tick that it has begun, or a new worker would look idle.
@@ -110,12 +118,15 @@ pub fn own_time_queued() -> Duration? {
 // Returns the name of the kernel function that a thread sleeps in, or "0" if it's awake or hidden.
 pub fn wait_channel(pid: Int, thread: Int) -> List<u8>? { read("/proc/{pid}/task/{thread}/wchan") }
 
-// Returns an argument of the system call that a thread is blocked in. The first of a read or a
-// write, at position 0, is the descriptor's number.
-pub fn call_argument(pid: Int, thread: Int, position: Size) -> Int? {
-  call = try read("/proc/{pid}/task/{thread}/syscall")
-  Int.of(try (try (try call.words().get(position + 1)).strip_prefix("0x")).parse_digits(16))
+// Returns the system call that a thread is blocked in, or none if it has woken.
+pub fn system_call(pid: Int, thread: Int) -> Call? {
+  line = try read("/proc/{pid}/task/{thread}/syscall")
+  words = line.words().list()
+  number = try (try words.first()).to_int()
+  Call { number, arguments: words[1..].map(word => hexadecimal(word)) }
 }
+
+fn hexadecimal(word: [u8]) -> Int? { Int.of(try (try word.strip_prefix("0x")).parse_digits(16)) }
 
 // Returns none before Linux 5.14, which added the inode.
 pub fn descriptor(pid: Int, number: Int) -> Descriptor? {

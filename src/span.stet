@@ -210,7 +210,7 @@ pub fn Span.record(edit self, snapshot: Snapshot, elapsed: Length) {
       :running => increase(edit tally.running, elapsed)
       :on_disk => increase(edit tally.on_disk, elapsed)
       :asleep | :parent => increase(edit tally.asleep, elapsed)
-      :writing | :reading | :polling | :unknown => {}
+      :writing | :reading | :polling | :locked_out | :unknown => {}
     }
 
     if blame.is_backed_up(snapshot.flows, index) {

@@ -23,7 +23,7 @@ remote = [way for way in ways if "remote" in ways[way]]
 lines = [["blocks", way, "blocks"] for way in remote]
 
 # Our feeder or our reader keeps the pipe locked that a stage splices.
-lines += [["fetches", way, "sends"] for way in ["splices", "fetches", "sends"]]
+lines += [["fetches", *stages, "sends"] for stages in [["splices"] * 2, ["fetches"], ["sends"]]]
 
 
 def problem(line, slow):
