@@ -9,7 +9,7 @@ if ! grep -q '^ino:' /proc/self/fdinfo/0; then
 fi
 
 python="$(python3 -c 'import sys; print(sys.executable)') -S"
-cp "$(dirname "$0")"/{remote,up}.py .
+cp "$(dirname "$0")"/{remote,up,down}.py .
 
 expect_output() { [ "$(cat out)" = "$1" ] || complain "expected the output '$1'"; }
 
@@ -24,3 +24,18 @@ done
 yes ACGTACGTA | head -n 100 | profile 0 "$python up.py 0 0.025 10" cat
 expect_output 1000
 expect_bottleneck 'stage 1'
+
+# A quiet server is no suspension.
+expect_three_seconds() {
+  expect_report '^holdup ran 2 stages in [3-9]\.'
+  reject_report suspended
+  expect_bottleneck "$1"
+}
+
+profile 0 "$python down.py" cat
+expect_output $'a\nb'
+expect_three_seconds 'stage 1'
+
+profile 0 'head -c 1000000 /dev/zero' "$python up.py 3 0 65536"
+expect_output 1000000
+expect_three_seconds 'stage 2'
