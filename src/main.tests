@@ -3,7 +3,7 @@ import exec { Script, ScriptStep }
 import sim
 import tasks
 import unix
-import server/scenarios { run_command, start_command }
+import server/scenarios { main_host, run_command, set_disk_fault, start_command, write_file }
 
 with scenarios
 
@@ -135,4 +135,39 @@ test "no series of signals costs the report, or puts off the end" (requests: Req
     expect requests.any(((_, request)) => code == 128 + request.signal.number)
     expect tool.stderr().contains("Stage 1 (stuck) FAILED, killed by SIGKILL.")
   })
+}
+
+// The ways for the program to lose the thread of a run. In the last, one of its own calls is slow.
+type Gap = stopped | frozen | blocked
+type GapSeconds = Int where 3 <= it <= 20
+
+test "time is left out only if the run was suspended" (ms: Delay, seconds: GapSeconds) {
+  gap = each(Gap.all)
+  sim.set_max_delay(0ms)
+  with_tool(() => {
+    define_stage("wait", Script { steps: [:sleep(30s)] })
+    write_file("/proc/uptime", "")  // A folder has to be there to stall.
+    tool = start_command("wait")
+    _ = tasks.sleep(ms * 1ms)
+    match gap {
+      :stopped => tool.signal(:stop)
+      :frozen => main_host().pause(seconds * 1s)
+      :blocked => set_disk_fault(:stalled("/proc"))
+    }
+
+    _ = tasks.sleep(seconds * 1s)
+    if gap is :stopped { tool.signal(:cont) }
+    if gap is :blocked { set_disk_fault(:ok) }
+    expect tool.wait_for_exit(1m) == 0
+    counted = seconds_after("holdup ran 1 stage in ", tool.stderr())
+    left_out = seconds_after("That leaves out ", tool.stderr())
+    expect (counted + left_out - 30.0).abs() <= 0.2
+    expect (left_out - (if gap is :blocked { 0.0 } else { F64(seconds) })).abs() <= 0.2
+  })
+}
+
+// Returns the time that a report gives after these words, or 0 if it doesn't have them.
+fn seconds_after(words: Str, text: Str) -> F64 {
+  (_, some(rest)) = text.cut_text(words) else return 0.0
+  rest.cut('s').0.to_float() else panic("a time under a minute is in seconds")
 }
