@@ -4,8 +4,8 @@
 1. **Should each joint get a thread of its own?** A program that splices to or from a socket holds
    its pipe's lock as it waits, and that stops our one relay thread. If the socket's peer is itself
    waiting for another joint, the run hangs where a shell's would end, which breaks rule 3:
-   `holdup cat 'python3 test/remote.py fetch' cat < big-file`. A wait of over two seconds for a lock
-   is reported as a suspension. Threads would mend both, and lift the limit of 2 GB a second, but
+   `holdup cat 'python3 test/remote.py fetch' cat < big-file`.
+   Threads would mend that, and lift the limit of 2 GB a second, but
    the relay and its timing would have to be rewritten.
 2. **Should holdup be let open any file, in order to see every early quit?** One isn't reported if
    the rest of the input fitted into the stage's 64 kB pipe, as in
@@ -34,6 +34,7 @@
 13. Whatever the stages and the reader of my output do, a run that ends gives its report and the
     right exit code.
 14. A reader that easily keeps up isn't blamed for the slowness of a stage before it.
+15. Time is only left out of the report if the run really was suspended.
 
 ## Other rules that a user would notice
 - The first stage reads our own input, and the last writes our own output, with no relay. All the
@@ -48,7 +49,8 @@
   one in the background, or one whose parent has since ended.
 - Another Ctrl-C in those five seconds brings the SIGKILL forward, and other signals are dropped. If
   a stage outlasts SIGKILL, as under sudo, a further signal ends us in ten seconds, with no report.
-- A suspension of over two seconds, as by Ctrl-Z, is left out of the times.
+- A suspension of over two seconds, as by Ctrl-Z, is left out of the times. It's known by its
+  SIGCONT. A freeze sends none, so that's only left out if it comes while we wait between samples.
 - A run that's shorter than 0.2 s is too short to judge.
 - A phase ends when a stage has been given all its input, when it first writes after that, or when
   the blame moves and stays. One that would be shorter than 0.2 s or 1% of the run joins a neighbor.

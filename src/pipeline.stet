@@ -17,6 +17,7 @@ import ./recorder { Recorder }
 import ./span { Snapshot, Span }
 import ./stage { Connection, Stage }
 import ./stall
+import ./suspension
 
 pub const stop_signals: List<unix.SignalKind> = [:int, :term, :hup, :quit]
 
@@ -40,6 +41,7 @@ type Pipeline {
   ends: Ends = Ends {},
   own_pipes: OwnPipes,
   stalls: stall.Detector = stall.Detector(),
+  watch: suspension.Watch,
 }
   claim every method { @recorder.stage_count() == (old @recorder).stage_count() }
 
@@ -55,9 +57,17 @@ pub fn run(shell: Setting, commands: [Text]) -> Run {
     span.are_of(result.spans, commands.size) and result.outcomes.size == commands.size
   }
 
+  sockets.receive_signals([:cont], continues => run_watched(shell, commands, continues))
+}
+
+fn run_watched(shell: Setting, commands: [Text], continues: sockets.SignalQueue) -> Run {
+  claim if succeeds {
+    span.are_of(result.spans, commands.size) and result.outcomes.size == commands.size
+  }
+
   // Signals are caught before any stage starts, or an early one would leave it running unreported.
   (started, interruption) = sockets.until_signal(stop_signals, 10s, () => {
-    var pipeline = tasks.uncanceled(forever, () => Pipeline.start(shell, commands))
+    var pipeline = tasks.uncanceled(forever, () => Pipeline.start(shell, commands, continues))
     pipeline.relay(forever)
     pipeline
   })
@@ -80,15 +90,21 @@ fn Pipeline.relay(edit self, limit: Duration) {
   started = Clock.monotonic()
   while not @is_over() and not tasks.is_canceled() {
     snapshot = @snapshot()
-    events = @wait(@recorder.time_to_wait())
+    time_to_wait = @recorder.time_to_wait()
+    due = Clock.monotonic() + time_to_wait
+    events = @wait(time_to_wait)
     woke = Clock.monotonic()
     stalled = @pump()
     @advance(events)
-    now = Clock.monotonic()
-    unstalled = now - (stalled?.time else 0s)
-    @recorder.record(snapshot, unstalled, copying: unstalled - woke)
-    if stalled is some(by) {
-      @recorder.record(snapshot.stalled_by(by.stage), now, copying: 0s)
+    (now, was_suspended) = @watch.end_pass(overslept: woke - due)
+    if was_suspended {
+      @recorder.leave_out(now)
+    } else {
+      unstalled = now - (stalled?.time else 0s)
+      @recorder.record(snapshot, unstalled, copying: unstalled - woke)
+      if stalled is some(by) {
+        @recorder.record(snapshot.stalled_by(by.stage), now, copying: 0s)
+      }
     }
 
     if @recorder.is_cut_due() or @is_over() { @sample() }
@@ -155,7 +171,7 @@ fn own_stream(descriptor: Int) -> Connection {
 
 // The first stage gets our own input, and the last our own output. Relaying those would take input
 // that the stage never asked for, and hide that a stream is a file or a terminal.
-fn Pipeline.start(shell: Setting, commands: [Text]) -> Pipeline {
+fn Pipeline.start(shell: Setting, commands: [Text], continues: sockets.SignalQueue) -> Pipeline {
   claim if succeeds { result.recorder.stage_count() == commands.size }
 
   var joints = List<Joint>()
@@ -180,6 +196,7 @@ fn Pipeline.start(shell: Setting, commands: [Text]) -> Pipeline {
     joints,
     own_pipes: OwnPipes(some_pipe),
     recorder: Recorder(commands.size, Clock.monotonic()),
+    watch: suspension.Watch(continues),
   }
 
   for index, command in commands {
@@ -277,6 +294,7 @@ fn Pipeline.sample(edit self) {
 
   @sample_ends(input, output)
   if procfs.own_time_queued() is some(queued) { @recorder.add_own_times(own_cpu(), queued) }
+  @watch.sample()
   @recorder.cut(sampling_cost: own_cpu() - cpu_before)
 }
 

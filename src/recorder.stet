@@ -8,9 +8,6 @@ import ./span { Micros, Snapshot, Span }
 // The loop never waits for longer than this.
 const longest_wait = 500ms
 
-// So a pass that takes longer than this was suspended, as by Ctrl-Z, and that's no stage's fault.
-const longest_pass = 2s
-
 const shortest_span = 30ms
 
 pub type Recorder {
@@ -47,15 +44,14 @@ pub fn Recorder.new(stage_count: Size, now: MonotonicTime) -> Recorder {
 
 // Counts the time since the last call as spent in this state. The relay was at work for `copying`.
 pub fn Recorder.record(edit self, snapshot: Snapshot, now: MonotonicTime, copying: Duration) {
-  elapsed = now - @last_pass
-  @last_pass = now
-  if elapsed > longest_pass {
-    @suspended += elapsed
-  } else {
-    @current.record(snapshot, elapsed.micros())
-    @current.copying += copying.micros()
-    @passes += 1
-  }
+  @current.record(snapshot, (now - replace(edit @last_pass, now)).micros())
+  @current.copying += copying.micros()
+  @passes += 1
+}
+
+// Leaves out the time since the last call, since a suspension is no stage's fault.
+pub fn Recorder.leave_out(edit self, now: MonotonicTime) {
+  @suspended += now - replace(edit @last_pass, now)
 }
 
 // `stage` is the last that has been given all its input, and has written `written` bytes in all.
@@ -112,7 +108,9 @@ test "time for which we were suspended is left out" {
   snapshot = Snapshot { is_running: [true], sightings: [posture.Sighting {}], flows: [] }
   start = Clock.monotonic()
   var recorder = Recorder(1, start)
-  for time in [10ms, 1h, 1h + 5ms] { recorder.record(snapshot, start + time, copying: 0s) }
+  recorder.record(snapshot, start + 10ms, copying: 0s)
+  recorder.leave_out(start + 1h)
+  recorder.record(snapshot, start + 1h + 5ms, copying: 0s)
   expect recorder.current.length == 15_000 and recorder.suspended == 1h - 10ms
 }
 

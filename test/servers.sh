@@ -39,3 +39,8 @@ expect_three_seconds 'stage 1'
 profile 0 'head -c 1000000 /dev/zero' "$python up.py 3 0 65536"
 expect_output 1000000
 expect_three_seconds 'stage 2'
+
+# A real one is left out, even if it comes while a server is quiet.
+"$PROGRAM" "$python down.py" cat > out 2> report &
+sleep 0.5; kill -STOP $!; sleep 4; kill -CONT $!; wait $!
+expect_report '^That leaves out [45]\..* suspended'
