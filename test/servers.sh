@@ -44,3 +44,21 @@ expect_three_seconds 'stage 2'
 "$PROGRAM" "$python down.py" cat > out 2> report &
 sleep 0.5; kill -STOP $!; sleep 4; kill -CONT $!; wait $!
 expect_report '^That leaves out [45]\..* suspended'
+
+# It ends as it does in a shell, though a stage's server waits for another stage.
+profile 0 'echo a; sleep 2; echo b' "$python remote.py fetch 0" cat
+expect_output $'a\nb'
+expect_bottleneck 'stage 1'
+
+profile 0 'head -c 8000000 /dev/zero' "$python remote.py send" 'wc -c'
+expect_output 8000000
+expect_bottleneck 'stage 2'
+
+slow_reader='t=0; while n=$(head -c 400000 | wc -c); [ $n -gt 0 ]; do sleep 0.06; t=$((t + n)); done; echo $t'
+profile 0 'head -c 20000000 /dev/zero' "$python remote.py send 0" "$slow_reader"
+expect_output 20000000
+expect_bottleneck 'stage 3'
+
+profile 3 'echo a; sleep 1; exit 3' "$python remote.py fetch 0" cat
+expect_output a
+expect_report 'FAILED with exit code 3'
