@@ -25,6 +25,17 @@ lines = [["blocks", way, "blocks"] for way in remote]
 # Our feeder or our reader keeps the pipe locked that a stage splices.
 lines += [["fetches", *stages, "sends"] for stages in [["splices"] * 2, ["fetches"], ["sends"]]]
 
+# A stage's server needs the other joints to flow, wherever it stands and however many there are.
+for way in "fetches", "sends":
+    lines += [
+        ["blocks", way, "blocks", "blocks"],
+        ["blocks", "blocks", way, "blocks"],
+        ["blocks", "blocks", f"{way} by TCP", "blocks", "blocks"],
+        ["blocks", way, way, way, "blocks"],
+    ]
+
+lines += [["blocks", "sends", "fetches", "sends", "fetches", "blocks"]]
+
 
 def problem(line, slow):
     feeder, *stages, reader = [
@@ -32,7 +43,7 @@ def problem(line, slow):
     ]
     script = f'set -o pipefail; {feeder} < in | "$PROGRAM" "$@" | {reader} | cmp - in'
     run = subprocess.run(
-        ["timeout", "-k", "5", "30", "bash", "-c", script, "bash", *stages],
+        ["timeout", "-k", "5", "20", "bash", "-c", script, "bash", *stages],
         stderr=subprocess.PIPE,
         text=True,
     )
@@ -40,6 +51,8 @@ def problem(line, slow):
     verdict = re.search("^(Bottleneck|Close call|Too short).*", run.stderr, re.MULTILINE)
     if run.returncode != 0:
         return f"ended with {run.returncode}"
+    if "suspended" in run.stderr:
+        return "left time out"
     if not verdict[0].startswith(f"Bottleneck: {ends.get(slow, f'stage {slow}')} "):
         return verdict[0]
 
