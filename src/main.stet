@@ -2,6 +2,7 @@
 import cli
 import io
 import sockets
+import ./helper
 import ./outcome
 import ./pipeline
 import ./report
@@ -30,7 +31,7 @@ fn main() -> u8 {
   options = cli.read<Options>("holdup") catch e { return cli.report(e) }
 
   // The pipeline catches the signals that it can act on. Any others would only lose the report.
-  (run, text) = sockets.ignore_signals(pipeline.stop_signals, () => {
+  (run, text) = sockets.ignore_signals(helper.stop_signals, () => {
     ended = pipeline.run(options.shell?.setting() else "sh", options.stages)
     rendered = report.render(options.stages, ended)
     (ended, rendered)

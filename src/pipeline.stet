@@ -7,6 +7,7 @@ import system
 import tasks
 import unix
 import ./ends { Ends }
+import ./helper { stop_signals }
 import ./hindsight
 import ./joint { Joint }
 import ./outcome { Outcome }
@@ -18,8 +19,6 @@ import ./span { Snapshot, Span }
 import ./stage { Connection, Stage }
 import ./stall
 import ./suspension
-
-pub const stop_signals: List<unix.SignalKind> = [:int, :term, :hup, :quit]
 
 // After a signal, the stages get this long to end by themselves, since Ctrl-C has reached them too.
 const time_before_forwarding = 500ms
@@ -228,14 +227,7 @@ fn Pipeline.wait(self, limit: Duration) -> List<Event> {
   }
 
   targets.append(@joints.filter_map(joint => joint.awaited()))
-  match tasks.limit_waits(limit, () => Exec.wait_for_any(targets)) {
-    :ready(indexes) => indexes.filter_map(index => events.get(index))
-    :timed_out | :canceled => []
-    :unknown | :malformed => {
-      _ = tasks.sleep(1ms)
-      events
-    }
-  }
+  helper.wait_for_any(targets, limit).filter_map(index => events.get(index))
 }
 
 // The runtime may not tell of one joint while another is busy, so all of them are tried.
