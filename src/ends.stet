@@ -41,8 +41,9 @@ pub table resolve_polling(may_lack_input: Bool, may_lack_room: Bool) -> Posture 
   _     | _     => :polling
 }
 
-// Where data flows fast, our pause for a sample fills the first stage's joint, though that was
-// waiting for data. If our input was empty too, that's what the stage had been waiting for.
+// A sample may take a relay's processor. Where data flows fast, that pause fills the first stage's
+// joint, though that was waiting for data. If our input was empty too, that's what the stage had
+// been waiting for.
 pub fn first_before_pause(seen: Posture, joint: Flow?, input: Contents) -> Posture {
   if seen is :writing and joint == :awaiting_data and input is :nothing { :reading } else { seen }
 }

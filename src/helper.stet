@@ -52,9 +52,29 @@ pub fn Link.close(edit self) {
   @is_open = false
 }
 
+// Returns the helper, and our end of its link. It may outlive us, and no terminal's signals reach
+// it.
+pub fn start(
+  command: Command,
+  input: exec.Stdio,
+  output: exec.Stdio,
+) -> (exec.ChildId, net.ConnId)? {
+  :ok(near, far) = Sockets.pair() else return none
+  options = exec.Start {
+    input,
+    output,
+    error: :conn(far.id()),
+    group: :new_group,
+    input_permit: exec.any_input(),
+  }
+
+  :started(child) = exec.start_detached(command, options) else return none
+  (child, near.into_id())
+}
+
 // Runs a helper's work, given its link. The main process decides when that ends, so a signal that's
 // sent to every process of a job mustn't.
-pub fn run<E>(work: fn(take Link) fails E) {
+pub fn run(work: fn(take Link) fails error.Error) {
   sockets.ignore_signals(stop_signals, () => work(Link(own_stream(:error))))
 }
 

@@ -1,6 +1,5 @@
-// The relay between two neighboring stages. It never waits for data or room, so one loop can serve
-// every joint.
-import error
+// The bytes between two neighboring stages. No call here waits for data or room, but any may wait
+// for a pipe's lock.
 import exec
 import net
 import ./blame { Flow }
@@ -9,22 +8,23 @@ import ./blame { Flow }
 // they are in a plain pipeline.
 pub const chunk_bytes = 65_536
 
+// Copying fewer bytes than this costs little beside the calls that do it.
+pub const trickle_bytes = 1024
+
 pub type State =
   | open
-  | finished     // The writer ended its output, and all of that was passed on.
-  | abandoned    // The reader went away first.
-  | handed_over  // Background processes outlived the stages, and another program relays for them.
+  | finished   // The writer ended its output, and all of that was passed on.
+  | abandoned  // The reader went away first, or the run was stopped.
 
 // `source` is a pipe from the stage before, and `sink` is a pipe to the stage after. The first
 // `sent` bytes of `chunk` have been passed on.
 pub type Joint {
-  source: net.Conn,
-  sink: net.Conn,
+  source: net.ConnId,
+  sink: net.ConnId,
   chunk: List<u8> = [],
   sent: Size = 0,
   pub readonly state: State = :open,
   pub readonly bytes_passed: Int = 0,
-  bytes_counted: Int = 0,
   received: ProofOnly<List<u8>> = proof_only([]),
   delivered: ProofOnly<List<u8>> = proof_only([]),
 }
@@ -32,9 +32,9 @@ pub type Joint {
 
   // No byte is lost, repeated or moved, and a finished joint has held nothing back.
   claim @received == @delivered + @chunk[@sent..]
-  claim if @state is :finished | :handed_over { @delivered == @received }
+  claim if @state is :finished { @delivered == @received }
 
-pub fn Joint.new(take source: net.Conn, take sink: net.Conn) -> Joint { Joint { source, sink } }
+pub fn Joint.new(source: net.ConnId, sink: net.ConnId) -> Joint { Joint { source, sink } }
 
 fn Joint.is_holding_bytes(self) -> Bool { @sent < @chunk.size }
 
@@ -43,25 +43,14 @@ pub fn Joint.flow(self) -> Flow {
   if @is_holding_bytes() { :awaiting_room } else { :awaiting_data }
 }
 
-// Returns how many bytes have been passed on since the last call.
-pub fn Joint.count_bytes(edit self) -> Int {
-  @bytes_passed - replace(edit @bytes_counted, @bytes_passed)
-}
-
 // Returns what has to happen before `pump` can do more.
-pub fn Joint.awaited(self) -> exec.Awaited? {
-  match @flow() {
-    :awaiting_data => :readable(@source.id())
-    :awaiting_room => :writable(@sink.id())
-    :closed => none
-  }
+pub fn Joint.awaited(self) -> exec.Awaited {
+  if @is_holding_bytes() { :writable(@sink) } else { :readable(@source) }
 }
 
-// Returns what happens when the reader may have gone, which `check_reader` then looks into.
-pub fn Joint.reader_watch(self) -> exec.Awaited? {
-  // The write end of a pipe only counts as readable once it has no reader.
-  if @state is :open { :readable(@sink.id()) } else { none }
-}
+// Returns what happens when the reader may have gone, which `check_reader` then looks into. The
+// write end of a pipe only counts as readable once it has no reader.
+pub fn Joint.reader_watch(self) -> exec.Awaited { :readable(@sink) }
 
 // A plain pipe stops its writer at the first write after the reader has gone. If we only found out
 // by passing that write on, a writer that then went quiet would never be stopped.
@@ -72,57 +61,34 @@ pub fn Joint.check_reader(edit self) {
   // A target is reported again and again until a read of it has found nothing.
   var nothing = List<u8>()
   _ = Net.read_some(@sink, edit nothing, 1)
-  if Net.peek(@sink) is :broken { @close(:abandoned) }
-}
-
-// A shell returns once the stages have ended, and what they left in the background carries on. So
-// that it can here too, this leaves the joint to a `cat`, once we hold none of its bytes.
-pub fn Joint.hand_over(edit self) {
-  @check_reader()
-  while @state is :open and @is_holding_bytes() {
-    // The reader is behind, so a new pipe goes in front of its own, to take what we hold.
-    :ok(read_end, write_end) = Exec.pipe() else fail error.other("can't make a pipe")
-    start_cat(read_end, @sink)
-    @sink = write_end
-    @send()
-  }
-
-  if @state is not :open { return }
-  start_cat(@source, @sink)
-  @close(:handed_over)
-}
-
-fn start_cat(input: net.Conn, output: net.Conn) {
-  options = exec.Start {
-    input: :conn(input.id()),
-    output: :conn(output.id()),
-    input_permit: exec.any_input(),
-  }
-
-  if as_cleanup(() => exec.start_detached("cat", options)) is not :started(_) {
-    fail error.other("can't start cat, to relay for a stage's background process")
-  }
+  if Net.peek(@sink) is :broken { @abandon() }
 }
 
 pub fn Joint.abandon(edit self) {
-  if @state is :open { @close(:abandoned) }
+  if @state is :open { @state = :abandoned }
 }
 
-pub data PumpTimes { reading: Duration, writing: Duration }
+// `is_idle` says that the joint can do no more until it has waited.
+pub data Pumped { reading: Duration, writing: Duration, is_idle: Bool }
 
-// Moves what can be moved at once. It reads just one chunk, so that other joints get their turn.
-pub fn Joint.pump(edit self) -> PumpTimes {
-  started = Clock.monotonic()
-  var reading = 0s
-  @send()
-  if @state is :open and not @is_holding_bytes() {
-    emptied = Clock.monotonic()
-    @receive()
-    reading = Clock.monotonic() - emptied
-    @send()
+// Moves what can be moved at once, up to one more chunk.
+pub fn Joint.pump(edit self) -> Pumped {
+  var writing = time_of(() => @send())
+
+  // A peek takes no lock, so an empty pipe that's locked doesn't keep us from watching the reader.
+  if @state is not :open or @is_holding_bytes() or Net.peek(@source) is :quiet {
+    return Pumped { reading: 0s, writing, is_idle: true }
   }
 
-  PumpTimes { reading, writing: Clock.monotonic() - started - reading }
+  reading = time_of(() => @receive())
+  writing += time_of(() => @send())
+  Pumped { reading, writing, is_idle: @is_holding_bytes() }
+}
+
+inline fn time_of(call: fn()) -> Duration {
+  started = Clock.monotonic()
+  call()
+  Clock.monotonic() - started
 }
 
 fn Joint.receive(edit self) {
@@ -138,7 +104,7 @@ fn Joint.receive(edit self) {
   @received = proof_only(@received + @chunk)
   match outcome {
     :ok(_) => {}
-    :closed if @chunk.is_empty() => @close(:finished)
+    :closed if @chunk.is_empty() => @state = :finished
     :closed | :broken => panic("reading a pipe gives bytes or its end")
   }
 }
@@ -158,16 +124,7 @@ fn Joint.send(edit self) {
       @sent += count
       @bytes_passed += count
     }
-    :closed => @close(:abandoned)
+    :closed => @state = :abandoned
     :secured => panic("a pipe doesn't use TLS")
   }
-}
-
-// The reader now sees its input end, and the writer gets SIGPIPE if it writes again.
-fn Joint.close(edit self, state: State) {
-  require state is :abandoned or @sent == @chunk.size
-
-  Net.close(@source)
-  Net.close(@sink)
-  @state = state
 }

@@ -5,6 +5,7 @@ import sockets
 import ./helper
 import ./outcome
 import ./pipeline
+import ./relay
 import ./report
 
 // As with env and timeout, this code means that the tool itself failed.
@@ -26,6 +27,16 @@ fn main() -> u8 {
   claim every pipeline.run returned run { result == outcome.exit_code(run.outcomes) }
   claim before Signals.exit_with_signal(signal) {
     io.print_error called and last pipeline.run returned run and run.interruption == signal
+  }
+
+  if Env.args() is [job] and job == "--relay" {
+    helper.run(link => {
+      _ = relay.serve(helper.own_stream(:input), helper.own_stream(:output), link)
+    }) catch e {
+      return io.report(own_failure, "holdup: {e}")
+    }
+
+    return 0
   }
 
   options = cli.read<Options>("holdup") catch e { return cli.report(e) }

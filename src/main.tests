@@ -1,13 +1,69 @@
 // These tests run the real main on a simulated machine, whose stages play scripts.
 import exec { Script, ScriptStep }
+import net
 import sim
+import sockets
 import tasks
 import unix
 import server/scenarios { main_host, run_command, set_disk_fault, start_command, write_file }
+import ./monitor { Relays, Started }
 
 with scenarios
 
-fn with_tool(scene: fn()) { scenarios.run(main, autostart: false, scene) }
+// A simulated process can't be given pipes, so each relay runs as a task beside main.
+data Pipes { source: net.ConnId, sink: net.ConnId, link: net.ConnId }
+
+shared port Unserved = Pending { add, next }
+
+type Pending { all: List<Pipes> = [] }
+
+fn Pending.add(edit self, pipes: Pipes) { @all.push(pipes) }
+
+fn Pending.next(edit self) -> Pipes? { @all.pop() }
+
+const relay_started = tasks.Notify.new()
+
+type RelayTasks {}
+
+RelayTasks is Relays {
+  fn start(self) -> Relays.start {
+    :ok(source, input) = Exec.pipe() else return :failed
+    :ok(output, sink) = Exec.pipe() else return :failed
+    :ok(near, far) = Sockets.pair() else return :failed
+    Unserved.add(Pipes { source: source.into_id(), sink: sink.into_id(), link: far.into_id() })
+    relay_started.wake_all()
+    :started(Started {
+      pid: 2,
+      input: input.into_id(),
+      output: output.into_id(),
+      link: near.into_id(),
+    })
+  }
+}
+
+with Unserved = Pending {}, Relays = RelayTasks {}
+
+fn serve_relay() {
+  while not tasks.is_canceled() {
+    if Unserved.next() is some(pipes) {
+      _ = relay.serve(pipes.source, pipes.sink, helper.Link(pipes.link))
+      Net.close(pipes.source)
+      Net.close(pipes.sink)
+      return
+    }
+
+    _ = relay_started.wait(forever)
+  }
+}
+
+fn serve_relays() {
+  _ = tasks.map_index(3, _ => serve_relay())
+  _ = tasks.sleep(forever)
+}
+
+fn with_tool(scene: fn()) {
+  scenarios.run(() => tasks.cancel_when(main, serve_relays), autostart: false, scene)
+}
 
 // Makes the stage whose command is `name` play the script.
 fn define_stage(name: Str, script: Script) { Exec.register("sh", script, [name]) }
@@ -170,4 +226,20 @@ test "time is left out only if the run was suspended" (ms: Delay, seconds: GapSe
 fn seconds_after(words: Str, text: Str) -> F64 {
   (_, some(rest)) = text.cut_text(words) else return 0.0
   rest.cut('s').0.to_float() else panic("a time under a minute is in seconds")
+}
+
+test "a relay that dies doesn't pass for the end of the data" {
+  scenarios.run(() => tasks.cancel_when(main, drop_relay), autostart: false, () => {
+    define_stage("write", Script { steps: [:sleep(1s), :stdout("reads")] })
+    define_stage("read", Script { steps: [:read_to_end] })
+    result = run_command("write read")
+    expect result.exit_code == 125 and result.stderr.contains("output may be incomplete")
+  })
+}
+
+fn drop_relay() {
+  _ = tasks.sleep(500ms)
+  pipes = Unserved.next() else panic("a relay has been started")
+  for id in [pipes.source, pipes.sink, pipes.link] { Net.close(id) }
+  _ = tasks.sleep(forever)
 }

@@ -28,8 +28,8 @@ pub type OwnPipes {
   stalls: stall.Detector = stall.Detector(),
 }
 
-// `some_pipe` is any pipe, since they all have the same mount.
-pub fn OwnPipes.new(some_pipe: StreamId?) -> OwnPipes {
+pub fn OwnPipes.new() -> OwnPipes {
+  some_pipe = any_pipe()
   var pipes = OwnPipes { is_output_a_pipe: is_pipe(1, some_pipe), next_opening: Clock.monotonic() }
   if is_pipe(0, some_pipe) and Exec.standard_stream(:input) is :ok(input) { pipes.input = input }
   pipes
@@ -59,6 +59,17 @@ fn OwnPipes.output_contents(edit self) -> Contents {
   taken = Clock.monotonic() - started
   if @stalls.is_stall(taken) { @next_opening = started + taken * 20 }
   contents
+}
+
+// Returns how /proc names a new pipe, since they all have the same mount. The runtime doesn't give
+// out a descriptor's number, so that's found by looking for one that we didn't have before.
+fn any_pipe() -> StreamId? {
+  pid = Process.pid()
+  before = Set.of(procfs.descriptor_numbers(pid))
+  :ok(_read_end, _write_end) = Exec.pipe() else return none
+  numbers = procfs.descriptor_numbers(pid).filter(number => not before.has(number))
+  added = numbers.filter_map(number => procfs.descriptor(pid, number))
+  added.first_where(open => open.is_write_only())?.stream
 }
 
 fn is_pipe(descriptor: Int, some_pipe: StreamId?) -> Bool {

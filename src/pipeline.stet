@@ -1,28 +1,31 @@
-// Starts the stages, and runs the one loop that relays between them.
-import error
+// Starts the stages, and measures them until they end.
 import exec
 import net
 import sockets
 import system
 import tasks
 import unix
+import ./blame { Flow }
 import ./ends { Ends }
 import ./helper { stop_signals }
 import ./hindsight
-import ./joint { Joint }
+import ./monitor { Monitor }
 import ./outcome { Outcome }
 import ./own_pipe { OwnPipe, OwnPipes }
 import ./posture { Posture }
 import ./procfs { StreamId }
 import ./recorder { Recorder }
+import ./relay { Change }
 import ./span { Snapshot, Span }
 import ./stage { Connection, Stage }
-import ./stall
 import ./suspension
 
 // After a signal, the stages get this long to end by themselves, since Ctrl-C has reached them too.
 const time_before_forwarding = 500ms
 const time_before_killing = 5s
+
+// Only a relay that has been stopped should take this long to answer.
+const time_for_last_bulletins = 5s
 
 pub data Run {
   spans: List<Span>,
@@ -35,20 +38,17 @@ pub data Run {
 // `joints[i]` is between `stages[i]` and `stages[i + 1]`.
 type Pipeline {
   stages: List<Stage> = [],
-  joints: List<Joint> = [],
+  joints: List<Monitor>,
+  flows: List<Flow>,  // as far as they've been recorded
   recorder: Recorder,
   ends: Ends = Ends {},
   own_pipes: OwnPipes,
-  stalls: stall.Detector = stall.Detector(),
   watch: suspension.Watch,
 }
   claim every method { @recorder.stage_count() == (old @recorder).stage_count() }
 
-// What the loop has to look into after a wait, besides pumping the joints.
-type Event = stage_changed(Size) | reader_changed(Size)
-
-// A time for which a stage kept the relay waiting for a pipe's lock.
-data Stall { stage: Size, time: Duration }
+// What the loop has to look into after a wait.
+type Event = stage_changed(Size) | bulletin(Size)
 
 // Runs the commands as a pipeline, until it ends or a signal tells us to stop it.
 pub fn run(shell: Setting, commands: [Text]) -> Run {
@@ -67,7 +67,7 @@ fn run_watched(shell: Setting, commands: [Text], continues: sockets.SignalQueue)
   // Signals are caught before any stage starts, or an early one would leave it running unreported.
   (started, interruption) = sockets.until_signal(stop_signals, 10s, () => {
     var pipeline = tasks.uncanceled(forever, () => Pipeline.start(shell, commands, continues))
-    pipeline.relay(forever)
+    pipeline.follow(forever)
     pipeline
   })
 
@@ -78,40 +78,80 @@ fn run_watched(shell: Setting, commands: [Text], continues: sockets.SignalQueue)
     spans: hindsight.revise(pipeline.recorder.spans()),
     suspended: pipeline.recorder.suspended,
     outcomes: List.filled_by(commands.size, index => pipeline.outcome(index)),
-    has_leftovers: interruption is none
-      and pipeline.joints.any(joint => joint.state is :handed_over),
+    has_leftovers: interruption is none and pipeline.joints.any(joint => joint.state is :open),
     interruption,
   }
 }
 
-// Relays and measures until the pipeline is over, the time is up or this task is canceled.
-fn Pipeline.relay(edit self, limit: Duration) {
-  started = Clock.monotonic()
-  while not @is_over() and not tasks.is_canceled() {
-    snapshot = @snapshot()
-    time_to_wait = @recorder.time_to_wait()
-    due = Clock.monotonic() + time_to_wait
+// Measures until the stages have ended, the time is up or this task is canceled.
+fn Pipeline.follow(edit self, limit: Duration) {
+  deadline = Clock.monotonic() + limit
+  while @has_running_stage() and not tasks.is_canceled() {
+    started = Clock.monotonic()
+    time_to_wait = @recorder.time_to_wait(started)
     events = @wait(time_to_wait)
-    woke = Clock.monotonic()
-    stalled = @pump()
-    @advance(events)
-    (now, was_suspended) = @watch.end_pass(overslept: woke - due)
-    if was_suspended {
-      @recorder.leave_out(now)
-    } else {
-      unstalled = now - (stalled?.time else 0s)
-      @recorder.record(snapshot, unstalled, copying: unstalled - woke)
-      if stalled is some(by) {
-        @recorder.record(snapshot.stalled_by(by.stage), now, copying: 0s)
+    pass = @watch.end_pass(overslept: Clock.monotonic() - started - time_to_wait)
+    if pass.was_suspended {
+      @record(until: pass.start)
+      @recorder.leave_out(until: pass.end)
+    }
+
+    for event in events {
+      match event {
+        :bulletin(index) => @joints[index].listen()
+        :stage_changed(index) => {
+          @record(until: pass.end)
+          @stages[index].check()
+        }
       }
     }
 
-    if @recorder.is_cut_due() or @is_over() { @sample() }
-    if now - started >= limit { return }
+    if not @has_running_stage() { tasks.uncanceled(forever, () => @hand_over()) }
+    @update_progress()
+    if @recorder.is_cut_due(pass.end) or not @has_running_stage() {
+      @record(until: pass.end)
+      @sample()
+    }
+
+    if pass.end >= deadline { return }
   }
 }
 
-// The relay goes on meanwhile, so a stage can write its last words.
+// Records the time up to `until`, with the changes at all the joints in the order that they came.
+fn Pipeline.record(edit self, until: MonotonicTime) {
+  var changes = List<(Size, Change)>()
+  for index, edit joint in @joints {
+    for change in joint.take_changes() { changes.push((index, change)) }
+  }
+
+  changes.sort_by(((_, change)) => change.time)
+  clock_start = Clock.monotonic() - Clock.monotonic_micros() * 1us
+  var snapshot = @snapshot()
+  for (index, change) in changes {
+    if snapshot.flows[index] == change.flow { continue }
+    @recorder.record(snapshot, until: min(clock_start + change.time * 1us, until))
+    snapshot.flows[index] = change.flow
+  }
+
+  @recorder.record(snapshot, until)
+  @flows = snapshot.flows
+}
+
+// Learns how each joint stands now that the stages have ended. A relay that's locked out can't say,
+// but then a background process has the joint open.
+fn Pipeline.hand_over(edit self) {
+  for joint in @joints { joint.hand_over() }
+  deadline = Clock.monotonic() + time_for_last_bulletins
+  for edit joint in @joints {
+    while joint.awaited() is some(link) and Clock.monotonic() < deadline {
+      is_silent = helper.wait_for_any([link], 20ms).is_empty()
+      joint.listen()
+      if is_silent and joint.locked_out() is not none { break }
+    }
+  }
+}
+
+// The relays go on meanwhile, so a stage can write its last words.
 fn Pipeline.stop(edit self, signal: unix.SignalKind) {
   @wind_down(time_before_forwarding)
   @signal_stages(signal)
@@ -125,7 +165,7 @@ fn Pipeline.stop(edit self, signal: unix.SignalKind) {
 
   // If sudo has put a stage out of our reach, another signal still has to end us.
   _ = sockets.until_signal(stop_signals, 10s, () => {
-    tasks.uncanceled(forever, () => @relay(forever))
+    tasks.uncanceled(forever, () => @follow(forever))
   })
 
   @sample()
@@ -134,7 +174,7 @@ fn Pipeline.stop(edit self, signal: unix.SignalKind) {
 // Gives the stages time to end. A signal may end a stage's shell before the program that it ran.
 fn Pipeline.wind_down(edit self, limit: Duration) {
   deadline = Clock.monotonic() + limit
-  @relay(limit)
+  @follow(limit)
   while @stages.any(stage => stage.has_orphans()) and Clock.monotonic() < deadline {
     if tasks.sleep(20ms) is not :woke { return }
     for edit stage in @stages { stage.find_processes() }
@@ -149,21 +189,6 @@ fn Pipeline.signal_stages(edit self, signal: unix.SignalKind) {
 // Returns the processor time that this loop has used.
 fn own_cpu() -> Duration { Process.read_clock(:thread) / 1000 * 1us }
 
-// Returns the read end, the write end, and the pipe's name in /proc. The runtime doesn't give out a
-// descriptor's number, so that's found by looking for one that we didn't have before.
-fn new_pipe() -> (net.Conn, net.Conn, StreamId?) {
-  pid = Process.pid()
-  before = Set.of(procfs.descriptor_numbers(pid))
-  match Exec.pipe() {
-    :ok(read_end, write_end) => {
-      numbers = procfs.descriptor_numbers(pid).filter(number => not before.has(number))
-      added = numbers.filter_map(number => procfs.descriptor(pid, number))
-      (read_end, write_end, added.first_where(open => open.is_write_only())?.stream)
-    }
-    :failed(cause) => fail error.other("can't make a pipe: {cause}")
-  }
-}
-
 fn own_stream(descriptor: Int) -> Connection {
   Connection { stdio: :inherit, stream: procfs.descriptor(Process.pid(), descriptor)?.stream }
 }
@@ -173,43 +198,36 @@ fn own_stream(descriptor: Int) -> Connection {
 fn Pipeline.start(shell: Setting, commands: [Text], continues: sockets.SignalQueue) -> Pipeline {
   claim if succeeds { result.recorder.stage_count() == commands.size }
 
-  var joints = List<Joint>()
+  var joints = List<Monitor>()
   var inputs: List<Connection> = [own_stream(0)]
   var outputs = List<Connection>()
-
-  // Our copies of the stages' own ends of the pipes, which close when this function returns.
-  var stage_ends = List<net.Conn>()
   for _ in 1..commands.size {
-    (source, output, output_stream) = new_pipe()
-    (input, sink, input_stream) = new_pipe()
-    joints.push(Joint(source, sink))
-    outputs.push(Connection { stdio: :conn(output.id()), stream: output_stream })
-    inputs.push(Connection { stdio: :conn(input.id()), stream: input_stream })
-    stage_ends.push(output)
-    stage_ends.push(input)
+    (joint, output, input) = monitor.start()
+    joints.push(joint)
+    outputs.push(output)
+    inputs.push(input)
   }
 
   outputs.push(own_stream(1))
-  (_, _, some_pipe) = new_pipe()
   var pipeline = Pipeline {
+    flows: List.filled(joints.size, Flow.awaiting_data),
     joints,
-    own_pipes: OwnPipes(some_pipe),
+    own_pipes: OwnPipes(),
     recorder: Recorder(commands.size, Clock.monotonic()),
     watch: suspension.Watch(continues),
   }
 
   for index, command in commands {
     pipeline.stages.push(Stage.start(shell, command, inputs[index], outputs[index]))
+    for end in [inputs[index].stdio, outputs[index].stdio] {
+      if end is :conn(id) { Net.close(id) }
+    }
   }
 
   pipeline
 }
 
 fn Pipeline.has_running_stage(self) -> Bool { @stages.any(stage => stage.is_running()) }
-
-fn Pipeline.is_over(self) -> Bool {
-  not @has_running_stage() and @joints.all(joint => joint.state is not :open)
-}
 
 // Waits for at most `limit`, and returns the events that may have happened.
 fn Pipeline.wait(self, limit: Duration) -> List<Event> {
@@ -221,49 +239,24 @@ fn Pipeline.wait(self, limit: Duration) -> List<Event> {
   }
 
   for index, joint in @joints {
-    target = joint.reader_watch() else continue
+    target = joint.awaited() else continue
     targets.push(target)
-    events.push(:reader_changed(index))
+    events.push(:bulletin(index))
   }
 
-  targets.append(@joints.filter_map(joint => joint.awaited()))
   helper.wait_for_any(targets, limit).filter_map(index => events.get(index))
 }
 
-// The runtime may not tell of one joint while another is busy, so all of them are tried.
-fn Pipeline.pump(edit self) -> Stall? {
-  var longest = Stall { stage: 0, time: 0s }
-  for index, edit joint in @joints {
-    times = joint.pump()
-    if times.reading > longest.time { longest = Stall { stage: index, time: times.reading } }
-    if times.writing > longest.time { longest = Stall { stage: index + 1, time: times.writing } }
-  }
-
-  if @stalls.is_stall(longest.time) { longest } else { none }
-}
-
-// Does the rest of what can be done without waiting.
-fn Pipeline.advance(edit self, events: [Event]) {
-  for event in events {
-    match event {
-      :stage_changed(index) => @stages[index].check()
-      :reader_changed(index) => @joints[index].check_reader()
-    }
-  }
-
-  if not @has_running_stage() {
-    for edit joint in @joints { joint.hand_over() }
-  }
-
+fn Pipeline.update_progress(edit self) {
   fed = (@joints.find_last_where(joint => joint.state is :finished) else -1) + 1
-  @recorder.update_progress(stage: fed, written: @joints.get(fed)?.bytes_passed else 0)
+  @recorder.update_progress(stage: fed, written: @joints.get(fed)?.totals.bytes else 0)
 }
 
 fn Pipeline.snapshot(self) -> Snapshot {
   Snapshot {
     is_running: @stages.map(stage => stage.is_running()),
     sightings: @stages.map(stage => stage.sighting),
-    flows: @joints.map(joint => joint.flow()),
+    flows: @flows,
     ends: @ends,
   }
 }
@@ -272,10 +265,9 @@ fn Pipeline.snapshot(self) -> Snapshot {
 fn Pipeline.sample(edit self) {
   cpu_before = own_cpu()
 
-  // These come first, since they show how things stood before the relay paused.
+  // These come first, since they show how things stood before we took a processor.
   output = @own_pipes.look_at_output()
   input = @own_pipes.look_at_input()
-  for index, edit joint in @joints { @recorder.add_bytes(index, joint.count_bytes()) }
   for index, edit stage in @stages {
     stage.sample()
     @recorder.add_cpu(index, stage.count_cpu())
@@ -285,7 +277,9 @@ fn Pipeline.sample(edit self) {
   if @stages[0].sighting.is_reading and input.contents is :something { @stages[0].sample() }
 
   @sample_ends(input, output)
-  if procfs.own_time_queued() is some(queued) { @recorder.add_own_times(own_cpu(), queued) }
+  var work = List<recorder.Work>()
+  for edit joint in @joints { work.push(joint.count_work()) }
+  @recorder.add_work(work)
   @watch.sample()
   @recorder.cut(sampling_cost: own_cpu() - cpu_before)
 }
@@ -300,8 +294,8 @@ fn Pipeline.sample_ends(edit self, input: OwnPipe, output: OwnPipe) {
   first = if @stages[0].sighting.is_reading { Posture.reading } else { @posture(0, input, output) }
   last = @posture(@joints.size, input, output)
   @ends.sample(
-    first: ends.first_before_pause(first, @joints.first()?.flow(), input.contents),
-    last: ends.last_before_pause(last, @joints.last()?.flow(), output.contents),
+    first: ends.first_before_pause(first, @flows.first(), input.contents),
+    last: ends.last_before_pause(last, @flows.last(), output.contents),
     idle,
   )
 }
@@ -318,13 +312,13 @@ fn Pipeline.posture(self, stage: Size, input: OwnPipe, output: OwnPipe) -> Postu
   }
 
   if posture is not :polling { return posture }
-  may_lack_input = match @joints.get(stage - 1) {
-    some(joint) => joint.flow() is :awaiting_data
+  may_lack_input = match @flows.get(stage - 1) {
+    some(flow) => flow is :awaiting_data
     none => input.may_lack_data()
   }
 
-  may_lack_room = match @joints.get(stage) {
-    some(joint) => joint.flow() is :awaiting_room
+  may_lack_room = match @flows.get(stage) {
+    some(flow) => flow is :awaiting_room
     none => output.may_lack_room()
   }
 

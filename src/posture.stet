@@ -56,21 +56,36 @@ pub fn observe(tree: Tree, streams: Streams, uptime: Int) -> Sighting {
 
 // Returns none for a thread that has ended.
 fn observe_thread(pid: Int, thread: Int, streams: Streams) -> (Posture, Stat)? {
-  // A thread that wakes between two reads gives an answer that makes no sense, so look again.
-  for _ in 0..3 {
-    stat = try procfs.thread_stat(pid, thread)
-    posture = match stat.state {
-      'R' => Posture.running
-      'D' if not is_locked_out(pid, thread) => :on_disk
-      'T' | 't' => :asleep
-      'Z' | 'X' => return none
-      else => observe_sleeper(pid, thread, streams)
-    }
+  first = try look_at(pid, thread, streams)
+  if first.0 is not :unknown { return first }
 
-    if posture is not :unknown { return (posture, stat) }
+  // A thread that wakes between two reads gives an answer that makes no sense, so look again.
+  var times_running = 0, stat = first.1
+  for _ in 0..later_looks {
+    (posture, latest) = try look_at(pid, thread, streams)
+    if posture is not :unknown | :running { return (posture, latest) }
+    if posture is :running { times_running += 1 }
+    stat = latest
   }
 
-  (:unknown, try procfs.thread_stat(pid, thread))
+  // One that keeps waking and sleeping that fast is keeping up with a trickle of data.
+  if times_running == later_looks { return (:running, stat) }
+  (if times_running > 0 { :polling } else { :unknown }, stat)
+}
+
+const later_looks = 3
+
+fn look_at(pid: Int, thread: Int, streams: Streams) -> (Posture, Stat)? {
+  stat = try procfs.thread_stat(pid, thread)
+  posture = match stat.state {
+    'R' => Posture.running
+    'D' if not is_locked_out(pid, thread) => :on_disk
+    'T' | 't' => :asleep
+    'Z' | 'X' => return none
+    else => observe_sleeper(pid, thread, streams)
+  }
+
+  (posture, stat)
 }
 
 // A thread that waits for a pipe's lock has the same state as one that waits for a disk.

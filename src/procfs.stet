@@ -109,10 +109,21 @@ pub fn thread_stat(pid: Int, thread: Int) -> Stat? {
   parse_stat(try read("/proc/{pid}/task/{thread}/stat"))
 }
 
-// Returns how long this thread has been in line for a processor, in all.
-pub fn own_time_queued() -> Duration? {
-  times = try read("/proc/thread-self/schedstat")
-  (try (try times.words().get(1)).to_int()) / 1000 * 1us
+// How long a thread has been on a processor, and in line for one, in all.
+pub data Schedule { running: Duration = 0s, queued: Duration = 0s }
+
+// Returns that of a process's first thread.
+pub fn schedule(pid: Int) -> Schedule? { read_schedule("/proc/{pid}/schedstat") }
+
+pub fn own_time_queued() -> Duration? { read_schedule("/proc/thread-self/schedstat")?.queued }
+
+fn read_schedule(path: Path) -> Schedule? {
+  text = try read(path)
+  [running, queued, ..] = text.words().list() else return none
+  Schedule {
+    running: (try running.to_int()) / 1000 * 1us,
+    queued: (try queued.to_int()) / 1000 * 1us,
+  }
 }
 
 // Returns the name of the kernel function that a thread sleeps in, or "0" if it's awake or hidden.

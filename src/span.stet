@@ -63,24 +63,12 @@ pub data StageTally {
 
 pub data JointTally { bytes: Int = 0, awaiting_data: Micros = 0, awaiting_room: Micros = 0 }
 
-// The state of the pipeline between two passes of the relay.
+// The state of the pipeline at one instant.
 pub data Snapshot {
   is_running: List<Bool>,
   sightings: List<Sighting>,
   flows: List<Flow>,
   ends: Ends = Ends {},
-}
-
-// While a stage keeps the relay waiting for a pipe's lock, every open joint is waiting for it.
-pub fn Snapshot.stalled_by(self, stage: Size) -> Snapshot {
-  var flows = copy @flows
-  for joint, edit flow in flows {
-    if flow is not :closed {
-      flow = if joint < stage { :awaiting_room } else { :awaiting_data }
-    }
-  }
-
-  Snapshot { ..self, flows }
 }
 
 // The write that begins a step is counted in the last span of the step before.
@@ -96,7 +84,7 @@ pub type Span {
   pub output_full: Length = 0,
   pub input_blocked: Micros = 0,  // the parts of those two times for which a stage was seen waiting
   pub output_blocked: Micros = 0,
-  pub copying: Micros = 0,  // the time that the relay spent moving bytes, and not waiting
+  pub copying: Micros = 0,  // the time that the relays spent moving bytes, and not waiting
 } where stages.size == stage_count, joints.size == stage_count - 1, step.stage < stage_count
   // Each microsecond is blamed on exactly one party, which is one that the report knows.
   claim @blame.values().sum() == @length

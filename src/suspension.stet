@@ -16,14 +16,18 @@ pub fn Watch.new(continues: SignalQueue) -> Watch {
 
 pub fn Watch.sample(edit self) { @queued = procfs.own_time_queued() else 0s }
 
-// Returns the time, and whether we were suspended in the pass that has just ended. Its wait went on
-// for `overslept` past its limit.
-pub fn Watch.end_pass(edit self, overslept: Duration) -> (MonotonicTime, Bool) {
+pub data Pass { start: MonotonicTime, end: MonotonicTime, was_suspended: Bool }
+
+// Ends a pass of the loop, whose wait went on for `overslept` past its limit.
+pub fn Watch.end_pass(edit self, overslept: Duration) -> Pass {
   // We may be stopped at any line, so this looks for the signal on both sides of the clock.
   was_continued = @was_continued()
-  now = Clock.monotonic()
-  is_long = now - replace(edit @last_pass, now) > shortest
-  (now, is_long and (was_continued or @was_continued() or @was_frozen(overslept)))
+  end = Clock.monotonic()
+  start = replace(edit @last_pass, end)
+  was_suspended =
+    end - start > shortest and (was_continued or @was_continued() or @was_frozen(overslept))
+
+  Pass { start, end, was_suspended }
 }
 
 fn Watch.was_continued(self) -> Bool {

@@ -1,0 +1,143 @@
+// The helper that relays at one joint, and tells the main process what it's waiting for.
+import exec
+import json { Json }
+import net
+import ./blame { Flow }
+import ./helper { Link }
+import ./joint { Joint, State, trickle_bytes }
+import ./stall
+
+// News is held back for at most this long, so that it costs little however fast the data flows.
+const bulletin_interval = 5ms
+
+// From this time on, the relay was waiting for this. The time is from `Clock.monotonic_micros`,
+// which is the same in every process.
+pub data Change { time: Int, flow: Flow }
+
+// What a relay has done. `copying` is in microseconds.
+pub data Totals { bytes: Int = 0, chunks: Int = 0, copying: Int = 0 }
+
+// The changes are those since the last bulletin.
+pub data Bulletin { changes: List<Change>, totals: Totals, state: State, is_last: Bool }
+
+pub Bulletin is Json
+
+// The stages have ended. A shell would return now, and what they left in the background would carry
+// on. So the relay does too, once it has sent its last bulletin.
+pub type Request = carry_on
+
+pub Request is Json
+
+type Relay {
+  joint: Joint,
+  link: Link,
+  stalls: stall.Detector = stall.Detector(),
+  flow: Flow = :awaiting_data,
+  changes: List<Change> = [],
+  totals: Totals = Totals {},
+  has_news: Bool = false,
+  has_waited: Bool = true,  // in the last pass
+  next_bulletin: MonotonicTime,
+}
+
+// Relays until the joint is closed, and returns it. The caller then closes the pipes, so the main
+// process has been told by the time that a stage can see the end of its input, or get SIGPIPE.
+pub fn serve(source: net.ConnId, sink: net.ConnId, take link: Link) -> Joint {
+  claim result.state is not :open
+
+  var relay = Relay { joint: Joint(source, sink), link, next_bulletin: Clock.monotonic() }
+  while relay.joint.state is :open { relay.pass() }
+  if relay.link.is_open { relay.send_bulletin(is_last: true) }
+  take relay.joint
+}
+
+fn Relay.pass(edit self) {
+  is_idle = @pump()
+  if @joint.state is :open and @has_news and Clock.monotonic() >= @next_bulletin {
+    @listen()
+    if @link.is_open { @send_bulletin(is_last: false) }
+  }
+
+  @has_waited = is_idle
+  if is_idle and @joint.state is :open { @wait() }
+}
+
+// Returns whether the joint has to wait now.
+fn Relay.pump(edit self) -> Bool {
+  started = Clock.monotonic_micros()
+  bytes_before = @joint.bytes_passed
+  pumped = @joint.pump()
+  bytes = @joint.bytes_passed - bytes_before
+  if bytes > 0 {
+    @totals.chunks += 1
+    @has_news = @link.is_open
+  }
+
+  // A wait for a pipe's lock is a wait for the stage that holds it.
+  is_stall = @stalls.is_stall(max(pumped.reading, pumped.writing))
+  if is_stall {
+    @note(if pumped.reading > pumped.writing { :awaiting_data } else { :awaiting_room }, started)
+  } else {
+    @totals.copying += (pumped.reading + pumped.writing).micros()
+  }
+
+  // While there's plenty to copy, the last wait stands, since the next call may be locked out
+  // again.
+  is_trickle = bytes < trickle_bytes and not is_stall
+  if pumped.is_idle or is_trickle { @note(@joint.flow(), Clock.monotonic_micros()) }
+  if is_trickle and not pumped.is_idle and not @has_waited { let_bytes_gather() }
+  pumped.is_idle
+}
+
+// Reading a fast writer's pipe after every few bytes would keep taking its lock from it. The pause
+// is too short to sleep for. It's also counted, since a simulated clock would stand still.
+fn let_bytes_gather() {
+  until = Clock.monotonic() + 10us
+  for _ in 0..1000 {
+    if Clock.monotonic() >= until { return }
+  }
+}
+
+fn Relay.note(edit self, flow: Flow, time: Int) {
+  if flow == @flow or not @link.is_open { return }
+  @flow = flow
+  @changes.push(Change { time, flow })
+  @has_news = true
+}
+
+fn Relay.wait(edit self) {
+  var targets: List<exec.Awaited> = [@joint.awaited(), @joint.reader_watch()]
+  if @link.is_open { targets.push(:readable(@link.id())) }
+  limit = if @has_news { @next_bulletin - Clock.monotonic() } else { forever }
+  ready = helper.wait_for_any(targets, limit)
+  if ready.has(1) { @joint.check_reader() }
+  if ready.has(2) { @listen() }
+}
+
+fn Relay.listen(edit self) {
+  if not @link.is_open { return }
+  requests = @link.receive<Request>()
+  if requests.has(:carry_on) {
+    @joint.check_reader()
+    @send_bulletin(is_last: true)
+  } else if not @link.is_open {
+    // The main process has stopped the run, or has been killed.
+    @joint.abandon()
+  }
+}
+
+fn Relay.send_bulletin(edit self, is_last: Bool) {
+  // The main process may have found us locked out, so it always gets the present flow.
+  now = Clock.monotonic_micros()
+  @changes.push(Change { time: now, flow: if is_last { :closed } else { @flow } })
+  @link.send(Bulletin {
+    changes: replace(edit @changes, []),
+    totals: Totals { ..@totals, bytes: @joint.bytes_passed },
+    state: @joint.state,
+    is_last,
+  })
+
+  @has_news = false
+  @next_bulletin = Clock.monotonic() + bulletin_interval
+  if is_last { @link.close() }
+}
