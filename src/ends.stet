@@ -1,7 +1,7 @@
 // Whether the pipeline is waiting for its own input or output. Those aren't relayed, so the
 // evidence is the posture of the first and last stages, and whether our own pipes are empty.
 import ./blame { Flow }
-import ./own_pipe { Contents }
+import ./lookout { Contents }
 import ./posture { Posture }
 
 // A stage that's seen waiting for an end is being held up, even if the next few samples catch it at

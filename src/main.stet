@@ -3,6 +3,7 @@ import cli
 import io
 import sockets
 import ./helper
+import ./lookout
 import ./outcome
 import ./pipeline
 import ./relay
@@ -21,6 +22,23 @@ Options is cli.Cli { stages as "STAGE", shell as "--shell PROGRAM" }
 
 type Commands = List<Text> where it.size > 0
 
+// The main process starts its helpers with these options, which aren't for users.
+table Job | option: Str {
+  relay   | "--relay"
+  input   | "--look-at-input"
+  output  | "--look-at-output"
+}
+
+fn help(job: Job) {
+  helper.run(link => match job {
+    :relay => {
+      _ = relay.serve(helper.own_stream(:input), helper.own_stream(:output), link)
+    }
+    :input => lookout.serve_input(link)
+    :output => lookout.serve_output(link)
+  })
+}
+
 fn main() -> u8 {
   // A run that ends is reported before we exit, and its stages' outcomes give the exit code.
   claim after pipeline.run returned _ { report.render called and io.print_error called }
@@ -29,13 +47,8 @@ fn main() -> u8 {
     io.print_error called and last pipeline.run returned run and run.interruption == signal
   }
 
-  if Env.args() is [job] and job == "--relay" {
-    helper.run(link => {
-      _ = relay.serve(helper.own_stream(:input), helper.own_stream(:output), link)
-    }) catch e {
-      return io.report(own_failure, "holdup: {e}")
-    }
-
+  if Env.args() is [word] and Job.all.first_where(job => word == job.option) is some(job) {
+    help(job) catch e { return io.report(own_failure, "holdup: {e}") }
     return 0
   }
 

@@ -1,13 +1,8 @@
-// Looks at our own input or output, where that's a pipe, and takes nothing from it.
+// What can be seen of our own input and output, where those are pipes.
 import exec
-import net
 import unix
+import ./lookout { Contents, Lookout }
 import ./procfs { StreamId }
-import ./stall
-
-// A pipe whose writer has gone counts as holding something, since its reader doesn't have to wait.
-// Whether a pipe is full can't be seen without an ioctl.
-pub type Contents = nothing | something | unknown
 
 // `is_polled` says that a stage has set the pipe up for polling. It shares our open file, so we see
 // the flag that it sets. The defaults are for a stream that isn't a pipe.
@@ -19,46 +14,30 @@ pub fn OwnPipe.may_lack_data(self) -> Bool { @is_polled and @contents is not :so
 // The same for writing to it.
 pub fn OwnPipe.may_lack_room(self) -> Bool { @is_polled and @contents is not :nothing }
 
-// Which of our streams are pipes. Opening a pipe waits for its lock, which a feeder may hold for as
-// long as it has nothing to send, so the input is opened just once.
-pub type OwnPipes {
-  input: net.ConnId? = none,
-  is_output_a_pipe: Bool,
-  next_opening: MonotonicTime,  // the earliest that the output may be opened again
-  stalls: stall.Detector = stall.Detector(),
-}
+// There's a lookout on each of our streams that's a pipe.
+pub type OwnPipes { input: Lookout? = none, output: Lookout? = none }
 
 pub fn OwnPipes.new() -> OwnPipes {
   some_pipe = any_pipe()
-  var pipes = OwnPipes { is_output_a_pipe: is_pipe(1, some_pipe), next_opening: Clock.monotonic() }
-  if is_pipe(0, some_pipe) and Exec.standard_stream(:input) is :ok(input) { pipes.input = input }
-  pipes
-}
-
-pub fn OwnPipes.look_at_input(self) -> OwnPipe {
-  input = @input else return OwnPipe {}
-  OwnPipe { contents: contents_of(input), is_polled: is_polled(0) }
-}
-
-pub fn OwnPipes.look_at_output(edit self) -> OwnPipe {
-  if not @is_output_a_pipe { return OwnPipe {} }
-  OwnPipe { contents: @output_contents(), is_polled: is_polled(1) }
-}
-
-// Its read end is only open for a moment, or the last stage wouldn't get SIGPIPE when our reader
-// quits. Opening it fails if it's another user's.
-fn OwnPipes.output_contents(edit self) -> Contents {
-  started = Clock.monotonic()
-  if started < @next_opening { return :unknown }
-  contents = match Exec.open_stream("/proc/self/fd/1", :reads) {
-    :ok(reader) => contents_of(reader.id())
-    else => :unknown
+  OwnPipes {
+    input: if is_pipe(0, some_pipe) { lookout.start_on_input() } else { none },
+    output: if is_pipe(1, some_pipe) { lookout.start_on_output() } else { none },
   }
+}
 
-  // A reader that keeps the pipe locked may only stop the relay for a twentieth of the time.
-  taken = Clock.monotonic() - started
-  if @stalls.is_stall(taken) { @next_opening = started + taken * 20 }
-  contents
+// Has the lookouts look now. The next two functions return what they saw.
+pub fn OwnPipes.look(edit self) {
+  if edit @input is some(on_input) { on_input.ask() }
+  if edit @output is some(on_output) { on_output.ask() }
+}
+
+pub fn OwnPipes.seen_input(edit self) -> OwnPipe { seen(edit @input, 0) }
+
+pub fn OwnPipes.seen_output(edit self) -> OwnPipe { seen(edit @output, 1) }
+
+fn seen(edit posted: Lookout?, descriptor: Int) -> OwnPipe {
+  edit on_pipe = posted else return OwnPipe {}
+  OwnPipe { contents: on_pipe.answer(), is_polled: is_polled(descriptor) }
 }
 
 // Returns how /proc names a new pipe, since they all have the same mount. The runtime doesn't give
@@ -79,8 +58,4 @@ fn is_pipe(descriptor: Int, some_pipe: StreamId?) -> Bool {
 
 fn is_polled(descriptor: Int) -> Bool {
   procfs.descriptor(Process.pid(), descriptor) is some(open) and open.is_nonblocking()
-}
-
-fn contents_of(reader: net.ConnId) -> Contents {
-  if Net.peek(reader) is :quiet { :nothing } else { :something }
 }

@@ -265,18 +265,19 @@ fn Pipeline.snapshot(self) -> Snapshot {
 fn Pipeline.sample(edit self) {
   cpu_before = own_cpu()
 
-  // These come first, since they show how things stood before we took a processor.
-  output = @own_pipes.look_at_output()
-  input = @own_pipes.look_at_input()
+  // The stages are sampled meanwhile, or a wait for a lock would choose the moment for that.
+  @own_pipes.look()
   for index, edit stage in @stages {
     stage.sample()
     @recorder.add_cpu(index, stage.count_cpu())
   }
 
+  input = @own_pipes.seen_input()
+
   // A stage that has just drained a ready input waits for a moment, as its feeder refills the pipe.
   if @stages[0].sighting.is_reading and input.contents is :something { @stages[0].sample() }
 
-  @sample_ends(input, output)
+  @sample_ends(input, @own_pipes.seen_output())
   var work = List<recorder.Work>()
   for edit joint in @joints { work.push(joint.count_work()) }
   @recorder.add_work(work)
