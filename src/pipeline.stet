@@ -24,6 +24,9 @@ import ./suspension
 const time_before_forwarding = 500ms
 const time_before_killing = 5s
 
+// A feeder that has data ready refills its pipe within this time.
+const time_to_refill = 3ms
+
 // Only a relay that has been stopped should take this long to answer.
 const time_for_last_bulletins = 5s
 
@@ -43,6 +46,7 @@ type Pipeline {
   recorder: Recorder,
   ends: Ends = Ends {},
   own_pipes: OwnPipes,
+  was_input_ready: Bool = false,  // at the last sample
   watch: suspension.Watch,
 }
   claim every method { @recorder.stage_count() == (old @recorder).stage_count() }
@@ -273,16 +277,24 @@ fn Pipeline.sample(edit self) {
   }
 
   input = @own_pipes.seen_input()
-
-  // A stage that has just drained a ready input waits for a moment, as its feeder refills the pipe.
-  if @stages[0].sighting.is_reading and input.contents is :something { @stages[0].sample() }
-
+  @confirm_wait_for_input(input)
   @sample_ends(input, @own_pipes.seen_output())
   var work = List<recorder.Work>()
   for edit joint in @joints { work.push(joint.count_work()) }
   @recorder.add_work(work)
   @watch.sample()
   @recorder.cut(sampling_cost: own_cpu() - cpu_before)
+}
+
+// A stage that drains a ready input waits for a moment, as its feeder refills the pipe. One sample
+// of that would put the blame on the input for the next few too, so it takes a second look.
+fn Pipeline.confirm_wait_for_input(edit self, input: OwnPipe) {
+  is_ready = input.contents is :something
+  was_ready = replace(edit @was_input_ready, is_ready)
+  if @stages[0].sighting.is_reading and not @ends.is_input_dry() and (is_ready or was_ready) {
+    _ = tasks.sleep(time_to_refill)
+    @stages[0].sample()
+  }
 }
 
 fn Pipeline.sample_ends(edit self, input: OwnPipe, output: OwnPipe) {
