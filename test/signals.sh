@@ -63,3 +63,15 @@ stubborn='sh -c "trap \"\" INT TERM; echo \$\$ > ready; exec sleep 60"; true'
 start "$stubborn" cat
 kill -TERM "$job"
 expect_end 143
+
+# If we're killed, the relays stop too, so what the stages' shells had started runs into SIGPIPE.
+start 'sh -c "echo \$\$ > ready; exec yes"; true' 'cat > /dev/null; true'
+kill -KILL "$job"
+expect_end 137
+
+# A batch system signals every process of a job. The relays still pass on the stages' last words.
+start 'trap "echo last; exit 1" TERM; echo $$ > ready; while :; do sleep 0.1; done' "trap '' TERM; cat"
+kill -TERM "$job" $(cat "/proc/$job/task/$job/children")
+expect_end 143
+expect_report 'INTERRUPTED by SIGTERM'
+test "$(cat out)" = last
