@@ -1,27 +1,14 @@
 # Notes
 
 ## Open questions about the spec
-1. **Should each joint get a thread of its own?** A program that splices to or from a socket holds
-   its pipe's lock as it waits, and that stops our one relay thread. If the socket's peer is itself
-   waiting for another joint, the run hangs where a shell's would end, which breaks rule 3:
-   `holdup cat 'python3 test/remote.py fetch' cat < big-file`.
-   Threads would mend that, and lift the limit of 2 GB a second, but
-   the relay and its timing would have to be rewritten.
-2. **Should holdup be let open any file, in order to see every early quit?** One isn't reported if
-   the rest of the input fitted into the stage's 64 kB pipe, as in
-   `holdup 'seq 5000' 'sleep 1; head -n 1'`. Seeing it means opening that pipe again through /proc,
-   which the limits in package.stet rule out.
-3. **Should a verdict be a close call wherever useful work can't be told from outside?** README.md
-   lists those cases. Today each gets a plain "Bottleneck", which can name the wrong stage. The
-   alternative would also hedge the verdicts on threaded compressors, which are now right.
-4. **Do any stages need `STET_` variables, or SIGPIPE to stay ignored?** The runtime passes on
-   neither, so the output of such a stage would differ from the plain pipeline's.
+None.
 
 ## Rules that must always hold
 1. My output is byte for byte what the plain pipeline would have produced.
 2. A stage that fails or quits early is reported, and a failure never exits with 0.
-3. A pipeline that would end in my shell ends here too.
-4. A stage that's only backed up behind a slower one, or starved by one, isn't blamed.
+3. A pipeline that would end in my shell ends here too, however its stages move their data.
+4. A stage that's only backed up behind a slower one, or starved by one, isn't blamed, even if it
+   keeps a pipe locked meanwhile. Nor is an input that's always ready.
 5. A stage that reads everything before it writes has its phases judged separately.
 6. When the evidence is close, the report says so.
 7. Profiling all afternoon takes no more memory than profiling for a few minutes.
@@ -42,7 +29,10 @@
 - A stage has "quit before its input ended" if it stops reading while its joint is still open.
 - When the reader of our own output quits, the last stage dies of SIGPIPE and we exit with 141.
 - We wait for every stage, as a shell does, but not for what they leave in the background. If such
-  processes still use a joint, a `cat` is left to relay for them, and the report says so.
+  processes still use a joint, its relay is left running for them, and the report says so.
+- Each joint has a relay, and our input and our output each have a lookout if they're pipes. These
+  are copies of holdup, which `ps` shows as /proc/self/exe. They ignore the signals that stop a run,
+  and end when we do. If a relay is killed, we stop with an error and 125, and give no report.
 - At SIGINT, SIGTERM, SIGHUP or SIGQUIT the stages get half a second to end, then that signal, and
   five seconds later SIGKILL. We then report, and end by the same signal. That's so even while the
   stages are still being started. It goes for every process that a sample has found in a stage, even
@@ -65,15 +55,18 @@
   In the same way, a reader keeps the blame for the last batch.
 - The last stage "is writing" only while it waits for the reader of our output. Otherwise, once it
   has all its input, it "is finishing".
-- Whoever holds a pipe's lock is blamed for the wait. While the relay waits for one, every joint
-  counts as waiting for that stage.
+- A joint that waits for a pipe's lock is waiting for the stage that holds it, just as it would for
+  data or room. The other joints go on, and the blame follows from all of them as usual.
 - A stage that's blocked in splice, tee or sendfile waits for just one of its two streams. If that's
   a server, the wait is the stage's own. If it's the lock of our input or output, it's that end's.
   But a lone stage that splices our input straight to our output may keep the blame for their locks,
   since /proc doesn't always say which one it's waiting for.
 - Once a stage is seen waiting for our input or output, that end is blamed for five samples, or
   until it's seen to wait for the stage. That can only be seen of a pipe.
-- The relay's wait for a processor counts as copying, unless it then finds little in the pipes.
+- An input that held data at this sample or the last is only blamed if the wait for it lasts 3 ms.
+- holdup's own copying is that of all the relays together, but at most three times the busiest one's.
+  A wait for a processor counts, unless the relay then finds little in its pipe. Time that goes on
+  less than 1 kB at once doesn't, since a relay that fell behind would take more.
 - In a close call, the reader of our output counts as busy while it blocks the last stage.
 - Blaming the input or the output needs Linux 5.14, and the right to read `/proc/PID/syscall` of our
   own children. Without those, their blame stays on the first or last stage.
