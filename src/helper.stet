@@ -21,7 +21,9 @@ pub fn Link.new(socket: net.ConnId) -> Link { Link { socket } }
 pub fn Link.id(self) -> net.ConnId { @socket }
 
 // A message is lost if the other side has gone, which `receive` then shows.
-pub fn Link.send<T: Json>(self, message: T) { _ = Net.write(@socket, json.encode(message) + "\n") }
+pub fn Link.send<T: Json>(self, message: T) {
+  _ = tasks.uncanceled(forever, () => Net.write(@socket, json.encode(message) + "\n"))
+}
 
 // Returns the messages that have arrived, without waiting.
 pub fn Link.receive<T: Json + Owned>(edit self) -> List<T> {

@@ -136,6 +136,7 @@ test "the last stage that failed gives the exit code, whichever ended last" (end
 type Delay = Int where 1 <= it <= 2000
 
 test "a signal at any time stops the stages, and gives a report" (ms: Delay, is_stubborn: Bool) {
+  set_time_limit(120s)
   signal: unix.SignalKind = each(:int, :term, :hup, :quit)
   with_tool(() => {
     define_stage("write", Script { steps: [:sleep(1s), :stdout("x".repeat(200_000)), :sleep(1h)] })
