@@ -1,7 +1,10 @@
 # Notes
 
 ## Open questions about the spec
-None.
+1. **Does speed on a single processor matter?** On four, a relay for each joint is as fast as one for
+   all of them was. On one, a pipeline that moves hundreds of MB a second takes up to 40% longer,
+   from switching between the relays, and holdup's own copying is named sooner. Joints can't share a
+   relay without risking a hang, so rule 3 wins.
 
 ## Rules that must always hold
 1. My output is byte for byte what the plain pipeline would have produced.

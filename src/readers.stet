@@ -27,7 +27,8 @@ fn revise_blame(edit spans: [Span], stage: Size) {
   caught_up = stretches.end_of_last_spell(spans, span => starvation(span, stage), doubt: _ => 0)
 
   // The joint doesn't know what the stage was doing, and the samples catch a fast stage blocked by
-  // our own pause. Either may show that it carried on, but the larger in each span would overstate.
+  // a relay's pause. Either may show that it carried on, but the larger in each span would
+  // overstate.
   excuse_readers(edit spans[..caught_up], stage, :timed)
   excuse_readers(edit spans[..caught_up], stage, :sampled)
 }
