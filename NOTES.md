@@ -1,10 +1,7 @@
 # Notes
 
 ## Open questions about the spec
-1. **Does speed on a single processor matter?** On four, a relay for each joint is as fast as one for
-   all of them was. On one, a pipeline that moves hundreds of MB a second takes up to 40% longer,
-   from switching between the relays, and holdup's own copying is named sooner. Joints can't share a
-   relay without risking a hang, so rule 3 wins.
+None.
 
 ## Rules that must always hold
 1. My output is byte for byte what the plain pipeline would have produced.
@@ -25,6 +22,9 @@
     right exit code.
 14. A reader that easily keeps up isn't blamed for the slowness of a stage before it.
 15. Time is only left out of the report if the run really was suspended.
+16. A forecast never saves less than nothing, nor more than the time for which the faster stages held
+    things up.
+17. Making any stage faster still never saves less.
 
 ## Other rules that a user would notice
 - The first stage reads our own input, and the last writes our own output, with no relay. All the
@@ -74,3 +74,16 @@
 - Blaming the input or the output needs Linux 5.14, and the right to read `/proc/PID/syscall` of our
   own children. Without those, their blame stays on the first or last stage.
 - /proc is sampled about 20 times a second, or less often if that would take over 5% of the time.
+- A plan has only digits, `=`, `,` and a point between digits, so `1=+2`, `1=2.` and `1=1e2` are
+  malformed. A factor may have any number of places, of which nine count.
+- The plan that comes unasked is added even if the same one was asked for.
+- In a forecast, a stage's threads are those of all its processes, apart from any that only waits
+  for a child, and the most is that of the whole run. The machine's processors are those that holdup
+  may use, so `taskset` makes them fewer.
+- In a forecast, nobody worked for longer than the time in question, whatever its processor time. If
+  two others tie for the new length, the earlier in the pipeline gets the blame.
+- holdup's own copying never sets a forecast's new length, but it can make a close call.
+- A forecast run is judged even if it's shorter than 0.2 s. In the table, "no time is left" if it
+  would be shown as 0.00s.
+- A stage that quits early, or is cut off by one that did, hasn't failed, so the forecasts don't say
+  that they cover only a part.
