@@ -52,7 +52,7 @@ fn most_blamed(whole: Span) -> Suspect {
   suspects.max_by(suspect => suspect.blamed) else panic("there's a suspect")
 }
 
-fn decide(leader: Suspect, candidates: [Rival]) -> Verdict {
+pub fn decide(leader: Suspect, candidates: [Rival]) -> Verdict {
   claim result.leader == leader
 
   // A verdict is only clear if the leader has over half as much blame again as anyone else, and
@@ -102,7 +102,7 @@ fn Rival.is_as_busy(self, leader: Suspect) -> Bool {
 // Returns how much of the leader's time a party spent at work. Samples alone would put that too
 // low, since a fast stage may run dry while we take one, and a threaded stage may keep one
 // thread waiting for input while the rest work flat out. So its processor time counts too.
-fn time_at_work(spans: [Span], whole: Span, leader: Suspect, party: Party) -> Micros {
+pub fn time_at_work(spans: [Span], whole: Span, leader: Suspect, party: Party) -> Micros {
   proved require are_of(spans, whole.stage_count) and is_party(party, whole.stage_count)
 
   match party {

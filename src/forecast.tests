@@ -1,0 +1,102 @@
+import ./examples { run_of, sampled_run_of, sort_run }
+import ./speed { Speed, unchanged }
+
+// A factor of 0 stands for instant.
+fn speeds_of(factors: [Int]) -> Speeds {
+  var by_stage = Map<Size, Speed>()
+  for stage, factor in factors {
+    by_stage[stage] = if factor == 0 { :instant } else { :times(factor * unchanged) }
+  }
+
+  Speeds { by_stage }
+}
+
+data Answer { saved_ms: Int, named: List<Party> }
+
+// Names the leader of the forecast run, followed by its rivals.
+fn answer(spans: [Span], factors: [Int]) -> Answer {
+  basis = Basis(phases.divide(spans), factors.size)
+  speeds = speeds_of(factors)
+  found = basis.verdict(speeds)
+  Answer {
+    saved_ms: basis.saving(speeds) / 1000,
+    named: [found.leader.party] + found.rivals.map(rival => rival.party),
+  }
+}
+
+// For 5 s, the first stage holds things up, and the second works for so many spans of the 100.
+fn overlapping(spans_worked: Int, posture: Str = "R") -> List<Span> {
+  sampled_run_of([(spans_worked, "<", "R{posture}"), (100 - spans_worked, "<", "Rr")])
+}
+
+test "a stage's time is divided by its factor" {
+  expect answer(overlapping(0), [4, 1]) == Answer { saved_ms: 3750, named: [:stage(0)] }
+  expect answer(overlapping(0), [0, 1]).saved_ms == 5000
+}
+
+test "speeding a stage that held nothing up saves nothing" {
+  expect answer(overlapping(60), [1, each(2, 0)]) == Answer { saved_ms: 0, named: [:stage(0)] }
+}
+
+test "the time never falls below another stage's work, even if that's a wait for a server" {
+  spans = overlapping(60, each("R", "S", "D"))
+  expect answer(spans, [each(4, 0), 1]) == Answer { saved_ms: 2000, named: [:stage(1)] }
+  expect answer(spans, [0, 3]) == Answer { saved_ms: 4000, named: [:stage(1)] }
+  expect answer(spans, [2, 3]) == Answer { saved_ms: 2500, named: [:stage(0)] }
+}
+
+test "on a tie the blame stays, and the call is close" {
+  expect answer(overlapping(50), [2, 1]) == Answer { saved_ms: 2500, named: [:stage(0), :stage(1)] }
+  spans = sampled_run_of([(50, ">", "RR"), (50, ">", "wR")])
+  expect answer(spans, [1, 2]) == Answer { saved_ms: 2500, named: [:stage(1), :stage(0)] }
+}
+
+test "a stage that loses the blame by a hair still makes a close call" {
+  expect answer(overlapping(58), [2, 1]).named == [:stage(1), :stage(0)]
+  expect answer(overlapping(59), [2, 1]).named == [:stage(1)]
+}
+
+test "twins only save time together" {
+  expect answer(overlapping(100), [2, 1]) == Answer { saved_ms: 0, named: [:stage(1)] }
+  expect answer(overlapping(100), [2, 2])
+    == Answer { saved_ms: 2500, named: [:stage(0), :stage(1)] }
+}
+
+test "processor time is work, but never more than the time that there was" {
+  (cpu, saved_ms) = each((20_000, 3000), (60_000, 0))
+  var spans = overlapping(0)
+  for edit span in spans { span.add_cpu(1, cpu) }
+  expect answer(spans, [0, 1]) == Answer { saved_ms, named: [:stage(1)] }
+}
+
+test "the reader of our output limits the saving" {
+  var spans = overlapping(0)
+  for edit span in spans[..30] { span.output_blocked = span.length }
+  expect answer(spans, [0, 1]) == Answer { saved_ms: 3500, named: [:output] }
+}
+
+test "our own copying doesn't limit the saving, but can make a close call" {
+  var spans = overlapping(0)
+  for edit span in spans { span.copying = span.length / 2 }
+  expect answer(spans, [4, 1]) == Answer { saved_ms: 3750, named: [:stage(0), :relay] }
+}
+
+test "no faster stage shortens the time of the input, the output or the relays" {
+  party: Party = each(:input, :output, :relay)
+  var spans = overlapping(0)
+  for edit span in spans { span.move_blame(:stage(0), party, 40_000) }
+  expect answer(spans, [0, 0]) == Answer { saved_ms: 1000, named: [party] }
+}
+
+test "a sort's phases are forecast separately" {
+  spans = sort_run("<<", "x>")
+  expect answer(spans, [4, 1, 4]) == Answer { saved_ms: 3000, named: [:stage(1)] }
+  expect answer(spans, [2, 1, 2]).named == [:stage(0), :stage(1), :stage(2)]
+}
+
+test "work in one phase doesn't hide in the slack of another" {
+  // Stage 2 is behind in both, beside stage 1 in the first and stage 3 in the second.
+  var spans = sampled_run_of([(40, "><", "RRr"), (40, "x<", "?RR")])
+  for edit span in spans[40..] { span.step.stage = 1 }
+  expect answer(spans, [1, 0, 1]).saved_ms == 0
+}
