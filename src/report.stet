@@ -2,11 +2,11 @@
 must only panic explicitly
 
 import printf
-import unicode
 import ./explain
 import ./outcome
 import ./phases { Phase }
 import ./pipeline { Run }
+import ./savings
 import ./span { Span, are_of }
 import ./timeline
 import ./verdict
@@ -19,15 +19,13 @@ pub fn render(commands: [Text], run: Run) -> Text {
 
   whole = span.total(run.spans)
   found = phases.divide(run.spans)
+  is_too_short = whole.length < verdict.shortest_judged
   sections = [
     summary(commands, run, whole),
     paragraph(explain.sentences(commands, run.spans)),
-    if whole.length < verdict.shortest_judged {
-      ""
-    } else {
-      timeline.draw(commands, run.spans, found)
-    },
+    if is_too_short { "" } else { timeline.draw(commands, run.spans, found) },
     phase_list(commands, found),
+    if is_too_short { "" } else { savings.section(commands, run, found) },
     stage_table(commands, whole),
     joint_table(whole),
   ]
@@ -103,7 +101,7 @@ fn stage_table(commands: [Text], whole: Span) -> Text {
     rows.push([explain.party_name(commands, party), percent(whole.blame_on(party), whole.length)])
   }
 
-  table_of_numbers(rows)
+  words.table_of_numbers(rows)
 }
 
 fn joint_table(whole: Span) -> Text {
@@ -118,14 +116,5 @@ fn joint_table(whole: Span) -> Text {
     ])
   }
 
-  table_of_numbers(rows)
-}
-
-// The first column has labels, and the rest have numbers.
-fn table_of_numbers(rows: [List<Text>]) -> Text {
-  require rows.size > 0
-
-  alignments =
-    List<unicode.Align>.filled_by(rows[0].size, column => if column == 0 { :left } else { :right })
-  unicode.format_table(rows, alignments)
+  words.table_of_numbers(rows)
 }

@@ -141,3 +141,18 @@ test "a report opens with all that went wrong, and nothing else" (drawn: AnyRun,
     }
   }
 }
+
+test "forecasts come before the table of stages, and say if the run was cut short" (
+  drawn: AnyRun,
+  ending: Ending,
+) {
+  run = drawn.ended(ending)
+  text = render(List<Text>.filled(drawn.stage_count, "x"), run)
+  sections = text.split_text("\n\n").list()
+  at = sections.find_where(section => section.starts_with("If faster "))
+  expect (at is none) == (span.length_of(run.spans) < 200_000)
+  is_partial = run.interruption is not none or run.outcomes.any(outcome => outcome is :failed(_))
+  expect text.contains("\nThe forecasts cover only the part that ran.\n\nStage ")
+    == (at is not none and is_partial)
+  if at is some(index) { expect sections[index + 1].starts_with("Stage ") }
+}

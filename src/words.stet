@@ -2,6 +2,7 @@
 must only panic explicitly
 
 import printf
+import unicode
 import ./span { Micros }
 
 // Returns "-" for a share of no time at all.
@@ -33,6 +34,15 @@ pub fn shorten(text: Str, max_chars: Size) -> Text {
   var start = ""
   for char in line.char_list().first_items(max_chars - 3) { start.push_char(char) }
   "{start}..."
+}
+
+// The first column has labels, and the rest have numbers.
+pub fn table_of_numbers(rows: [List<Text>]) -> Text {
+  require rows.size > 0
+
+  alignments =
+    List<unicode.Align>.filled_by(rows[0].size, column => if column == 0 { :left } else { :right })
+  unicode.format_table(rows, alignments)
 }
 
 expect percent(2, 3) == "67%" and percent(7, 2) == "350%" and percent(0, 0) == "-"

@@ -1,0 +1,58 @@
+// The report's section on what faster stages would save.
+must only panic explicitly
+
+import ./explain { party_name }
+import ./forecast { Basis }
+import ./outcome
+import ./phases { Phase }
+import ./pipeline { Run }
+import ./span { Length, are_of, is_party, length_of }
+import ./speed { Speeds }
+import ./verdict { Verdict }
+import ./words
+
+// Anything shorter is shown as 0.00s.
+const shortest_shown = 10_000
+
+pub fn section(commands: [Text], run: Run, found: [Phase]) -> Text {
+  proved require are_of(run.spans, commands.size)
+  proved require found.size > 0 and every phase in found { are_of(phase.spans, commands.size) }
+
+  basis = Basis(found, commands.size)
+  length = length_of(run.spans)
+  var text = table_by_stage(commands, basis, length)
+  if run.interruption is not none or outcome.exit_code(run.outcomes) != 0 {
+    text.add("The forecasts cover only the part that ran.\n")
+  }
+
+  text
+}
+
+fn table_by_stage(commands: [Text], basis: Basis, length: Length) -> Text {
+  var rows: List<List<Text>> = [
+    ["If faster", "Twice as fast saves", "Instant saves", "Bottleneck then"],
+  ]
+
+  for stage, command in commands {
+    instant = Speeds.only(stage, :instant)
+    saved = basis.saving(instant)
+    rows.push([
+      "{stage + 1} {words.program_name(command)}",
+      words.time(basis.saving(Speeds.only(stage, speed.twice))),
+      words.time(saved),
+      if length - saved < shortest_shown {
+        "-"
+      } else {
+        bottleneck(commands, basis.verdict(instant))
+      },
+    ])
+  }
+
+  words.table_of_numbers(rows)
+}
+
+fn bottleneck(commands: [Text], then: Verdict) -> Text {
+  proved require is_party(then.leader.party, commands.size)
+
+  if then.rivals.is_empty() { party_name(commands, then.leader.party) } else { "close call" }
+}
