@@ -50,7 +50,7 @@ table flow_of(symbol: u8) -> Flow {
 fn sighting_of(symbol: u8) -> Sighting {
   Sighting {
     posture: posture_of(symbol),
-    is_threaded: symbol is 'A' | 'B' | 'T' | 'W' | 'b',
+    threads: if symbol is 'A' | 'B' | 'T' | 'W' | 'b' { 2 } else { 1 },
     is_flat_out: symbol is 'A' | 'B' | 'C' | 'R' | 'T' | 'W',
     is_reading: symbol is 'A' | 'B' | 'b' | 'r',
   }

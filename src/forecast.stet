@@ -4,7 +4,10 @@ must only panic explicitly
 import ./phases { Phase }
 import ./span { Length, Party, Span, add_up, are_of, bounded, is_party }
 import ./speed { Speeds }
-import ./verdict { Rival, Suspect, Verdict }
+import ./verdict { Rival, Suspect, Verdict, time_at_work, while_blamed }
+
+// The most processors that a stage could have used at once.
+pub type Parallelism = Int where it >= 1
 
 // The time for which one party held things up in one phase, and how much of it each party worked.
 type Hold { party: Party, length: Length, work: Map<Party, Length> }
@@ -12,28 +15,35 @@ type Hold { party: Party, length: Length, work: Map<Party, Length> }
 // All that a forecast needs to know of a run.
 pub type Basis { parties: List<Party>, holds: List<Hold> } where parties.size > 0
 
-pub fn Basis.new(found: [Phase], stage_count: Size) -> Basis {
-  proved require found.size > 0 and every phase in found { are_of(phase.spans, stage_count) }
+pub fn Basis.new(found: [Phase], parallelism: [Parallelism]) -> Basis {
+  proved require found.size > 0 and every phase in found { are_of(phase.spans, parallelism.size) }
 
   var holds = List<Hold>()
   for phase in found {
     whole = span.total(phase.spans)
     for party in whole.parties() {
-      if whole.blame_on(party) > 0 { holds.push(Hold(phase.spans, whole, party)) }
+      if whole.blame_on(party) > 0 { holds.push(Hold(phase.spans, whole, party, parallelism)) }
     }
   }
 
   Basis { parties: found[0].spans[0].parties(), holds }
 }
 
-fn Hold.new(spans: [Span], whole: Span, party: Party) -> Hold {
-  proved require are_of(spans, whole.stage_count)
+fn Hold.new(spans: [Span], whole: Span, party: Party, parallelism: [Parallelism]) -> Hold {
+  proved require are_of(spans, whole.stage_count) and parallelism.size == whole.stage_count
 
   length = whole.blame_on(party)
   holder = Suspect { party, blamed: length }
   var work = Map<Party, Length>()
   for other in whole.parties() {
-    time = if other == party { length } else { verdict.time_at_work(spans, whole, holder, other) }
+    var time = if other == party { length } else { time_at_work(spans, whole, holder, other) }
+
+    // A threaded stage that has time to spare never shows its top speed, but that has a limit.
+    if other is :stage(index) {
+      cpu = while_blamed(spans, party, span => span.stages[index].cpu)
+      time = max(time, cpu / parallelism[index])
+    }
+
     if time > 0 { work[other] = min(time, length) }
   }
 

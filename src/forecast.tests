@@ -14,8 +14,8 @@ fn speeds_of(factors: [Int]) -> Speeds {
 data Answer { saved_ms: Int, named: List<Party> }
 
 // Names the leader of the forecast run, followed by its rivals.
-fn answer(spans: [Span], factors: [Int]) -> Answer {
-  basis = Basis(phases.divide(spans), factors.size)
+fn answer(spans: [Span], factors: [Int], parallelism: Parallelism = 1) -> Answer {
+  basis = Basis(phases.divide(spans), List.filled(factors.size, parallelism))
   speeds = speeds_of(factors)
   found = basis.verdict(speeds)
   Answer {
@@ -67,6 +67,23 @@ test "processor time is work, but never more than the time that there was" {
   var spans = overlapping(0)
   for edit span in spans { span.add_cpu(1, cpu) }
   expect answer(spans, [0, 1]) == Answer { saved_ms, named: [:stage(1)] }
+}
+
+test "a threaded stage worked at least its processor time, spread over all that it could use" {
+  (parallelism, saved_ms) = each((2, 2000), (3, 3000), (12, 4000))
+  var spans = sampled_run_of([(20, "<", "RT"), (80, "<", "RB")])
+  for edit span in spans { span.add_cpu(1, 60_000) }
+  expect answer(spans, [0, 1], parallelism) == Answer { saved_ms, named: [:stage(1)] }
+}
+
+test "a threaded stage that has shown its top speed is measured against that" {
+  var spans = sampled_run_of([(80, "<", "RB"), (20, ">", "wT")])
+  for index, edit span in spans {
+    span.add_cpu(1, if index < 80 { 50_000 } else { 100_000 })
+  }
+
+  merged = [span.total(spans)]  // so that it's one phase
+  expect answer(merged, [0, 1], parallelism: 8).saved_ms == 1600
 }
 
 test "the reader of our output limits the saving" {

@@ -7,6 +7,7 @@ import tasks
 import unix
 import ./blame { Flow }
 import ./ends { Ends }
+import ./forecast { Parallelism }
 import ./helper { stop_signals }
 import ./hindsight
 import ./monitor { Monitor }
@@ -34,7 +35,8 @@ pub data Run {
   spans: List<Span>,
   suspended: Duration,
   outcomes: List<Outcome>,
-  has_leftovers: Bool,  // Background processes were still using a joint at the end.
+  parallelism: List<Parallelism>,  // of each stage
+  has_leftovers: Bool,             // Background processes were still using a joint at the end.
   interruption: unix.SignalKind?,
 }
 
@@ -57,7 +59,9 @@ type Event = stage_changed(Size) | bulletin(Size)
 // Runs the commands as a pipeline, until it ends or a signal tells us to stop it.
 pub fn run(shell: Setting, commands: [Text]) -> Run {
   claim if succeeds {
-    span.are_of(result.spans, commands.size) and result.outcomes.size == commands.size
+    span.are_of(result.spans, commands.size)
+      and result.outcomes.size == commands.size
+      and result.parallelism.size == commands.size
   }
 
   sockets.receive_signals([:cont], continues => run_watched(shell, commands, continues))
@@ -65,7 +69,9 @@ pub fn run(shell: Setting, commands: [Text]) -> Run {
 
 fn run_watched(shell: Setting, commands: [Text], continues: sockets.SignalQueue) -> Run {
   claim if succeeds {
-    span.are_of(result.spans, commands.size) and result.outcomes.size == commands.size
+    span.are_of(result.spans, commands.size)
+      and result.outcomes.size == commands.size
+      and result.parallelism.size == commands.size
   }
 
   // Signals are caught before any stage starts, or an early one would leave it running unreported.
@@ -82,6 +88,7 @@ fn run_watched(shell: Setting, commands: [Text], continues: sockets.SignalQueue)
     spans: hindsight.revise(pipeline.recorder.spans()),
     suspended: pipeline.recorder.suspended,
     outcomes: List.filled_by(commands.size, index => pipeline.outcome(index)),
+    parallelism: List.filled_by(commands.size, index => pipeline.stages[index].parallelism()),
     has_leftovers: interruption is none and pipeline.joints.any(joint => joint.state is :open),
     interruption,
   }

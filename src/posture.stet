@@ -14,17 +14,19 @@ pub type Posture =
   | asleep  // waiting for something of its own, such as a timer
   | parent  // waiting for a child, as a shell does
 
-// `is_threaded` says that it has several threads or processes, not counting parents.
+// `threads` counts those of all its processes, apart from parents.
 // `is_flat_out` says that its busiest thread is running, even if another waits for a stream.
 // `is_reading` says that a thread is blocked on its input, even if another is blocked on its
 // output. `is_stale` says that it was carried over from the sample before.
 pub data Sighting {
   posture: Posture = :unknown,
-  is_threaded: Bool = false,
+  threads: Size = 0,
   is_flat_out: Bool = false,
   is_reading: Bool = false,
   is_stale: Bool = false,
 }
+
+pub fn Sighting.is_threaded(self) -> Bool { @threads > 1 }
 
 // A sample is unknown if it catches a process as it ends or falls asleep. One such sample mustn't
 // look like a break in the stage's work, so the sighting before it stands.
@@ -48,7 +50,7 @@ pub fn observe(tree: Tree, streams: Streams, uptime: Int) -> Sighting {
 
   Sighting {
     posture: postures.min_by(posture => Int(posture)) else :unknown,
-    is_threaded: postures.count(posture => posture is not :parent) > 1,
+    threads: postures.count(posture => posture is not :parent),
     is_flat_out: stats.max_by(stat => stat.load(uptime))?.state == 'R',
     is_reading: postures.has(:reading),
   }

@@ -35,8 +35,13 @@ fn tree_of(thread_count: Size) -> Tree {
 fn posture_of(threads: [(Str, Str, Int)]) -> Posture { sighting_of(threads).posture }
 
 test "a shell that waits for its one command doesn't make a stage threaded" {
-  expect not sighting_of([("S", "do_wait", 0), ("R", "0", 0)]).is_threaded
-  expect sighting_of([("S", "futex_wait", 0), ("R", "0", 0)]).is_threaded
+  expect not sighting_of([("S", "do_wait", 0), ("R", "0", 0)]).is_threaded()
+  expect sighting_of([("S", "futex_wait", 0), ("R", "0", 0)]).is_threaded()
+}
+
+test "a stage's threads are counted whatever they wait for, apart from a child" {
+  threads = [("S", "do_wait", 0), ("R", "0", 0), ("S", "futex_wait", 0), ("S", "pipe_read", 0)]
+  expect sighting_of(threads).threads == 3
 }
 
 // Each thread has a state, and its processor time and its age in ticks.

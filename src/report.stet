@@ -14,6 +14,7 @@ import ./words { percent }
 
 pub fn render(commands: [Text], run: Run) -> Text {
   proved require are_of(run.spans, commands.size) and run.outcomes.size == commands.size
+  proved require run.parallelism.size == commands.size
   claim terminates
   claim never panics except [span.bounded, span.JointTally.add_bytes]
 

@@ -103,6 +103,7 @@ fn AnyRun.ended(self, ending: Ending) -> Run {
     spans: hindsight.revise(@spans()),
     suspended: Duration.from_ms(ending.suspended_ms else 0),
     outcomes: copy ending.outcomes[..@stage_count],
+    parallelism: List.filled(@stage_count, 2),
     has_leftovers: ending.has_leftovers,
     interruption: ending.interruption,
   }

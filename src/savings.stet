@@ -15,10 +15,10 @@ import ./words
 const shortest_shown = 10_000
 
 pub fn section(commands: [Text], run: Run, found: [Phase]) -> Text {
-  proved require are_of(run.spans, commands.size)
+  proved require are_of(run.spans, commands.size) and run.parallelism.size == commands.size
   proved require found.size > 0 and every phase in found { are_of(phase.spans, commands.size) }
 
-  basis = Basis(found, commands.size)
+  basis = Basis(found, run.parallelism)
   length = length_of(run.spans)
   var text = table_by_stage(commands, basis, length)
   if run.interruption is not none or outcome.exit_code(run.outcomes) != 0 {

@@ -8,6 +8,7 @@ fn lines_for(spans: [Span]) -> List<Text> {
     spans,
     suspended: 0s,
     outcomes: [:finished, :finished],
+    parallelism: [1, 1],
     has_leftovers: false,
     interruption: none,
   }

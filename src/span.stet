@@ -192,7 +192,7 @@ pub fn Span.record(edit self, snapshot: Snapshot, elapsed: Length) {
     edit tally = @stages[index]
     increase(edit tally.alive, elapsed)
     sighting = snapshot.sightings[index]
-    if sighting.is_threaded { increase(edit tally.threaded, elapsed) }
+    if sighting.is_threaded() { increase(edit tally.threaded, elapsed) }
     if sighting.is_flat_out { increase(edit tally.flat_out, elapsed) }
     match sighting.posture {
       :running => increase(edit tally.running, elapsed)

@@ -4,6 +4,7 @@ import exec
 import system
 import tasks
 import unix
+import ./forecast { Parallelism }
 import ./outcome { Status }
 import ./posture { Sighting, Streams }
 import ./procfs
@@ -21,6 +22,7 @@ pub type Stage {
   tree: procfs.Tree = procfs.Tree {},  // at the last sample
   orphans: List<procfs.Process> = [],  // those that were in it, and have outlived their parents
   bytes_read: Int? = none,
+  most_threads: Parallelism = 1,  // that it has been seen to have
 }
 
 // The stage stays in our process group, so that it can use the terminal as it would from a shell.
@@ -97,8 +99,12 @@ pub fn Stage.sample(edit self) {
   }
 
   @cpu = max(@cpu, @tree.cpu())
-  @sighting.update(posture.observe(@tree, @streams, uptime: Process.read_clock(:since_boot) / 1000))
+  seen = posture.observe(@tree, @streams, uptime: Process.read_clock(:since_boot) / 1000)
+  @most_threads = max(@most_threads, seen.threads)
+  @sighting.update(seen)
 }
+
+pub fn Stage.parallelism(self) -> Parallelism { min(@most_threads, Process.cpu_count()) }
 
 // Whether the stage has surely read nothing since the last call.
 pub fn Stage.has_read_nothing(edit self) -> Bool {
