@@ -1,4 +1,4 @@
-// holdup [--shell PROGRAM] STAGE...
+// holdup [--shell PROGRAM] [--faster PLAN]... STAGE...
 import cli
 import io
 import sockets
@@ -6,6 +6,7 @@ import ./helper
 import ./lookout
 import ./outcome
 import ./pipeline
+import ./plan
 import ./relay
 import ./report
 
@@ -16,9 +17,12 @@ const own_failure: u8 = 125
 data Options {
   stages: Commands,     // a shell command, such as 'gzip -dc reads.gz'
   shell: cli.Setting?,  // the shell that runs each stage, in place of sh
+  faster: List<Text>,   // forecast a plan: 1=4,6=2.5 is stage 1 four times as fast, and 6 at 2.5
 }
 
-Options is cli.Cli { stages as "STAGE", shell as "--shell PROGRAM" }
+Options is cli.Cli {
+  stages as "STAGE", shell as "--shell PROGRAM", faster as "--faster PLAN"
+}
 
 type Commands = List<Text> where it.size > 0
 
@@ -53,11 +57,14 @@ fn main() -> u8 {
   }
 
   options = cli.read<Options>("holdup") catch e { return cli.report(e) }
+  plans = options.faster.map(typed => plan.parse(typed, options.stages.size)) catch e {
+    return cli.report(cli.invalid("holdup", e.message))
+  }
 
   // The pipeline catches the signals that it can act on. Any others would only lose the report.
   (run, text) = sockets.ignore_signals(helper.stop_signals, () => {
     ended = pipeline.run(options.shell?.setting() else "sh", options.stages)
-    rendered = report.render(options.stages, ended)
+    rendered = report.render(options.stages, ended, plans)
     (ended, rendered)
   }) catch e {
     return io.report(own_failure, "holdup: {e}")

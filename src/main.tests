@@ -81,6 +81,28 @@ test "at least one stage is needed" {
   with_tool(() => { expect run_command("").exit_code == 2 })
 }
 
+test "a wrong plan is refused before any stage starts" {
+  typed = each("1=2,3=2", "1=0.5", "1=2,1=3", "1", "-1=2", "--shell")
+  with_tool(() => {
+    define_stage("write", Script { steps: [:stdout("ran")] })
+    result = run_command("--faster 1=2 --faster {typed} write write")
+    expect result.exit_code == 2 and result.stderr.contains("--faster")
+    expect Exec.spawn never called
+  })
+}
+
+test "each plan on the command line is forecast" {
+  with_tool(() => {
+    define_stage("wait", Script { steps: [:sleep(5s)] })
+    result = run_command("--faster 1=2.5 wait --faster=1=2")
+    expect result.exit_code == 0 and Exec.spawn.calls.size == 1
+    expect result.stderr.lines().filter(line => line.starts_with("With ")) == [
+      "With 1=2.5: about 60% saved, and then stage 1 (wait) is the bottleneck.",
+      "With 1=2: about 50% saved, and then stage 1 (wait) is the bottleneck.",
+    ]
+  })
+}
+
 test "a failure in the middle is reported, and the others finish" {
   with_tool(() => {
     define_stage("write", Script { steps: [:stdout("reads")] })

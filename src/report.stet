@@ -6,13 +6,14 @@ import ./explain
 import ./outcome
 import ./phases { Phase }
 import ./pipeline { Run }
+import ./plan { Plan }
 import ./savings
 import ./span { Span, are_of }
 import ./timeline
 import ./verdict
 import ./words { percent }
 
-pub fn render(commands: [Text], run: Run) -> Text {
+pub fn render(commands: [Text], run: Run, plans: [Plan]) -> Text {
   proved require are_of(run.spans, commands.size) and run.outcomes.size == commands.size
   proved require run.parallelism.size == commands.size
   claim terminates
@@ -26,7 +27,7 @@ pub fn render(commands: [Text], run: Run) -> Text {
     paragraph(explain.sentences(commands, run.spans)),
     if is_too_short { "" } else { timeline.draw(commands, run.spans, found) },
     phase_list(commands, found),
-    if is_too_short { "" } else { savings.section(commands, run, found) },
+    if is_too_short { "" } else { savings.section(commands, run, found, plans) },
     stage_table(commands, whole),
     joint_table(whole),
   ]

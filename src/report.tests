@@ -111,7 +111,7 @@ fn AnyRun.ended(self, ending: Ending) -> Run {
 
 test "any run gets a whole report" (drawn: AnyRun, ending: Ending, commands: [Text; 4]) {
   run = drawn.ended(ending)
-  text = render(commands[..drawn.stage_count], run)
+  text = render(commands[..drawn.stage_count], run, [])
   lines = text.lines()
   notes = run.outcomes.count(outcome => outcome is not :finished)
     + [run.suspended > 0s, run.has_leftovers, run.interruption is not none].count(has => has)
@@ -124,7 +124,7 @@ test "any run gets a whole report" (drawn: AnyRun, ending: Ending, commands: [Te
 
 test "a report opens with all that went wrong, and nothing else" (drawn: AnyRun, ending: Ending) {
   run = drawn.ended(ending)
-  text = render(List<Text>.filled(drawn.stage_count, "x"), run)
+  text = render(List<Text>.filled(drawn.stage_count, "x"), run, [])
   (opening, _) = text.cut_text("\n\n")
   expect opening.contains("The run was INTERRUPTED by SIG") == (run.interruption is not none)
   expect opening.contains("for which it was suspended") == (run.suspended > 0s)
@@ -148,7 +148,7 @@ test "forecasts come before the table of stages, and say if the run was cut shor
   ending: Ending,
 ) {
   run = drawn.ended(ending)
-  text = render(List<Text>.filled(drawn.stage_count, "x"), run)
+  text = render(List<Text>.filled(drawn.stage_count, "x"), run, [])
   sections = text.split_text("\n\n").list()
   at = sections.find_where(section => section.starts_with("If faster "))
   expect (at is none) == (span.length_of(run.spans) < 200_000)

@@ -6,6 +6,7 @@ import ./forecast { Basis }
 import ./outcome
 import ./phases { Phase }
 import ./pipeline { Run }
+import ./plan { Plan }
 import ./span { Length, are_of, is_party, length_of }
 import ./speed { Speeds }
 import ./verdict { Verdict }
@@ -14,13 +15,14 @@ import ./words
 // Anything shorter is shown as 0.00s.
 const shortest_shown = 10_000
 
-pub fn section(commands: [Text], run: Run, found: [Phase]) -> Text {
+pub fn section(commands: [Text], run: Run, found: [Phase], plans: [Plan]) -> Text {
   proved require are_of(run.spans, commands.size) and run.parallelism.size == commands.size
   proved require found.size > 0 and every phase in found { are_of(phase.spans, commands.size) }
 
   basis = Basis(found, run.parallelism)
   length = length_of(run.spans)
   var text = table_by_stage(commands, basis, length)
+  for one in plans { text.add(plan_lines(commands, basis, length, one)) }
   if run.interruption is not none or outcome.exit_code(run.outcomes) != 0 {
     text.add("The forecasts cover only the part that ran.\n")
   }
@@ -55,4 +57,20 @@ fn bottleneck(commands: [Text], then: Verdict) -> Text {
   proved require is_party(then.leader.party, commands.size)
 
   if then.rivals.is_empty() { party_name(commands, then.leader.party) } else { "close call" }
+}
+
+fn plan_lines(commands: [Text], basis: Basis, length: Length, one: Plan) -> Text {
+  saved = basis.saving(one.speeds)
+  names = basis.verdict(one.speeds).parties().map(party => party_name(commands, party))
+  then = if names is [name] {
+    "{name} is the bottleneck"
+  } else {
+    "it's a close call: {names.join(", ")}"
+  }
+
+  """
+    With {one.typed}: about {words.rough_percent(saved, length)} saved, and then {then}.
+      The run would take {words.time(length - saved)} in place of {words.time(length)}.
+
+    """
 }

@@ -3,7 +3,7 @@ import ./span { Span }
 
 const commands: List<Text> = ["gzip -dc r.gz", "zstd -5"]
 
-fn lines_for(spans: [Span]) -> List<Text> {
+fn lines_for(spans: [Span], plans: [Str] = []) -> List<Text> {
   run = Run {
     spans,
     suspended: 0s,
@@ -13,7 +13,9 @@ fn lines_for(spans: [Span]) -> List<Text> {
     interruption: none,
   }
 
-  section(commands, run, phases.divide(spans)).lines().map(line => copy line)
+  section(commands, run, phases.divide(spans), plans.map(typed => plan.parse(typed, 2)))
+    .lines()
+    .map(line => copy line)
 }
 
 expect lines_for(sampled_run_of([(40, "<", "RR"), (60, "<", "Rr")])) == [
@@ -38,4 +40,31 @@ test "the table says if what's left is a close call" {
   var spans = sampled_run_of([(40, "<", "RR"), (60, "<", "Rr")])
   for edit span in spans[..38] { span.output_blocked = span.length }
   expect lines_for(spans)[1].ends_with(" 3.00s       close call")
+}
+
+test "each plan gets two lines, in the order given and as it was typed" {
+  spans = sampled_run_of([(40, "<", "RR"), (60, "<", "Rr")])
+  expect lines_for(spans, ["2=9,1=2.0", "1=10", "2=1000", "1=2.5"])[3..] == [
+    "With 2=9,1=2.0: about 50% saved, and then stage 1 (gzip) is the bottleneck.",
+    "  The run would take 2.50s in place of 5.00s.",
+    "With 1=10: about 60% saved, and then stage 2 (zstd) is the bottleneck.",
+    "  The run would take 2.00s in place of 5.00s.",
+    "With 2=1000: about 0% saved, and then stage 1 (gzip) is the bottleneck.",
+    "  The run would take 5.00s in place of 5.00s.",
+    "With 1=2.5: about 60% saved, and then it's a close call: stage 1 (gzip), stage 2 (zstd).",
+    "  The run would take 2.00s in place of 5.00s.",
+  ]
+}
+
+test "four times as fast saves about 80%, whatever the run's length" (extra: u16) {
+  spans = [examples.span_of(0, 200_000 + Int(extra), 2)]
+  expect lines_for(spans, ["1=4"])[3].starts_with("With 1=4: about 80% saved,")
+}
+
+test "a close call lists its stages in order, before any other party" {
+  var spans = sampled_run_of([(40, ">", "RR"), (60, ">", "wR")])
+  for edit span in spans[..42] { span.output_blocked = span.length }
+  expect lines_for(spans, ["2=2.5"])[3].ends_with(
+    "it's a close call: stage 1 (gzip), stage 2 (zstd), the reader of the pipeline's output."
+  )
 }

@@ -45,6 +45,14 @@ pub type Party =
   | output  // whatever reads the last
   | relay   // this program
 
+// Sorts the stages in order, before any other party.
+pub table Party.rank(self) -> (Int, Size) {
+  :stage(index) => (0, index)
+  :input        => (1, 0)
+  :output       => (2, 0)
+  :relay        => (3, 0)
+}
+
 pub data StageTally {
   alive: Micros = 0,
   starved: Micros = 0,

@@ -14,6 +14,11 @@ pub data Rival { party: Party, blamed: Length, busy: Micros }
 // The evidence is close unless `rivals` is empty.
 pub data Verdict { leader: Suspect, rivals: List<Rival> }
 
+// Returns the leader and its rivals, with the stages in order before any other party.
+pub fn Verdict.parties(self) -> List<Party> {
+  (@rivals.map(rival => rival.party) + [@leader.party]).sorted_by(party => party.rank())
+}
+
 // Returns none if the spans are too short to judge.
 pub fn judge(spans: [Span]) -> Verdict? {
   require spans.size > 0

@@ -10,6 +10,11 @@ pub fn percent(part: Micros, whole: Micros) -> Text {
   if whole == 0 { "-" } else { "{(100 * part + whole / 2) / whole}%" }
 }
 
+// The same to the nearest ten, with halves rounded up.
+pub fn rough_percent(part: Micros, whole: Micros) -> Text {
+  if whole == 0 { "-" } else { "{10 * ((20 * part + whole) / (2 * whole))}%" }
+}
+
 pub fn time(micros: Micros) -> Text {
   seconds = micros / 1_000_000
   if seconds >= 3600 { return "{seconds / 3600}h{(seconds / 60 % 60).zero_pad(2)}m" }
@@ -46,6 +51,9 @@ pub fn table_of_numbers(rows: [List<Text>]) -> Text {
 }
 
 expect percent(2, 3) == "67%" and percent(7, 2) == "350%" and percent(0, 0) == "-"
+
+expect [49, 50, 749, 750, 1000].map(part => rough_percent(part, 1000))
+  == ["0%", "10%", "70%", "80%", "100%"]
 
 expect time(1_050_000) == "1.05s"
   and time(65_000_000) == "1m05s"
