@@ -25,6 +25,14 @@ pub fn parse(typed: Str, stage_count: Size) -> Plan {
   Plan { typed, speeds: Speeds { by_stage } }
 }
 
+// Returns the plan that makes each of the stages twice as fast.
+pub fn doubling(stages: [Size]) -> Plan {
+  Plan {
+    typed: stages.map(stage => "{stage + 1}=2").join(","),
+    speeds: Speeds { by_stage: Map.of(stages, stage => (stage, speed.twice)) },
+  }
+}
+
 fn parse_factor(decimal: Str) -> Factor? {
   (before_point, after_point) = decimal.cut('.')
   whole = try before_point.parse_digits(10)

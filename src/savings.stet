@@ -7,7 +7,7 @@ import ./outcome
 import ./phases { Phase }
 import ./pipeline { Run }
 import ./plan { Plan }
-import ./span { Length, are_of, is_party, length_of }
+import ./span { Length, Span, are_of, have_stage, is_party, length_of }
 import ./speed { Speeds }
 import ./verdict { Verdict }
 import ./words
@@ -23,11 +23,26 @@ pub fn section(commands: [Text], run: Run, found: [Phase], plans: [Plan]) -> Tex
   length = length_of(run.spans)
   var text = table_by_stage(commands, basis, length)
   for one in plans { text.add(plan_lines(commands, basis, length, one)) }
+  if plan_for_close_call(run.spans) is some(one) {
+    text.add(plan_lines(commands, basis, length, one))
+  }
+
   if run.interruption is not none or outcome.exit_code(run.outcomes) != 0 {
     text.add("The forecasts cover only the part that ran.\n")
   }
 
   text
+}
+
+// If several stages are in a close call, speeding just one of them may save nothing.
+fn plan_for_close_call(spans: [Span]) -> Plan? {
+  proved require spans.size > 0 and have_stage(spans, 0)
+
+  stages = (try verdict.judge(spans)).parties().filter_map(party => {
+    if party is :stage(index) { index } else { none }
+  })
+
+  if stages.size >= 2 { plan.doubling(stages) } else { none }
 }
 
 fn table_by_stage(commands: [Text], basis: Basis, length: Length) -> Text {

@@ -1,5 +1,4 @@
 import ./examples { sampled_run_of }
-import ./span { Span }
 
 const commands: List<Text> = ["gzip -dc r.gz", "zstd -5"]
 
@@ -27,6 +26,8 @@ expect lines_for(sampled_run_of([(40, "<", "RR"), (60, "<", "Rr")])) == [
 expect lines_for(sampled_run_of([(100, "<", "RR")]))[1..] == [
   "1 gzip                   0.00s          0.00s   stage 2 (zstd)",
   "2 zstd                   0.00s          0.00s   stage 1 (gzip)",
+  "With 1=2,2=2: about 50% saved, and then it's a close call: stage 1 (gzip), stage 2 (zstd).",
+  "  The run would take 2.50s in place of 5.00s.",
 ]
 
 test "nobody is the bottleneck if no time is left" {
@@ -67,4 +68,25 @@ test "a close call lists its stages in order, before any other party" {
   expect lines_for(spans, ["2=2.5"])[3].ends_with(
     "it's a close call: stage 1 (gzip), stage 2 (zstd), the reader of the pipeline's output."
   )
+}
+
+fn plans_in(lines: [Text]) -> List<Text> {
+  lines.filter_map(line => line.strip_prefix("With ").map(rest => copy rest.cut(':').0))
+}
+
+test "a close call between stages gets one more plan, last, with the stages in order" {
+  spans = sampled_run_of([(100, ">", "RR")])
+  expect plans_in(lines_for(spans, ["2=3", "1=2,2=2"])) == ["2=3", "1=2,2=2", "1=2,2=2"]
+}
+
+test "a close call with only one stage in it gets no more plans" {
+  var spans = sampled_run_of([(100, "<", "Rr")])
+  for edit span in spans { span.output_blocked = span.length }
+  expect verdict.judge(spans)?.parties() == [:stage(0), :output]
+  expect plans_in(lines_for(spans)).is_empty()
+}
+
+test "a close call in just one phase gets no more plans" {
+  spans = sampled_run_of([(100, "<", "Rr"), (20, ">", "RR")])
+  expect phases.divide(spans).size == 2 and plans_in(lines_for(spans)).is_empty()
 }
