@@ -142,3 +142,55 @@ pub fn sort_run(reading: Str, writing: Str) -> List<Span> {
 
   spans
 }
+
+pub type StageCount = Int where 1 <= it <= 4
+pub type Memory = Int where 0 <= it <= 5
+pub type Repeats = Int where 1 <= it <= 4
+
+// Some spans of a run, in any state at all. A run of fewer than four stages uses the first items.
+pub data Sample {
+  is_running: [Bool; 4],
+  sightings: [Sighting; 4],
+  flows: [Flow; 3],
+  ends: [Memory; 2],
+  stages_from_end: u8,  // where the end of the data has got to
+  is_writing: Bool,
+  repeats: Repeats,
+  length: u16,
+  copying: u16,
+  cpu: [u16; 4],
+  bytes: [u16; 3],
+}
+
+// The times are scaled up so that a few samples are long enough to judge.
+fn Sample.span(self, start: Int, stage_count: StageCount) -> Span {
+  last = stage_count - 1
+  stage = last - Int(@stages_from_end) % stage_count
+  step = Step { stage, is_writing: @is_writing and stage < last }
+  var made = Span(start, stage_count, step)
+  snapshot = Snapshot {
+    is_running: copy @is_running[..stage_count],
+    sightings: copy @sightings[..stage_count],
+    flows: copy @flows[..last],
+    ends: Ends { input: @ends[0], output: @ends[1] },
+  }
+
+  made.record(snapshot, 20 * Int(@length))
+  made.copying = min(20 * Int(@copying), made.length)
+  for index, cpu in @cpu[..stage_count] { made.add_cpu(index, 20 * Int(cpu)) }
+  for joint, bytes in @bytes[..last] { made.joints[joint].bytes = bytes }
+  made
+}
+
+pub data AnyRun { stage_count: StageCount, first: Sample, rest: List<Sample> }
+
+pub fn AnyRun.spans(self) -> List<Span> {
+  var spans = List<Span>()
+  for sample in [@first] + @rest {
+    for _ in 0..sample.repeats {
+      spans.push(sample.span(spans.last()?.end() else 0, @stage_count))
+    }
+  }
+
+  spans
+}

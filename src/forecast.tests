@@ -1,5 +1,6 @@
-import ./examples { run_of, sampled_run_of, sort_run }
-import ./speed { Speed, unchanged }
+import ./examples { AnyRun, run_of, sampled_run_of, sort_run }
+import ./hindsight
+import ./speed { Factor, Speed, unchanged }
 
 // A factor of 0 stands for instant.
 fn speeds_of(factors: [Int]) -> Speeds {
@@ -116,4 +117,85 @@ test "work in one phase doesn't hide in the slack of another" {
   var spans = sampled_run_of([(40, "><", "RRr"), (40, "x<", "?RR")])
   for edit span in spans[40..] { span.step.stage = 1 }
   expect answer(spans, [1, 0, 1]).saved_ms == 0
+}
+
+// Small factors are the likeliest to make ties, and 0 is instant.
+type SmallFactor = Int where 0 <= it <= 6
+type SmallParallelism = Int where 1 <= it <= 3
+
+// A run of fewer than four stages uses the first items.
+data Question { run: AnyRun, parallelism: [SmallParallelism; 4], factors: [SmallFactor; 4] }
+
+fn Question.phases(self) -> List<Phase> { phases.divide(hindsight.revise(@run.spans())) }
+
+fn Question.basis(self) -> Basis {
+  Basis(@phases(), List.filled_by(@run.stage_count, stage => @parallelism[stage]))
+}
+
+fn Question.speeds(self) -> Speeds { speeds_of(List.filled_by(4, stage => @factors[stage])) }
+
+fn Question.divided(self, time: Int, party: Party) -> Int {
+  :stage(index) = party else return time
+  if @factors[index] == 0 { 0 } else { time / @factors[index] }
+}
+
+// The ticket's rule, word for word. It returns each party's blame in the forecast run.
+fn Question.model(self) -> Map<Party, Int> {
+  var blame = Map<Party, Int>()
+  for phase in @phases() {
+    whole = span.total(phase.spans)
+    for holder in whole.parties() {
+      held = whole.blame_on(holder)
+      var times: List<(Party, Int)> = [(holder, @divided(held, holder))]
+      for other in whole.parties() {
+        if other == holder or other is :input | :relay { continue }
+        var worked =
+          time_at_work(phase.spans, whole, Suspect { party: holder, blamed: held }, other)
+        if other is :stage(index) {
+          cpu = phase.spans.sum(span => span.share(span.stages[index].cpu, holder))
+          worked = max(worked, cpu / @parallelism[index])
+        }
+
+        times.push((other, @divided(min(worked, held), other)))
+      }
+
+      (setter, length) = times.sorted_by(((_, time)) => -time)[0]
+      blame.get_or_insert(setter, 0) += length
+    }
+  }
+
+  blame
+}
+
+test "a forecast is what the rule says" (question: Question) {
+  blame = question.model()
+  basis = question.basis()
+  expect basis.saving(question.speeds())
+    == span.length_of(question.run.spans()) - blame.values().sum()
+  found = basis.verdict(question.speeds())
+  expect found.leader.blamed == blame.values().max()
+  expect found.leader.blamed == blame[found.leader.party]
+  for rival in found.rivals { expect rival.blamed == blame[rival.party] }
+}
+
+test "a forecast saves no more than the faster stages' blame" (question: Question) {
+  whole = span.total(hindsight.revise(question.run.spans()))
+  faster = whole.parties().filter(party => party is :stage(index) and question.factors[index] != 1)
+  saved = question.basis().saving(question.speeds())
+  expect 0 <= saved <= faster.sum(party => whole.blame_on(party))
+}
+
+test "making a stage faster still never saves less" (question: Question, by: Factor) {
+  stage = each(0..4)
+  speeds = question.speeds()
+  :times(factor) = speeds.for_party(:stage(stage)) else return
+  basis = question.basis()
+  var faster = copy speeds
+  faster.by_stage[stage] = each(:times(max(factor, by)), :instant)
+  expect basis.saving(faster) >= basis.saving(speeds)
+}
+
+test "a forecast that changes nothing has the real run's leader" (question: Question) {
+  real = verdict.judge(hindsight.revise(question.run.spans())) else return
+  expect question.basis().verdict(speeds_of([])).leader == real.leader
 }

@@ -1,63 +1,8 @@
 import unix
-import ./blame { Flow }
-import ./ends { Ends }
+import ./examples { AnyRun }
 import ./hindsight
 import ./outcome { Outcome }
-import ./posture { Sighting }
-import ./progress { Step }
-import ./span { Snapshot }
-
-type StageCount = Int where 1 <= it <= 4
-type Memory = Int where 0 <= it <= 5
-type Repeats = Int where 1 <= it <= 4
-
-// Some spans of a run, in any state at all. A run of fewer than four stages uses the first items.
-data Sample {
-  is_running: [Bool; 4],
-  sightings: [Sighting; 4],
-  flows: [Flow; 3],
-  ends: [Memory; 2],
-  stages_from_end: u8,  // where the end of the data has got to
-  is_writing: Bool,
-  repeats: Repeats,
-  length: u16,
-  copying: u16,
-  cpu: [u16; 4],
-  bytes: [u16; 3],
-}
-
-// The times are scaled up so that a few samples are long enough to judge.
-fn Sample.span(self, start: Int, stage_count: StageCount) -> Span {
-  last = stage_count - 1
-  stage = last - Int(@stages_from_end) % stage_count
-  step = Step { stage, is_writing: @is_writing and stage < last }
-  var made = Span(start, stage_count, step)
-  snapshot = Snapshot {
-    is_running: copy @is_running[..stage_count],
-    sightings: copy @sightings[..stage_count],
-    flows: copy @flows[..last],
-    ends: Ends { input: @ends[0], output: @ends[1] },
-  }
-
-  made.record(snapshot, 20 * Int(@length))
-  made.copying = min(20 * Int(@copying), made.length)
-  for index, cpu in @cpu[..stage_count] { made.add_cpu(index, 20 * Int(cpu)) }
-  for joint, bytes in @bytes[..last] { made.joints[joint].bytes = bytes }
-  made
-}
-
-data AnyRun { stage_count: StageCount, first: Sample, rest: List<Sample> }
-
-fn AnyRun.spans(self) -> List<Span> {
-  var spans = List<Span>()
-  for sample in [@first] + @rest {
-    for _ in 0..sample.repeats {
-      spans.push(sample.span(spans.last()?.end() else 0, @stage_count))
-    }
-  }
-
-  spans
-}
+import ./plan
 
 test "hindsight neither loses blame, nor gives it to a stage that's only backed up" (
   drawn: AnyRun,
@@ -98,32 +43,35 @@ data Ending {
   interruption: unix.SignalKind?,
 }
 
-fn AnyRun.ended(self, ending: Ending) -> Run {
+fn ended(drawn: AnyRun, ending: Ending) -> Run {
   Run {
-    spans: hindsight.revise(@spans()),
+    spans: hindsight.revise(drawn.spans()),
     suspended: Duration.from_ms(ending.suspended_ms else 0),
-    outcomes: copy ending.outcomes[..@stage_count],
-    parallelism: List.filled(@stage_count, 2),
+    outcomes: copy ending.outcomes[..drawn.stage_count],
+    parallelism: List.filled(drawn.stage_count, 2),
     has_leftovers: ending.has_leftovers,
     interruption: ending.interruption,
   }
 }
 
 test "any run gets a whole report" (drawn: AnyRun, ending: Ending, commands: [Text; 4]) {
-  run = drawn.ended(ending)
-  text = render(commands[..drawn.stage_count], run, [])
+  run = ended(drawn, ending)
+  plans = [plan.parse("{drawn.stage_count}=2.5", drawn.stage_count)]
+  text = render(commands[..drawn.stage_count], run, plans)
   lines = text.lines()
   notes = run.outcomes.count(outcome => outcome is not :finished)
     + [run.suspended > 0s, run.has_leftovers, run.interruption is not none].count(has => has)
   headline = lines[notes + 2]
   expect ["Bottleneck: ", "Close call: ", "Too short"].any(label => headline.starts_with(label))
   count = drawn.stage_count
+  expect lines.any(line => line.starts_with("With {count}=2.5: about "))
+    == not headline.starts_with("Too short")
   expect lines.any(line => line.starts_with("Stage "))
   expect count == 1 or lines[lines.size - 1].starts_with("{count - 1} > {count} ")
 }
 
 test "a report opens with all that went wrong, and nothing else" (drawn: AnyRun, ending: Ending) {
-  run = drawn.ended(ending)
+  run = ended(drawn, ending)
   text = render(List<Text>.filled(drawn.stage_count, "x"), run, [])
   (opening, _) = text.cut_text("\n\n")
   expect opening.contains("The run was INTERRUPTED by SIG") == (run.interruption is not none)
@@ -147,7 +95,7 @@ test "forecasts come before the table of stages, and say if the run was cut shor
   drawn: AnyRun,
   ending: Ending,
 ) {
-  run = drawn.ended(ending)
+  run = ended(drawn, ending)
   text = render(List<Text>.filled(drawn.stage_count, "x"), run, [])
   sections = text.split_text("\n\n").list()
   at = sections.find_where(section => section.starts_with("If faster "))
