@@ -44,6 +44,7 @@ kill -TERM "$job"
 expect_end 143
 expect_report 'INTERRUPTED by SIGTERM'
 expect_report 'Stage 1 \(sh\) FAILED, killed by SIGTERM'
+expect_report '^The forecasts cover only the part that ran'
 test ! -e complete
 
 # A stage that ignores it is killed.
