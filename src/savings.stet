@@ -46,6 +46,8 @@ fn plan_for_close_call(spans: [Span]) -> Plan? {
 }
 
 fn table_by_stage(commands: [Text], basis: Basis, length: Length) -> Text {
+  proved require basis.stage_count == commands.size
+
   var rows: List<List<Text>> = [
     ["If faster", "Twice as fast saves", "Instant saves", "Bottleneck then"],
   ]
@@ -75,6 +77,8 @@ fn bottleneck(commands: [Text], then: Verdict) -> Text {
 }
 
 fn plan_lines(commands: [Text], basis: Basis, length: Length, one: Plan) -> Text {
+  proved require basis.stage_count == commands.size
+
   saved = basis.saving(one.speeds)
   names = basis.verdict(one.speeds).parties().map(party => party_name(commands, party))
   then = if names is [name] {

@@ -121,6 +121,8 @@ pub spec fn are_of(spans: [Span], stage_count: Int) -> Bool {
   spans.size > 0 and every span in spans { span.stage_count == stage_count }
 }
 
+pub spec fn blame_in(spans: [Span], party: Party) -> Int { spans.sum(span => span.blame_on(party)) }
+
 pub spec fn end_of(spans: [Span]) -> Int {
   if spans.size == 0 { 0 } else { spans[spans.size - 1].start + spans[spans.size - 1].length }
 }
@@ -301,6 +303,10 @@ pub fn Span.share(self, amount: Measure, party: Party) -> Measure {
 pub fn Span.absorb(edit self, next: Span) {
   require next.stage_count == @stage_count
   claim @length == old @length + next.length
+  claim every party: Party {
+    @blame_on(party) == (old self).blame_on(party) + next.blame_on(party)
+  }
+
   claim @start == old @start and @stage_count == old @stage_count and @step == old @step
 
   @length = bounded(@length + next.length)
@@ -312,6 +318,11 @@ pub fn Span.absorb(edit self, next: Span) {
   entries = next.blame.entry_list()
   for at, entry in entries {
     invariant @blame.values().sum() == old @length + entries[..at].sum(done => done.value)
+    invariant every party: Party {
+      (@blame.get(party) else 0)
+        == (old self).blame_on(party)
+          + (if entries[..at].any(done => done.key == party) { next.blame_on(party) } else { 0 })
+    }
 
     @blame.get_or_insert(entry.key, 0) += entry.value
   }
@@ -359,8 +370,14 @@ pub fn total(spans: [Span]) -> Span {
   require spans.size > 0
   proved require every span in spans { span.stage_count == spans[0].stage_count }
   claim result.stage_count == spans[0].stage_count and result.start == spans[0].start
+  claim every party: Party { result.blame_on(party) == blame_in(spans, party) }
 
   var sum = copy spans[0]
-  for span in spans[1..] { sum.absorb(span) }
+  for at in 1..spans.size {
+    invariant every party: Party { sum.blame_on(party) == blame_in(spans[..at], party) }
+
+    sum.absorb(spans[at])
+  }
+
   sum
 }

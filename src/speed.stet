@@ -27,10 +27,22 @@ pub fn Speeds.for_party(self, party: Party) -> Speed {
 // Returns how long some work would take. It rounds down, so that four times as fast saves a full
 // 75%, which the report rounds up.
 pub fn Speed.time_for(self, work: Length) -> Length {
+  claim result <= work
+  claim if self == :times(unchanged) { result == work }
+
   match self {
     :times(factor) => Int(i128(work) * unchanged / factor)
     :instant => 0
   }
+}
+
+pub spec fn Speed.is_at_least(self, other: Speed) -> Bool {
+  self is :instant or (self is :times(factor) and other is :times(lesser) and factor >= lesser)
+}
+
+pub proof fn faster_takes_no_longer(faster: Speed, slower: Speed, work: Length) {
+  require faster.is_at_least(slower)
+  claim faster.time_for(work) <= slower.time_for(work)
 }
 
 expect twice.time_for(7) == 3 and Speed.instant.time_for(7) == 0

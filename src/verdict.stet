@@ -16,6 +16,10 @@ pub data Verdict { leader: Suspect, rivals: List<Rival> }
 
 // Returns the leader and its rivals, with the stages in order before any other party.
 pub fn Verdict.parties(self) -> List<Party> {
+  claim every party in result {
+    party == @leader.party or any rival in @rivals { party == rival.party }
+  }
+
   (@rivals.map(rival => rival.party) + [@leader.party]).sorted_by(party => party.rank())
 }
 
