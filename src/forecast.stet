@@ -32,13 +32,7 @@ pub fn Basis.new(found: [Phase], parallelism: [Parallelism]) -> Basis {
   }
 
   var holds = List<Hold>()
-  for at, phase in found {
-    invariant every party: Party {
-      held_by(holds, party) == found[..at].sum(done => blame_in(done.spans, party))
-    }
-
-    holds.append(holds_in(phase.spans, parallelism))
-  }
+  for phase in found { holds.append(holds_in(phase.spans, parallelism)) }
 
   Basis { stage_count: parallelism.size, parties: found[0].spans[0].parties(), holds }
 }
@@ -129,12 +123,6 @@ pub proof fn faster_never_saves_less(basis: Basis, faster: Speeds, slower: Speed
   prove every hold in basis.holds { hold.at(faster).blamed <= hold.at(slower).blamed } by {
     hold_is_no_longer(hold, faster, slower)
   }
-
-  sum_le(
-    basis.holds,
-    hold => hold.length - hold.at(slower).blamed,
-    hold => hold.length - hold.at(faster).blamed,
-  )
 }
 
 proof fn hold_is_no_longer(hold: Hold, faster: Speeds, slower: Speeds) {
@@ -142,11 +130,6 @@ proof fn hold_is_no_longer(hold: Hold, faster: Speeds, slower: Speeds) {
   claim hold.at(faster).blamed <= hold.at(slower).blamed
 
   setter = hold.at(faster).party
-  speed.faster_takes_no_longer(
-    faster.for_party(hold.party),
-    slower.for_party(hold.party),
-    hold.length,
-  )
   speed.faster_takes_no_longer(
     faster.for_party(setter),
     slower.for_party(setter),

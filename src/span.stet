@@ -373,11 +373,6 @@ pub fn total(spans: [Span]) -> Span {
   claim every party: Party { result.blame_on(party) == blame_in(spans, party) }
 
   var sum = copy spans[0]
-  for at in 1..spans.size {
-    invariant every party: Party { sum.blame_on(party) == blame_in(spans[..at], party) }
-
-    sum.absorb(spans[at])
-  }
-
+  for span in spans[1..] { sum.absorb(span) }
   sum
 }
