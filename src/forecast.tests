@@ -141,7 +141,7 @@ fn Question.divided(self, time: Int, party: Party) -> Int {
 
 // The ticket's rule, word for word. It returns each party's blame in the forecast run.
 fn Question.model(self) -> Map<Party, Int> {
-  var blame = Map<Party, Int>()
+  var blame: Map<Party, Int> = Map.of(@run.spans()[0].parties(), party => (party, 0))
   for phase in @phases() {
     whole = span.total(phase.spans)
     for holder in whole.parties() {
@@ -160,7 +160,7 @@ fn Question.model(self) -> Map<Party, Int> {
       }
 
       (setter, length) = times.sorted_by(((_, time)) => -time)[0]
-      blame.get_or_insert(setter, 0) += length
+      blame[setter] += length
     }
   }
 
