@@ -20,6 +20,12 @@ pub fn Speeds.only(stage: Size, speed: Speed) -> Speeds {
 }
 
 pub fn Speeds.for_party(self, party: Party) -> Speed {
+  claim if party is :stage(index) and @by_stage.get(index) is some(given) {
+    result == given
+  } else {
+    result == :times(unchanged)
+  }
+
   :stage(index) = party else return :times(unchanged)
   @by_stage.get(index) else :times(unchanged)
 }
