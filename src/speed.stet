@@ -34,7 +34,11 @@ pub fn Speeds.for_party(self, party: Party) -> Speed {
 // 75%, which the report rounds up.
 pub fn Speed.time_for(self, work: Length) -> Length {
   claim result <= work
-  claim if self == :times(unchanged) { result == work }
+  claim if self is :times(factor) {
+    result * factor <= work * unchanged < (result + 1) * factor
+  } else {
+    result == 0
+  }
 
   match self {
     :times(factor) => Int(i128(work) * unchanged / factor)
