@@ -25,6 +25,10 @@ None.
 16. A forecast never saves less than nothing, nor more than the time for which the faster stages held
     things up.
 17. Making any stage faster still never saves less.
+18. A saved report holds the report and nothing else: no message from a stage, and nothing left from
+    an earlier run.
+19. A command line that's refused leaves the report's file as it was. A file that can't be used is
+    refused before any stage starts.
 
 ## Other rules that a user would notice
 - The first stage reads our own input, and the last writes our own output, with no relay. All the
@@ -87,3 +91,13 @@ None.
   would be shown as 0.00s.
 - A stage that quits early, or is cut off by one that did, hasn't failed, so the forecasts don't say
   that they cover only a part.
+- The file for `--report` is neither created nor changed until the run ends, so the stages see it as
+  it was. If we stop with no report, as when the shell can't be started, it stays that way.
+- `--report` can't name the file or pipe that's our own output or standard error, since that would
+  break rule 1 or 18. Nor does it take `-`.
+- A saved report replaces the old file in one step, so its folder has to be writable. The file keeps
+  its permissions. A symbolic link is followed, and other hard links keep the old contents.
+- `--report` may name a pipe, such as `>(cmd)`, or /dev/null. As in a shell, a named pipe is opened
+  before the stages start, which waits for its reader.
+- If the report can't be saved after all, it goes to standard error after a message. We then exit
+  with 125, unless a stage failed or a signal stopped the run, which count as usual.
