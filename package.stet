@@ -4,5 +4,6 @@ stet 55 sha384:26ddffcae810c9e652173bd82c143449b901fbec22662ef3d37be99e9c436ea6b
 limits src/main.stet
   may read /proc
   may edit /proc/self/fd/1  // Opening a pipe needs this. Nothing is written.
+  may edit $--report
   may run sh -c *, $--shell -c *, /proc/self/exe --relay *, /proc/self/exe --look-at-input *, /proc/self/exe --look-at-output *
   only src/stage may use exec.any_program

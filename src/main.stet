@@ -1,4 +1,4 @@
-// holdup [--shell PROGRAM] [--faster PLAN]... STAGE...
+// holdup [--shell PROGRAM] [--faster PLAN]... [--report FILE] STAGE...
 import cli
 import io
 import sockets
@@ -9,6 +9,7 @@ import ./pipeline
 import ./plan
 import ./relay
 import ./report
+import ./report_file { ReportFile }
 
 // As with env and timeout, this code means that the tool itself failed.
 const own_failure: u8 = 125
@@ -18,10 +19,14 @@ data Options {
   stages: Commands,     // a shell command, such as 'gzip -dc reads.gz'
   shell: cli.Setting?,  // the shell that runs each stage, in place of sh
   faster: List<Text>,   // forecast a plan: 1=4,6=2.5 is stage 1 four times as fast, and 6 at 2.5
+  report: cli.File?,    // save the report in this file, in place of standard error
 }
 
 Options is cli.Cli {
-  stages as "STAGE", shell as "--shell PROGRAM", faster as "--faster PLAN"
+  stages as "STAGE",
+  shell as "--shell PROGRAM",
+  faster as "--faster PLAN",
+  report as "--report FILE"
 }
 
 type Commands = List<Text> where it.size > 0
@@ -43,12 +48,18 @@ fn help(job: Job) {
   })
 }
 
+spec fn is_report_delivered() -> Bool { ReportFile.save returned true or io.print_error called }
+
 fn main() -> u8 {
   // A run that ends is reported before we exit, and its stages' outcomes give the exit code.
-  claim after pipeline.run returned _ { report.render called and io.print_error called }
-  claim every pipeline.run returned run { result == outcome.exit_code(run.outcomes) }
+  claim after pipeline.run returned _ { report.render called and is_report_delivered() }
+  claim every pipeline.run returned run {
+    code = outcome.exit_code(run.outcomes)
+    result == (if code == 0 and ReportFile.save returned false { 125 } else { code })
+  }
+
   claim before Signals.exit_with_signal(signal) {
-    io.print_error called and last pipeline.run returned run and run.interruption == signal
+    is_report_delivered() and last pipeline.run returned run and run.interruption == signal
   }
 
   if Env.args() is [word] and Job.all.first_where(job => word == job.option) is some(job) {
@@ -61,18 +72,23 @@ fn main() -> u8 {
     return cli.report(cli.invalid("holdup", e.message))
   }
 
+  file = options.report.map(named => report_file.prepare(named.path())) catch e {
+    return cli.report(cli.invalid("holdup", "--report: {e}"))
+  }
+
   // The pipeline catches the signals that it can act on. Any others would only lose the report.
-  (run, text) = sockets.ignore_signals(helper.stop_signals, () => {
+  (run, text, is_saved) = sockets.ignore_signals(helper.stop_signals, () => {
     ended = pipeline.run(options.shell?.setting() else "sh", options.stages)
-    rendered = report.render(options.stages, ended, plans)
-    (ended, rendered)
+    rendered = report.render(options.stages, ended, plans).trim_end()
+    (ended, Text(rendered), file is some(ready) and ready.save(rendered))
   }) catch e {
     return io.report(own_failure, "holdup: {e}")
   }
 
-  io.print_error(text.trim_end())
+  if not is_saved { io.print_error(text) }
 
   // A shell script only stops at Ctrl-C if the program that it was running died of it.
   if run.interruption is some(signal) { Signals.exit_with_signal(signal) }
-  u8(outcome.exit_code(run.outcomes))
+  code = u8(outcome.exit_code(run.outcomes))
+  if code == 0 and file is not none and not is_saved { own_failure } else { code }
 }

@@ -5,7 +5,9 @@ import sim
 import sockets
 import tasks
 import unix
-import server/scenarios { main_host, run_command, set_disk_fault, start_command, write_file }
+import server/scenarios {
+  main_host, read_file, run_command, set_disk_fault, start_command, write_file,
+}
 import ./monitor { Relays, Started }
 
 with scenarios
@@ -265,4 +267,108 @@ fn drop_relay() {
   pipes = Unserved.next() else panic("a relay has been started")
   for id in [pipes.source, pipes.sink, pipes.link] { Net.close(id) }
   _ = tasks.sleep(forever)
+}
+
+const earlier_report = "stale line from an earlier run\n".repeat(200)
+
+fn is_whole_report(text: Str) -> Bool {
+  text.starts_with("holdup ran ")
+    and text.ends_with("s\n")
+    and text.contains(" CPU time\n")
+    and not text.contains("stale")
+}
+
+test "a saved report is the text that would have been printed" (ending: Ending, is_new: Bool) {
+  sim.set_max_delay(0ms)
+  code = if ending.is_success { 0 } else { ending.code }
+  with_tool(() => {
+    define_stage("wait", Script { steps: [:sleep(ending.pause * 100ms)], code })
+    if not is_new { write_file("run.txt", earlier_report) }
+    printed = run_command("--faster 1=2 wait")
+    saved = run_command("--faster 1=2 --report run.txt wait")
+    expect saved.exit_code == code and saved.stderr == ""
+    expect read_file("run.txt") == printed.stderr and is_whole_report(printed.stderr)
+  })
+}
+
+test "only the last --report counts" {
+  first = each("old.txt", "new.txt", "missing/run.txt")
+  with_tool(() => {
+    define_stage("write", Script {})
+    write_file("old.txt", "kept")
+    expect run_command("--report {first} write --report=run.txt").exit_code == 0
+    expect is_whole_report(read_file("run.txt") else "")
+    expect read_file("old.txt") == "kept" and read_file("new.txt") is none
+  })
+}
+
+test "a file that can't be used is refused before any stage starts" {
+  name = each("", "-", "logs", "logs/", "new/", "missing/run.txt", "logs/a.txt/run.txt", "locked")
+  with_tool(() => {
+    define_stage("write", Script {})
+    write_file("logs/a.txt", "a")
+    write_file("locked", "a")
+    main_host().edit_disk(disk => { disk.denied = ["locked"] })
+    result = run_command("--report={name} write")
+    expect result.exit_code == 2 and result.stderr.contains("--report")
+    expect Exec.spawn never called
+  })
+}
+
+test "a command line that's refused leaves the file as it was" {
+  rest = each("", "--faster 3=2 write", "--unknown write", "write --shell", "--report no/a write")
+  before: Text? = each(none, "kept")
+  with_tool(() => {
+    if before is some(text) { write_file("run.txt", text) }
+    expect run_command("--report run.txt {rest}").exit_code == 2
+    expect read_file("run.txt") == before
+  })
+}
+
+test "no series of signals costs the saved report, even on a slow disk" (requests: Requests) {
+  is_stubborn = each(false, true)
+  with_tool(() => {
+    define_stage("stuck", Script { steps: [:sleep(1h)], ignores_signals: is_stubborn })
+    write_file("run.txt", earlier_report)
+    tool = start_command("--report run.txt stuck")
+    _ = tasks.sleep(1s)
+    set_disk_fault(:slow(1s))
+    for (ms, request) in requests {
+      tool.signal(request.signal)
+      _ = tasks.sleep(ms * 1ms)
+    }
+
+    code = tool.wait_for_exit(10s)
+    expect requests.any(((_, request)) => code == 128 + request.signal.number)
+    saved = read_file("run.txt") else ""
+    expect is_whole_report(saved) and saved.contains("The run was INTERRUPTED by SIG")
+    expect tool.stderr() == ""
+  })
+}
+
+test "a report that can't be saved is printed, and the run doesn't pass for a success" {
+  (code, expected) = each((0, 125), (3, 3))
+  fault: scenarios.DiskFault = each(:full, :error)
+  with_tool(() => {
+    define_stage("wait", Script { steps: [:sleep(2s)], code })
+    write_file("run.txt", earlier_report)
+    tool = start_command("--report run.txt wait")
+    _ = tasks.sleep(1s)
+    set_disk_fault(fault)
+    expect tool.wait_for_exit(1m) == expected
+    stderr = tool.stderr()
+    (message, printed) = stderr.cut('\n')
+    expect message.contains("--report") and is_whole_report(printed else "")
+    expect read_file("run.txt") == earlier_report
+  })
+}
+
+test "two runs that save at once leave one whole report" {
+  with_tool(() => {
+    for name in ["one", "two"] { define_stage(name, Script { steps: [:sleep(1s)] }) }
+    tools = ["one", "two"].map(name => start_command("--report run.txt {name}"))
+    for tool in tools { expect tool.wait_for_exit(1m) == 0 }
+    saved = read_file("run.txt") else ""
+    expect is_whole_report(saved) and saved.contains("(one)") != saved.contains("(two)")
+  })
 }

@@ -1,0 +1,24 @@
+// The file that's named by --report.
+import io
+
+pub type ReportFile { path: Path }
+
+type Rehearsed {}
+
+// Fails if a report couldn't be saved at `path`. It finds that out by beginning a save and giving
+// it up, so the file stays as it was, or missing, for the stages to see.
+pub fn prepare(path: Path) -> ReportFile {
+  io.save_or_print(path, _ => { fail Rehearsed {} }) catch Rehearsed(_) {}
+  ReportFile { path }
+}
+
+// Returns whether the report was saved, and says why if it wasn't. The new file takes the old one's
+// place, so nothing that still has that open can add to the report.
+pub fn ReportFile.save(self, text: Str) -> Bool {
+  io.save_or_print(@path, add => add("{text}\n")) catch e {
+    Log.line("holdup: --report can't be saved, so the report follows: {e}")
+    return false
+  }
+
+  true
+}
