@@ -1,4 +1,5 @@
 // The file that's named by --report.
+import error
 import io
 
 pub type ReportFile { path: Path }
@@ -8,6 +9,12 @@ type Rehearsed {}
 // Fails if a report couldn't be saved at `path`. It finds that out by beginning a save and giving
 // it up, so the file stays as it was, or missing, for the stages to see.
 pub fn prepare(path: Path) -> ReportFile {
+  // A terminal or /dev/null keeps nothing, so it may be shared.
+  if io.stat(path) is some(found) and found.kind is not :char_device {
+    if io.is_same_file(path, "/proc/self/fd/1") { fail error.other("the output goes there") }
+    if io.is_same_file(path, "/proc/self/fd/2") { fail error.other("standard error goes there") }
+  }
+
   io.save_or_print(path, _ => { fail Rehearsed {} }) catch Rehearsed(_) {}
   ReportFile { path }
 }

@@ -86,3 +86,25 @@ expect_text <(stat -c %a private.txt) 600
 profile 143 --report "$PWD/stopped.txt" 'kill -TERM $PPID; exec sleep 60' cat
 expect_saved stopped.txt
 grep -q 'INTERRUPTED by SIGTERM' stopped.txt
+
+# The report would replace what goes to our own streams, or be mixed with it, under any name.
+ln out also-out
+for name in out ./also-out /dev/stdout report /dev/stderr; do
+  expect_refusal --report "$name"
+  expect_report '--report: .* goes there'
+done
+
+"$PROGRAM" --report /dev/stdout 'echo ran' 2> report | cat > out
+test "${PIPESTATUS[0]}" = 2
+expect_text out ''
+
+"$PROGRAM" --report /dev/null 'echo ran' > /dev/null 2> report
+expect_text report ''
+
+# Streams that have no name don't get in the way.
+python3 - "$PROGRAM" <<'END'
+import socket, subprocess, sys, tempfile
+for stream in socket.socketpair()[0], tempfile.TemporaryFile(dir="."):
+    command = [sys.argv[1], "--report", "run.txt", "true", "cat"]
+    subprocess.run(command, stdout=stream, stderr=stream, check=True, timeout=60)
+END
