@@ -1,8 +1,10 @@
 // The file that's named by --report.
 import error
+import file_changes
 import io
 
-pub type ReportFile { path: Path }
+// A pipe is kept open from the start, since its reader would take a close for the end.
+pub type ReportFile = named(Path) | pipe(io.File)
 
 type Rehearsed {}
 
@@ -13,16 +15,20 @@ pub fn prepare(path: Path) -> ReportFile {
   if io.stat(path) is some(found) and found.kind is not :char_device {
     if io.is_same_file(path, "/proc/self/fd/1") { fail error.other("the output goes there") }
     if io.is_same_file(path, "/proc/self/fd/2") { fail error.other("standard error goes there") }
+    if found.kind is :pipe { return :pipe(file_changes.create(path)) }
   }
 
   io.save_or_print(path, _ => { fail Rehearsed {} }) catch Rehearsed(_) {}
-  ReportFile { path }
+  :named(path)
 }
 
-// Returns whether the report was saved, and says why if it wasn't. The new file takes the old one's
+// Returns whether the report was saved, and says why if it wasn't. A new file takes the old one's
 // place, so nothing that still has that open can add to the report.
 pub fn ReportFile.save(self, text: Str) -> Bool {
-  io.save_or_print(@path, add => add("{text}\n")) catch e {
+  match self {
+    :named(path) => io.save_or_print(path, add => add("{text}\n"))
+    :pipe(pipe) => pipe.add("{text}\n")
+  } catch e {
     Log.line("holdup: --report can't be saved, so the report follows: {e}")
     return false
   }

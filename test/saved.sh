@@ -108,3 +108,20 @@ for stream in socket.socketpair()[0], tempfile.TemporaryFile(dir="."):
     command = [sys.argv[1], "--report", "run.txt", "true", "cat"]
     subprocess.run(command, stdout=stream, stderr=stream, check=True, timeout=60)
 END
+
+# A pipe's reader gets the report, and no end of its input before that.
+mkfifo pipe
+timeout 60 cat pipe > piped.txt &
+profile 0 --report pipe 'sleep 0.3' cat
+wait $!
+expect_saved piped.txt
+
+profile 0 --report >(cat > substituted.txt) true cat
+wait $!
+expect_saved substituted.txt
+
+# If that reader has gone, the report is printed.
+timeout 60 sh -c 'true < pipe; touch left' &
+profile 125 --report pipe 'until [ -e left ]; do sleep 0.05; done' cat
+expect_report '^holdup: --report '
+expect_report '^1 > 2 '
