@@ -62,6 +62,14 @@ fn main() -> u8 {
     is_report_delivered() and last pipeline.run returned run and run.interruption == signal
   }
 
+  // Nothing is saved unless the stages have run, and none starts once the file has been refused.
+  claim before ReportFile.save { pipeline.run returned _ }
+  claim before pipeline.run { report_file.prepare never failed }
+  claim before report_file.prepare { pipeline.run never called and plan.parse never failed }
+
+  // A report that has been saved isn't printed too.
+  claim before io.print_error { ReportFile.save never returned true }
+
   if Env.args() is [word] and Job.all.first_where(job => word == job.option) is some(job) {
     help(job) catch e { return io.report(own_failure, "holdup: {e}") }
     return 0

@@ -25,6 +25,8 @@ pub fn prepare(path: Path) -> ReportFile {
 // Returns whether the report was saved, and says why if it wasn't. A new file takes the old one's
 // place, so nothing that still has that open can add to the report.
 pub fn ReportFile.save(self, text: Str) -> Bool {
+  claim result == (io.save_or_print returned _ or io.File.add returned _)
+
   match self {
     :named(path) => io.save_or_print(path, add => add("{text}\n"))
     :pipe(pipe) => pipe.add("{text}\n")
