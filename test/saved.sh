@@ -98,7 +98,17 @@ done
 test "${PIPESTATUS[0]}" = 2
 expect_text out ''
 
-"$PROGRAM" --report /dev/null 'echo ran' > /dev/null 2> report
+# Nor may it replace our own input, or keep that from ending.
+seq 1000 | gzip > r.gz
+profile 2 --report r.gz 'gzip -dc' 'wc -l' < r.gz
+expect_report --report
+expect_text <(gzip -dc r.gz | wc -l) 1000
+
+printf 'a\nb\n' | profile 2 --report /dev/stdin cat 'wc -l'
+expect_report --report
+expect_text out ''
+
+"$PROGRAM" --report /dev/null 'echo ran' < /dev/null > /dev/null 2> report
 expect_text report ''
 
 # Streams that have no name don't get in the way.
