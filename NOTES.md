@@ -29,6 +29,7 @@ None.
     an earlier run.
 19. A command line that's refused leaves the report's file as it was. A file that can't be used is
     refused before any stage starts.
+20. The report never replaces holdup's own input.
 
 ## Other rules that a user would notice
 - The first stage reads our own input, and the last writes our own output, with no relay. All the
@@ -93,8 +94,7 @@ None.
   that they cover only a part.
 - The file for `--report` is neither created nor changed until the run ends, so the stages see it as
   it was. If we stop with no report, as when the shell can't be started, it stays that way.
-- `--report` can't name the file or pipe that's our own output or standard error, since that would
-  break rule 1 or 18. Nor does it take `-`.
+- `--report` may name a terminal, even one that's our own input or output. It doesn't take `-`.
 - A saved report replaces the old file in one step, so its folder has to be writable. The file keeps
   its permissions. A symbolic link is followed, and other hard links keep the old contents.
 - `--report` may name a pipe, such as `>(cmd)`, or /dev/null. As in a shell, a named pipe is opened

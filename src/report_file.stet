@@ -13,6 +13,7 @@ type Rehearsed {}
 pub fn prepare(path: Path) -> ReportFile {
   // A terminal or /dev/null keeps nothing, so it may be shared.
   if io.stat(path) is some(found) and found.kind is not :char_device {
+    if io.is_same_file(path, "/proc/self/fd/0") { fail error.other("the input comes from there") }
     if io.is_same_file(path, "/proc/self/fd/1") { fail error.other("the output goes there") }
     if io.is_same_file(path, "/proc/self/fd/2") { fail error.other("standard error goes there") }
     if found.kind is :pipe { return :pipe(file_changes.create(path)) }

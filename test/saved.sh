@@ -116,7 +116,7 @@ python3 - "$PROGRAM" <<'END'
 import socket, subprocess, sys, tempfile
 for stream in socket.socketpair()[0], tempfile.TemporaryFile(dir="."):
     command = [sys.argv[1], "--report", "run.txt", "true", "cat"]
-    subprocess.run(command, stdout=stream, stderr=stream, check=True, timeout=60)
+    subprocess.run(command, stdin=stream, stdout=stream, stderr=stream, check=True, timeout=60)
 END
 
 # A pipe's reader gets the report, and no end of its input before that.
