@@ -34,6 +34,17 @@ expect_report 'Stage 1 \(echo\) was cut off'
 # That's so even if the reader only closed its input. This one waits for the writer to stop.
 profile 0 'yes; touch stopped' 'exec <&-; until [ -e stopped ]; do sleep 0.05; done'
 
+# A writer that a plain pipe would have blocked is stopped too, though it has no more to write.
+profile 0 'seq 20000 > log; tail -n +1 -f log' cat 'sleep 1; head -n 1'
+test "$(cat out)" = 1
+expect_report 'Stage 2 \(cat\) was cut off'
+expect_report 'Stage 3 \(sleep\) quit before its input ended'
+
+# The script that ran such a writer carries on.
+profile 0 'seq 20000; sleep 2; echo tidied up >&2' 'sleep 1; head -n 1'
+test "$(cat out)" = 1
+expect_report '^tidied up$'
+
 # A stage that closes its output ends the next one's input, though it's still running.
 profile 0 'exec >&-; until [ -e seen ]; do sleep 0.05; done' 'cat; touch seen'
 
