@@ -1,12 +1,17 @@
 # Notes
 
 ## Open questions about the spec
-None.
+- Should an early quit also end a program that ignores SIGPIPE, as Python does, if it has overrun
+  its pipe and has nothing more to write? In a shell its write would have failed, and from outside
+  we can't tell whether it would then have stopped, or carried on like `tee -p`. We leave it alone,
+  since a false end of its input could lose data and would break rule 9. So behind a source that
+  stays quiet for good, it still waits, against rule 3.
 
 ## Rules that must always hold
 1. My output is byte for byte what the plain pipeline would have produced.
 2. A stage that fails or quits early is reported, and a failure never exits with 0.
-3. A pipeline that would end in my shell ends here too, however its stages move their data.
+3. A pipeline that would end in my shell ends here too, with the same output, however its stages
+   move their data. A stage that would have carried on there still gets to finish.
 4. A stage that's only backed up behind a slower one, or starved by one, isn't blamed, even if it
    keeps a pipe locked meanwhile. Nor is an input that's always ready.
 5. A stage that reads everything before it writes has its phases judged separately.

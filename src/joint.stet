@@ -16,6 +16,13 @@ pub type State =
   | finished   // The writer ended its output, and all of that was passed on.
   | abandoned  // The reader went away first, or the run was stopped.
 
+// A reader such as head is gone this soon after its last read. In a shell, that's usually before a
+// blocked writer has used the room.
+const time_to_quit = 5ms
+
+// When a wait ended, and how many bytes had been passed on before it.
+data WaitForRoom { end: MonotonicTime, bytes_passed: Int }
+
 // `source` is a pipe from the stage before, and `sink` is a pipe to the stage after. The first
 // `sent` bytes of `chunk` have been passed on.
 pub type Joint {
@@ -25,6 +32,7 @@ pub type Joint {
   sent: Size = 0,
   pub readonly state: State = :open,
   pub readonly bytes_passed: Int = 0,
+  last_wait: WaitForRoom? = none,
   received: ProofOnly<List<u8>> = proof_only([]),
   delivered: ProofOnly<List<u8>> = proof_only([]),
 }
@@ -68,11 +76,46 @@ pub fn Joint.abandon(edit self) {
   if @state is :open { @state = :abandoned }
 }
 
+// What a joint had of its writer's bytes when its reader quit. `held` is what it had read and not
+// passed on in time. `has_more` says that the writer's pipe wasn't empty either, and `has_filled`
+// that the reader's had been full.
+pub data Quit { passed: Int, held: Int, has_more: Bool, has_filled: Bool }
+
+// Closes the writer's pipe, so that its next write fails. That may wait for the pipe's lock.
+pub fn Joint.shut_out_writer(self) -> Quit {
+  late = @bytes_too_late()
+  has_more = Net.peek(@source) is not :quiet
+  Net.close(@source)
+  Quit {
+    passed: @bytes_passed - late,
+    held: @chunk.size - @sent + late,
+    has_more,
+    has_filled: @last_wait is not none,
+  }
+}
+
+// Returns how many bytes only got into the room that the reader made as it quit, and weren't read.
+fn Joint.bytes_too_late(self) -> Int {
+  wait = @last_wait else return 0
+  if Clock.monotonic() - wait.end > time_to_quit { return 0 }
+
+  // In a relay, the sink is standard output.
+  :ok(read_end) = Exec.open_stream("/proc/self/fd/1", :reads) else return 0
+  var unread = List<u8>()
+  _ = Net.read_some(read_end.id(), edit unread, chunk_bytes)
+  since = @bytes_passed - wait.bytes_passed
+  if since <= unread.size { since } else { 0 }
+}
+
 // `is_idle` says that the joint can do no more until it has waited.
 pub data Pumped { reading: Duration, writing: Duration, is_idle: Bool }
 
 // Moves what can be moved at once, up to one more chunk.
 pub fn Joint.pump(edit self) -> Pumped {
+  if @is_holding_bytes() {
+    @last_wait = WaitForRoom { end: Clock.monotonic(), bytes_passed: @bytes_passed }
+  }
+
   var writing = time_of(() => @send())
 
   // A peek takes no lock, so an empty pipe that's locked doesn't keep us from watching the reader.

@@ -4,7 +4,7 @@ import exec
 import net
 import ./blame { Flow }
 import ./helper { Link }
-import ./joint { State }
+import ./joint { Quit, State }
 import ./procfs
 import ./recorder { Work }
 import ./relay { Bulletin, Change, Request, Totals }
@@ -41,6 +41,7 @@ pub type Monitor {
   pub readonly state: State = :open,  // It stays open if the relay carries on without us.
   pub readonly totals: Totals = Totals {},
   changes: List<Change> = [],  // those that haven't been recorded yet
+  quit: Quit? = none,          // until it has been acted on
   counted: Totals = Totals {},
   times: procfs.Schedule = procfs.Schedule {},
 }
@@ -67,6 +68,7 @@ pub fn Monitor.listen(edit self) {
     @changes.extend(bulletin.changes)
     @totals = bulletin.totals
     @state = bulletin.state
+    @quit = bulletin.quit
     if bulletin.is_last { return @link.close() }
   }
 
@@ -75,6 +77,9 @@ pub fn Monitor.listen(edit self) {
     fail error.other("a relay has died, so the output may be incomplete")
   }
 }
+
+// Returns how the joint stood, if its reader has quit since the last call.
+pub fn Monitor.take_quit(edit self) -> Quit? { @quit.take() }
 
 // A relay that's waiting for a pipe's lock can't tell us so. Returns what it's waiting for.
 pub fn Monitor.locked_out(self) -> Flow? {

@@ -12,6 +12,7 @@ import ./helper { stop_signals }
 import ./hindsight
 import ./monitor { Monitor }
 import ./outcome { Outcome }
+import ./overrun
 import ./own_pipe { OwnPipe, OwnPipes }
 import ./posture { Posture }
 import ./procfs { StreamId }
@@ -124,7 +125,18 @@ fn Pipeline.follow(edit self, limit: Duration) {
       @sample()
     }
 
+    @pass_on_quits()
     if pass.end >= deadline { return }
+  }
+}
+
+// Cuts off each writer that a plain pipe would have kept waiting until its reader quit.
+fn Pipeline.pass_on_quits(edit self) {
+  for index, edit joint in reverse @joints {
+    quit = joint.take_quit() else continue
+    if overrun.at(quit, reader: @stages[index + 1].overrun) is some(found) {
+      @stages[index].cut_off(found)
+    }
   }
 }
 
@@ -157,7 +169,7 @@ fn Pipeline.hand_over(edit self) {
     while joint.awaited() is some(link) and Clock.monotonic() < deadline {
       is_silent = helper.wait_for_any([link], 20ms).is_empty()
       joint.listen()
-      if is_silent and joint.locked_out() is not none { break }
+      if is_silent and (joint.state is not :open or joint.locked_out() is not none) { break }
     }
   }
 }

@@ -1,5 +1,5 @@
 // What a stage's processes are doing at one instant, by where the kernel has them waiting.
-import ./procfs { Call, Stat, StreamId, Tree }
+import ./procfs { Call, Process, Stat, StreamId, Tree }
 
 // A stage has the first of these that any of its threads has. So one that's blocked on its output
 // is `writing`, however hard its other threads spin.
@@ -54,6 +54,13 @@ pub fn observe(tree: Tree, streams: Streams, uptime: Int) -> Sighting {
     is_flat_out: stats.max_by(stat => stat.load(uptime))?.state == 'R',
     is_reading: postures.has(:reading),
   }
+}
+
+// Whether any thread of the process is blocked on the stage's input.
+pub fn is_reading(process: Process, streams: Streams) -> Bool {
+  process.thread_ids.any(
+    thread => observe_thread(process.pid, thread, streams) is some((:reading, _))
+  )
 }
 
 // Returns none for a thread that has ended.

@@ -28,6 +28,8 @@ pub data Descriptor { stream: StreamId, flags: Int }
 
 pub fn Descriptor.is_write_only(self) -> Bool { (@flags & access_mode) == write_only }
 
+pub fn Descriptor.is_writable(self) -> Bool { @is_write_only() or @is_two_way() }
+
 pub fn Descriptor.is_two_way(self) -> Bool { (@flags & access_mode) == read_write }
 
 pub fn Descriptor.is_nonblocking(self) -> Bool { (@flags & nonblocking) != 0 }
@@ -97,6 +99,22 @@ pub fn Tree.bytes_read(self) -> Int? {
   }
 
   total
+}
+
+// How many bytes a process has written to any file. `by_ended` is what its threads that have ended
+// wrote, and the children that it has waited for.
+pub data Written { own: Int, by_ended: Int }
+
+pub fn bytes_written(process: Process) -> Written? {
+  all = try info_field(try read("/proc/{process.pid}/io"), "wchar:", 10)
+  var own = 0
+  for thread in process.thread_ids {
+    counts = read("/proc/{process.pid}/task/{thread}/io") else continue
+    own = try own.checked_add(try info_field(counts, "wchar:", 10))
+  }
+
+  // It may have written more between the two reads.
+  Written { own, by_ended: max(all - own, 0) }
 }
 
 fn read_process(pid: Int) -> Process? {

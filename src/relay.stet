@@ -4,7 +4,7 @@ import json { Json }
 import net
 import ./blame { Flow }
 import ./helper { Link }
-import ./joint { Joint, State, trickle_bytes }
+import ./joint { Joint, Quit, State, trickle_bytes }
 import ./stall
 
 // News is held back for at most this long, so that it costs little however fast the data flows.
@@ -17,8 +17,14 @@ pub data Change { time: Int, flow: Flow }
 // What a relay has done. `copying` is in microseconds.
 pub data Totals { bytes: Int = 0, chunks: Int = 0, copying: Int = 0 }
 
-// The changes are those since the last bulletin.
-pub data Bulletin { changes: List<Change>, totals: Totals, state: State, is_last: Bool }
+// The changes are those since the last bulletin. Only the last one can have a `quit`.
+pub data Bulletin {
+  changes: List<Change>,
+  totals: Totals,
+  state: State,
+  quit: Quit?,
+  is_last: Bool,
+}
 
 pub Bulletin is Json
 
@@ -40,15 +46,22 @@ type Relay {
   next_bulletin: MonotonicTime,
 }
 
-// Relays until the joint is closed, and returns it. The caller then closes the pipes, so the main
+// Relays until the joint is closed, and returns it. The caller then closes the pipes. The main
 // process has been told by the time that a stage can see the end of its input, or get SIGPIPE.
 pub fn serve(source: net.ConnId, sink: net.ConnId, take link: Link) -> Joint {
   claim result.state is not :open
 
   var relay = Relay { joint: Joint(source, sink), link, next_bulletin: Clock.monotonic() }
   while relay.joint.state is :open { relay.pass() }
-  if relay.link.is_open { relay.send_bulletin(is_last: true) }
+  if relay.link.is_open { relay.sign_off() }
   take relay.joint
+}
+
+// What a writer leaves behind is only known once it's shut out, so that takes a second bulletin.
+fn Relay.sign_off(edit self) {
+  if @joint.state is not :abandoned { return @send_bulletin(is_last: true) }
+  @send_bulletin(is_last: false)
+  @send_bulletin(is_last: true, quit: @joint.shut_out_writer())
 }
 
 fn Relay.pass(edit self) {
@@ -126,14 +139,16 @@ fn Relay.listen(edit self) {
   }
 }
 
-fn Relay.send_bulletin(edit self, is_last: Bool) {
+fn Relay.send_bulletin(edit self, is_last: Bool, quit: Quit? = none) {
   // The main process may have found us locked out, so it always gets the present flow.
   now = Clock.monotonic_micros()
-  @changes.push(Change { time: now, flow: if is_last { :closed } else { @flow } })
+  is_closed = is_last or @joint.state is not :open
+  @changes.push(Change { time: now, flow: if is_closed { :closed } else { @flow } })
   @link.send(Bulletin {
     changes: replace(edit @changes, []),
     totals: Totals { ..@totals, bytes: @joint.bytes_passed },
     state: @joint.state,
+    quit,
     is_last,
   })
 

@@ -6,6 +6,7 @@ import tasks
 import unix
 import ./forecast { Parallelism }
 import ./outcome { Status }
+import ./overrun { Overrun }
 import ./posture { Sighting, Streams }
 import ./procfs
 
@@ -17,6 +18,7 @@ pub type Stage {
   streams: Streams,
   pub readonly sighting: Sighting = Sighting {},  // at the last sample
   pub readonly status: Status? = none,            // none while it runs
+  pub readonly overrun: Overrun? = none,          // if it has been cut off for one
   cpu: Int = 0,                                   // the most that it has been seen to have used
   counted_cpu: Int = 0,
   tree: procfs.Tree = procfs.Tree {},  // at the last sample
@@ -88,6 +90,17 @@ pub fn Stage.signal(edit self, signal: unix.SignalKind) {
     if process.pid == shell { continue }
     _ = ProcessControl.signal_exact(process.pid, process.stat.start_time, signal)
   }
+}
+
+// Gives SIGPIPE to the program that would have got it in a plain pipeline.
+pub fn Stage.cut_off(edit self, found: Overrun) {
+  @overrun = found
+  @find_processes()
+  writer = found.writer(@tree, @streams) else return
+  @overrun = found.by(writer)
+
+  // This fails if it has just ended, or if sudo has put it out of our reach.
+  _ = ProcessControl.signal_exact(writer.process.pid, writer.process.stat.start_time, :pipe)
 }
 
 // Looks at the stage's processes in /proc.

@@ -30,6 +30,7 @@ cases = [(size, [follow, "cat", quitter]) for size in [overflows, 130_000, overf
 cases += [(180_000, [follow, stage, quitter]) for stage in filters]
 cases += [
     (overflows, [follow, "cat", "head -n 1"]),
+    (overflows, [tidy_writer, f"sleep 1; head -c {overflows} | cksum"]),
     (overflows, [follow, "cat", f"{sys.executable} -c 'print(input())'"]),
     (overflows, [follow, "cat", "sleep 1; head -n 1; exit 3", "cat"]),
     (overflows, [f"cat log > copy; {follow} | cat", quitter]),
