@@ -28,11 +28,17 @@ pub fn span_of(start: Int, length: Int, stage_count: Size, step: Step = Step {})
 }
 
 // Adds `count` spans in one state.
-pub fn add_spans(edit spans: List<Span>, count: Int, flows: Str, postures: Str) {
+pub fn add_spans(
+  edit spans: List<Span>,
+  count: Int,
+  flows: Str,
+  postures: Str,
+  length: Int = span_length,
+) {
   snapshot = snapshot_of(flows, postures)
   for _ in 0..count {
     var next = Span(spans.last()?.end() else 0, flows.size + 1)
-    next.record(snapshot, span_length)
+    next.record(snapshot, length)
     spans.push(next)
   }
 }

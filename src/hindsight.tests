@@ -31,6 +31,14 @@ test "where data flows fast, the relay is believed" {
   expect blame_on(:stage(1), spans) == 40
 }
 
+test "a filter's last batch doesn't hide a backlog, though its span is a brief one" {
+  var spans = sampled_run_of([(60, "<<", "SrS")])
+  examples.add_spans(edit spans, 1, "x<", "?rS", length: 600)
+  examples.add_spans(edit spans, 30, "xx", "??S")
+  spans[60].joints[1].bytes = 1328
+  expect blame_on(:stage(2), spans) == 90
+}
+
 test "of two stages with backlogs, the one that finishes the run is blamed" {
   spans = sampled_run_of([(10, "<<", "SSS"), (10, "x<", "?SS"), (10, "xx", "??S")])
   expect blame_on(:stage(2), spans) == 30

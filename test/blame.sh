@@ -56,3 +56,13 @@ expect_report '^Bottleneck: stage 2 .* (8.|9.|100)% of'
 
 profile 0 "$(lines 6 0.5)" "$(per_line 0.25)" cat
 expect_report '^Bottleneck: stage 1 .* (8.|9.|100)% of'
+
+# That's so too if a filter passes the lines on in batches.
+long_lines() { echo "for i in \$(seq 200); do sleep $1; printf '%099d\n' \$i; done"; }
+profile 0 "$(long_lines 0.014)" 'grep 0' "$(per_line 0.02)"
+test "$(wc -l < out)" = 200
+expect_report '^Bottleneck: stage 3 '
+
+profile 0 "$(long_lines 0.02)" 'grep 0' "$(per_line 0.004)"
+test "$(wc -l < out)" = 200
+expect_report '^Bottleneck: stage 1 '
