@@ -1,5 +1,6 @@
 import ./examples { recording_of, run_of, sampled_run_of, span_length }
 import ./phases
+import ./posture
 import ./span { Party }
 import ./verdict
 
@@ -121,6 +122,86 @@ test "it is if it later rests, or keeps its reader waiting for more" {
 test "a first stage's joint shows that its reader caught up, even if the samples miss it" {
   states = List.filled_by(40, index => if index % 2 == 0 { (3, ">", "WS") } else { (2, "<", "Wr") })
   expect blame_on(:stage(0), sampled_run_of(states)) >= 90
+}
+
+// What a sample finds of a stage that's working on its input. It may catch it in a write.
+table Glimpse | symbol: Str {
+  running     | "R"
+  asleep      | "S"
+  on_disk     | "D"
+  writing     | "w"
+}
+
+type Brief = Int where 1 <= it <= 30_000
+
+// A second or more of that work. It has one span that's cut short, and in which a batch of any size
+// may arrive. `misread` is what one of its samples wrongly shows.
+data Spell { odd: Glimpse, brief: Brief, batch: u16, is_computing: Bool, misread: Misread? }
+
+table Misread | symbol: Str {
+  unknown     | "?"
+  reading     | "r"
+}
+
+// How the run ends. In the last two, no joint ever shows the backlog.
+type Finale = input_ends | pipe_fills | stopped | quits
+
+// Returns a run of three stages, of which the second is at work from its first input to the end.
+fn backlogged(spells: [Spell], finale: Finale) -> List<Span> {
+  var spans = sampled_run_of([(4, "<<", "Srr")])
+  for spell in spells {
+    at_work = if spell.is_computing { "SRr" } else { "SSr" }
+    examples.add_spans(edit spans, 20, "<<", at_work)
+    examples.add_spans(edit spans, 1, "<<", "S{spell.odd.symbol}r")
+    examples.add_spans(edit spans, 1, "<<", at_work, spell.brief)
+    spans[spans.size - 1].joints[0].bytes = spell.batch
+    if spell.misread is some(wrong) { examples.add_spans(edit spans, 1, "<<", "S{wrong.symbol}r") }
+  }
+
+  match finale {
+    :input_ends => examples.add_spans(edit spans, 4, "x<", "?Sr")
+    :pipe_fills => examples.add_spans(edit spans, 4, "><", "wSr")
+    :stopped => {}
+    :quits => {
+      var after = Span(spans[spans.size - 1].end(), 3)
+      after.record(
+        span.Snapshot {
+          is_running: [true, false, false],
+          sightings: List.filled(3, posture.Sighting {}),
+          flows: [:closed, :closed],
+        },
+        span_length,
+      )
+
+      spans.push(after)
+    }
+  }
+
+  spans
+}
+
+test "a slow stage that always has input waiting isn't called starved" (
+  first: Spell,
+  rest: List<Spell>,
+  finale: Finale,
+) {
+  spans = revise(backlogged([first] + rest, finale))
+  working = span.total(spans[4..])
+  expect 100 * working.stages[1].starved <= 10 * working.length
+  expect named(spans).has(:stage(1))
+  if finale is :input_ends | :pipe_fills {
+    expect 100 * working.blame_on(:stage(1)) >= 90 * working.length
+  }
+}
+
+test "one that only seems busy, and ends as soon as its input does, isn't blamed" (
+  first: Spell,
+  rest: List<Spell>,
+  time_to_exit: Brief,
+) {
+  var spans = backlogged([first] + rest, :stopped)
+  examples.add_spans(edit spans, 1, "x<", "?Sr", time_to_exit)
+  expect span.total(revise(spans)).blame_on(:stage(1)) == time_to_exit
 }
 
 type BatchTime = Int where 100 <= it <= 600
