@@ -35,6 +35,7 @@
 19. A command line that's refused leaves the report's file as it was. A file that can't be used is
     refused before any stage starts.
 20. The report never replaces holdup's own input.
+21. A slow stage that always has input waiting isn't called starved.
 
 ## Other rules that a user would notice
 - The first stage reads our own input, and the last writes our own output, with no relay. All the
@@ -62,6 +63,10 @@
   stage that falls behind on a trickle of data is blamed though its pipe never filled, and so is
   a slow one that computes while it reads or writes. The timeline, the phases and the table of
   stages follow the blame.
+- On a trickle, a stage has fallen behind if it works without a break until its pipe has been full,
+  or its input has ended, for 75 ms. One odd sample in a second isn't a break, and nor is a write.
+  If it's stopped or quits before then, it isn't called starved. But its feeder keeps the blame,
+  since a stage that sleeps between tries at its input looks just the same.
 - A stage that waits for both its neighbors counts as starved if the blame is before it, and as
   backed up if it's after it.
 - A feeder keeps the blame for the first batch, since its reader has nothing to work on until then.

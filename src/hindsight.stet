@@ -3,13 +3,19 @@
 must only panic explicitly
 
 import ./fairness { are_fair, is_deserved, is_fair, is_same_time }
+import ./joint { chunk_bytes }
 import ./overlap
 import ./readers
-import ./span { Party, Span, bounded, have_stage }
+import ./span { Length, Micros, Party, Span, bounded, have_stage }
+import ./stretches { shortest_spell }
 
 // The most that passes through a joint in a microsecond while a backlog can hide in its pipe, as a
 // number of bytes. At higher rates a backlog fills the pipe at once, and the relay sees it.
 const trickle_rate = 2
+
+// Now and then a sample misreads a stage that's at work, so one lone sample isn't a break.
+const longest_misreading: Micros = 100_000
+const time_between_misreadings: Micros = 1_000_000
 
 pub fn revise(take spans: List<Span>) -> List<Span> {
   require spans.size > 0
@@ -61,24 +67,41 @@ fn blame_blocked_output(edit span: Span) {
 
 // A pipe takes 64 kB before it's full, so if little data flows, a slow stage looks starved while
 // work piles up in front of it. It was the real cause for as long as it had been working without a
-// break when its backlog came to light. A stage that caught up again had cost the run nothing.
+// break when its backlog came to light. A stage that caught up again had cost the run nothing. If
+// it worked to its end and showed no backlog, it may not be the cause, but nor was it starved.
 fn blame_hidden_backlog(edit spans: [Span], stage: Size) {
   proved require stage > 0 and have_stage(spans, stage)
   claim are_fair(old spans, spans)
 
-  var is_behind = false
+  // These are about the time that follows the span.
+  var is_unbroken = true, backlog: Micros = 0, next_break: Length? = none
   for edit span in reverse spans {
     if span.length == 0 { continue }
     input = span.joints[stage - 1]
-    occupied = span.stages[stage].busy() + span.output_wait(stage)
-    has_no_break = 100 * occupied >= 95 * span.length
-    has_backlog = 100 * input.awaiting_data <= 5 * span.length
-    is_trickle = input.bytes <= trickle_rate * span.length
-    is_behind = has_no_break and (has_backlog or (is_behind and is_trickle))
-    if not is_behind { continue }
+    tally = span.stages[stage]
+    is_at_work = 100 * (tally.busy() + span.output_wait(stage)) >= 95 * span.length
+    idle = tally.alive - tally.busy() - max(span.output_wait(stage), tally.writing)
 
+    var has_caught_up = false
+    if 100 * idle > 5 * span.length {
+      has_caught_up = idle > longest_misreading
+        or (next_break is some(start) and start - span.start < time_between_misreadings)
+      next_break = span.start
+    }
+
+    // A filter may fill the pipe in one batch, however brief the span is.
+    is_trickle = input.bytes <= trickle_rate * span.length + chunk_bytes
+    if is_at_work and 100 * input.awaiting_data <= 5 * span.length {
+      is_unbroken = true
+      backlog = bounded(backlog + span.length)
+    } else if has_caught_up or not is_trickle {
+      is_unbroken = false
+      backlog = 0
+    }
+
+    if not (is_unbroken and is_at_work) { continue }
     span.stages[stage].starved = 0
-    span.excuse_feeders(stage)
+    if backlog >= shortest_spell { span.excuse_feeders(stage) }
   }
 }
 

@@ -188,7 +188,7 @@ test "a slow stage that always has input waiting isn't called starved" (
   spans = revise(backlogged([first] + rest, finale))
   working = span.total(spans[4..])
   expect 100 * working.stages[1].starved <= 10 * working.length
-  expect named(spans).has(:stage(1))
+  expect named(spans[4..]).has(:stage(1))
   if finale is :input_ends | :pipe_fills {
     expect 100 * working.blame_on(:stage(1)) >= 90 * working.length
   }

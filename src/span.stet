@@ -64,6 +64,7 @@ pub data StageTally {
   running: Micros = 0,
   on_disk: Micros = 0,
   asleep: Micros = 0,
+  writing: Micros = 0,  // blocked on its output, and not on its input
   threaded: Micros = 0,
   flat_out: Micros = 0,
   overlapped: Micros = 0,  // the part of `running` for which its output was blocked
@@ -208,6 +209,7 @@ pub fn Span.record(edit self, snapshot: Snapshot, elapsed: Length) {
       :running => increase(edit tally.running, elapsed)
       :on_disk => increase(edit tally.on_disk, elapsed)
       :asleep | :parent => increase(edit tally.asleep, elapsed)
+      :writing if not sighting.is_reading => increase(edit tally.writing, elapsed)
       :writing | :reading | :polling | :locked_out | :unknown => {}
     }
 
@@ -348,6 +350,7 @@ fn StageTally.add(edit self, other: StageTally) {
   increase(edit @running, other.running)
   increase(edit @on_disk, other.on_disk)
   increase(edit @asleep, other.asleep)
+  increase(edit @writing, other.writing)
   increase(edit @threaded, other.threaded)
   increase(edit @flat_out, other.flat_out)
   increase(edit @overlapped, other.overlapped)

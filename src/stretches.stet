@@ -5,7 +5,7 @@ must only panic explicitly
 import ./span { Measure, Micros, Span, add_up, length_of }
 
 // A shorter spell may be a stage that's exiting, or one that's in line for a processor.
-const shortest_spell: Micros = 75_000
+pub const shortest_spell: Micros = 75_000
 
 // A stage that takes quick turns at computing and waiting can look flat out for a few samples.
 const shortest_stretch: Micros = 1_000_000
