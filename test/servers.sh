@@ -1,5 +1,5 @@
 #!/bin/bash
-# A stage that splices to or from a server is judged like any other.
+# A stage that talks to a server is judged like any other, even if it splices.
 set -eu
 . "$(dirname "$0")/helpers"
 
@@ -9,7 +9,7 @@ if ! grep -q '^ino:' /proc/self/fdinfo/0; then
 fi
 
 python="$(python3 -c 'import sys; print(sys.executable)') -S"
-cp "$(dirname "$0")"/{remote,up,down}.py .
+cp "$(dirname "$0")"/{remote,up,down,ask}.py .
 
 expect_output() { [ "$(cat out)" = "$1" ] || complain "expected the output '$1'"; }
 
@@ -62,3 +62,19 @@ expect_bottleneck 'stage 3'
 profile 3 'echo a; sleep 1; exit 3' "$python remote.py fetch 0" cat
 expect_output a
 expect_report 'FAILED with exit code 3'
+
+# A wait with a timeout is a poll, as it is in curl. A faster feeder would save almost nothing.
+lines='for i in $(seq 30); do sleep 0.1; echo $i; done'
+profile 0 --faster 1=1000 "$lines" "$python ask.py 0.14 blocks poll"
+expect_output 30
+expect_bottleneck 'stage 2'
+expect_report '^With 1=1000: about 1?0% saved'
+
+profile 0 "$lines" "$python ask.py 0.01 blocks poll"
+expect_output 30
+expect_bottleneck 'stage 1'
+
+# xz polls too, but for its input.
+profile 0 "${lines/echo \$i/seq 4000}" 'xz -0' 'xz -dc' 'wc -l'
+expect_output 120000
+expect_bottleneck 'stage 1'
