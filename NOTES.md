@@ -35,7 +35,8 @@
 19. A command line that's refused leaves the report's file as it was. A file that can't be used is
     refused before any stage starts.
 20. The report never replaces holdup's own input.
-21. A slow stage that always has input waiting isn't called starved.
+21. A slow stage that always has input waiting isn't called starved. A stage that's really waiting
+    for its input is innocent, however it waits.
 
 ## Other rules that a user would notice
 - The first stage reads our own input, and the last writes our own output, with no relay. All the
@@ -79,6 +80,8 @@
   a server, the wait is the stage's own. If it's the lock of our input or output, it's that end's.
   But a lone stage that splices our input straight to our output may keep the blame for their locks,
   since /proc doesn't always say which one it's waiting for.
+- A first stage that polls has input waiting unless our input is an empty pipe. A select on nothing
+  but the stage's input, as in `read -t`, counts as a plain read.
 - Once a stage is seen waiting for our input or output, that end is blamed for five samples, or
   until it's seen to wait for the stage. That can only be seen of a pipe.
 - An input that held data at this sample or the last is only blamed if the wait for it lasts 3 ms.

@@ -12,6 +12,9 @@ import unix
 
 pub const stop_signals: List<unix.SignalKind> = [:int, :term, :hup, :quit]
 
+// A helper that takes longer than this to look into a pipe is waiting for its lock.
+pub const time_to_answer = 20ms
+
 // A socket between the main process and a helper, which carries a line of JSON for each message.
 // It's the helper's standard error.
 pub type Link { socket: net.ConnId, unread: List<u8> = [], pub readonly is_open: Bool = true }

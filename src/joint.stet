@@ -99,12 +99,22 @@ fn Joint.bytes_too_late(self) -> Int {
   wait = @last_wait else return 0
   if Clock.monotonic() - wait.end > time_to_quit { return 0 }
 
-  // In a relay, the sink is standard output.
-  :ok(read_end) = Exec.open_stream("/proc/self/fd/1", :reads) else return 0
+  read_end = sink_read_end() else return 0
   var unread = List<u8>()
   _ = Net.read_some(read_end.id(), edit unread, chunk_bytes)
   since = @bytes_passed - wait.bytes_passed
   if since <= unread.size { since } else { 0 }
+}
+
+// Whether the reader has yet to read some of what was passed on.
+pub fn is_sink_unread() -> Bool {
+  sink_read_end() is some(read_end) and Net.peek(read_end.id()) is :has_input
+}
+
+// A relay's sink is its standard output. This mustn't be kept, or the reader could quit unnoticed.
+fn sink_read_end() -> net.Conn? {
+  :ok(read_end) = Exec.open_stream("/proc/self/fd/1", :reads) else return none
+  read_end
 }
 
 // `is_idle` says that the joint can do no more until it has waited.

@@ -3,7 +3,7 @@
 import exec
 import json { Json }
 import net
-import ./helper { Link }
+import ./helper { Link, time_to_answer }
 
 // A pipe whose writer has gone counts as holding something, since its reader doesn't have to wait.
 // Whether a pipe is full can't be seen without an ioctl.
@@ -14,9 +14,6 @@ pub Contents is Json
 pub type Request = look
 
 pub Request is Json
-
-// A lookout that takes longer than this is waiting for the pipe's lock.
-const time_to_answer = 20ms
 
 // The main process's side of a lookout.
 pub type Lookout { link: Link, is_late: Bool = false }

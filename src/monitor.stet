@@ -3,7 +3,7 @@ import error
 import exec
 import net
 import ./blame { Flow }
-import ./helper { Link }
+import ./helper { Link, time_to_answer }
 import ./joint { Quit, State }
 import ./procfs
 import ./recorder { Work }
@@ -42,6 +42,7 @@ pub type Monitor {
   pub readonly totals: Totals = Totals {},
   changes: List<Change> = [],  // those that haven't been recorded yet
   quit: Quit? = none,          // until it has been acted on
+  has_input: Bool? = false,    // the answer to the last look, or none until it comes
   counted: Totals = Totals {},
   times: procfs.Schedule = procfs.Schedule {},
 }
@@ -69,6 +70,7 @@ pub fn Monitor.listen(edit self) {
     @totals = bulletin.totals
     @state = bulletin.state
     @quit = bulletin.quit
+    if bulletin.has_input is some(answer) { @has_input = answer }
     if bulletin.is_last { return @link.close() }
   }
 
@@ -80,6 +82,21 @@ pub fn Monitor.listen(edit self) {
 
 // Returns how the joint stood, if its reader has quit since the last call.
 pub fn Monitor.take_quit(edit self) -> Quit? { @quit.take() }
+
+// Whether the next stage has surely had input to read ever since this time. A relay that's late
+// with its answer isn't asked again until that has come.
+pub fn Monitor.has_had_input(edit self, since: Int) -> Bool {
+  if not @link.is_open or @has_input is none { return false }
+  @has_input = none
+  @link.send<Request>(:look(since))
+  deadline = Clock.monotonic() + time_to_answer
+  while @has_input is none and @awaited() is some(link) and Clock.monotonic() < deadline {
+    if helper.wait_for_any([link], deadline - Clock.monotonic()).is_empty() { break }
+    @listen()
+  }
+
+  @has_input else false
+}
 
 // A relay that's waiting for a pipe's lock can't tell us so. Returns what it's waiting for.
 pub fn Monitor.locked_out(self) -> Flow? {

@@ -297,10 +297,15 @@ fn Pipeline.sample(edit self) {
 
   input = @own_pipes.seen_input()
   @confirm_wait_for_input(input)
-  @sample_ends(input, @own_pipes.seen_output())
+  output = @own_pipes.seen_output()
   var work = List<recorder.Work>()
   for edit joint in @joints { work.push(joint.count_work()) }
   @recorder.add_work(work)
+  for index in 0..@stages.size {
+    @judge_poll(index, input, output, is_fed: (work.get(index - 1)?.bytes else 0) > 0)
+  }
+
+  @sample_ends(input, output)
   @watch.sample()
   @recorder.cut(sampling_cost: own_cpu() - cpu_before)
 }
@@ -314,6 +319,18 @@ fn Pipeline.confirm_wait_for_input(edit self, input: OwnPipe) {
     _ = tasks.sleep(time_to_refill)
     @stages[0].sample()
   }
+}
+
+// A poll that's for neither of the stage's streams is a wait of its own, as for a server.
+fn Pipeline.judge_poll(edit self, stage: Size, input: OwnPipe, output: OwnPipe, is_fed: Bool) {
+  if @stages[stage].sighting.posture is not :polling or @may_lack_room(stage, output) { return }
+  has_input = match @flows.get(stage - 1) {
+    some(:awaiting_data) => @joints[stage - 1].has_had_input(since: @stages[stage].sampled_at)
+    some(_) => true
+    none => input.contents is not :nothing and not input.may_lack_data()
+  }
+
+  @stages[stage].judge_poll(has_input, is_fed)
 }
 
 fn Pipeline.sample_ends(edit self, input: OwnPipe, output: OwnPipe) {
@@ -349,12 +366,14 @@ fn Pipeline.posture(self, stage: Size, input: OwnPipe, output: OwnPipe) -> Postu
     none => input.may_lack_data()
   }
 
-  may_lack_room = match @flows.get(stage) {
+  ends.resolve_polling(may_lack_input, @may_lack_room(stage, output))
+}
+
+fn Pipeline.may_lack_room(self, stage: Size, output: OwnPipe) -> Bool {
+  match @flows.get(stage) {
     some(flow) => flow is :awaiting_room
     none => output.may_lack_room()
   }
-
-  ends.resolve_polling(may_lack_input, may_lack_room)
 }
 
 fn Pipeline.outcome(self, index: Size) -> Outcome {

@@ -14,12 +14,14 @@ pub type Posture =
   | asleep  // waiting for something of its own, such as a timer
   | parent  // waiting for a child, as a shell does
 
+// `polls_aside` is the posture that it has if its polls are waits of its own.
 // `threads` counts those of all its processes, apart from parents.
 // `is_flat_out` says that its busiest thread is running, even if another waits for a stream.
 // `is_reading` says that a thread is blocked on its input, even if another is blocked on its
 // output. `is_stale` says that it was carried over from the sample before.
 pub data Sighting {
   posture: Posture = :unknown,
+  polls_aside: Posture = :unknown,
   threads: Size = 0,
   is_flat_out: Bool = false,
   is_reading: Bool = false,
@@ -49,11 +51,20 @@ pub fn observe(tree: Tree, streams: Streams, uptime: Int) -> Sighting {
   }
 
   Sighting {
-    posture: postures.min_by(posture => Int(posture)) else :unknown,
+    posture: first_of(postures),
+    polls_aside: first_of(postures.map(posture => if posture is :polling {
+      :asleep
+    } else {
+      posture
+    })),
     threads: postures.count(posture => posture is not :parent),
     is_flat_out: stats.max_by(stat => stat.load(uptime))?.state == 'R',
     is_reading: postures.has(:reading),
   }
+}
+
+fn first_of(postures: [Posture]) -> Posture {
+  postures.min_by(posture => Int(posture)) else :unknown
 }
 
 // Whether any thread of the process is blocked on the stage's input.
@@ -112,12 +123,23 @@ fn observe_sleeper(pid: Int, thread: Int, streams: Streams) -> Posture {
   call = procfs.system_call(pid, thread) else return :unknown
   if has_any(channel, poll_waits) {
     // Older Pythons and Perls sleep by calling select with no descriptors.
-    return if call.argument(0) == 0 { :asleep } else { :polling }
+    if call.argument(0) == 0 { return :asleep }
+    return if selects_only_input(pid, call, streams) { :reading } else { :polling }
   }
 
   descriptor = awaited_descriptor(pid, call, channel) else return :unknown
   stream = procfs.descriptor(pid, descriptor)?.stream else return :unknown
   streams.posture_on(stream, descriptor)
+}
+
+// As for bash's `read -t`, the call is a select with nothing to write, and nothing else to read.
+fn selects_only_input(pid: Int, call: Call, streams: Streams) -> Bool {
+  call.number is 23 | 270 | 72  // on x86-64, and then on ARM64 and RISC-V
+    and call.argument(2) == 0
+    and call.argument(0) is some(count)
+    and procfs.descriptor(pid, 0) is some(first)
+    and streams.input == first.stream
+    and procfs.descriptor_numbers(pid).all(number => number <= 2 or number >= count)
 }
 
 // A call such as splice has two descriptors, and waits for just one of them.

@@ -82,6 +82,27 @@ test "a single thread" {
   expect posture_of([("S", "do_select", 0)]) == :asleep
 }
 
+test "a select that has no stream but the input to wait for is as good as a read" {
+  (call, expected): (Str, Posture) = each(
+    ("270 0x1 0x7ffe 0x0", :reading),
+    ("72 0x3 0x7ffe 0x0", :reading),
+    ("270 0x4 0x7ffe 0x0", :polling),
+    ("270 0x2 0x7ffe 0x7fff", :polling),
+    ("7 0x7ffe 0x1 0x0", :polling),
+  )
+
+  _ = sighting_of([("S", "poll_schedule_timeout", 1)])
+  write("/proc/7/fdinfo/3", "pos:\t0\nflags:\t02\nmnt_id:\t9\nino:\t500\n")
+  write("/proc/7/task/0/syscall", "{call} 0x0\n")
+  expect observe_sleeper(7, 0, Streams { input, output }) == expected
+}
+
+test "if its polls are its own waits, a stage has the posture of its other threads" {
+  poller = ("S", "do_epoll_wait", 5)
+  expect sighting_of([poller, ("S", "do_wait", 0)]).polls_aside == :asleep
+  expect sighting_of([poller, ("R", "0", 0)]).polls_aside == :running
+}
+
 test "a stage that's blocked on its output isn't busy, though another thread runs" {
   expect posture_of([("R", "0", 0), ("S", "pipe_write", 1), ("S", "pipe_read", 0)]) == :writing
 }

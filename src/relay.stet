@@ -17,20 +17,25 @@ pub data Change { time: Int, flow: Flow }
 // What a relay has done. `copying` is in microseconds.
 pub data Totals { bytes: Int = 0, chunks: Int = 0, copying: Int = 0 }
 
-// The changes are those since the last bulletin. Only the last one can have a `quit`.
+// The changes are those since the last bulletin. Only the last one can have a `quit`, and
+// `has_input` answers a request to look.
 pub data Bulletin {
   changes: List<Change>,
   totals: Totals,
   state: State,
   quit: Quit?,
+  has_input: Bool?,
   is_last: Bool,
 }
 
 pub Bulletin is Json
 
-// The stages have ended. A shell would return now, and what they left in the background would carry
-// on. So the relay does too, once it has sent its last bulletin.
-pub type Request = carry_on
+pub type Request =
+  // The stages have ended. A shell would return now, and what they left in the background would
+  // carry on. So the relay does too, once it has sent its last bulletin.
+  | carry_on
+  // Asks whether the next stage has had input to read ever since this time.
+  | look(since: Int)
 
 pub Request is Json
 
@@ -41,6 +46,7 @@ type Relay {
   flow: Flow = :awaiting_data,
   changes: List<Change> = [],
   totals: Totals = Totals {},
+  last_passed: Int = 0,  // the time by which it had last passed bytes on
   has_news: Bool = false,
   has_waited: Bool = true,  // in the last pass
   next_bulletin: MonotonicTime,
@@ -83,6 +89,7 @@ fn Relay.pump(edit self) -> Bool {
   bytes = @joint.bytes_passed - bytes_before
   if bytes > 0 {
     @totals.chunks += 1
+    @last_passed = Clock.monotonic_micros()
     @has_news = @link.is_open
   }
 
@@ -136,10 +143,12 @@ fn Relay.listen(edit self) {
   } else if not @link.is_open {
     // The main process has stopped the run, or has been killed.
     @joint.abandon()
+  } else if requests.last() is some(:look(since)) {
+    @send_bulletin(is_last: false, has_input: @last_passed < since and joint.is_sink_unread())
   }
 }
 
-fn Relay.send_bulletin(edit self, is_last: Bool, quit: Quit? = none) {
+fn Relay.send_bulletin(edit self, is_last: Bool, quit: Quit? = none, has_input: Bool? = none) {
   // The main process may have found us locked out, so it always gets the present flow.
   now = Clock.monotonic_micros()
   is_closed = is_last or @joint.state is not :open
@@ -149,6 +158,7 @@ fn Relay.send_bulletin(edit self, is_last: Bool, quit: Quit? = none) {
     totals: Totals { ..@totals, bytes: @joint.bytes_passed },
     state: @joint.state,
     quit,
+    has_input,
     is_last,
   })
 

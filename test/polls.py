@@ -19,6 +19,10 @@ for input_way in ways:
         cases += [("true", [lines, slow], "stage 2", range(0, 21))]
         cases += [("true", [lines, quick], "stage 1", range(70, 101))]
 
+# This one is behind from the start, and its polls are shorter than a sample. cut leaves 25 of 250.
+rapid = "for i in $(seq 250); do echo $i; sleep 0.004; done"
+cases += [("true", [rapid, f"{ask} 0.016 blocks poll | cut -c 1-2"], "stage 2", range(0, 21))]
+
 # The same goes for a first stage. Our own input is only at fault if that's what it waits for.
 cases += [(lines, [f"{ask} 0.16 {way} {way}", "cat"], "stage 1", range(70, 101)) for way in ways]
 cases += [
