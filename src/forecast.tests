@@ -1,4 +1,4 @@
-import ./examples { AnyRun, run_of, sampled_run_of, sort_run }
+import ./examples { AnyRun, recording_of, run_of, sampled_run_of, sort_run }
 import ./hindsight
 import ./speed { Factor, Speed, unchanged }
 
@@ -117,6 +117,15 @@ test "work in one phase doesn't hide in the slack of another" {
   var spans = sampled_run_of([(40, "><", "RRr"), (40, "x<", "?RR")])
   for edit span in spans[40..] { span.step.stage = 1 }
   expect answer(spans, [1, 0, 1]).saved_ms == 0
+}
+
+test "two stages that take turns would save the same shares of a short run and a long one" {
+  turns = each(20, 600, 2400)
+  cycle: List<(Int, Text, Text)> = [(300, "<", "Sr"), (200, ">", "wS")]
+  spans =
+    hindsight.revise(recording_of(List.filled(turns, cycle).flat_map(states => states), 0, 1000))
+  expect 50 <= 100 * answer(spans, [0, 1]).saved_ms / (500 * turns) <= 60
+  expect 30 <= 100 * answer(spans, [1, 0]).saved_ms / (500 * turns) <= 40
 }
 
 // Small factors are the likeliest to make ties, and 0 is instant.
