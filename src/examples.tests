@@ -200,3 +200,17 @@ pub fn AnyRun.spans(self) -> List<Span> {
 
   spans
 }
+
+// Returns what's kept of a run in which the spans are repeated so many times.
+pub fn repeated(spans: [Span], times: Int) -> List<Span> {
+  var history = History.new(spans[0].stage_count)
+  for _ in 0..times {
+    for one in spans {
+      var next = Span(history.spans.last()?.end() else 0, one.stage_count, one.step)
+      next.absorb(one)
+      history.push(next)
+    }
+  }
+
+  history.spans
+}

@@ -208,3 +208,79 @@ test "a forecast that changes nothing has the real run's leader" (question: Ques
   real = verdict.judge(hindsight.revise(question.run.spans())) else return
   expect question.basis().verdict(speeds_of([])).leader == real.leader
 }
+
+type TurnTime = Int where 60 <= it <= 3000  // in milliseconds
+
+// What a stage does while another party holds things up.
+type Pastime = waits | computes | sleeps | computes_on_a_thread
+
+// One party holds things up. Position 0 is our input, and the one after the stages is our reader.
+data Turn { position: u8, time: TurnTime, pastimes: [Pastime; 4] }
+
+// A pipeline that goes through the same turns again and again.
+data Steady {
+  stage_count: examples.StageCount,
+  first: Turn,
+  second: Turn,
+  third: Turn?,
+  is_trickle: Bool,
+  seed: u16,
+}
+
+fn Turn.state(self, stage_count: Size) -> (Int, Text, Text) {
+  holder = Int(@position) % (stage_count + 2) - 1
+  var flows = "", postures = ""
+  for stage in 0..stage_count {
+    if stage > 0 {
+      flows.add(if stage <= holder { ">" } else { "<" })
+    }
+
+    // The first and last stages are all that shows an end to be holding things up.
+    is_witness = (holder < 0 and stage == 0) or (holder == stage_count and stage == holder - 1)
+    postures.add(match @pastimes[stage] {
+      :sleeps if not is_witness => "S"
+      :computes if not is_witness => "R"
+      _ if stage == holder => "T"
+      :computes_on_a_thread => if stage < holder { "W" } else { "B" }
+      else => if stage < holder { "w" } else { "r" }
+    })
+  }
+
+  (@time, flows, postures)
+}
+
+// Returns about a minute of the run, which is short enough to be kept as it was recorded.
+fn Steady.minute(self) -> List<Span> {
+  var turns: List<Turn> = [@first, @second]
+  if @third is some(turn) { turns.push(turn) }
+  cycle = turns.map(turn => turn.state(@stage_count))
+  states = List.filled(60_000 / turns.sum(turn => turn.time), cycle).flat_map(all => all)
+  var spans = recording_of(states, @seed, detail: 1000, ends_are_pipes: true)
+  for edit span in spans {
+    for stage in 0..span.stage_count { span.add_cpu(stage, span.stages[stage].flat_out) }
+    for edit joint in span.joints {
+      joint.bytes = if @is_trickle { 100 } else { 10 * span.length }
+    }
+  }
+
+  spans
+}
+
+// Returns the percentage that each stage would save if it were instant, and twice as fast.
+fn shares_saved(take spans: List<Span>) -> List<Int> {
+  count = spans[0].stage_count
+  length = span.length_of(spans)
+  basis = Basis(phases.divide(hindsight.revise(spans)), List.filled(count, 2))
+  List.filled_by(2 * count, index => {
+    speeds = Speeds.only(index / 2, if index % 2 == 0 { :instant } else { speed.twice })
+    100 * basis.saving(speeds) / length
+  })
+}
+
+test "a steady pipeline's forecasts are the same shares of any run" (steady: Steady) {
+  set_time_limit(120s)
+  minute = steady.minute()
+  short = shares_saved(minute)
+  long = shares_saved(examples.repeated(minute, times: 30))
+  for index, share in short { expect (long[index] - share).abs() <= 5 }
+}
