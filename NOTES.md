@@ -37,6 +37,8 @@
 20. The report never replaces holdup's own input.
 21. A slow stage that always has input waiting isn't called starved. A stage that's really waiting
     for its input is innocent, however it waits.
+22. A steady pipeline's forecasts are the same shares of the run, within five points, however long
+    it lasts.
 
 ## Other rules that a user would notice
 - The first stage reads our own input, and the last writes our own output, with no relay. All the

@@ -1,9 +1,10 @@
 // Puts a verdict into sentences.
 must only panic explicitly
 
+import ./meanwhile { while_blamed }
 import ./phases { Phase }
 import ./span { Party, Span, are_of, have_stage, is_party, length_of }
-import ./verdict { Suspect, while_blamed }
+import ./verdict { Suspect }
 import ./words { percent }
 
 pub fn party_name(commands: [Text], party: Party) -> Text {
@@ -82,10 +83,10 @@ pub fn sentences(commands: [Text], spans: [Span]) -> List<Text> {
 fn cause(spans: [Span], leader: Suspect, stage: Size) -> Text {
   proved require have_stage(spans, stage)
 
-  cpu = while_blamed(spans, leader.party, span => span.stages[stage].cpu)
-  running = while_blamed(spans, leader.party, span => span.stages[stage].running)
-  on_disk = while_blamed(spans, leader.party, span => span.stages[stage].on_disk)
-  asleep = while_blamed(spans, leader.party, span => span.stages[stage].asleep)
+  cpu = while_blamed(spans, leader.party, :stage(stage, :cpu))
+  running = while_blamed(spans, leader.party, :stage(stage, :running))
+  on_disk = while_blamed(spans, leader.party, :stage(stage, :on_disk))
+  asleep = while_blamed(spans, leader.party, :stage(stage, :asleep))
   usage = "{percent(cpu, leader.blamed)} CPU"
   if 4 * cpu >= 3 * leader.blamed { return "It was computing, at {usage}." }
   if 2 * on_disk > leader.blamed { return "It was mostly waiting for a disk, at {usage}." }
@@ -110,10 +111,11 @@ fn victims(commands: [Text], spans: [Span], leader: Suspect) -> List<Text> {
       :output => true
     }
 
-    waited = while_blamed(spans, leader.party, span => {
-      if is_upstream { span.stages[index].backed_up } else { span.stages[index].starved }
-    })
-
+    waited = while_blamed(
+      spans,
+      leader.party,
+      :stage(index, if is_upstream { :backed_up } else { :starved }),
+    )
     if 3 * waited < leader.blamed { continue }
     edit names = if is_upstream { backed_up } else { starved }
     names.push(party_name(commands, :stage(index)))

@@ -1,10 +1,11 @@
 // Estimates how the run would have gone if some stages had been faster.
 must only panic explicitly
 
+import ./meanwhile { while_blamed }
 import ./phases { Phase }
 import ./span { Length, Party, Span, add_up, are_of, blame_in, bounded, is_party }
 import ./speed { Speeds, unchanged }
-import ./verdict { Rival, Suspect, Verdict, time_at_work, while_blamed }
+import ./verdict { Rival, Suspect, Verdict, time_at_work }
 
 // The most processors that a stage could have used at once.
 pub type Parallelism = Int where it >= 1
@@ -66,7 +67,7 @@ fn Hold.new(spans: [Span], whole: Span, party: Party, parallelism: [Parallelism]
 
     // A threaded stage that has time to spare never shows its top speed, but that has a limit.
     if other is :stage(index) {
-      cpu = while_blamed(spans, party, span => span.stages[index].cpu)
+      cpu = while_blamed(spans, party, :stage(index, :cpu))
       time = max(time, cpu / parallelism[index])
     }
 

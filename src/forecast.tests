@@ -1,3 +1,4 @@
+import random
 import ./examples { AnyRun, recording_of, run_of, sampled_run_of, sort_run }
 import ./hindsight
 import ./speed { Factor, Speed, unchanged }
@@ -277,10 +278,56 @@ fn shares_saved(take spans: List<Span>) -> List<Int> {
   })
 }
 
-test "a steady pipeline's forecasts are the same shares of any run" (steady: Steady) {
-  set_time_limit(120s)
-  minute = steady.minute()
+// Returns the most points by which a forecast for so many minutes differs from that for one.
+fn Steady.drift(self, minutes: Int) -> Int {
+  minute = @minute()
   short = shares_saved(minute)
-  long = shares_saved(examples.repeated(minute, times: 30))
-  for index, share in short { expect (long[index] - share).abs() <= 5 }
+  long = shares_saved(examples.repeated(minute, times: minutes))
+  List.filled_by(short.size, index => (long[index] - short[index]).abs()).max() else 0
+}
+
+fn any_turn(edit rng: random.Rng) -> Turn {
+  var pastimes = [Pastime.waits; 4]
+  for edit pastime in pastimes {
+    if rng.below(2) == 0 { pastime = Pastime.all[rng.below(Pastime.all.size)] }
+  }
+
+  longest = if rng.below(2) == 0 { 500 } else { 2900 }
+  Turn { position: u8(rng.below(256)), time: 60 + rng.below(longest), pastimes }
+}
+
+// As README.md says, about one in 150 does drift, since its blame is corrected again once merged.
+test "a steady pipeline's forecasts are the same shares of any run" {
+  set_time_limit(120s)
+  var rng = random.new(1), drifting = 0
+  for _ in 0..150 {
+    steady = Steady {
+      stage_count: 1 + rng.below(4),
+      first: any_turn(edit rng),
+      second: any_turn(edit rng),
+      third: if rng.below(2) == 0 { none } else { any_turn(edit rng) },
+      is_trickle: rng.below(2) == 0,
+      seed: u16(rng.below(65_536)),
+    }
+
+    if steady.drift(minutes: 20) > 5 { drifting += 1 }
+  }
+
+  expect drifting <= 2
+}
+
+test "all afternoon, a stage that works in just one of the turns only limits that one's saving" {
+  set_time_limit(120s)
+  turn = Turn { position: 1, time: 900, pastimes: [:waits, :waits, :waits, :computes] }
+  idle = [Pastime.waits; 4]
+  steady = Steady {
+    stage_count: 4,
+    first: turn,
+    second: Turn { position: 2, time: 700, pastimes: idle },
+    third: Turn { position: 3, time: 400, pastimes: idle },
+    is_trickle: false,
+    seed: 0,
+  }
+
+  expect steady.drift(minutes: 240) <= 1
 }

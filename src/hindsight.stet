@@ -4,6 +4,7 @@ must only panic explicitly
 
 import ./fairness { are_fair, is_deserved, is_fair, is_same_time }
 import ./joint { chunk_bytes }
+import ./meanwhile
 import ./overlap
 import ./readers
 import ./span { Length, Micros, Party, Span, bounded, have_stage }
@@ -32,6 +33,33 @@ pub fn revise(take spans: List<Span>) -> List<Span> {
   spans
 }
 
+// The corrections need the detail that merging loses. So this makes them in the first `count` spans
+// as far as they're known by now, and leaves those so that `revise` can still add to them.
+pub fn settle(edit spans: [Span], count: Size) {
+  require 0 < spans.size, count <= spans.size
+  proved require have_stage(spans, 0)
+  claim every index, settled in spans { is_same_time((old spans)[index], settled) }
+
+  start = (spans.find_last_where(span => span.is_settled()) else -1) + 1
+  if start >= count { return }
+  var revised = copy spans[start..]
+  revise_stages(edit revised)
+  for index in start..count { spans[index] = settled(revised[index - start]) }
+}
+
+// The ends' blame stays with the first and last stages for now, but its amount is fixed.
+fn settled(take span: Span) -> Span {
+  claim is_same_time(old span, result)
+
+  blame_relay(edit span)
+  var final = copy span
+  blame_ends(edit final)
+  span.input_dry = final.blame_on(:input)
+  span.output_full = final.blame_on(:output)
+  span.turns = meanwhile.turns_in(final)
+  span
+}
+
 // Moves blame from one stage to another.
 fn revise_stages(edit spans: [Span]) {
   require spans.size > 0
@@ -53,7 +81,7 @@ fn revise_stages(edit spans: [Span]) {
 fn blame_others(edit span: Span) {
   claim is_same_time(old span, span) and is_deserved(old span, span)
 
-  blame_relay(edit span)
+  if not span.is_settled() { blame_relay(edit span) }
   blame_ends(edit span)
 }
 
@@ -62,6 +90,7 @@ fn blame_others(edit span: Span) {
 fn blame_blocked_output(edit span: Span) {
   claim is_fair(old span, span)
 
+  if span.is_settled() { return }
   span.excuse_feeders(span.joints.size, except: span.time_besides(span.output_blocked))
 }
 
@@ -79,8 +108,9 @@ fn blame_hidden_backlog(edit spans: [Span], stage: Size) {
     if span.length == 0 { continue }
     input = span.joints[stage - 1]
     tally = span.stages[stage]
-    is_at_work = 100 * (tally.busy() + span.output_wait(stage)) >= 95 * span.length
-    idle = tally.alive - tally.busy() - max(span.output_wait(stage), tally.writing)
+    busy = tally.busy() - tally.inferred
+    is_at_work = 100 * (busy + span.output_wait(stage)) >= 95 * span.length
+    idle = tally.alive - busy - max(span.output_wait(stage), tally.writing)
 
     var has_caught_up = false
     if 100 * idle > 5 * span.length {
@@ -91,15 +121,19 @@ fn blame_hidden_backlog(edit spans: [Span], stage: Size) {
 
     // A filter may fill the pipe in one batch, however brief the span is.
     is_trickle = input.bytes <= trickle_rate * span.length + chunk_bytes
-    if is_at_work and 100 * input.awaiting_data <= 5 * span.length {
+    has_backlog = is_at_work and 100 * input.awaiting_data <= 5 * span.length
+    if has_backlog {
       is_unbroken = true
       backlog = bounded(backlog + span.length)
     } else if has_caught_up or not is_trickle {
       is_unbroken = false
       backlog = 0
+    } else if backlog < shortest_spell {
+      backlog = 0
     }
 
-    if not (is_unbroken and is_at_work) { continue }
+    // If such a span is settled, any blame that its feeders have was passed back to them since.
+    if not (is_unbroken and is_at_work) or (has_backlog and span.is_settled()) { continue }
     span.stages[stage].starved = 0
     if backlog >= shortest_spell { span.excuse_feeders(stage) }
   }

@@ -40,6 +40,16 @@ test "a filter's last batch doesn't hide a backlog, though its span is a brief o
   expect blame_on(:stage(2), spans) == 90
 }
 
+test "a backlog that comes to light after an hour still corrects the spans that were settled" {
+  (during, after) = each(("SSr", "?Sr"), ("RBr", "?Tr"))
+  spans = revise(
+    examples.repeated(sampled_run_of([(72_000, "<<", during), (18_000, "x<", after)]), times: 1)
+  )
+  whole = span.total(spans)
+  expect whole.blame_on(:stage(1)) == whole.length and whole.stages[1].starved == 0
+  expect meanwhile.while_blamed(spans, :stage(1), :stage(0, :busy)) == 72_000 * span_length
+}
+
 test "of two stages with backlogs, the one that finishes the run is blamed" {
   spans = sampled_run_of([(10, "<<", "SSS"), (10, "x<", "?SS"), (10, "xx", "??S")])
   expect blame_on(:stage(2), spans) == 30

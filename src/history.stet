@@ -1,4 +1,5 @@
 // The whole run, as a bounded number of spans. They get coarser as the run gets longer.
+import ./hindsight
 import ./span { Micros, Span }
 
 pub type Detail = Int where 1 <= it <= 1 << 20
@@ -42,8 +43,13 @@ pub fn History.push(edit self, take next: Span) {
   claim @spans[@spans.size - 1].step == (old next).step
 
   @spans.push(next)
-  if @spans.size >= 2 * @detail { coarsen(edit @spans, @detail) }
+  if @spans.size < 2 * @detail { return }
+  hindsight.settle(edit @spans, @spans.size - newest_count(@detail))
+  coarsen(edit @spans, @detail)
 }
+
+// How a run ends tells whether its stages were working, so the newest spans keep their detail.
+fn newest_count(detail: Detail) -> Size { detail / 5 }
 
 fn coarsen(edit spans: List<Span>, detail: Detail) {
   require spans.size >= 2 * detail
@@ -56,9 +62,8 @@ fn coarsen(edit spans: List<Span>, detail: Detail) {
   // Afterward any two neighbors are longer than this together, so about `detail` spans are left.
   longest = 2 * spans[spans.size - 1].end().ceil_div(detail)
 
-  // How a run ends tells whether its stages were working, so the newest spans keep their detail.
-  proof span.ends_in_order(spans, spans[0].stage_count, spans.size - detail / 5)
-  newest = spans.split_off(spans.size - detail / 5)
+  proof span.ends_in_order(spans, spans[0].stage_count, spans.size - newest_count(detail))
+  newest = spans.split_off(spans.size - newest_count(detail))
   spans = merged(replace(edit spans, []), longest)
   proof few_fit(spans.size - 1 - spans[spans.size - 1].step.position(), detail, longest)
   spans.append(newest)

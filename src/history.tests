@@ -2,12 +2,24 @@ import ./blame { Flow }
 import ./examples { span_of }
 import ./posture { Sighting }
 import ./progress { Step }
-import ./span { Snapshot }
+import ./span { Snapshot, StageTally }
 
 data Pass { is_running: [Bool; 3], sightings: [Sighting; 3], flows: [Flow; 2], elapsed: u16 }
 
+fn measured(tally: StageTally) -> StageTally {
+  StageTally {
+    ..tally,
+    running: tally.running - tally.inferred,
+    starved: 0,
+    backed_up: 0,
+    inferred: 0,
+    overlapped: 0,
+  }
+}
+
 test "a coarse history adds up to the same as one long span" (passes: List<Pass>) {
   var history = History.new(stage_count: 3, detail: 3), whole = Span(0, 3)
+  var recorded: List<Span> = [whole]
   history.push(whole)
   for pass in passes {
     snapshot = Snapshot {
@@ -19,11 +31,17 @@ test "a coarse history adds up to the same as one long span" (passes: List<Pass>
     var next = Span(whole.end(), 3)
     next.record(snapshot, Int(pass.elapsed) + 1)
     whole.record(snapshot, Int(pass.elapsed) + 1)
+    recorded.push(next)
     history.push(next)
   }
 
   expect history.spans.size < 6
-  expect span.total(history.spans) == whole
+  expect span.total(merged(recorded, longest: 100_000)) == whole
+
+  // Settling corrects the blame and the times that follow it, and leaves what was measured.
+  kept = span.total(history.spans)
+  expect kept.length == whole.length and kept.joints == whole.joints
+  expect kept.stages.map(tally => measured(tally)) == whole.stages.map(tally => measured(tally))
   expect whole.blame.values().sum() == whole.length
 }
 

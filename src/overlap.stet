@@ -34,7 +34,7 @@ fn backlog(span: Span, stage: Size) -> Measure {
   // The first stage has no joint before it, so only its posture shows that it isn't reading. The
   // posture helps for the last stage too, whose output may have blocked while another was blamed.
   by_joint = if stage == 0 { 0 } else { blamed - span.output_wait(stage) }
-  held_up = max(by_joint, min(blamed, tally.running))
+  held_up = max(by_joint, min(blamed, tally.running - tally.inferred))
   max(held_up - (span.length - tally.flat_out), 0)
 }
 
@@ -90,6 +90,6 @@ fn count_as_work(edit span: Span, stage: Size) {
 
   worked = max(span.stages[stage].flat_out_beside_another() - span.room_wait(stage), 0)
   edit tally = span.stages[stage]
-  tally.running = bounded(max(tally.running, worked))
+  tally.infer_running(max(worked - tally.running, 0))
   tally.starved = bounded(min(tally.starved, tally.alive - tally.backed_up - worked))
 }

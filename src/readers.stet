@@ -64,9 +64,10 @@ fn count_as_work(edit span: Span, stage: Size) {
 
   if span.room_wait(stage) == 0 { return }
   edit tally = span.stages[stage]
-  tally.overlapped = bounded(max(tally.flat_out_beside_another() - tally.running, 0))
-  tally.running = bounded(tally.running + tally.overlapped)
-  tally.backed_up = max(tally.backed_up - tally.overlapped, 0)
+  uncounted = max(tally.flat_out_beside_another() - tally.running, 0)
+  tally.infer_running(uncounted)
+  tally.overlapped = bounded(tally.overlapped + uncounted)
+  tally.backed_up = max(tally.backed_up - uncounted, 0)
 }
 
 // Returns how long the stage's reader waited for it, or for anything before it.

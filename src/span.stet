@@ -4,6 +4,7 @@ must only panic explicitly
 import ./blame { Flow }
 import ./ends { Ends }
 import ./fairness { is_fair, only_waited }
+import ./meanwhile { Turn }
 import ./posture { Sighting }
 import ./progress { Step }
 
@@ -67,7 +68,11 @@ pub data StageTally {
   writing: Micros = 0,  // blocked on its output, and not on its input
   threaded: Micros = 0,
   flat_out: Micros = 0,
-  overlapped: Micros = 0,  // the part of `running` for which its output was blocked
+
+  // What the corrections have added to `running`. In a settled span, that mustn't pass for
+  // evidence.
+  inferred: Micros = 0,
+  overlapped: Micros = 0,  // the part of that for which its output was blocked
 }
 
 pub data JointTally { bytes: Int = 0, awaiting_data: Micros = 0, awaiting_room: Micros = 0 }
@@ -94,6 +99,7 @@ pub type Span {
   pub input_blocked: Micros = 0,  // the parts of those two times for which a stage was seen waiting
   pub output_blocked: Micros = 0,
   pub copying: Micros = 0,  // the time that the relays spent moving bytes, and not waiting
+  pub turns: Map<Party, Turn> = Map(),  // empty until the span has been settled
 } where stages.size == stage_count, joints.size == stage_count - 1, step.stage < stage_count
   // Each microsecond is blamed on exactly one party, which is one that the report knows.
   claim @blame.values().sum() == @length
@@ -149,6 +155,9 @@ pub fn Span.new(start: Length, stage_count: Size, step: Step = Step {}) -> Span 
 }
 
 pub fn Span.end(self) -> Length { bounded(@start + @length) }
+
+// Whether it has had the corrections that were known before it was merged.
+pub fn Span.is_settled(self) -> Bool { not @turns.is_empty() }
 
 // Returns the part of the span that a time leaves over, if any.
 pub fn Span.time_besides(self, time: Measure) -> Length { bounded(max(@length - time, 0)) }
@@ -329,12 +338,18 @@ pub fn Span.absorb(edit self, next: Span) {
     @blame.get_or_insert(entry.key, 0) += entry.value
   }
 
+  meanwhile.add_turns(edit @turns, next.turns)
   for index, tally in next.stages { @stages[index].add(tally) }
   for index, tally in next.joints { @joints[index].add(tally) }
 }
 
 // Returns the time for which the stage was seen not to be waiting for a neighbor.
 pub fn StageTally.busy(self) -> Measure { @running + @on_disk + @asleep }
+
+pub fn StageTally.infer_running(edit self, time: Measure) {
+  @running = bounded(@running + time)
+  @inferred = bounded(@inferred + time)
+}
 
 // Returns the time for which it could be computing on one thread while another one waits.
 pub fn StageTally.flat_out_beside_another(self) -> Measure {
@@ -353,6 +368,7 @@ fn StageTally.add(edit self, other: StageTally) {
   increase(edit @writing, other.writing)
   increase(edit @threaded, other.threaded)
   increase(edit @flat_out, other.flat_out)
+  increase(edit @inferred, other.inferred)
   increase(edit @overlapped, other.overlapped)
 }
 

@@ -1,6 +1,7 @@
 // Names the bottleneck of a stretch of the run, and says whether the evidence is close.
 must only panic explicitly
 
+import ./meanwhile { while_blamed }
 import ./span { Length, Measure, Micros, Party, Span, add_up, are_of, have_stage, is_party }
 
 // Anything shorter is mostly programs starting up, and has too few samples to judge by.
@@ -116,14 +117,14 @@ pub fn time_at_work(spans: [Span], whole: Span, leader: Suspect, party: Party) -
 
   match party {
     :stage(index) => {
-      sampled = while_blamed(spans, leader.party, span => span.stages[index].busy())
-      cpu = while_blamed(spans, leader.party, span => span.stages[index].cpu)
+      sampled = while_blamed(spans, leader.party, :stage(index, :busy))
+      cpu = while_blamed(spans, leader.party, :stage(index, :cpu))
       processors = top_speed(whole, index) else return sampled
       max(sampled, (F64(cpu) / processors).to_int_clamped(0, leader.blamed))
     }
-    :relay => while_blamed(spans, leader.party, span => span.copying)
-    :output => while_blamed(spans, leader.party, span => span.output_blocked)  // at the least
-    :input => 0  // We can't see what it does.
+    :relay => while_blamed(spans, leader.party, :copying)
+    :output => while_blamed(spans, leader.party, :output_blocked)  // at the least
+    :input => 0                                                    // We can't see what it does.
   }
 }
 
@@ -137,9 +138,4 @@ fn top_speed(whole: Span, stage: Size) -> F64? {
   blamed = whole.blame_on(:stage(stage))
   if 10 * blamed < whole.length or 2 * tally.blamed_cpu < blamed { return none }
   F64(tally.blamed_cpu) / F64(blamed)
-}
-
-// Adds up a measure over the time for which `party` was blamed.
-pub inline fn while_blamed(spans: [Span], party: Party, measure: fn(Span) -> Measure) -> Micros {
-  add_up(spans, span => span.share(measure(span), party))
 }

@@ -60,6 +60,6 @@ test "a threaded stage is measured against its own top speed" {
 
 test "a measure is only counted while the party is blamed" {
   spans = run_of([(10, "><"), (30, ">>")])
-  expect while_blamed(spans, :stage(1), span => span.stages[0].backed_up) == 500_000
-  expect while_blamed([span.total(spans)], :stage(1), span => span.stages[0].backed_up) == 500_000
+  expect while_blamed(spans, :stage(1), :stage(0, :backed_up)) == 500_000
+  expect while_blamed([span.total(spans)], :stage(1), :stage(0, :backed_up)) == 500_000
 }
