@@ -71,7 +71,7 @@ pub data StageTally {
 
   // What the corrections have added to `running`. In a settled span, that mustn't pass for
   // evidence.
-  inferred: Micros = 0,
+  inferred: Length = 0,
   overlapped: Micros = 0,  // the part of that for which its output was blocked
 }
 
@@ -347,6 +347,8 @@ pub fn Span.absorb(edit self, next: Span) {
 pub fn StageTally.busy(self) -> Measure { @running + @on_disk + @asleep }
 
 pub fn StageTally.infer_running(edit self, time: Measure) {
+  require time >= 0
+
   @running = bounded(@running + time)
   @inferred = bounded(@inferred + time)
 }
@@ -368,7 +370,7 @@ fn StageTally.add(edit self, other: StageTally) {
   increase(edit @writing, other.writing)
   increase(edit @threaded, other.threaded)
   increase(edit @flat_out, other.flat_out)
-  increase(edit @inferred, other.inferred)
+  @inferred = bounded(@inferred + other.inferred)
   increase(edit @overlapped, other.overlapped)
 }
 
