@@ -2,7 +2,7 @@
 // from one party to another.
 must only panic explicitly
 
-import ./fairness { are_fair, is_deserved, is_fair, is_same_time }
+import ./fairness { are_fair, is_deserved, is_fair, is_fairly_settled, is_same_time }
 import ./joint { chunk_bytes }
 import ./meanwhile
 import ./overlap
@@ -38,7 +38,9 @@ pub fn revise(take spans: List<Span>) -> List<Span> {
 pub fn settle(edit spans: [Span], count: Size) {
   require 0 < spans.size, count <= spans.size
   proved require have_stage(spans, 0)
-  claim every index, settled in spans { is_same_time((old spans)[index], settled) }
+  claim terminates
+  claim never panics except [bounded]
+  claim every index, settled in spans { is_fairly_settled((old spans)[index], settled) }
 
   start = (spans.find_last_where(span => span.is_settled()) else -1) + 1
   if start >= count { return }
@@ -49,7 +51,7 @@ pub fn settle(edit spans: [Span], count: Size) {
 
 // The ends' blame stays with the first and last stages for now, but its amount is fixed.
 fn settled(take span: Span) -> Span {
-  claim is_same_time(old span, result)
+  claim is_fairly_settled(old span, result)
 
   blame_relay(edit span)
   var final = copy span
