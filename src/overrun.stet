@@ -29,7 +29,7 @@ pub data Writer { process: Process, written: Int }
 // Returns the process that wrote the bytes which didn't fit, unless that may have ended.
 pub fn Overrun.writer(self, tree: Tree, streams: Streams) -> Writer? {
   output = try streams.output
-  var writers = List<Writer>(), by_ended = 0
+  var writers = List<Writer>(), by_ended: i128 = 0
   for process in tree.processes {
     written = procfs.bytes_written(process) else continue
     by_ended += written.by_ended

@@ -81,6 +81,11 @@ test "a script carries on once its writer has ended" {
   expect writer_of([Program { own: 7, by_ended: 100_000 }, next]) is none
 }
 
+test "absurd counts don't overflow" {
+  absurd = Program { by_ended: Int.max_value() }
+  expect writer_of([absurd, absurd]) is none
+}
+
 test "what an earlier program wrote doesn't hide a writer that has no other output" {
   expect writer_of([Program { by_ended: 100_000 }, Program { own: 100_000 }]) == 1
 }
