@@ -82,8 +82,9 @@
   a server, the wait is the stage's own. If it's the lock of our input or output, it's that end's.
   But a lone stage that splices our input straight to our output may keep the blame for their locks,
   since /proc doesn't always say which one it's waiting for.
-- A first stage that polls has input waiting unless our input is an empty pipe. A select on nothing
-  but the stage's input, as in `read -t`, counts as a plain read.
+- If our input isn't an unnamed pipe, a first stage's polls are its own waits unless it has made
+  that input nonblocking.
+- A select on nothing but the stage's input, as in `read -t`, counts as a plain read.
 - Once a stage is seen waiting for our input or output, that end is blamed for five samples, or
   until it's seen to wait for the stage. That can only be seen of a pipe.
 - An input that held data at this sample or the last is only blamed if the wait for it lasts 3 ms.

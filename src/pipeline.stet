@@ -327,7 +327,11 @@ fn Pipeline.judge_poll(edit self, stage: Size, input: OwnPipe, output: OwnPipe, 
   has_input = match @flows.get(stage - 1) {
     some(:awaiting_data) => @joints[stage - 1].has_had_input(since: @stages[stage].sampled_at)
     some(_) => true
-    none => input.contents is not :nothing and not input.may_lack_data()
+    none => match input.contents {
+      :something => true
+      :nothing => false
+      :unknown => not @stages[0].is_input_nonblocking()
+    }
   }
 
   @stages[stage].judge_poll(has_input, is_fed)

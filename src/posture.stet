@@ -50,13 +50,10 @@ pub fn observe(tree: Tree, streams: Streams, uptime: Int) -> Sighting {
     }
   }
 
+  as_own_waits = postures.map(posture => if posture is :polling { Posture.asleep } else { posture })
   Sighting {
     posture: first_of(postures),
-    polls_aside: first_of(postures.map(posture => if posture is :polling {
-      :asleep
-    } else {
-      posture
-    })),
+    polls_aside: first_of(as_own_waits),
     threads: postures.count(posture => posture is not :parent),
     is_flat_out: stats.max_by(stat => stat.load(uptime))?.state == 'R',
     is_reading: postures.has(:reading),

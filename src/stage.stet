@@ -122,10 +122,14 @@ pub fn Stage.sample(edit self) {
   if seen.is_reading { @habits.see_reading() }
 }
 
+// Its processes share the flag, so its shell has it too.
+pub fn Stage.is_input_nonblocking(self) -> Bool {
+  procfs.descriptor(Exec.pid(@child), 0)?.is_nonblocking() else false
+}
+
 // Call this if the last sample found the stage polling, though it had room to write.
 pub fn Stage.judge_poll(edit self, has_input: Bool, is_fed: Bool) {
-  is_nonblocking = procfs.descriptor(Exec.pid(@child), 0)?.is_nonblocking() else false
-  if not @habits.see_polling(has_input, is_fed, is_nonblocking) {
+  if not @habits.see_polling(has_input, is_fed, @is_input_nonblocking()) {
     @sighting.posture = @sighting.polls_aside
   }
 }

@@ -37,6 +37,12 @@ asker="$python -Sc 'import os, select; os.set_blocking(1, False); select.select(
 "$PROGRAM" 'head -c 1000000 /dev/zero' "$asker" 2> report | cat
 expect_report '^Bottleneck: stage 2 '
 
+# One that polls an input which we can't look into isn't taken to be at work meanwhile.
+mkfifo named
+{ seq 3; sleep 2; } > named &
+profile 0 "$python -S poller" 'while read line; do sleep 0.8; done' < named
+expect_report '^Bottleneck: stage 2 '
+
 # A lone stage that polls has a pipe on both sides.
 slow_writer | "$PROGRAM" "$python -S poller" 2> report | cat > out
 expect_report "^Bottleneck: the pipeline's input"
