@@ -39,6 +39,7 @@ cases += [
     (overflows_twice, [stuck_writer, "cat", quitter]),
     (overflows_thrice, [follow, "cat", "cat", "cat", quitter]),
     (1_000_000, [follow, "cat", "grep --line-buffered '0$'", quitter]),
+    (overflows, [f"{sys.executable} -S late.py", "sleep 1"]),
 ]
 
 # Only the program whose write would have failed is stopped, and only if one would have.
@@ -65,13 +66,30 @@ while os.splice(0, 1, 65536):
     pass
 """
 
+# A splice keeps its pipe locked until the server answers. So its bytes land after the quit, and
+# before the pipe can be closed.
+late_writer = """
+import os, signal, socket, threading, time
+signal.signal(signal.SIGPIPE, signal.SIG_DFL)
+data = open("log", "rb").read()
+listener = socket.create_server(("127.0.0.1", 0))
+client = socket.create_connection(listener.getsockname())
+server, _ = listener.accept()
+os.write(1, data[:65536])
+time.sleep(0.2)
+threading.Timer(2, os.write, [server.fileno(), data[65536:]]).start()
+os.splice(client.fileno(), 1, 65536)
+time.sleep(60)
+"""
+
 
 # Returns the output and what carried on, or None if it hangs.
 def ending(size, command):
     folder = tempfile.mkdtemp(dir=".")
-    with open(f"{folder}/log", "w") as log, open(f"{folder}/splice.py", "w") as script:
-        log.writelines(f"{number:099}\n" for number in range(size // 100))
-        script.write(splicer)
+    log = "".join(f"{number:099}\n" for number in range(size // 100))
+    for name, text in {"log": log, "splice.py": splicer, "late.py": late_writer}.items():
+        with open(f"{folder}/{name}", "w") as file:
+            file.write(text)
 
     run = subprocess.run(["timeout", "-k", "5", "20", *command], cwd=folder, capture_output=True)
     done = sorted(name for name in os.listdir(folder) if name.endswith(".done"))
