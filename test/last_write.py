@@ -1,0 +1,60 @@
+#!/usr/bin/env python3
+# A writer whose last bytes wouldn't fit into a pipe ends at its reader's quit, whenever they come.
+import os, subprocess, sys, tempfile
+from concurrent.futures import ThreadPoolExecutor
+
+# It fills a pipe, cues the reader to quit, writes once more after a delay, and waits for its input.
+writer = """
+import os, select, signal, sys, time
+signal.signal(signal.SIGPIPE, signal.SIG_DFL)
+way, delay, size = sys.argv[1], int(sys.argv[2]), 30_000
+source, feed = os.pipe()
+if way == "splice":
+    os.write(feed, bytes(size))
+
+cue = os.open("cue", os.O_WRONLY)
+os.write(1, bytes(65_536))
+os.set_blocking(1, way != "nonblocking")
+time.sleep(0.02)
+os.close(cue)
+until = time.monotonic_ns() + delay * 1000
+while time.monotonic_ns() < until:
+    pass
+
+while True:
+    try:
+        if way == "splice":
+            os.splice(source, 1, size)
+        else:
+            os.write(1, bytes(1 if way == "one byte" else size))
+        break
+    except BlockingIOError:
+        select.select([], [1], [])
+
+os.read(0, 1)
+"""
+
+reader = "read nothing < cue; exec <&-"
+ways = ["plain", "one byte", "nonblocking", "splice"]
+cases = [(way, microseconds) for microseconds in range(0, 600, 10) for way in ways]
+
+# Nothing is ever written to the first stage's input, and it doesn't end.
+quiet, kept_open = os.pipe()
+
+
+def fails(way, delay):
+    folder = tempfile.mkdtemp(dir=".")
+    os.mkfifo(f"{folder}/cue")
+    with open(f"{folder}/writer.py", "w") as script:
+        script.write(writer)
+
+    stages = [f"{sys.executable} -S writer.py '{way}' {delay}", reader]
+    command = ["timeout", "-k", "5", "20", os.environ["PROGRAM"], *stages]
+    run = subprocess.run(command, cwd=folder, stdin=quiet, capture_output=True, text=True)
+    if run.returncode != 0 or "was cut off when its reader quit" not in run.stderr:
+        print(f"{way}, {delay} µs after the cue: exit code {run.returncode}\n{run.stderr}")
+        return True
+
+
+with ThreadPoolExecutor(4) as pool:
+    sys.exit(any(list(pool.map(lambda case: fails(*case), cases))))
