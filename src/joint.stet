@@ -84,7 +84,7 @@ pub data Quit { passed: Int, held: Int, has_more: Bool, has_filled: Bool }
 // Closes the writer's pipe, so that its next write fails. That may wait for the pipe's lock.
 pub fn Joint.shut_out_writer(self) -> Quit {
   late = @bytes_too_late()
-  has_more = Net.peek(@source) is not :quiet
+  has_more = Net.peek(@source) is not :quiet or @plug_source()
   Net.close(@source)
   Quit {
     passed: @bytes_passed - late,
@@ -93,6 +93,20 @@ pub fn Joint.shut_out_writer(self) -> Quit {
     has_filled: @last_wait is not none,
   }
 }
+
+// A write between our last look at a pipe and its closing would neither fail nor be counted. So
+// this fills the writer's pipe, and returns whether the writer got in first.
+fn Joint.plug_source(self) -> Bool {
+  :ok(write_end) = Exec.open_stream("/proc/self/fd/0", :writes) else return false
+  _ = Net.write_some(write_end.id(), plug_mark.pad_end(chunk_bytes))
+
+  // Reading less than a page makes no room.
+  var front = List<u8>()
+  _ = Net.read_some(@source, edit front, plug_mark.size)
+  front != plug_mark.bytes
+}
+
+const plug_mark = "holdup has plugged this pipe"
 
 // Returns how many bytes only got into the room that the reader made as it quit, and weren't read.
 fn Joint.bytes_too_late(self) -> Int {

@@ -76,9 +76,9 @@ listener = socket.create_server(("127.0.0.1", 0))
 client = socket.create_connection(listener.getsockname())
 server, _ = listener.accept()
 os.write(1, data[:65536])
-time.sleep(0.2)
-threading.Timer(2, os.write, [server.fileno(), data[65536:]]).start()
-os.splice(client.fileno(), 1, 65536)
+threading.Timer(0.2, os.splice, [client.fileno(), 1, 65536]).start()
+time.sleep(2)
+os.write(server.fileno(), data[65536:])
 time.sleep(60)
 """
 
