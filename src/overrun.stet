@@ -3,7 +3,7 @@
 // never writes again, it could wait for ever, so we have to find it and send the signal ourselves.
 import ./joint { Quit, chunk_bytes }
 import ./posture { Streams }
-import ./procfs { Process, Tree }
+import ./procfs { Process, StreamId, Tree }
 
 // A stage has written at most so many bytes, of which only `fitted` would have gone into a pipe.
 pub data Overrun { written: Int, fitted: Int }
@@ -26,26 +26,41 @@ pub fn at(quit: Quit, reader: Overrun?) -> Overrun? {
 // A process whose standard output is the stage's. `written` counts its writes to any file.
 pub data Writer { process: Process, written: Int }
 
-// Returns the process that wrote the bytes which didn't fit, unless that may have ended.
-pub fn Overrun.writer(self, tree: Tree, streams: Streams) -> Writer? {
-  output = try streams.output
-  var writers = List<Writer>(), by_ended: i128 = 0
+// `by_ended` is what the stage's programs that have ended wrote.
+data Writers { alive: List<Writer> = [], by_ended: i128 = 0 }
+
+fn writers_in(tree: Tree, output: StreamId) -> Writers {
+  var found = Writers {}
   for process in tree.processes {
     written = procfs.bytes_written(process) else continue
-    by_ended += written.by_ended
+    found.by_ended += written.by_ended
     if procfs.descriptor(process.pid, 1)?.stream == output {
-      writers.push(Writer { process, written: written.own })
+      found.alive.push(Writer { process, written: written.own })
     }
   }
 
+  found
+}
+
+// Returns the process that wrote the bytes which didn't fit, unless that may have ended.
+pub fn Overrun.writer(self, tree: Tree, streams: Streams) -> Writer? {
+  output = try streams.output
+  var writers = writers_in(tree, output)
+
+  // A write isn't counted until it returns, and a filter takes a moment to get back to its input.
+  if writers.by_ended <= @fitted and writers.alive.all(one => one.written <= @fitted) {
+    posture.wait_for_rest(writers.alive.map(one => one.process), streams)
+    writers = writers_in(tree, output)
+  }
+
   // A script's next program may have written just as much, but to a file of its own.
-  if by_ended > @fitted {
-    return writers.last_where(one => one.written > @fitted and not one.has_other_outputs())
+  if writers.by_ended > @fitted {
+    return writers.alive.last_where(one => one.written > @fitted and not one.has_other_outputs())
   }
 
   // What a filter splices isn't counted as written.
-  writers.last_where(one => one.written > @fitted)
-    else writers.last_where(one => posture.is_reading(one.process, streams))
+  writers.alive.last_where(one => one.written > @fitted)
+    else writers.alive.last_where(one => posture.is_reading(one.process, streams))
 }
 
 fn Writer.has_other_outputs(self) -> Bool {

@@ -1,4 +1,5 @@
 // What a stage's processes are doing at one instant, by where the kernel has them waiting.
+import tasks
 import ./procfs { Call, Process, Stat, StreamId, Tree }
 
 // A stage has the first of these that any of its threads has. So one that's blocked on its output
@@ -69,6 +70,26 @@ pub fn is_reading(process: Process, streams: Streams) -> Bool {
   process.thread_ids.any(
     thread => observe_thread(process.pid, thread, streams) is some((:reading, _))
   )
+}
+
+// A thread that uses this much processor time without a pause isn't about to make one. It's in
+// microseconds, and /proc counts in hundredths of a second.
+const cpu_before_rest = 30_000
+
+const longest_wait_for_rest = 1s
+
+// Waits until each thread has ended, has been seen to wait for something, or has shown itself busy.
+pub fn wait_for_rest(processes: [Process], streams: Streams) {
+  deadline = Clock.monotonic() + longest_wait_for_rest
+  for process in processes {
+    for thread in process.thread_ids {
+      first = procfs.thread_stat(process.pid, thread) else continue
+      while look_at(process.pid, thread, streams) is some((:running | :unknown, stat)) {
+        if stat.cpu >= first.cpu.saturating_add(cpu_before_rest) { break }
+        if Clock.monotonic() >= deadline or tasks.sleep(1ms) is not :woke { return }
+      }
+    }
+  }
 }
 
 // Returns none for a thread that has ended.

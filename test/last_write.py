@@ -58,5 +58,6 @@ def fails(way, delay):
         return True
 
 
-with ThreadPoolExecutor(4) as pool:
+# More at once would crowd the scripts that run beside this one.
+with ThreadPoolExecutor(2) as pool:
     sys.exit(any(list(pool.map(lambda case: fails(*case), cases))))
