@@ -1,44 +1,38 @@
 # Notes
 
-## Open questions about the spec
-- Should an early quit also end a program that ignores SIGPIPE, as Python does, if it has overrun
-  its pipe and has nothing more to write? In a shell its write would have failed, and from outside
-  we can't tell whether it would then have stopped, or carried on like `tee -p`. We leave it alone,
-  since a false end of its input could lose data and would break rule 9. So behind a source that
-  stays quiet for good, it still waits, against rule 3.
-
 ## Rules that must always hold
+Where a rule says that it's limited, the cases that it doesn't cover are under "Limits" in README.md.
+
 1. My output is byte for byte what the plain pipeline would have produced.
-2. A stage that fails or quits early is reported, and a failure never exits with 0.
+2. Whatever the stages and the reader of my output do, a run that ends gives its report, which names
+   each stage that failed or quit early. The exit code is that of the last stage that failed, so a
+   failure never exits with 0. This is limited for an early quit on a small input, and for a report
+   pipe that's never read.
 3. A pipeline that would end in my shell ends here too, with the same output, however its stages
-   move their data. A stage that would have carried on there still gets to finish.
-4. A stage that's only backed up behind a slower one, or starved by one, isn't blamed, even if it
-   keeps a pipe locked meanwhile. Nor is an input that's always ready.
-5. A stage that reads everything before it writes has its phases judged separately.
-6. When the evidence is close, the report says so.
+   move their data. A stage that would have carried on there still gets to finish, even after a
+   failure: the neighbors just see the end of their input, or SIGPIPE. This is limited after an early
+   quit, above all for a program that ignores SIGPIPE.
+4. Blame lands on the real cause. A stage that's only backed up or starved isn't blamed, however it
+   waits, and even if it keeps a pipe locked meanwhile. Nor is a feeder or a reader that easily keeps
+   up, or an input that's always ready. A slow stage that always has input waiting isn't called
+   starved. This is limited where a stage's work or its wait can't be told from outside, as with some
+   polls and named pipes.
+5. A stage that reads everything before it writes has its phases judged separately, and a phase's
+   title says what was happening during it.
+6. When the evidence is close, as it is for two stages that are about equally slow, the report says
+   so. This is limited for a stage that only just keeps up while it reads ahead.
 7. Profiling all afternoon takes no more memory than profiling for a few minutes.
-8. The exit code is that of the last stage that failed.
-9. A failure doesn't stop the other stages. Its neighbors see what they would in a shell: the end of
-   their input, or SIGPIPE.
-10. A feeder that easily keeps a slower stage supplied isn't blamed for that stage's slowness.
-11. Two stages that are about equally slow are a close call.
-12. A phase's title says what was happening during that phase.
-13. Whatever the stages and the reader of my output do, a run that ends gives its report and the
-    right exit code.
-14. A reader that easily keeps up isn't blamed for the slowness of a stage before it.
-15. Time is only left out of the report if the run really was suspended.
-16. A forecast never saves less than nothing, nor more than the time for which the faster stages held
-    things up.
-17. Making any stage faster still never saves less.
-18. A saved report holds the report and nothing else: no message from a stage, and nothing left from
+8. Time is only left out of the report if the run really was suspended. This is limited when holdup
+   alone is stopped.
+9. A forecast never saves less than nothing, nor more than the time for which the faster stages held
+   things up. Making any stage faster still never saves less.
+10. A steady pipeline's forecasts are the same shares of the run, within five points, however long
+    it lasts. This is limited for the few whose blame is corrected differently once it's merged.
+11. A saved report holds the report and nothing else: no message from a stage, and nothing left from
     an earlier run.
-19. A command line that's refused leaves the report's file as it was. A file that can't be used is
-    refused before any stage starts.
-20. The report never replaces holdup's own input.
-21. A slow stage that always has input waiting isn't called starved. A stage that's really waiting
-    for its input is innocent, however it waits.
-22. A steady pipeline's forecasts are the same shares of the run, within five points, however long
-    it lasts.
+12. A command line that's refused leaves the report's file as it was. A file that can't be used is
+    refused before any stage starts, so the report never replaces holdup's own input. This is limited
+    for a file that a stage or a feeder opens by its name.
 
 ## Other rules that a user would notice
 - The first stage reads our own input, and the last writes our own output, with no relay. All the
@@ -47,9 +41,9 @@
 - When the reader of our own output quits, the last stage dies of SIGPIPE and we exit with 141.
 - We wait for every stage, as a shell does, but not for what they leave in the background. If such
   processes still use a joint, its relay is left running for them, and the report says so.
-- Each joint has a relay, and our input and our output each have a lookout if they're pipes. These
-  are copies of holdup, which `ps` shows as /proc/self/exe. They ignore the signals that stop a run,
-  and end when we do. If a relay is killed, we stop with an error and 125, and give no report.
+- Our input and our output each have a lookout if they're pipes. Lookouts and relays are copies of
+  holdup, which `ps` shows as /proc/self/exe. They ignore the signals that stop a run, and end when
+  we do.
 - At SIGINT, SIGTERM, SIGHUP or SIGQUIT the stages get half a second to end, then that signal, and
   five seconds later SIGKILL. We then report, and end by the same signal. That's so even while the
   stages are still being started. It goes for every process that a sample has found in a stage, even
@@ -58,7 +52,6 @@
   a stage outlasts SIGKILL, as under sudo, a further signal ends us in ten seconds, with no report.
 - A suspension of over two seconds, as by Ctrl-Z, is left out of the times. It's known by its
   SIGCONT. A freeze sends none, so that's only left out if it comes while we wait between samples.
-- A run that's shorter than 0.2 s is too short to judge.
 - A phase ends when a stage has been given all its input, when it first writes after that, or when
   the blame moves and stays. One that would be shorter than 0.2 s or 1% of the run joins a neighbor.
   The title is then that of the longest part.
@@ -68,8 +61,7 @@
   stages follow the blame.
 - On a trickle, a stage has fallen behind if it works without a break until its pipe has been full,
   or its input has ended, for 75 ms. One odd sample in a second isn't a break, and nor is a write.
-  If it's stopped or quits before then, it isn't called starved. But its feeder keeps the blame,
-  since a stage that sleeps between tries at its input looks just the same.
+  If it's stopped or quits before then, it isn't called starved.
 - A stage that waits for both its neighbors counts as starved if the blame is before it, and as
   backed up if it's after it.
 - A feeder keeps the blame for the first batch, since its reader has nothing to work on until then.
@@ -77,7 +69,7 @@
 - The last stage "is writing" only while it waits for the reader of our output. Otherwise, once it
   has all its input, it "is finishing".
 - A joint that waits for a pipe's lock is waiting for the stage that holds it, just as it would for
-  data or room. The other joints go on, and the blame follows from all of them as usual.
+  data or room.
 - A stage that's blocked in splice, tee or sendfile waits for just one of its two streams. If that's
   a server, the wait is the stage's own. If it's the lock of our input or output, it's that end's.
   But a lone stage that splices our input straight to our output may keep the blame for their locks,
@@ -94,7 +86,7 @@
 - In a close call, the reader of our output counts as busy while it blocks the last stage.
 - Blaming the input or the output needs Linux 5.14, and the right to read `/proc/PID/syscall` of our
   own children. Without those, their blame stays on the first or last stage.
-- /proc is sampled about 20 times a second, or less often if that would take over 5% of the time.
+- /proc is sampled less often than usual if that would take over 5% of the time.
 - A plan has only digits, `=`, `,` and a point between digits, so `1=+2`, `1=2.` and `1=1e2` are
   malformed. A factor may have any number of places, of which nine count.
 - The plan that comes unasked is added even if the same one was asked for.
@@ -103,17 +95,13 @@
   may use, so `taskset` makes them fewer.
 - In a forecast, nobody worked for longer than the time in question, whatever its processor time. If
   two others tie for the new length, the earlier in the pipeline gets the blame.
-- holdup's own copying never sets a forecast's new length, but it can make a close call.
+- holdup's own copying can make a forecast run a close call.
 - A forecast run is judged even if it's shorter than 0.2 s. In the table, "no time is left" if it
   would be shown as 0.00s.
 - A stage that quits early, or is cut off by one that did, hasn't failed, so the forecasts don't say
   that they cover only a part.
-- The file for `--report` is neither created nor changed until the run ends, so the stages see it as
-  it was. If we stop with no report, as when the shell can't be started, it stays that way.
 - `--report` may name a terminal, even one that's our own input or output. It doesn't take `-`.
 - A saved report replaces the old file in one step, so its folder has to be writable. The file keeps
   its permissions. A symbolic link is followed, and other hard links keep the old contents.
-- `--report` may name a pipe, such as `>(cmd)`, or /dev/null. As in a shell, a named pipe is opened
-  before the stages start, which waits for its reader.
-- If the report can't be saved after all, it goes to standard error after a message. We then exit
-  with 125, unless a stage failed or a signal stopped the run, which count as usual.
+- `--report` may name a pipe, such as `>(cmd)`. As in a shell, a named pipe is opened before the
+  stages start, which waits for its reader.
