@@ -346,6 +346,9 @@ pub fn Span.absorb(edit self, next: Span) {
 // Returns the time for which the stage was seen not to be waiting for a neighbor.
 pub fn StageTally.busy(self) -> Measure { @running + @on_disk + @asleep }
 
+// The same without what the corrections have inferred.
+pub fn StageTally.seen_busy(self) -> Measure { @running - @inferred + @on_disk + @asleep }
+
 pub fn StageTally.infer_running(edit self, time: Measure) {
   require time >= 0
 
