@@ -68,8 +68,8 @@ pub spec fn is_fairly_settled(measured: Span, settled: Span) -> Bool {
     and is_deserved(measured, settled)
     and settled.blame_on(:input) <= measured.blame_on(:input)
     and settled.blame_on(:output) <= measured.blame_on(:output)
-    and settled.input_dry <= measured.blame_on(:input) + measured.input_dry
-    and settled.output_full <= measured.blame_on(:output) + measured.output_full
+    and settled.input_dry <= measured.input_dry
+    and settled.output_full <= measured.output_full
     and every stage: Size {
       if only_waited(measured, stage) { only_waited(settled, stage) }
     }

@@ -50,17 +50,27 @@ fn settled_count(spans: [Span]) -> Size {
   (spans.find_last_where(span => span.is_settled()) else -1) + 1
 }
 
-// The ends' blame stays with the first and last stages for now, but its amount is fixed.
+// The ends' blame stays with the first and last stages for now, since a later correction may move
+// it.
 fn settled(take span: Span) -> Span {
   claim is_fairly_settled(old span, result)
 
   blame_relay(edit span)
+  narrow_evidence_against_ends(edit span)
   var final = copy span
   blame_ends(edit final)
-  span.input_dry = final.blame_on(:input)
-  span.output_full = final.blame_on(:output)
   span.turns = meanwhile.turns_in(final)
   span
+}
+
+// An end only counts as dry or full while its stage had the blame. Once the span is merged, any
+// other time could be set against that stage's blame in another part of it.
+fn narrow_evidence_against_ends(edit span: Span) {
+  span.output_full = min(span.output_full, span.blame_on(:stage(span.joints.size)))
+
+  // A lone stage's blame goes to the output first.
+  for_output = if span.joints.is_empty() { span.output_full } else { 0 }
+  span.input_dry = min(span.input_dry, span.blame_on(:stage(0)) - for_output)
 }
 
 // Moves blame from one stage to another.

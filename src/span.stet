@@ -94,6 +94,8 @@ pub type Span {
   pub readonly blame: Map<Party, Micros> = Map(),
   pub stages: List<StageTally>,
   pub joints: List<JointTally>,
+
+  // How long each end is taken to have kept its stage waiting. A correction can only lower these.
   pub input_dry: Length = 0,
   pub output_full: Length = 0,
   pub input_blocked: Micros = 0,  // the parts of those two times for which a stage was seen waiting
