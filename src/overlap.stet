@@ -13,7 +13,7 @@ pub fn revise(edit spans: [Span], stage: Size) {
   // Computing is only known to be work if a backlog comes of it. After the last one, the stage may
   // just be burning a processor.
   end = end_of_last_backlog(spans, stage)
-  known_end = end_of_known_work(spans, stage)
+  known_end = end_of_work_while_reading(spans, stage)
   for stretch in stretches.nearly_unbroken(spans[..end], span => span.stages[stage].flat_out) {
     edit during = spans[stretch.start..stretch.end]
     if stretches.is_significant(during, span => backlog(span, stage)) {
@@ -21,7 +21,7 @@ pub fn revise(edit spans: [Span], stage: Size) {
     }
   }
 
-  for edit span in spans[..known_end] { count_as_work(edit span, stage) }
+  for edit span in spans[..known_end] { count_work_while_reading(edit span, stage) }
 }
 
 // Returns how long the stage surely held things up by computing.
@@ -43,7 +43,7 @@ fn end_of_last_backlog(spans: [Span], stage: Size) -> Size {
   proved require have_stage(spans, stage)
   claim result <= spans.size
 
-  stretches.end_of_last_spell(spans, span => backlog(span, stage), doubt: _ => 0)
+  stretches.end_of_last_spell(spans, span => backlog(span, stage))
 }
 
 // The same for resting while it's backed up, which a stage that only burns a processor never does.
@@ -51,20 +51,16 @@ pub fn end_of_last_rest(spans: [Span], stage: Size) -> Size {
   proved require have_stage(spans, stage)
   claim result <= spans.size
 
-  stretches.end_of_last_spell(
-    spans,
-    span => span.room_wait(stage) - span.stages[stage].flat_out,
-    doubt: _ => 0,
-  )
+  stretches.end_of_last_spell(spans, span => span.room_wait(stage) - span.stages[stage].flat_out)
 }
 
 // Returns the index after the last spans in which the stage was surely behind, or rested.
-fn end_of_known_work(spans: [Span], stage: Size) -> Size {
+fn end_of_work_while_reading(spans: [Span], stage: Size) -> Size {
   proved require have_stage(spans, stage)
   claim result <= spans.size
 
   // One sample that finds the first stage between two reads shows no backlog.
-  last_backlog = stretches.end_of_last_spell(
+  last_backlog = stretches.end_of_last_sure_spell(
     spans,
     span => backlog(span, stage),
     doubt: span => if stage == 0 { span.input_dry } else { 0 },
@@ -84,7 +80,7 @@ fn blame_overlap(edit span: Span, stage: Size) {
 }
 
 // The stage was running and not starved, though one of its threads waited for input.
-fn count_as_work(edit span: Span, stage: Size) {
+fn count_work_while_reading(edit span: Span, stage: Size) {
   proved require stage < span.stage_count
   claim is_fair(old span, span)
 

@@ -12,8 +12,8 @@ pub fn revise(edit spans: [Span], stage_count: Size) {
   claim are_fair(old spans, spans)
 
   for stage in 0..stage_count {
-    end = end_of_known_work(spans, stage)
-    for edit span in spans[..end] { count_as_work(edit span, stage) }
+    end = end_of_work_while_writing(spans, stage)
+    for edit span in spans[..end] { count_work_while_writing(edit span, stage) }
   }
 
   for stage in 0..stage_count { revise_blame(edit spans, stage) }
@@ -24,7 +24,7 @@ fn revise_blame(edit spans: [Span], stage: Size) {
   claim are_fair(old spans, spans)
 
   // After its reader last caught up, whatever the stage wrote may only have joined a queue.
-  caught_up = stretches.end_of_last_spell(spans, span => starvation(span, stage), doubt: _ => 0)
+  caught_up = stretches.end_of_last_spell(spans, span => starvation(span, stage))
 
   // The joint doesn't know what the stage was doing, and the samples catch a fast stage blocked by
   // a relay's pause. Either may show that it carried on, but the larger in each span would
@@ -35,20 +35,20 @@ fn revise_blame(edit spans: [Span], stage: Size) {
 
 // Computing while backed up is known to be work if the stage later rests. Or else it has to hold
 // things up later, and its reader has to catch up while there's more to write.
-fn end_of_known_work(spans: [Span], stage: Size) -> Size {
+fn end_of_work_while_writing(spans: [Span], stage: Size) -> Size {
   proved require have_stage(spans, stage)
   claim result <= spans.size
 
   last_wait = spans.find_last_where(span => span.room_wait(stage) > 0) else return 0
 
   // The last stage's waits are only sampled, so there it takes twice the time.
-  caught_up = stretches.end_of_last_spell(
+  caught_up = stretches.end_of_last_sure_spell(
     spans[..last_wait],
     span => starvation(span, stage),
     doubt: span => if stage == span.joints.size { starvation(span, stage) / 2 } else { 0 },
   )
 
-  held_up = stretches.end_of_last_spell(spans, span => delay(span, stage), doubt: _ => 0)
+  held_up = stretches.end_of_last_spell(spans, span => delay(span, stage))
   max(overlap.end_of_last_rest(spans, stage), min(held_up, caught_up))
 }
 
@@ -58,7 +58,7 @@ fn delay(span: Span, stage: Size) -> Measure {
 }
 
 // The stage was running and not backed up, though one of its threads waited for room.
-fn count_as_work(edit span: Span, stage: Size) {
+fn count_work_while_writing(edit span: Span, stage: Size) {
   proved require stage < span.stage_count
   claim is_fair(old span, span)
 

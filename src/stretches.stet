@@ -16,8 +16,13 @@ pub inline fn is_significant(spans: [Span], measure: fn(Span) -> Measure) -> Boo
 }
 
 // Returns the index after the last spell in which the measure was significant, or 0 if there's
-// none. `doubt` is the part of it that may be an accident of sampling.
-pub inline fn end_of_last_spell(
+// none.
+pub inline fn end_of_last_spell(spans: [Span], measure: fn(Span) -> Measure) -> Size {
+  end_of_last_sure_spell(spans, measure, doubt: _ => 0)
+}
+
+// The same where a part of the measure, `doubt`, may be an accident of sampling.
+pub inline fn end_of_last_sure_spell(
   spans: [Span],
   measure: fn(Span) -> Measure,
   doubt: fn(Span) -> Measure,
