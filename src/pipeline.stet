@@ -1,4 +1,4 @@
-// Starts the stages, and measures them until they end.
+// Starts the stages, follows them until they end, and stops them at a signal.
 import exec
 import net
 import sockets
@@ -6,18 +6,16 @@ import system
 import tasks
 import unix
 import ./blame { Flow }
-import ./ends { Ends }
 import ./forecast { Parallelism }
 import ./helper { stop_signals }
 import ./hindsight
 import ./monitor { Monitor }
 import ./outcome { Outcome }
 import ./overrun
-import ./own_pipe { OwnPipe, OwnPipes }
-import ./posture { Posture }
 import ./procfs { StreamId }
 import ./recorder { Recorder }
 import ./relay { Change }
+import ./sampler { Sampler }
 import ./span { Snapshot, Span }
 import ./stage { Connection, Stage }
 import ./suspension
@@ -25,9 +23,6 @@ import ./suspension
 // After a signal, the stages get this long to end by themselves, since Ctrl-C has reached them too.
 const time_before_forwarding = 500ms
 const time_before_killing = 5s
-
-// A feeder that has data ready refills its pipe within this time.
-const time_to_refill = 3ms
 
 // Only a relay that has been stopped should take this long to answer.
 const time_for_last_bulletins = 5s
@@ -41,15 +36,13 @@ pub data Run {
   interruption: unix.SignalKind?,
 }
 
-// `joints[i]` is between `stages[i]` and `stages[i + 1]`.
+// `monitors[i]` watches the joint between `stages[i]` and `stages[i + 1]`.
 type Pipeline {
   stages: List<Stage> = [],
-  joints: List<Monitor>,
+  monitors: List<Monitor>,
   flows: List<Flow>,  // as far as they've been recorded
   recorder: Recorder,
-  ends: Ends = Ends {},
-  own_pipes: OwnPipes,
-  was_input_ready: Bool = false,  // at the last sample
+  sampler: Sampler,
   watch: suspension.Watch,
 }
   claim every method { @recorder.stage_count() == (old @recorder).stage_count() }
@@ -90,7 +83,8 @@ fn run_watched(shell: Setting, commands: [Text], continues: sockets.SignalQueue)
     suspended: pipeline.recorder.suspended,
     outcomes: List.filled_by(commands.size, index => pipeline.outcome(index)),
     parallelism: List.filled_by(commands.size, index => pipeline.stages[index].parallelism()),
-    has_leftovers: interruption is none and pipeline.joints.any(joint => joint.state is :open),
+    has_leftovers: interruption is none
+      and pipeline.monitors.any(monitor => monitor.state is :open),
     interruption,
   }
 }
@@ -110,7 +104,7 @@ fn Pipeline.follow(edit self, limit: Duration) {
 
     for event in events {
       match event {
-        :bulletin(index) => @joints[index].listen()
+        :bulletin(index) => @monitors[index].listen()
         :stage_changed(index) => {
           @record(until: pass.end)
           @stages[index].check()
@@ -132,8 +126,8 @@ fn Pipeline.follow(edit self, limit: Duration) {
 
 // Cuts off each writer that a plain pipe would have kept waiting until its reader quit.
 fn Pipeline.pass_on_quits(edit self) {
-  for index, edit joint in reverse @joints {
-    quit = joint.take_quit() else continue
+  for index, edit monitor in reverse @monitors {
+    quit = monitor.take_quit() else continue
     if overrun.at(quit, reader: @stages[index + 1].overrun) is some(found) {
       @stages[index].cut_off(found)
     }
@@ -143,8 +137,8 @@ fn Pipeline.pass_on_quits(edit self) {
 // Records the time up to `until`, with the changes at all the joints in the order that they came.
 fn Pipeline.record(edit self, until: MonotonicTime) {
   var changes = List<(Size, Change)>()
-  for index, edit joint in @joints {
-    for change in joint.take_changes() { changes.push((index, change)) }
+  for index, edit monitor in @monitors {
+    for change in monitor.take_changes() { changes.push((index, change)) }
   }
 
   changes.sort_by(((_, change)) => change.time)
@@ -163,13 +157,13 @@ fn Pipeline.record(edit self, until: MonotonicTime) {
 // Learns how each joint stands now that the stages have ended. A relay that's locked out can't say,
 // but then a background process has the joint open.
 fn Pipeline.hand_over(edit self) {
-  for joint in @joints { joint.hand_over() }
+  for monitor in @monitors { monitor.hand_over() }
   deadline = Clock.monotonic() + time_for_last_bulletins
-  for edit joint in @joints {
-    while joint.awaited() is some(link) and Clock.monotonic() < deadline {
+  for edit monitor in @monitors {
+    while monitor.awaited() is some(link) and Clock.monotonic() < deadline {
       is_silent = helper.wait_for_any([link], 20ms).is_empty()
-      joint.listen()
-      if is_silent and (joint.state is not :open or joint.locked_out() is not none) { break }
+      monitor.listen()
+      if is_silent and (monitor.state is not :open or monitor.locked_out() is not none) { break }
     }
   }
 }
@@ -184,7 +178,7 @@ fn Pipeline.stop(edit self, signal: unix.SignalKind) {
   @signal_stages(:kill)
 
   // Whatever still holds a pipe open mustn't keep us.
-  for edit joint in @joints { joint.abandon() }
+  for edit monitor in @monitors { monitor.abandon() }
 
   // If sudo has put a stage out of our reach, another signal still has to end us.
   _ = sockets.until_signal(stop_signals, 10s, () => {
@@ -221,21 +215,21 @@ fn own_stream(descriptor: Int) -> Connection {
 fn Pipeline.start(shell: Setting, commands: [Text], continues: sockets.SignalQueue) -> Pipeline {
   claim if succeeds { result.recorder.stage_count() == commands.size }
 
-  var joints = List<Monitor>()
+  var monitors = List<Monitor>()
   var inputs: List<Connection> = [own_stream(0)]
   var outputs = List<Connection>()
   for _ in 1..commands.size {
-    (joint, output, input) = monitor.start()
-    joints.push(joint)
+    (started, output, input) = monitor.start()
+    monitors.push(started)
     outputs.push(output)
     inputs.push(input)
   }
 
   outputs.push(own_stream(1))
   var pipeline = Pipeline {
-    flows: List.filled(joints.size, Flow.awaiting_data),
-    joints,
-    own_pipes: OwnPipes(),
+    flows: List.filled(monitors.size, Flow.awaiting_data),
+    monitors,
+    sampler: Sampler(),
     recorder: Recorder(commands.size, Clock.monotonic()),
     watch: suspension.Watch(continues),
   }
@@ -261,8 +255,8 @@ fn Pipeline.wait(self, limit: Duration) -> List<Event> {
     events.push(:stage_changed(index))
   }
 
-  for index, joint in @joints {
-    target = joint.awaited() else continue
+  for index, monitor in @monitors {
+    target = monitor.awaited() else continue
     targets.push(target)
     events.push(:bulletin(index))
   }
@@ -271,8 +265,8 @@ fn Pipeline.wait(self, limit: Duration) -> List<Event> {
 }
 
 fn Pipeline.update_progress(edit self) {
-  fed = (@joints.find_last_where(joint => joint.state is :finished) else -1) + 1
-  @recorder.update_progress(stage: fed, written: @joints.get(fed)?.totals.bytes else 0)
+  fed = (@monitors.find_last_where(monitor => monitor.state is :finished) else -1) + 1
+  @recorder.update_progress(stage: fed, written: @monitors.get(fed)?.totals.bytes else 0)
 }
 
 fn Pipeline.snapshot(self) -> Snapshot {
@@ -280,104 +274,16 @@ fn Pipeline.snapshot(self) -> Snapshot {
     is_running: @stages.map(stage => stage.is_running()),
     sightings: @stages.map(stage => stage.sighting),
     flows: @flows,
-    ends: @ends,
+    ends: @sampler.ends,
   }
 }
 
 // Ends the current span, with what has been counted since the last one.
 fn Pipeline.sample(edit self) {
   cpu_before = own_cpu()
-
-  // The stages are sampled meanwhile, or a wait for a lock would choose the moment for that.
-  @own_pipes.look()
-  for index, edit stage in @stages {
-    stage.sample()
-    @recorder.add_cpu(index, stage.count_cpu())
-  }
-
-  input = @own_pipes.seen_input()
-  @confirm_wait_for_input(input)
-  output = @own_pipes.seen_output()
-  var work = List<recorder.Work>()
-  for edit joint in @joints { work.push(joint.count_work()) }
-  @recorder.add_work(work)
-  for index in 0..@stages.size {
-    @judge_poll(index, input, output, is_fed: (work.get(index - 1)?.bytes else 0) > 0)
-  }
-
-  @sample_ends(input, output)
+  @sampler.sample(edit @stages, edit @monitors, @flows, edit @recorder)
   @watch.sample()
   @recorder.cut(sampling_cost: own_cpu() - cpu_before)
-}
-
-// A stage that drains a ready input waits for a moment, as its feeder refills the pipe. One sample
-// of that would put the blame on the input for the next few too, so it takes a second look.
-fn Pipeline.confirm_wait_for_input(edit self, input: OwnPipe) {
-  is_ready = input.contents is :something
-  was_ready = replace(edit @was_input_ready, is_ready)
-  if @stages[0].sighting.is_reading and not @ends.is_input_dry() and (is_ready or was_ready) {
-    _ = tasks.sleep(time_to_refill)
-    @stages[0].sample()
-  }
-}
-
-// A poll that's for neither of the stage's streams is a wait of its own, as for a server.
-fn Pipeline.judge_poll(edit self, stage: Size, input: OwnPipe, output: OwnPipe, is_fed: Bool) {
-  if @stages[stage].sighting.posture is not :polling or @may_lack_room(stage, output) { return }
-  has_input = match @flows.get(stage - 1) {
-    some(:awaiting_data) => @joints[stage - 1].has_had_input(since: @stages[stage].sampled_at)
-    some(_) => true
-    none => match input.contents {
-      :something => true
-      :nothing => false
-      :unknown => not @stages[0].is_input_nonblocking()
-    }
-  }
-
-  @stages[stage].judge_poll(has_input, is_fed)
-}
-
-fn Pipeline.sample_ends(edit self, input: OwnPipe, output: OwnPipe) {
-  idle = ends.Idle {
-    input: @stages[0].has_read_nothing() and input.contents is :something,
-    output: output.contents is :nothing,
-  }
-
-  if idle.input { @recorder.excuse_input() }
-  first = if @stages[0].sighting.is_reading { Posture.reading } else { @posture(0, input, output) }
-  last = @posture(@joints.size, input, output)
-  @ends.sample(
-    first: ends.first_before_pause(first, @flows.first(), input.contents),
-    last: ends.last_before_pause(last, @flows.last(), output.contents),
-    idle,
-  )
-}
-
-// Returns the posture of a stage at its last sample, with a wait for either of its streams resolved
-// where it can be.
-fn Pipeline.posture(self, stage: Size, input: OwnPipe, output: OwnPipe) -> Posture {
-  posture = @stages[stage].sighting.posture
-
-  // The relay never keeps a pipe locked, so that's done by our feeder or our reader. A lone stage
-  // may hold either lock while it waits for the other, so there it can't be told.
-  if posture is :locked_out and not @joints.is_empty() {
-    return if stage == 0 { :reading } else { :writing }
-  }
-
-  if posture is not :polling { return posture }
-  may_lack_input = match @flows.get(stage - 1) {
-    some(flow) => flow is :awaiting_data
-    none => input.may_lack_data()
-  }
-
-  ends.resolve_polling(may_lack_input, @may_lack_room(stage, output))
-}
-
-fn Pipeline.may_lack_room(self, stage: Size, output: OwnPipe) -> Bool {
-  match @flows.get(stage) {
-    some(flow) => flow is :awaiting_room
-    none => output.may_lack_room()
-  }
 }
 
 fn Pipeline.outcome(self, index: Size) -> Outcome {
@@ -387,5 +293,5 @@ fn Pipeline.outcome(self, index: Size) -> Outcome {
 
 // The ends of the pipeline have no joint, so SIGPIPE in the last stage is a failure, as in a shell.
 fn Pipeline.is_abandoned(self, joint_index: Int) -> Bool {
-  @joints.get(joint_index) is some(joint) and joint.state is :abandoned
+  @monitors.get(joint_index) is some(monitor) and monitor.state is :abandoned
 }

@@ -136,10 +136,10 @@ pub fn Stage.judge_poll(edit self, has_input: Bool, is_fed: Bool) {
 
 pub fn Stage.parallelism(self) -> Parallelism { min(@most_threads, Process.cpu_count()) }
 
-// Whether the stage has surely read nothing since the last call.
-pub fn Stage.has_read_nothing(edit self) -> Bool {
+// Returns how many bytes the stage has read since the last call, if that's known.
+pub fn Stage.count_bytes_read(edit self) -> Int? {
   before = replace(edit @bytes_read, @tree.bytes_read())
-  before is not none and before == @bytes_read
+  (try @bytes_read) - (try before)
 }
 
 // Returns the processor time that the stage has used since the last call.
