@@ -33,14 +33,6 @@ pub fn Ends.is_input_blocked(self) -> Bool { @input == samples_remembered }
 
 pub fn Ends.is_output_blocked(self) -> Bool { @output == samples_remembered }
 
-// /proc doesn't say what a program such as xz is polling for. But it's plain enough if only one of
-// the stage's streams could be keeping it.
-pub table resolve_polling(may_lack_input: Bool, may_lack_room: Bool) -> Posture {
-  true  | false => :reading
-  false | true  => :writing
-  _     | _     => :polling
-}
-
 // A sample may take a relay's processor. Where data flows fast, that pause fills the first stage's
 // joint, though that was waiting for data. If our input was empty too, that's what the stage had
 // been waiting for.

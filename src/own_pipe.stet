@@ -8,12 +8,6 @@ import ./procfs { StreamId }
 // the flag that it sets. The defaults are for a stream that isn't a pipe.
 pub data OwnPipe { is_polled: Bool = false, contents: Contents = :unknown }
 
-// Whether a stage that polls could be waiting to read this pipe.
-pub fn OwnPipe.may_lack_data(self) -> Bool { @is_polled and @contents is not :something }
-
-// The same for writing to it.
-pub fn OwnPipe.may_lack_room(self) -> Bool { @is_polled and @contents is not :nothing }
-
 // There's a lookout on each of our streams that's a pipe.
 pub type OwnPipes { input: Lookout? = none, output: Lookout? = none }
 

@@ -229,7 +229,7 @@ fn Pipeline.start(shell: Setting, commands: [Text], continues: sockets.SignalQue
   var pipeline = Pipeline {
     flows: List.filled(monitors.size, Flow.awaiting_data),
     monitors,
-    sampler: Sampler(),
+    sampler: Sampler(commands.size),
     recorder: Recorder(commands.size, Clock.monotonic()),
     watch: suspension.Watch(continues),
   }

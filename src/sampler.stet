@@ -4,6 +4,7 @@ import ./blame { Flow }
 import ./ends { Ends }
 import ./monitor { Monitor }
 import ./own_pipe { OwnPipe, OwnPipes }
+import ./polls { Habits, Poll, Side }
 import ./posture { Posture }
 import ./recorder { Recorder, Work }
 import ./stage { Stage }
@@ -13,14 +14,25 @@ const time_to_refill = 3ms
 
 pub type Sampler {
   own_pipes: OwnPipes,
+  habits: List<Habits>,  // of each stage
   pub readonly ends: Ends = Ends {},
   was_input_ready: Bool = false,  // at the last sample
 }
 
-pub fn Sampler.new() -> Sampler { Sampler { own_pipes: OwnPipes() } }
+pub fn Sampler.new(stage_count: Size) -> Sampler {
+  Sampler { own_pipes: OwnPipes(), habits: List.filled(stage_count, Habits {}) }
+}
 
 // The pipes around the stages, at one sample.
 data Pipes { input: OwnPipe, flows: [Flow], output: OwnPipe }
+
+fn Pipes.before(self, stage: Size) -> Side {
+  if stage > 0 { :joint(@flows[stage - 1]) } else { :own(@input) }
+}
+
+fn Pipes.after(self, stage: Size) -> Side {
+  if stage < @flows.size { :joint(@flows[stage]) } else { :own(@output) }
+}
 
 // Also gives the recorder what has been counted since the last sample.
 pub fn Sampler.sample(
@@ -35,7 +47,7 @@ pub fn Sampler.sample(
   // The stages are sampled meanwhile, or a wait for a lock would choose the moment for that.
   @own_pipes.look()
   for index, edit stage in stages {
-    stage.sample()
+    @look_at(edit stage, index)
     recorder.add_cpu(index, stage.count_cpu())
   }
 
@@ -45,14 +57,11 @@ pub fn Sampler.sample(
   var work = List<Work>()
   for edit monitor in monitors { work.push(monitor.count_work()) }
   recorder.add_work(work)
+
+  var postures = List<Posture>()
   for index, edit stage in stages {
-    judge_poll(
-      edit stage,
-      index,
-      pipes,
-      edit monitors,
-      is_fed: (work.get(index - 1)?.bytes else 0) > 0,
-    )
+    is_fed = index > 0 and work[index - 1].bytes > 0
+    postures.push(@resolve_poll(edit stage, index, pipes, is_fed, edit monitors))
   }
 
   idle = ends.Idle {
@@ -61,13 +70,14 @@ pub fn Sampler.sample(
   }
 
   if idle.input { recorder.excuse_input() }
-  first = if stages[0].sighting.is_reading { Posture.reading } else { posture_of(stages, 0, pipes) }
-  last = posture_of(stages, flows.size, pipes)
-  @ends.sample(
-    first: ends.first_before_pause(first, flows.first(), input.contents),
-    last: ends.last_before_pause(last, flows.last(), pipes.output.contents),
-    idle,
-  )
+  @sample_ends(stages[0].sighting.is_reading, postures, pipes, idle)
+}
+
+fn Sampler.look_at(edit self, edit stage: Stage, index: Size) {
+  stage.sample()
+
+  // A stale sighting was counted when it was new.
+  if stage.sighting.is_reading and not stage.sighting.is_stale { @habits[index].see_reading() }
 }
 
 // A stage that drains a ready input waits for a moment, as its feeder refills the pipe. One sample
@@ -77,55 +87,57 @@ fn Sampler.confirm_wait_for_input(edit self, edit first: Stage, input: OwnPipe) 
   was_ready = replace(edit @was_input_ready, is_ready)
   if first.sighting.is_reading and not @ends.is_input_dry() and (is_ready or was_ready) {
     _ = tasks.sleep(time_to_refill)
-    first.sample()
+    @look_at(edit first, 0)
   }
 }
 
-// A poll that's for neither of the stage's streams is a wait of its own, as for a server.
-fn judge_poll(
+// Returns the stage's posture, with a poll replaced by the wait that it stands for if that's known.
+fn Sampler.resolve_poll(
+  edit self,
   edit stage: Stage,
   index: Size,
   pipes: Pipes,
-  edit monitors: [Monitor],
   is_fed: Bool,
-) {
-  if stage.sighting.posture is not :polling or pipes.may_lack_room(index) { return }
-  has_input = match pipes.flows.get(index - 1) {
-    some(:awaiting_data) => monitors[index - 1].has_had_input(since: stage.sampled_at)
-    some(_) => true
-    none => match pipes.input.contents {
-      :something => true
-      :nothing => false
-      :unknown => not stage.is_input_nonblocking()
-    }
+  edit monitors: [Monitor],
+) -> Posture {
+  if stage.sighting.posture is not :polling { return stage.sighting.posture }
+  poll = Poll {
+    input: pipes.before(index),
+    output: pipes.after(index),
+    is_fed,
+    is_nonblocking: stage.is_input_nonblocking(),
   }
 
-  stage.judge_poll(has_input, is_fed)
+  since = stage.sampled_at
+  match @habits[index].judge(poll, () => monitors[index - 1].has_had_input(since)) {
+    :own => {
+      stage.set_polls_aside()
+      stage.sighting.posture
+    }
+    :input => :reading
+    :output => :writing
+    :unclear => :polling
+  }
 }
 
-// Returns the posture of a stage at its last sample, with a wait for either of its streams resolved
-// where it can be.
-fn posture_of(stages: [Stage], stage: Size, pipes: Pipes) -> Posture {
-  posture = stages[stage].sighting.posture
+// `is_reading` says that a thread of the first stage is blocked on its input, whatever its posture.
+fn Sampler.sample_ends(
+  edit self,
+  is_reading: Bool,
+  postures: [Posture],
+  pipes: Pipes,
+  idle: ends.Idle,
+) {
+  var first = postures[0], last = postures[postures.size - 1]
 
   // The relay never keeps a pipe locked, so that's done by our feeder or our reader. A lone stage
   // may hold either lock while it waits for the other, so there it can't be told.
-  if posture is :locked_out and stages.size > 1 {
-    return if stage == 0 { :reading } else { :writing }
-  }
-
-  if posture is not :polling { return posture }
-  may_lack_input = match pipes.flows.get(stage - 1) {
-    some(flow) => flow is :awaiting_data
-    none => pipes.input.may_lack_data()
-  }
-
-  ends.resolve_polling(may_lack_input, pipes.may_lack_room(stage))
-}
-
-fn Pipes.may_lack_room(self, stage: Size) -> Bool {
-  match @flows.get(stage) {
-    some(flow) => flow is :awaiting_room
-    none => @output.may_lack_room()
-  }
+  is_alone = postures.size == 1
+  if is_reading or (first is :locked_out and not is_alone) { first = :reading }
+  if last is :locked_out and not is_alone { last = :writing }
+  @ends.sample(
+    first: ends.first_before_pause(first, pipes.flows.first(), pipes.input.contents),
+    last: ends.last_before_pause(last, pipes.flows.last(), pipes.output.contents),
+    idle,
+  )
 }

@@ -7,7 +7,6 @@ import unix
 import ./forecast { Parallelism }
 import ./outcome { Status }
 import ./overrun { Overrun }
-import ./polls { Habits }
 import ./posture { Sighting, Streams }
 import ./procfs
 
@@ -21,8 +20,7 @@ pub type Stage {
   pub readonly status: Status? = none,            // none while it runs
   pub readonly overrun: Overrun? = none,          // if it has been cut off for one
   pub readonly sampled_at: Int = 0,               // by `Clock.monotonic_micros`
-  habits: Habits = Habits {},
-  cpu: Int = 0,  // the most that it has been seen to have used
+  cpu: Int = 0,                                   // the most that it has been seen to have used
   counted_cpu: Int = 0,
   tree: procfs.Tree = procfs.Tree {},  // at the last sample
   orphans: List<procfs.Process> = [],  // those that were in it, and have outlived their parents
@@ -119,7 +117,6 @@ pub fn Stage.sample(edit self) {
   seen = posture.observe(@tree, @streams, uptime: Process.read_clock(:since_boot) / 1000)
   @most_threads = max(@most_threads, seen.threads)
   @sighting.update(seen)
-  if seen.is_reading { @habits.see_reading() }
 }
 
 // Its processes share the flag, so its shell has it too.
@@ -127,12 +124,8 @@ pub fn Stage.is_input_nonblocking(self) -> Bool {
   procfs.descriptor(Exec.pid(@child), 0)?.is_nonblocking() else false
 }
 
-// Call this if the last sample found the stage polling, though it had room to write.
-pub fn Stage.judge_poll(edit self, has_input: Bool, is_fed: Bool) {
-  if not @habits.see_polling(has_input, is_fed, @is_input_nonblocking()) {
-    @sighting.posture = @sighting.polls_aside
-  }
-}
+// Call this if the last sample found the stage polling for something of its own.
+pub fn Stage.set_polls_aside(edit self) { @sighting.posture = @sighting.polls_aside }
 
 pub fn Stage.parallelism(self) -> Parallelism { min(@most_threads, Process.cpu_count()) }
 
