@@ -16,12 +16,8 @@ pub type State =
   | finished   // The writer ended its output, and all of that was passed on.
   | abandoned  // The reader went away first, or the run was stopped.
 
-// A reader such as head is gone this soon after its last read. In a shell, that's usually before a
-// blocked writer has used the room.
-const time_to_quit = 5ms
-
 // When a wait ended, and how many bytes had been passed on before it.
-data WaitForRoom { end: MonotonicTime, bytes_passed: Int }
+pub data WaitForRoom { end: MonotonicTime, bytes_passed: Int }
 
 // `source` is a pipe from the stage before, and `sink` is a pipe to the stage after. The first
 // `sent` bytes of `chunk` have been passed on.
@@ -32,7 +28,7 @@ pub type Joint {
   sent: Size = 0,
   pub readonly state: State = :open,
   pub readonly bytes_passed: Int = 0,
-  last_wait: WaitForRoom? = none,
+  pub readonly last_wait: WaitForRoom? = none,
   received: ProofOnly<List<u8>> = proof_only([]),
   delivered: ProofOnly<List<u8>> = proof_only([]),
 }
@@ -43,6 +39,9 @@ pub type Joint {
   claim if @state is :finished { @delivered == @received }
 
 pub fn Joint.new(source: net.ConnId, sink: net.ConnId) -> Joint { Joint { source, sink } }
+
+// Returns how many bytes it has read and not passed on.
+pub fn Joint.bytes_held(self) -> Int { @chunk.size - @sent }
 
 fn Joint.is_holding_bytes(self) -> Bool { @sent < @chunk.size }
 
@@ -74,61 +73,6 @@ pub fn Joint.check_reader(edit self) {
 
 pub fn Joint.abandon(edit self) {
   if @state is :open { @state = :abandoned }
-}
-
-// What a joint had of its writer's bytes when its reader quit. `held` is what it had read and not
-// passed on in time. `has_more` says that the writer's pipe wasn't empty either, and `has_filled`
-// that the reader's had been full.
-pub data Quit { passed: Int, held: Int, has_more: Bool, has_filled: Bool }
-
-// Closes the writer's pipe, so that its next write fails. That may wait for the pipe's lock.
-pub fn Joint.shut_out_writer(self) -> Quit {
-  late = @bytes_too_late()
-  has_more = Net.peek(@source) is not :quiet or @plug_source()
-  Net.close(@source)
-  Quit {
-    passed: @bytes_passed - late,
-    held: @chunk.size - @sent + late,
-    has_more,
-    has_filled: @last_wait is not none,
-  }
-}
-
-// A write between our last look at a pipe and its closing would neither fail nor be counted. So
-// this fills the writer's pipe, and returns whether the writer got in first.
-fn Joint.plug_source(self) -> Bool {
-  :ok(write_end) = Exec.open_stream("/proc/self/fd/0", :writes) else return false
-  _ = Net.write_some(write_end.id(), plug_mark.pad_end(chunk_bytes))
-
-  // Reading less than a page makes no room.
-  var front = List<u8>()
-  _ = Net.read_some(@source, edit front, plug_mark.size)
-  front != plug_mark.bytes
-}
-
-const plug_mark = "holdup has plugged this pipe"
-
-// Returns how many bytes only got into the room that the reader made as it quit, and weren't read.
-fn Joint.bytes_too_late(self) -> Int {
-  wait = @last_wait else return 0
-  if Clock.monotonic() - wait.end > time_to_quit { return 0 }
-
-  read_end = sink_read_end() else return 0
-  var unread = List<u8>()
-  _ = Net.read_some(read_end.id(), edit unread, chunk_bytes)
-  since = @bytes_passed - wait.bytes_passed
-  if since <= unread.size { since } else { 0 }
-}
-
-// Whether the reader has yet to read some of what was passed on.
-pub fn is_sink_unread() -> Bool {
-  sink_read_end() is some(read_end) and Net.peek(read_end.id()) is :has_input
-}
-
-// A relay's sink is its standard output. This mustn't be kept, or the reader could quit unnoticed.
-fn sink_read_end() -> net.Conn? {
-  :ok(read_end) = Exec.open_stream("/proc/self/fd/1", :reads) else return none
-  read_end
 }
 
 // `is_idle` says that the joint can do no more until it has waited.

@@ -5,6 +5,7 @@ import sockets
 import ./helper
 import ./lookout
 import ./outcome
+import ./pipe { Pipe }
 import ./pipeline
 import ./plan
 import ./relay
@@ -41,7 +42,9 @@ table Job | option: Str {
 fn help(job: Job) {
   helper.run(link => match job {
     :relay => {
-      _ = relay.serve(helper.own_stream(:input), helper.own_stream(:output), link)
+      source = Pipe { id: helper.own_stream(:input), path: "/proc/self/fd/0" }
+      sink = Pipe { id: helper.own_stream(:output), path: "/proc/self/fd/1" }
+      _ = relay.serve(source, sink, link)
     }
     :input => lookout.serve_input(link)
     :output => lookout.serve_output(link)

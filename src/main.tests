@@ -48,7 +48,7 @@ with Unserved = Pending {}, Relays = RelayTasks {}
 fn serve_relay() {
   while not tasks.is_canceled() {
     if Unserved.next() is some(pipes) {
-      _ = relay.serve(pipes.source, pipes.sink, helper.Link(pipes.link))
+      _ = relay.serve(Pipe { id: pipes.source }, Pipe { id: pipes.sink }, helper.Link(pipes.link))
       Net.close(pipes.source)
       Net.close(pipes.sink)
       return

@@ -4,8 +4,9 @@ import exec
 import net
 import ./blame { Flow }
 import ./helper { Link, time_to_answer }
-import ./joint { Quit, State }
+import ./joint { State }
 import ./procfs
+import ./quit { Quit }
 import ./recorder { Work }
 import ./relay { Bulletin, Change, Request, Totals }
 import ./stage { Connection }

@@ -1,9 +1,10 @@
 // A joint takes up to three times as much as a plain pipe. So when its reader quits, the writer may
 // have got past a write at which a shell would have blocked it, and then sent it SIGPIPE. If it
 // never writes again, it could wait for ever, so we have to find it and send the signal ourselves.
-import ./joint { Quit, chunk_bytes }
+import ./joint { chunk_bytes }
 import ./posture { Streams }
 import ./procfs { Process, StreamId, Tree }
+import ./quit { Quit }
 
 // A stage has written at most so many bytes, of which only `fitted` would have gone into a pipe.
 pub data Overrun { written: Int, fitted: Int }

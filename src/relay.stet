@@ -1,10 +1,11 @@
 // The helper that relays at one joint, and tells the main process what it's waiting for.
 import exec
 import json { Json }
-import net
 import ./blame { Flow }
 import ./helper { Link }
-import ./joint { Joint, Quit, State, trickle_bytes }
+import ./joint { Joint, State, trickle_bytes }
+import ./pipe { Pipe }
+import ./quit { Quit, shut_out_writer }
 import ./stall
 
 // News is held back for at most this long, so that it costs little however fast the data flows.
@@ -41,6 +42,8 @@ pub Request is Json
 
 type Relay {
   joint: Joint,
+  source: Pipe,
+  sink: Pipe,
   link: Link,
   stalls: stall.Detector = stall.Detector(),
   flow: Flow = :awaiting_data,
@@ -54,10 +57,17 @@ type Relay {
 
 // Relays until the joint is closed, and returns it. The caller then closes the pipes. The main
 // process has been told by the time that a stage can see the end of its input, or get SIGPIPE.
-pub fn serve(source: net.ConnId, sink: net.ConnId, take link: Link) -> Joint {
+pub fn serve(source: Pipe, sink: Pipe, take link: Link) -> Joint {
   claim result.state is not :open
 
-  var relay = Relay { joint: Joint(source, sink), link, next_bulletin: Clock.monotonic() }
+  var relay = Relay {
+    joint: Joint(source.id, sink.id),
+    source,
+    sink,
+    link,
+    next_bulletin: Clock.monotonic(),
+  }
+
   while relay.joint.state is :open { relay.pass() }
   if relay.link.is_open { relay.sign_off() }
   take relay.joint
@@ -67,7 +77,7 @@ pub fn serve(source: net.ConnId, sink: net.ConnId, take link: Link) -> Joint {
 fn Relay.sign_off(edit self) {
   if @joint.state is not :abandoned { return @send_bulletin(is_last: true) }
   @send_bulletin(is_last: false)
-  @send_bulletin(is_last: true, quit: @joint.shut_out_writer())
+  @send_bulletin(is_last: true, quit: shut_out_writer(@joint, @source, @sink))
 }
 
 fn Relay.pass(edit self) {
@@ -144,7 +154,7 @@ fn Relay.listen(edit self) {
     // The main process has stopped the run, or has been killed.
     @joint.abandon()
   } else if requests.last() is some(:look(since)) {
-    @send_bulletin(is_last: false, has_input: @last_passed < since and joint.is_sink_unread())
+    @send_bulletin(is_last: false, has_input: @last_passed < since and @sink.has_unread())
   }
 }
 
