@@ -13,7 +13,7 @@ import unix
 pub const stop_signals: List<unix.SignalKind> = [:int, :term, :hup, :quit]
 
 // A helper that takes longer than this to look into a pipe is waiting for its lock.
-pub const time_to_answer = 20ms
+const time_to_answer = 20ms
 
 // A socket between the main process and a helper, which carries a line of JSON for each message.
 // It's the helper's standard error.
@@ -49,6 +49,19 @@ pub fn Link.receive<T: Json + Owned>(edit self) -> List<T> {
   }
 
   @unread.remove_range(0, end)
+  messages
+}
+
+// Waits a short time for an answer, and returns all the messages that came meanwhile.
+pub fn Link.receive_until<T: Json + Owned>(edit self, is_answer: fn(T) -> Bool) -> List<T> {
+  deadline = Clock.monotonic() + time_to_answer
+  var messages = List<T>()
+  while @is_open {
+    is_silent = wait_for_any([:readable(@socket)], deadline - Clock.monotonic()).is_empty()
+    messages.append(@receive<T>())
+    if is_silent or messages.any(is_answer) or Clock.monotonic() >= deadline { break }
+  }
+
   messages
 }
 

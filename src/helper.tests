@@ -1,3 +1,4 @@
+import sim
 import server/scenarios
 
 with scenarios
@@ -31,5 +32,21 @@ test "a last message outlasts its sender, and a panic's text isn't taken for one
     other.close()
     _ = tasks.sleep(1s)
     expect link.receive<Int>() == [7] and not link.is_open
+  })
+}
+
+test "a wait for an answer ends at the answer, or else after a short time" {
+  sim.set_max_delay(0ms)
+  with_sockets((near, far) => {
+    var link = Link(near.id())
+    other = Link(far.id())
+    started = Clock.monotonic()
+    for number in [1, 2] { other.send<Int>(number) }
+    expect link.receive_until<Int>(number => number == 2) == [1, 2]
+    expect Clock.monotonic() - started < time_to_answer
+
+    other.send<Int>(3)
+    expect link.receive_until<Int>(number => number == 2) == [3]
+    expect time_to_answer <= Clock.monotonic() - started < 2 * time_to_answer
   })
 }

@@ -3,7 +3,7 @@
 import exec
 import json { Json }
 import net
-import ./helper { Link, time_to_answer }
+import ./helper { Link }
 
 // A pipe whose writer has gone counts as holding something, since its reader doesn't have to wait.
 // Whether a pipe is full can't be seen without an ioctl.
@@ -37,15 +37,10 @@ pub fn Lookout.ask(edit self) {
 
 // Waits a short time for what it saw.
 pub fn Lookout.answer(edit self) -> Contents {
-  deadline = Clock.monotonic() + time_to_answer
-  while @link.is_open and not @is_late {
-    is_ready =
-      not helper.wait_for_any([:readable(@link.id())], deadline - Clock.monotonic()).is_empty()
-    if @link.receive<Contents>().last() is some(contents) { return contents }
-    @is_late = not is_ready
-  }
-
-  :unknown
+  if @is_late { return :unknown }
+  seen = @link.receive_until<Contents>(_ => true).last()
+  @is_late = seen is none
+  seen else :unknown
 }
 
 // Opening a pipe waits for its lock, and peeking doesn't, so the input is opened just once.

@@ -3,13 +3,16 @@ import error
 import exec
 import net
 import ./blame { Flow }
-import ./helper { Link, time_to_answer }
+import ./helper { Link }
 import ./joint { State }
 import ./procfs
 import ./quit { Quit }
 import ./recorder { Work }
 import ./relay { Bulletin, Change, Request, Totals }
 import ./stage { Connection }
+
+// Only a relay that has been stopped should take this long to answer.
+const time_for_last_bulletins = 5s
 
 // `input` is for the stage before to write, and `output` for the stage after to read.
 pub data Started { pid: Int, input: net.ConnId, output: net.ConnId, link: net.ConnId }
@@ -43,7 +46,7 @@ pub type Monitor {
   pub readonly totals: Totals = Totals {},
   changes: List<Change> = [],  // those that haven't been recorded yet
   quit: Quit? = none,          // until it has been acted on
-  has_input: Bool? = false,    // the answer to the last look, or none until it comes
+  owes_answer: Bool = false,   // to our last request to look
   counted: Totals = Totals {},
   times: procfs.Schedule = procfs.Schedule {},
 }
@@ -65,13 +68,16 @@ pub fn Monitor.awaited(self) -> exec.Awaited? {
 
 // Takes in the bulletins that have arrived.
 pub fn Monitor.listen(edit self) {
-  if not @link.is_open { return }
-  for bulletin in @link.receive<Bulletin>() {
+  if @link.is_open { @take_in(@link.receive<Bulletin>()) }
+}
+
+fn Monitor.take_in(edit self, bulletins: [Bulletin]) {
+  for bulletin in bulletins {
     @changes.extend(bulletin.changes)
     @totals = bulletin.totals
     @state = bulletin.state
     @quit = bulletin.quit
-    if bulletin.has_input is some(answer) { @has_input = answer }
+    if bulletin.has_input is not none { @owes_answer = false }
     if bulletin.is_last { return @link.close() }
   }
 
@@ -87,20 +93,16 @@ pub fn Monitor.take_quit(edit self) -> Quit? { @quit.take() }
 // Whether the next stage has surely had input to read ever since this time. A relay that's late
 // with its answer isn't asked again until that has come.
 pub fn Monitor.has_had_input(edit self, since: Int) -> Bool {
-  if not @link.is_open or @has_input is none { return false }
-  @has_input = none
+  if not @link.is_open or @owes_answer { return false }
+  @owes_answer = true
   @link.send<Request>(:look(since))
-  deadline = Clock.monotonic() + time_to_answer
-  while @has_input is none and @awaited() is some(link) and Clock.monotonic() < deadline {
-    if helper.wait_for_any([link], deadline - Clock.monotonic()).is_empty() { break }
-    @listen()
-  }
-
-  @has_input else false
+  bulletins = @link.receive_until<Bulletin>(one => one.has_input is not none or one.is_last)
+  @take_in(bulletins)
+  bulletins.any(one => one.has_input == true)
 }
 
 // A relay that's waiting for a pipe's lock can't tell us so. Returns what it's waiting for.
-pub fn Monitor.locked_out(self) -> Flow? {
+fn Monitor.locked_out(self) -> Flow? {
   if not @link.is_open { return none }
   channel = try procfs.wait_channel(@pid, @pid)
   if channel.contains("pipe_write") { return :awaiting_room }
@@ -130,9 +132,23 @@ pub fn Monitor.count_work(edit self) -> Work {
   }
 }
 
-// Call this once the stages have ended. The relay answers with its last bulletin.
-pub fn Monitor.hand_over(self) {
-  if @link.is_open { @link.send<Request>(:carry_on) }
+// Call this once the stages have ended, to learn how each joint stands from its last bulletin.
+pub fn hand_over(edit monitors: [Monitor]) {
+  for one in monitors {
+    if one.link.is_open { one.link.send<Request>(:carry_on) }
+  }
+
+  deadline = Clock.monotonic() + time_for_last_bulletins
+  for edit one in monitors { one.listen_to_end(deadline) }
+}
+
+// A relay that's locked out can't answer, but then a background process has the joint open.
+fn Monitor.listen_to_end(edit self, deadline: MonotonicTime) {
+  while @link.is_open and Clock.monotonic() < deadline {
+    bulletins = @link.receive_until<Bulletin>(_ => true)
+    @take_in(bulletins)
+    if bulletins.is_empty() and (@state is not :open or @locked_out() is not none) { return }
+  }
 }
 
 // The relay then closes its pipes, with whatever is in them.

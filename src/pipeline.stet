@@ -24,9 +24,6 @@ import ./suspension
 const time_before_forwarding = 500ms
 const time_before_killing = 5s
 
-// Only a relay that has been stopped should take this long to answer.
-const time_for_last_bulletins = 5s
-
 pub data Run {
   spans: List<Span>,
   suspended: Duration,
@@ -112,7 +109,10 @@ fn Pipeline.follow(edit self, limit: Duration) {
       }
     }
 
-    if not @has_running_stage() { tasks.uncanceled(forever, () => @hand_over()) }
+    if not @has_running_stage() {
+      tasks.uncanceled(forever, () => monitor.hand_over(edit @monitors))
+    }
+
     @update_progress()
     if @recorder.is_cut_due(pass.end) or not @has_running_stage() {
       @record(until: pass.end)
@@ -152,20 +152,6 @@ fn Pipeline.record(edit self, until: MonotonicTime) {
 
   @recorder.record(snapshot, until)
   @flows = snapshot.flows
-}
-
-// Learns how each joint stands now that the stages have ended. A relay that's locked out can't say,
-// but then a background process has the joint open.
-fn Pipeline.hand_over(edit self) {
-  for monitor in @monitors { monitor.hand_over() }
-  deadline = Clock.monotonic() + time_for_last_bulletins
-  for edit monitor in @monitors {
-    while monitor.awaited() is some(link) and Clock.monotonic() < deadline {
-      is_silent = helper.wait_for_any([link], 20ms).is_empty()
-      monitor.listen()
-      if is_silent and (monitor.state is not :open or monitor.locked_out() is not none) { break }
-    }
-  }
 }
 
 // The relays go on meanwhile, so a stage can write its last words.
