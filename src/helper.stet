@@ -114,3 +114,8 @@ pub fn wait_for_any(targets: [exec.Awaited], limit: Duration) -> List<Int> {
     }
   }
 }
+
+// The same where each target stands for an event. Returns the events that may have happened.
+pub fn wait_for_events<E: Plain>(watched: [(exec.Awaited, E)], limit: Duration) -> List<E> {
+  wait_for_any(watched.map(one => one.0), limit).filter_map(position => watched.get(position)?.1)
+}

@@ -234,20 +234,16 @@ fn Pipeline.has_running_stage(self) -> Bool { @stages.any(stage => stage.is_runn
 
 // Waits for at most `limit`, and returns the events that may have happened.
 fn Pipeline.wait(self, limit: Duration) -> List<Event> {
-  var targets = List<exec.Awaited>(), events = List<Event>()
+  var watched = List<(exec.Awaited, Event)>()
   for index, stage in @stages {
-    target = stage.awaited() else continue
-    targets.push(target)
-    events.push(:stage_changed(index))
+    if stage.awaited() is some(target) { watched.push((target, :stage_changed(index))) }
   }
 
   for index, monitor in @monitors {
-    target = monitor.awaited() else continue
-    targets.push(target)
-    events.push(:bulletin(index))
+    if monitor.awaited() is some(target) { watched.push((target, :bulletin(index))) }
   }
 
-  helper.wait_for_any(targets, limit).filter_map(index => events.get(index))
+  helper.wait_for_events(watched, limit)
 }
 
 fn Pipeline.update_progress(edit self) {

@@ -135,13 +135,19 @@ fn Relay.note(edit self, flow: Flow, time: Int) {
   @has_news = true
 }
 
+// What ends a relay's wait. The next pass pumps in any case.
+type Event = can_pump | reader_changed | request
+
 fn Relay.wait(edit self) {
-  var targets: List<exec.Awaited> = [@joint.awaited(), @joint.reader_watch()]
-  if @link.is_open { targets.push(:readable(@link.id())) }
+  var watched: List<(exec.Awaited, Event)> = [
+    (@joint.awaited(), :can_pump),
+    (@joint.reader_watch(), :reader_changed),
+  ]
+  if @link.is_open { watched.push((:readable(@link.id()), :request)) }
   limit = if @has_news { @next_bulletin - Clock.monotonic() } else { forever }
-  ready = helper.wait_for_any(targets, limit)
-  if ready.has(1) { @joint.check_reader() }
-  if ready.has(2) { @listen() }
+  events = helper.wait_for_events(watched, limit)
+  if events.has(:reader_changed) { @joint.check_reader() }
+  if events.has(:request) { @listen() }
 }
 
 fn Relay.listen(edit self) {
