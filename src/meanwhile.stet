@@ -12,25 +12,49 @@ pub type Activity = busy | running | on_disk | asleep | cpu | starved | backed_u
 // A time that a span counts.
 pub type Gauge = copying | output_blocked | stage(index: Size, activity: Activity)
 
-// The time for which one party was blamed, and the part of each gauge that fell in it. Those are in
-// the order of `gauges`.
-pub data Turn { length: Length, amounts: List<Micros> }
+const activity_count = Activity.all.size
 
-fn gauges(stage_count: Size) -> List<Gauge> {
-  claim every gauge in result { is_gauge(gauge, stage_count) }
-
-  var all: List<Gauge> = [:copying, :output_blocked]
-  for index in 0..stage_count {
-    for activity in Activity.all { all.push(:stage(index, activity)) }
-  }
-
-  all
+// The time for which one party was blamed, and the part of each gauge that fell in it. A stage has
+// a time for each activity.
+pub data Turn {
+  length: Length = 0,
+  copying: Micros = 0,
+  output_blocked: Micros = 0,
+  stages: List<[Micros; activity_count]> = [],
 }
 
-table Gauge.position(self) -> Int {
-  :copying                => 0
-  :output_blocked         => 1
-  :stage(index, activity) => 2 + index * Activity.all.size + Int(activity)
+fn Turn.new(span: Span, party: Party) -> Turn {
+  var stages = List.filled(span.stage_count, [Micros(0); activity_count])
+  for index, edit times in stages {
+    for activity in Activity.all {
+      times[Int(activity)] = even_share(span, party, :stage(index, activity))
+    }
+  }
+
+  Turn {
+    length: span.blame_on(party),
+    copying: even_share(span, party, :copying),
+    output_blocked: even_share(span, party, :output_blocked),
+    stages,
+  }
+}
+
+fn Turn.amount(self, gauge: Gauge) -> Micros? {
+  match gauge {
+    :copying => @copying
+    :output_blocked => @output_blocked
+    :stage(index, activity) => (try @stages.get(index))[Int(activity)]
+  }
+}
+
+fn Turn.add(edit self, other: Turn) {
+  @length = bounded(@length + other.length)
+  @copying = bounded(@copying + other.copying)
+  @output_blocked = bounded(@output_blocked + other.output_blocked)
+  @stages.grow_to(other.stages.size, [0; activity_count])
+  for index, times in other.stages {
+    for at, edit sum in @stages[index] { sum = bounded(sum + times[at]) }
+  }
 }
 
 pub spec fn is_gauge(gauge: Gauge, stage_count: Int) -> Bool {
@@ -53,30 +77,26 @@ fn amount(span: Span, gauge: Gauge) -> Micros {
   }
 }
 
+fn even_share(span: Span, party: Party, gauge: Gauge) -> Micros {
+  proved require is_gauge(gauge, span.stage_count)
+
+  bounded(span.share(amount(span, gauge), party))
+}
+
 // Returns the turns in a span that's as it was recorded, once its blame has been corrected.
 pub fn turns_in(span: Span) -> Map<Party, Turn> {
   var turns = Map<Party, Turn>()
   for party, length in span.blame {
-    if length > 0 { turns[party] = Turn { length, amounts: [] } }
+    if length > 0 { turns[party] = Turn { length } }
   }
 
   keep_longest(edit turns)
-  all = gauges(span.stage_count)
-  for party, edit turn in turns {
-    turn.amounts = all.map(gauge => bounded(span.share(amount(span, gauge), party)))
-  }
-
+  for party, edit turn in turns { turn = Turn(span, party) }
   turns
 }
 
 pub fn add_turns(edit turns: Map<Party, Turn>, later: Map<Party, Turn>) {
-  for party, turn in later {
-    edit sum = turns.get_or_insert(party, Turn { length: 0, amounts: [] })
-    sum.length = bounded(sum.length + turn.length)
-    sum.amounts.grow_to(turn.amounts.size, 0)
-    for at, time in turn.amounts { sum.amounts[at] = bounded(sum.amounts[at] + time) }
-  }
-
+  for party, turn in later { turns.get_or_insert(party, Turn {}).add(turn) }
   keep_longest(edit turns)
 }
 
@@ -111,7 +131,7 @@ fn share(span: Span, party: Party, gauge: Gauge) -> Measure {
 // A later correction may have taken some of the party's blame, and that takes its share along.
 fn known_share(span: Span, party: Party, gauge: Gauge) -> Micros {
   turn = span.turns.get(party) else return 0
-  time = turn.amounts.get(gauge.position()) else return 0
+  time = turn.amount(gauge) else return 0
   blamed = span.blame_on(party)
   if blamed >= turn.length { time } else { bounded(Int(i128(time) * blamed / turn.length)) }
 }

@@ -1,7 +1,22 @@
-import ./examples { repeated, sampled_run_of, span_length }
+import ./examples { AnyRun, repeated, sampled_run_of, span_length }
 import ./hindsight
 
-expect gauges(3).map(gauge => gauge.position()) == List.filled_by(23, index => index)
+test "a turn keeps each gauge apart" (drawn: AnyRun) {
+  whole = span.total(drawn.spans())
+  var gauges: List<Gauge> = [:copying, :output_blocked]
+  for index in 0..drawn.stage_count {
+    for activity in Activity.all { gauges.push(:stage(index, activity)) }
+  }
+
+  for party, turn in turns_in(whole) {
+    var twice = copy turn
+    twice.add(turn)
+    for gauge in gauges {
+      part = whole.share(amount(whole, gauge), party)
+      expect turn.amount(gauge) == part and twice.amount(gauge) == 2 * part
+    }
+  }
+}
 
 // The two stages take turns for five minutes, and neither works in the other's time.
 fn taking_turns() -> List<Span> {
