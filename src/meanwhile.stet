@@ -106,7 +106,8 @@ fn keep_longest(edit turns: Map<Party, Turn>) {
   for (party, _) in by_length[most_turns..] { _ = turns.swap_remove(party) }
 }
 
-// Adds up a gauge over the time for which `party` was blamed.
+// Adds up a gauge over the time for which `party` is blamed in the end. `StageTally.blamed_cpu`
+// says how that differs from it, for a stage's own processor time.
 pub fn while_blamed(spans: [Span], party: Party, gauge: Gauge) -> Micros {
   proved require every span in spans { is_gauge(gauge, span.stage_count) }
 

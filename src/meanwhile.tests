@@ -56,3 +56,13 @@ test "however many stages take turns, a span keeps only the longest few" {
 
   expect Set.of(whole.turns.keys()) == Set.of(List<Party>.filled_by(8, index => :stage(12 + index)))
 }
+
+test "blame that's taken from a stage takes its processor time along, but not its `blamed_cpu`" {
+  var cycle = sampled_run_of([(1, "<", "Rr")])
+  cycle[0].add_cpu(0, span_length)
+  cycle[0].copying = span_length
+  times = each(10, 5000)
+  spans = hindsight.revise(repeated(cycle, times))
+  expect while_blamed(spans, :stage(0), :stage(0, :cpu)) == 0
+  expect span.total(spans).stages[0].blamed_cpu == times * span_length
+}

@@ -59,7 +59,12 @@ pub data StageTally {
   starved: Micros = 0,
   backed_up: Micros = 0,
   cpu: Micros = 0,
-  blamed_cpu: Micros = 0,  // the part of `cpu` that it used while it was blamed
+
+  // The part of `cpu` that it used while it was blamed, as measured or as corrected. This shows how
+  // hard the stage can work, so it stays when a correction takes blame away. The recorder also
+  // needs it before any correction. A span's `turns` differ: they follow the blame, and only exist
+  // for its longest few parties once it's settled.
+  blamed_cpu: Micros = 0,
 
   // Unlike the times above, these are estimated from samples of its posture.
   running: Micros = 0,
