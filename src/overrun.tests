@@ -1,5 +1,5 @@
 import system { FakeDisk }
-import ./procfs { Stat, StreamId }
+import ./fake_proc { StatFile, file, input, other_pipe, output, own_streams }
 
 with Fs, Disk, FileInfo, FileControl = FakeDisk.new()
 
@@ -35,35 +35,21 @@ data Program {
   is_reading: Bool = false,
 }
 
-fn write(path: Str, text: Str) { Fs.files[path] = copy text.bytes }
-
-fn open(pid: Int, number: Int, flags: Str, inode: Int) {
-  write("/proc/{pid}/fdinfo/{number}", "flags:\t{flags}\nmnt_id:\t20\nino:\t{inode}\n")
-}
-
 // Returns the position of the program that's taken for the writer, where 65,536 bytes fitted.
 fn writer_of(programs: [Program]) -> Int? {
   var tree = Tree {}
   for pid, program in programs {
-    open(pid, 0, "00", 100)
-    open(pid, 1, "01", if program.is_redirected { 102 } else { 101 })
-    if program.has_file { open(pid, 3, "01", 103) }
-    task = "/proc/{pid}/task/{pid}"
-    write("/proc/{pid}/io", "wchar: {program.own + program.by_ended}\n")
-    write("{task}/io", "wchar: {program.own}\n")
-    write("{task}/stat", "7 (a) S 1 1 1 0 -1 0 0 0 0 0 0 0 0 0 20 0 1 0 5 0\n")
-    write("{task}/wchan", if program.is_reading { "pipe_read" } else { "hrtimer_nanosleep" })
-    write("{task}/syscall", "0 0x0 0x7ffe 0x1000\n")
-    stat = Stat { state: 'S', cpu: 0, children_cpu: 0, thread_count: 1, start_time: 5 }
-    tree.processes.push(Process { pid, stat, thread_ids: [pid] })
+    fake_proc.open(pid, 0, input, flags: "00")
+    fake_proc.open(pid, 1, if program.is_redirected { other_pipe } else { output }, flags: "01")
+    if program.has_file { fake_proc.open(pid, 3, file, flags: "01") }
+    fake_proc.set_bytes_written(pid, program.own, program.by_ended)
+    fake_proc.set_thread_stat(pid, pid, StatFile {})
+    channel = if program.is_reading { "pipe_read" } else { "hrtimer_nanosleep" }
+    fake_proc.set_wait(pid, pid, channel, call: "0 0x0 0x7ffe 0x1000")
+    tree.processes.push(fake_proc.listed(pid, [pid]))
   }
 
-  streams = Streams {
-    input: StreamId { mount: 20, inode: 100 },
-    output: StreamId { mount: 20, inode: 101 },
-  }
-
-  Overrun { written: 150_000, fitted: 65_536 }.writer(tree, streams)?.process.pid
+  Overrun { written: 150_000, fitted: 65_536 }.writer(tree, own_streams)?.process.pid
 }
 
 test "the writer is the program that wrote more than fitted, and not its shell or its feeder" {

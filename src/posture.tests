@@ -1,35 +1,25 @@
 import system { FakeDisk }
-import ./procfs { Process, Stat }
+import ./fake_proc { StatFile, input, other_pipe, output, own_streams, socket }
 
 with Fs, Disk, FileInfo, FileControl = FakeDisk.new()
 
-const input = StreamId { mount: 20, inode: 100 }
-const output = StreamId { mount: 20, inode: 101 }
-
-fn write(path: Str, text: Str) { Fs.files[path] = copy text.bytes }
-
 // Each thread has a state, a wait channel, and the first argument of its system call. Descriptors 0
 // and 1 are the stage's own streams, and 2 is some other pipe.
-fn sighting_of(
-  threads: [(Str, Str, Int)],
-  streams: Streams = Streams { input, output },
-) -> Sighting {
-  for number in 0..3 {
-    write("/proc/7/fdinfo/{number}", "pos:\t0\nflags:\t01\nmnt_id:\t20\nino:\t{100 + number}\n")
+fn sighting_of(threads: [(Str, Str, Int)], streams: Streams = own_streams) -> Sighting {
+  for number, stream in [input, output, other_pipe] {
+    fake_proc.open(7, number, stream, flags: "01")
   }
 
   for id, (state, channel, argument) in threads {
-    write("/proc/7/task/{id}/stat", "7 (a) {state} 1 1 1 0 -1 0 0 0 0 0 0 0 0 0 20 0 1 0 5 0\n")
-    write("/proc/7/task/{id}/wchan", channel)
-    write("/proc/7/task/{id}/syscall", "0 0x{argument.hex(1)} 0x7ffe 0x1000\n")
+    fake_proc.set_thread_stat(7, id, StatFile { state })
+    fake_proc.set_wait(7, id, channel, call: "0 0x{argument.hex(1)} 0x7ffe 0x1000")
   }
 
   observe(tree_of(threads.size), streams, uptime: 1_000_000)
 }
 
 fn tree_of(thread_count: Size) -> Tree {
-  stat = Stat { state: 'S', cpu: 0, children_cpu: 0, thread_count, start_time: 5 }
-  Tree { processes: [Process { pid: 7, stat, thread_ids: List.filled_by(thread_count, id => id) }] }
+  Tree { processes: [fake_proc.listed(7, List.filled_by(thread_count, id => id))] }
 }
 
 fn posture_of(threads: [(Str, Str, Int)]) -> Posture { sighting_of(threads).posture }
@@ -47,13 +37,11 @@ test "a stage's threads are counted whatever they wait for, apart from a child" 
 // Each thread has a state, and its processor time and its age in ticks.
 fn is_flat_out(threads: [(Str, Int, Int)]) -> Bool {
   for id, (state, cpu, age) in threads {
-    write(
-      "/proc/7/task/{id}/stat",
-      "7 (a) {state} 1 1 1 0 -1 0 0 0 0 0 {cpu} 0 900 0 20 0 1 0 {1000 - age} 0\n",
-    )
+    stat = StatFile { state, cpu: (cpu, 0), children_cpu: (900, 0), start_time: 1000 - age }
+    fake_proc.set_thread_stat(7, id, stat)
   }
 
-  observe(tree_of(threads.size), Streams { input, output }, uptime: 10_000_000).is_flat_out
+  observe(tree_of(threads.size), own_streams, uptime: 10_000_000).is_flat_out
 }
 
 test "a stage is flat out when its busiest thread is running" {
@@ -92,9 +80,9 @@ test "a select that has no stream but the input to wait for is as good as a read
   )
 
   _ = sighting_of([("S", "poll_schedule_timeout", 1)])
-  write("/proc/7/fdinfo/3", "pos:\t0\nflags:\t02\nmnt_id:\t9\nino:\t500\n")
-  write("/proc/7/task/0/syscall", "{call} 0x0\n")
-  expect observe_sleeper(7, 0, Streams { input, output }) == expected
+  fake_proc.open(7, 3, socket, flags: "02")
+  fake_proc.set_wait(7, 0, "poll_schedule_timeout", "{call} 0x0")
+  expect observe_sleeper(7, 0, own_streams) == expected
 }
 
 test "if its polls are its own waits, a stage has the posture of its other threads" {
@@ -133,15 +121,15 @@ table Move | numbers: (Int, Int) {
 // Returns the posture of a thread that's blocked in that call. Descriptor 3 is a server's socket.
 fn posture_in(move: Move, source: Int, sink: Int, state: Str, channel: Str) -> Posture {
   _ = sighting_of([(state, channel, 0)])
-  write("/proc/7/fdinfo/3", "pos:\t0\nflags:\t02000002\nmnt_id:\t9\nino:\t500\n")
+  fake_proc.open(7, 3, socket, flags: "02000002")
   arguments = match move {
     :splice => "0x{source} 0x0 0x{sink} 0x0"
     :tee => "0x{source} 0x{sink} 0x10000 0x0"
     :sendfile => "0x{sink} 0x{source} 0x0 0xffffffffffffffff"
   }
 
-  write("/proc/7/task/0/syscall", "{each(move.numbers.0, move.numbers.1)} {arguments} 0x7ffc\n")
-  observe(tree_of(1), Streams { input, output }, uptime: 1_000_000).posture
+  fake_proc.set_wait(7, 0, channel, "{each(move.numbers.0, move.numbers.1)} {arguments} 0x7ffc")
+  observe(tree_of(1), own_streams, uptime: 1_000_000).posture
 }
 
 test "a splice waits for the descriptor that it reads, or for the one that it writes" {
@@ -196,7 +184,6 @@ test "one unknown sample is passed over, but two in a row aren't" {
 }
 
 test "a sleeper that wakes between two reads isn't taken to be polling" {
-  write("/proc/7/task/7/wchan", "poll_schedule_timeout")
-  write("/proc/7/task/7/syscall", "running\n")
-  expect observe_sleeper(7, 7, Streams { input, output }) == :unknown
+  fake_proc.set_wait(7, 7, "poll_schedule_timeout", call: "running")
+  expect observe_sleeper(7, 7, own_streams) == :unknown
 }
