@@ -1,11 +1,12 @@
-// Builds runs for tests, a span at a time.
+// Builds runs for tests, a span at a time, and reads their verdicts.
 import random
 import ./blame { Flow }
 import ./ends { Ends, Idle }
 import ./history { History }
 import ./posture { Posture, Sighting }
 import ./progress { Step }
-import ./span { Snapshot, Span }
+import ./span { Party, Snapshot, Span }
+import ./verdict { Verdict }
 
 pub const span_length = 50_000
 
@@ -214,3 +215,11 @@ pub fn repeated(spans: [Span], times: Int) -> List<Span> {
 
   history.spans
 }
+
+// Returns the leader, followed by its rivals.
+pub fn named_by(found: Verdict) -> List<Party> {
+  [found.leader.party] + found.rivals.map(rival => rival.party)
+}
+
+// The same for the verdict on some spans, or nobody if they're too short to judge.
+pub fn named(spans: [Span]) -> List<Party> { named_by(verdict.judge(spans) else return []) }

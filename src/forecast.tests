@@ -1,5 +1,5 @@
 import random
-import ./examples { AnyRun, recording_of, run_of, sampled_run_of, sort_run }
+import ./examples { AnyRun, named_by, recording_of, run_of, sampled_run_of, sort_run }
 import ./hindsight
 import ./speed { Factor, Speed, unchanged }
 
@@ -19,11 +19,7 @@ data Answer { saved_ms: Int, named: List<Party> }
 fn answer(spans: [Span], factors: [Int], parallelism: Parallelism = 1) -> Answer {
   basis = Basis(phases.divide(spans), List.filled(factors.size, parallelism))
   speeds = speeds_of(factors)
-  found = basis.verdict(speeds)
-  Answer {
-    saved_ms: basis.saving(speeds) / 1000,
-    named: [found.leader.party] + found.rivals.map(rival => rival.party),
-  }
+  Answer { saved_ms: basis.saving(speeds) / 1000, named: named_by(basis.verdict(speeds)) }
 }
 
 // For 5 s, the first stage holds things up, and the second works for so many spans of the 100.
@@ -149,7 +145,8 @@ fn Question.divided(self, time: Int, party: Party) -> Int {
   if @factors[index] == 0 { 0 } else { time / @factors[index] }
 }
 
-// The ticket's rule, word for word. It returns each party's blame in the forecast run.
+// The rule under "How a forecast is made" in README.md, word for word. It returns each party's
+// blame in the forecast run.
 fn Question.model(self) -> Map<Party, Int> {
   var blame: Map<Party, Int> = Map.of(@run.spans()[0].parties(), party => (party, 0))
   for phase in @phases() {
@@ -210,25 +207,25 @@ test "a forecast that changes nothing has the real run's leader" (question: Ques
   expect question.basis().verdict(speeds_of([])).leader == real.leader
 }
 
-type TurnTime = Int where 60 <= it <= 3000  // in milliseconds
+type StintTime = Int where 60 <= it <= 3000  // in milliseconds
 
 // What a stage does while another party holds things up.
 type Pastime = waits | computes | sleeps | computes_on_a_thread
 
 // One party holds things up. Position 0 is our input, and the one after the stages is our reader.
-data Turn { position: u8, time: TurnTime, pastimes: [Pastime; 4] }
+data Stint { position: u8, time: StintTime, pastimes: [Pastime; 4] }
 
-// A pipeline that goes through the same turns again and again.
+// A pipeline that goes through the same stints again and again.
 data Steady {
   stage_count: examples.StageCount,
-  first: Turn,
-  second: Turn,
-  third: Turn?,
+  first: Stint,
+  second: Stint,
+  third: Stint?,
   is_trickle: Bool,
   seed: u16,
 }
 
-fn Turn.state(self, stage_count: Size) -> (Int, Text, Text) {
+fn Stint.state(self, stage_count: Size) -> (Int, Text, Text) {
   holder = Int(@position) % (stage_count + 2) - 1
   var flows = "", postures = ""
   for stage in 0..stage_count {
@@ -252,10 +249,10 @@ fn Turn.state(self, stage_count: Size) -> (Int, Text, Text) {
 
 // Returns about a minute of the run, which is short enough to be kept as it was recorded.
 fn Steady.minute(self) -> List<Span> {
-  var turns: List<Turn> = [@first, @second]
-  if @third is some(turn) { turns.push(turn) }
-  cycle = turns.map(turn => turn.state(@stage_count))
-  states = List.filled(60_000 / turns.sum(turn => turn.time), cycle).flat_map(all => all)
+  var stints: List<Stint> = [@first, @second]
+  if @third is some(stint) { stints.push(stint) }
+  cycle = stints.map(stint => stint.state(@stage_count))
+  states = List.filled(60_000 / stints.sum(stint => stint.time), cycle).flat_map(all => all)
   var spans = recording_of(states, @seed, detail: 1000, ends_are_pipes: true)
   for edit span in spans {
     for stage in 0..span.stage_count { span.add_cpu(stage, span.stages[stage].flat_out) }
@@ -286,14 +283,14 @@ fn Steady.drift(self, minutes: Int) -> Int {
   List.filled_by(short.size, index => (long[index] - short[index]).abs()).max() else 0
 }
 
-fn any_turn(edit rng: random.Rng) -> Turn {
+fn any_stint(edit rng: random.Rng) -> Stint {
   var pastimes = [Pastime.waits; 4]
   for edit pastime in pastimes {
     if rng.below(2) == 0 { pastime = Pastime.all[rng.below(Pastime.all.size)] }
   }
 
   longest = if rng.below(2) == 0 { 500 } else { 2900 }
-  Turn { position: u8(rng.below(256)), time: 60 + rng.below(longest), pastimes }
+  Stint { position: u8(rng.below(256)), time: 60 + rng.below(longest), pastimes }
 }
 
 // As README.md says, about one in 150 does drift, since its blame is corrected again once merged.
@@ -303,9 +300,9 @@ test "a steady pipeline's forecasts are the same shares of any run" {
   for _ in 0..150 {
     steady = Steady {
       stage_count: 1 + rng.below(4),
-      first: any_turn(edit rng),
-      second: any_turn(edit rng),
-      third: if rng.below(2) == 0 { none } else { any_turn(edit rng) },
+      first: any_stint(edit rng),
+      second: any_stint(edit rng),
+      third: if rng.below(2) == 0 { none } else { any_stint(edit rng) },
       is_trickle: rng.below(2) == 0,
       seed: u16(rng.below(65_536)),
     }
@@ -318,13 +315,13 @@ test "a steady pipeline's forecasts are the same shares of any run" {
 
 test "all afternoon, a stage that works in just one of the turns only limits that one's saving" {
   set_time_limit(120s)
-  turn = Turn { position: 1, time: 900, pastimes: [:waits, :waits, :waits, :computes] }
+  stint = Stint { position: 1, time: 900, pastimes: [:waits, :waits, :waits, :computes] }
   idle = [Pastime.waits; 4]
   steady = Steady {
     stage_count: 4,
-    first: turn,
-    second: Turn { position: 2, time: 700, pastimes: idle },
-    third: Turn { position: 3, time: 400, pastimes: idle },
+    first: stint,
+    second: Stint { position: 2, time: 700, pastimes: idle },
+    third: Stint { position: 3, time: 400, pastimes: idle },
     is_trickle: false,
     seed: 0,
   }

@@ -1,12 +1,42 @@
-import ./examples { recording_of, run_of, sampled_run_of, span_length }
+import ./examples { AnyRun, named, recording_of, run_of, sampled_run_of, span_length }
 import ./phases
 import ./posture
 import ./span { Party }
-import ./verdict
 
 // Returns how many spans' worth of blame the party ends up with.
 fn blame_on(party: Party, spans: List<Span>) -> Int {
   span.total(revise(spans)).blame_on(party) / span_length
+}
+
+test "hindsight neither loses blame, nor gives it to a stage that's only backed up" (
+  drawn: AnyRun,
+) {
+  measured = drawn.spans()
+  for index, revised in revise(measured) {
+    expect revised.blame.values().sum() == revised.length
+    for tally in revised.stages {
+      expect [tally.starved, tally.backed_up].all(time => 0 <= time <= revised.length)
+    }
+
+    for stage, joint in measured[index].joints {
+      tally = measured[index].stages[stage]
+      carried_on =
+        tally.busy() + tally.flat_out_beside_another() + measured[index].input_wait(stage)
+      if joint.awaiting_room > 0 and carried_on == 0 { expect revised.blame_on(:stage(stage)) == 0 }
+    }
+  }
+}
+
+test "a stage that only waits for our own input or output isn't blamed" (drawn: AnyRun) {
+  measured = drawn.spans()
+  for index, revised in revise(measured) {
+    for stage, tally in measured[index].stages {
+      waited = max(measured[index].input_wait(stage), measured[index].output_wait(stage))
+      if waited == revised.length and tally.busy() + tally.flat_out_beside_another() == 0 {
+        expect revised.blame_on(:stage(stage)) == 0
+      }
+    }
+  }
 }
 
 test "a stage that never caught up was the cause all along" {
@@ -253,12 +283,6 @@ fn Line.run(self, habit: Habit, percent: Int, length_ms: Int = 12_000) -> List<S
   revise(recording_of(states, @seed, @detail))
 }
 
-// Returns the leader, followed by its rivals.
-fn named(spans: [Span]) -> List<Party> {
-  found = verdict.judge(spans) else return []
-  [found.leader.party] + found.rivals.map(rival => rival.party)
-}
-
 test "a feeder that easily keeps a slower stage supplied isn't blamed" (line: Line, extra: u8) {
   spans = line.run(:works_on_last_batch, percent: 140 + Int(extra))
   whole = span.total(spans)
@@ -308,6 +332,11 @@ data Chain {
   detail: Detail,
   seed: u16,
   ends_are_pipes: Bool = false,
+}
+
+// Returns a chain whose worker is the last stage, and writes to our own reader.
+fn last_worker(feeder: Place, period_ms: Period, detail: Detail, seed: u16) -> Chain {
+  Chain { feeder, reader: :outside, between: 0, period_ms, detail, seed }
 }
 
 fn Chain.worker_index(self) -> Size {
@@ -395,15 +424,7 @@ test "a reader that easily keeps up isn't blamed for a slow stage" (
 }
 
 test "that holds for a lone stage whose every backlog is shorter than the input is remembered" {
-  chain = Chain {
-    feeder: :outside,
-    reader: :outside,
-    between: 0,
-    period_ms: 300,
-    detail: 67,
-    seed: 16,
-  }
-
+  chain = last_worker(feeder: :outside, period_ms: 300, detail: 67, seed: 16)
   expect_bottleneck(chain.run(feed: 54, work: 100, send: 46), :stage(0))
 }
 
@@ -431,15 +452,7 @@ test "a reader that keeps up isn't blamed for what's slow further back" (
 }
 
 test "that holds if our own reader catches up for only a sample or two at a time" {
-  chain = Chain {
-    feeder: :outside,
-    reader: :outside,
-    between: 0,
-    period_ms: 300,
-    detail: 93,
-    seed: 0,
-  }
-
+  chain = last_worker(feeder: :outside, period_ms: 300, detail: 93, seed: 0)
   expect_bottleneck(chain.run(feed: 100, work: 0, send: 59), :input)
 }
 
@@ -457,28 +470,12 @@ test "a stage that's about as slow as its reader is a close call" (
 }
 
 test "an input that keeps up doesn't inherit the blame of a reader that's excused" {
-  chain = Chain {
-    feeder: :outside,
-    reader: :outside,
-    between: 0,
-    period_ms: 863,
-    detail: 77,
-    seed: 0,
-  }
-
+  chain = last_worker(feeder: :outside, period_ms: 863, detail: 77, seed: 0)
   expect not named(chain.run(feed: 46, work: 100, send: 95)).has(:input)
 }
 
 test "a slow last stage is found in a coarse history, though it writes while it reads" {
-  chain = Chain {
-    feeder: :stage,
-    reader: :outside,
-    between: 0,
-    period_ms: 400,
-    detail: 50,
-    seed: 0,
-  }
-
+  chain = last_worker(feeder: :stage, period_ms: 400, detail: 50, seed: 0)
   expect_bottleneck(chain.run(feed: 58, work: 100, send: 32), :stage(1))
 }
 

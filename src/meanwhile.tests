@@ -1,5 +1,11 @@
-import ./examples { AnyRun, repeated, sampled_run_of, span_length }
+import ./examples { AnyRun, repeated, run_of, sampled_run_of, span_length }
 import ./hindsight
+
+test "a measure is only counted while the party is blamed" {
+  spans = run_of([(10, "><"), (30, ">>")])
+  expect while_blamed(spans, :stage(1), :stage(0, :backed_up)) == 500_000
+  expect while_blamed([span.total(spans)], :stage(1), :stage(0, :backed_up)) == 500_000
+}
 
 test "a turn keeps each gauge apart" (drawn: AnyRun) {
   whole = span.total(drawn.spans())

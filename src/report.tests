@@ -4,37 +4,6 @@ import ./hindsight
 import ./outcome { Outcome }
 import ./plan
 
-test "hindsight neither loses blame, nor gives it to a stage that's only backed up" (
-  drawn: AnyRun,
-) {
-  measured = drawn.spans()
-  for index, revised in hindsight.revise(measured) {
-    expect revised.blame.values().sum() == revised.length
-    for tally in revised.stages {
-      expect [tally.starved, tally.backed_up].all(time => 0 <= time <= revised.length)
-    }
-
-    for stage, joint in measured[index].joints {
-      tally = measured[index].stages[stage]
-      carried_on =
-        tally.busy() + tally.flat_out_beside_another() + measured[index].input_wait(stage)
-      if joint.awaiting_room > 0 and carried_on == 0 { expect revised.blame_on(:stage(stage)) == 0 }
-    }
-  }
-}
-
-test "a stage that only waits for our own input or output isn't blamed" (drawn: AnyRun) {
-  measured = drawn.spans()
-  for index, revised in hindsight.revise(measured) {
-    for stage, tally in measured[index].stages {
-      waited = max(measured[index].input_wait(stage), measured[index].output_wait(stage))
-      if waited == revised.length and tally.busy() + tally.flat_out_beside_another() == 0 {
-        expect revised.blame_on(:stage(stage)) == 0
-      }
-    }
-  }
-}
-
 // How a run ended, and what happened to it on the way.
 data Ending {
   outcomes: [Outcome; 4],

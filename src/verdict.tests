@@ -1,10 +1,4 @@
-import ./examples { run_of, sampled_run_of }
-
-// Returns the leader, followed by its rivals.
-fn named(spans: [Span]) -> List<Party> {
-  verdict = judge(spans) else return []
-  [verdict.leader.party] + verdict.rivals.map(rival => rival.party)
-}
+import ./examples { named, run_of, sampled_run_of }
 
 expect named(run_of([(90, "><"), (10, "<<")])) == [:stage(1)]
 expect named(run_of([(61, ">>"), (39, "<<")])) == [:stage(2)]
@@ -56,10 +50,4 @@ test "a threaded stage is measured against its own top speed" {
   expect named(threaded_run(20, cpu_otherwise: 60_000)) == [:stage(0)]
   expect named([span.total(threaded_run(20, cpu_otherwise: 60_000))]) == [:stage(0)]
   expect named(threaded_run(0, cpu_otherwise: 145_000)) == [:stage(0)]
-}
-
-test "a measure is only counted while the party is blamed" {
-  spans = run_of([(10, "><"), (30, ">>")])
-  expect while_blamed(spans, :stage(1), :stage(0, :backed_up)) == 500_000
-  expect while_blamed([span.total(spans)], :stage(1), :stage(0, :backed_up)) == 500_000
 }
