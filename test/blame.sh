@@ -1,7 +1,7 @@
 #!/bin/bash
 # Blame lands on the real cause, in pipelines of real programs.
 set -eu
-. "$(dirname "$0")/helpers"
+. "$(dirname "$0")/lib/helpers.sh"
 
 # Processor time is counted for a stage's descendants too.
 profile 0 'perl -e "1 while (times)[0] + (times)[1] < 1"; true' cat

@@ -1,12 +1,8 @@
 #!/bin/bash
 # On a busy machine, no stage is blamed for the relay's wait for a processor, or the other way round.
 set -eu
-. "$(dirname "$0")/helpers"
-
-if [ ! -e /proc/self/schedstat ]; then
-  echo "this kernel's /proc doesn't time the wait for a processor" > "$SKIP_FILE"
-  exit 0
-fi
+. "$(dirname "$0")/lib/helpers.sh"
+need_queue_times
 
 # Everything shares one processor with two busy loops.
 python3 -c "import os; os.sched_setaffinity($$, [max(os.sched_getaffinity($$))])"

@@ -1,15 +1,11 @@
 #!/bin/bash
 # What the report says that faster stages would save.
 set -eu
-. "$(dirname "$0")/helpers"
-. "$(dirname "$0")/timing"
+. "$(dirname "$0")/lib/helpers.sh"
+. "$(dirname "$0")/lib/timing.sh"
 
-cp "$(dirname "$0")/pace.py" .
-PATH=$(dirname "$python"):$PATH
-pace='python3 -S pace.py'
+pace="$python fixed_cost.py"
 partial='^The forecasts cover only the part that ran\.$'
-
-expect_output() { [ "$(cat out)" = "$1" ] || complain "expected the output $1"; }
 
 # A stage that's far slower than the rest saves all that its factor allows.
 while trying; do

@@ -1,17 +1,12 @@
 #!/bin/bash
 # Whoever keeps a pipe locked while it waits gets the blame, and not whoever it locks out.
 set -eu
-. "$(dirname "$0")/helpers"
+. "$(dirname "$0")/lib/helpers.sh"
+need_pipe_ids
+need_queue_times
 
-if ! grep -q '^ino:' /proc/self/fdinfo/0 || [ ! -e /proc/self/schedstat ]; then
-  echo "this kernel's /proc doesn't identify pipes, or time the wait for a processor" > "$SKIP_FILE"
-  exit 0
-fi
-
-python=$(python3 -c 'import sys; print(sys.executable)')
-cp "$(dirname "$0")/remote.py" .
-fetch="$python -S remote.py fetch"
-send="$python -S remote.py send"
+fetch="$python remote.py fetch"
+send="$python remote.py send"
 head -c 8000000 /dev/urandom > in
 
 # Expects the blame to go to $1, with $2 as our feeder, $3 as our reader, and the rest as stages.

@@ -1,7 +1,7 @@
 #!/bin/bash
 # The report shows how the bottleneck moved during the run.
 set -eu
-. "$(dirname "$0")/helpers"
+. "$(dirname "$0")/lib/helpers.sh"
 
 # Checks the verdict on the phase whose title matches $1.
 expect_phase() {

@@ -7,7 +7,7 @@ if "ino:" not in open("/proc/self/fdinfo/0").read():
     print("this kernel's /proc doesn't identify pipes", file=open(os.environ["SKIP_FILE"], "w"))
     sys.exit()
 
-ask = f"{sys.executable} -S {os.path.dirname(__file__)}/ask.py"
+ask = f"{sys.executable} -S {os.path.dirname(__file__)}/stand_ins/ask.py"
 ways = ["blocks", "select", "poll", "epoll", "nested"]
 lines = "for i in $(seq 25); do sleep 0.1; echo $i; done"
 

@@ -2,9 +2,7 @@
 # A server that stays quiet until we have acted doesn't keep us from acting, whichever pipe is
 # locked for it meanwhile.
 set -euo pipefail
-. "$(dirname "$0")/helpers"
-
-python="$(python3 -c 'import sys; print(sys.executable)') -S"
+. "$(dirname "$0")/lib/helpers.sh"
 
 # It splices to or from a server that does nothing until there's a file named go. It makes one named
 # ready once it keeps its pipe locked.
@@ -86,5 +84,5 @@ for rest in cat ''; do
 done
 
 echo "A reader that quits is reported, though its writer's pipe is locked."
-profile 0 "$python $(dirname "$0")/down.py" 'sleep 1'
+profile 0 "$python down.py" 'sleep 1'
 expect_report 'Stage 2 \(sleep\) quit before its input ended'

@@ -1,8 +1,8 @@
 #!/bin/bash
 # Blame between a stage that writes in batches and its reader.
 set -eu
-. "$(dirname "$0")/helpers"
-. "$(dirname "$0")/timing"
+. "$(dirname "$0")/lib/helpers.sh"
+. "$(dirname "$0")/lib/timing.sh"
 
 cat > make.sh <<'END'
 # Computes for $1 seconds on each of $2 batches of 4 MB, and writes the last batch meanwhile.
@@ -46,7 +46,6 @@ for i in $(seq "$2"); do
 done
 END
 
-expect_output() { [ "$(cat out)" = "$1" ] || complain "wrong output"; }
 mostly='(8.|9.|100)%'
 
 # A slow stage is the bottleneck wherever it stands, though its output is often blocked.

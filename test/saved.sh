@@ -1,7 +1,7 @@
 #!/bin/bash
 # With --report, the report goes to a file, which holds nothing else.
 set -eu
-. "$(dirname "$0")/helpers"
+. "$(dirname "$0")/lib/helpers.sh"
 
 expect_text() { [ "$(cat "$1")" = "$2" ] || complain "expected '$2' in $1, not '$(cat "$1")'"; }
 

@@ -1,17 +1,8 @@
 #!/bin/bash
 # A stage that talks to a server is judged like any other, even if it splices.
 set -eu
-. "$(dirname "$0")/helpers"
-
-if ! grep -q '^ino:' /proc/self/fdinfo/0; then
-  echo "this kernel's /proc doesn't identify pipes" > "$SKIP_FILE"
-  exit 0
-fi
-
-python="$(python3 -c 'import sys; print(sys.executable)') -S"
-cp "$(dirname "$0")"/{remote,up,down,ask}.py .
-
-expect_output() { [ "$(cat out)" = "$1" ] || complain "expected the output '$1'"; }
+. "$(dirname "$0")/lib/helpers.sh"
+need_pipe_ids
 
 # A first stage that uploads isn't waiting for an input that's always ready.
 head -c 8000000 /dev/urandom > in

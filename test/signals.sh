@@ -1,7 +1,7 @@
 #!/bin/bash
 # A signal stops every stage, and still gives a report.
 set -eu
-. "$(dirname "$0")/helpers"
+. "$(dirname "$0")/lib/helpers.sh"
 set -m  # Each job gets its own process group and doesn't ignore SIGINT, as at a terminal.
 
 # Starts the program on some stages, one of which writes a process ID to `ready`.
@@ -75,4 +75,4 @@ start 'trap "echo last; exit 1" TERM; echo $$ > ready; while :; do sleep 0.1; do
 kill -TERM "$job" $(cat "/proc/$job/task/$job/children")
 expect_end 143
 expect_report 'INTERRUPTED by SIGTERM'
-test "$(cat out)" = last
+expect_output last

@@ -7,7 +7,7 @@ if "ino:" not in open("/proc/self/fdinfo/0").read():
     print("this kernel's /proc doesn't identify pipes", file=open(os.environ["SKIP_FILE"], "w"))
     sys.exit()
 
-python = f"{sys.executable} -S {os.path.dirname(__file__)}"
+python = f"{sys.executable} -S {os.path.dirname(__file__)}/stand_ins"
 ways = {
     "blocks": f"{python}/copier.py blocks 65536 PAUSE",
     "splices": f"{python}/copier.py splices 65536 PAUSE",

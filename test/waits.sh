@@ -1,18 +1,11 @@
 #!/bin/bash
 # Whichever way a stage waits, the blame goes to whoever is slow: our input, the stage or our reader.
 set -eu
-. "$(dirname "$0")/helpers"
-
-if ! grep -q '^ino:' /proc/self/fdinfo/0; then
-  echo "this kernel's /proc doesn't identify pipes" > "$SKIP_FILE"
-  exit 0
-fi
-
-python=$(python3 -c 'import sys; print(sys.executable)')
-cp "$(dirname "$0")/copier.py" .
+. "$(dirname "$0")/lib/helpers.sh"
+need_pipe_ids
 
 # Prints a command that copies in the way $1, and is slow if its name $2 is $slow.
-copier() { echo "$python -S copier.py $1 $piece $([ "$2" = "$slow" ] && echo "$pause" || echo 0)"; }
+copier() { echo "$python copier.py $1 $piece $([ "$2" = "$slow" ] && echo "$pause" || echo 0)"; }
 
 # Runs the stages between two pipes, and expects the blame to go to what's slow.
 expect_blame() {

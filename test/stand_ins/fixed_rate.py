@@ -1,4 +1,4 @@
-# paced.py feed|send SECONDS [COUNT]
+# fixed_rate.py feed|send SECONDS [COUNT]
 # Writes or reads 400 kB every so many seconds. It starts no processes, and takes the time that a
 # transfer needs out of the next pause, so that a busy machine hardly slows it.
 import sys, time

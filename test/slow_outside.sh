@@ -1,12 +1,8 @@
 #!/bin/bash
 # No stage is blamed for what's slow outside the pipeline.
 set -eu
-. "$(dirname "$0")/helpers"
-
-if ! grep -q '^ino:' /proc/self/fdinfo/0; then
-  echo "this kernel's /proc doesn't identify pipes" > "$SKIP_FILE"
-  exit 0
-fi
+. "$(dirname "$0")/lib/helpers.sh"
+need_pipe_ids
 
 slow_writer() { for _ in $(seq 20); do sleep 0.1; head -c 1000 /dev/urandom; done; }
 slow_reader() { sleep 2; cat > /dev/null; }
@@ -20,9 +16,8 @@ while select.select([0], [], []) and (data := os.read(0, 4096)):
     select.select([], [1], [])
     os.write(1, data)
 END
-python=$(python3 -c 'import sys; print(sys.executable)')
 
-for copier in cat "$python -S poller"; do
+for copier in cat "$python poller"; do
   slow_writer | profile 0 "$copier" cat
   expect_report "^Bottleneck: the pipeline's input"
   expect_report 'Starved by it: stage 1 .*, stage 2 '
@@ -33,18 +28,18 @@ for copier in cat "$python -S poller"; do
 done
 
 # A stage that polls for a server's answer, as node and ssh do, isn't waiting for our reader.
-asker="$python -Sc 'import os, select; os.set_blocking(1, False); select.select(os.pipe()[:1], [], [], 1)'"
+asker="$python -c 'import os, select; os.set_blocking(1, False); select.select(os.pipe()[:1], [], [], 1)'"
 "$PROGRAM" 'head -c 1000000 /dev/zero' "$asker" 2> report | cat
 expect_report '^Bottleneck: stage 2 '
 
 # One that polls an input which we can't look into isn't taken to be at work meanwhile.
 mkfifo named
 { seq 3; sleep 2; } > named &
-profile 0 "$python -S poller" 'while read line; do sleep 0.8; done' < named
+profile 0 "$python poller" 'while read line; do sleep 0.8; done' < named
 expect_report '^Bottleneck: stage 2 '
 
 # A lone stage that polls has a pipe on both sides.
-slow_writer | "$PROGRAM" "$python -S poller" 2> report | cat > out
+slow_writer | "$PROGRAM" "$python poller" 2> report | cat > out
 expect_report "^Bottleneck: the pipeline's input"
 
 # A stage that stops in order to read or write a batch only waits for a sixth of the time.
@@ -60,16 +55,16 @@ for _ in range(20_000_000 // size):
         sys.stdout.buffer.flush()
 END
 
-"$PROGRAM" "$python -S turns.py write 1000000 0.25" 2> report | "$python" -S turns.py read 100000 0.005
+"$PROGRAM" "$python turns.py write 1000000 0.25" 2> report | $python turns.py read 100000 0.005
 expect_report '^Bottleneck: stage 1 '
 
-"$python" -S turns.py write 100000 0.005 | profile 0 "$python -S turns.py read 1000000 0.25"
+$python turns.py write 100000 0.005 | profile 0 "$python turns.py read 1000000 0.25"
 expect_report '^Bottleneck: stage 1 '
 
 # A sample of many processes pauses the relay for long enough to let the last stage run dry.
 crowd='for i in $(seq 100); do sleep 20 > /dev/null & all="$all $!"; done; trap "kill $all" EXIT'
 "$PROGRAM" "$crowd; head -c 100000000 /dev/zero" cat 2> report |
-  "$python" -Sc 'import os, time
+  $python -c 'import os, time
 while os.read(0, 65536): time.sleep(0.001)'
 expect_report "^Bottleneck: the reader of the pipeline's output"
 
@@ -97,6 +92,6 @@ while not os.path.exists("started"):
     time.sleep(0.05)
 os.splice(quiet.fileno(), 1, 1)
 END
-timeout 5 "$python" -S splicer | profile 0 'touch started; sleep 1; echo early' cat
+timeout 5 $python splicer | profile 0 'touch started; sleep 1; echo early' cat
 expect_report '^holdup ran 2 stages in [12]\.'
 reject_report suspended

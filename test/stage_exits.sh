@@ -1,21 +1,21 @@
 #!/bin/bash
 # A stage that fails or quits early is reported, and hangs nothing.
 set -eu
-. "$(dirname "$0")/helpers"
+. "$(dirname "$0")/lib/helpers.sh"
 
 profile 0 yes cat 'head -n 1' cat
-test "$(cat out)" = y
+expect_output y
 expect_report 'Stage 1 \(yes\) was cut off'
 expect_report 'Stage 2 \(cat\) was cut off'
 expect_report 'Stage 3 \(head\) quit before its input ended'
 reject_report 'FAILED|Stage 4 .*(quit|cut)'
 
 profile 3 yes 'head -n 2; exit 3' 'wc -l'
-test "$(cat out)" = 2
+expect_output 2
 expect_report 'Stage 2 \(head\) FAILED with exit code 3'
 
 profile 137 'echo part; kill -KILL $$' cat
-test "$(cat out)" = part
+expect_output part
 expect_report 'Stage 1 \(echo\) FAILED, killed by SIGKILL'
 
 profile 127 yes no-such-program cat
@@ -36,13 +36,13 @@ profile 0 'yes; touch stopped' 'exec <&-; until [ -e stopped ]; do sleep 0.05; d
 
 # A writer that a plain pipe would have blocked is stopped too, though it has no more to write.
 profile 0 'seq 20000 > log; tail -n +1 -f log' cat 'sleep 1; head -n 1'
-test "$(cat out)" = 1
+expect_output 1
 expect_report 'Stage 2 \(cat\) was cut off'
 expect_report 'Stage 3 \(sleep\) quit before its input ended'
 
 # The script that ran such a writer carries on.
 profile 0 'seq 20000; sleep 2; echo tidied up >&2' 'sleep 1; head -n 1'
-test "$(cat out)" = 1
+expect_output 1
 expect_report '^tidied up$'
 
 # A stage that closes its output ends the next one's input, though it's still running.
@@ -50,7 +50,7 @@ profile 0 'exec >&-; until [ -e seen ]; do sleep 0.05; done' 'cat; touch seen'
 
 # A stage that's stopped for a while hasn't ended.
 profile 0 '(sleep 1; kill -CONT $$) & kill -STOP $$; echo woke' cat
-test "$(cat out)" = woke
+expect_output woke
 
 # Background processes at both ends of a joint don't keep us, and lose nothing when we end.
 profile 0 '(for i in $(seq 100); do [ -e go ] || sleep 0.1; done; echo late) & echo early' \

@@ -2,14 +2,11 @@
 # stage logs how long its work was meant to take, and when it began and ended. A busy machine can
 # make one of them the slower, and then a verdict that says so isn't wrong.
 
-python=$(python3 -c 'import sys; print(sys.executable)')
-cp "$(dirname "$0")/paced.py" .
-
 # feed.sh writes 400 kB $1 times, and takes $2 seconds over each.
-echo "exec '$python' -S paced.py feed \$2 \$1" > feed.sh
+echo "exec $python fixed_rate.py feed \$2 \$1" > feed.sh
 
 # send.sh takes $1 seconds over each 400 kB that it reads, and prints the total.
-echo "exec '$python' -S paced.py send \$1" > send.sh
+echo "exec $python fixed_rate.py send \$1" > send.sh
 
 # compute.sh keeps a processor busy for $1 seconds.
 cat > compute.sh <<'END'

@@ -1,4 +1,5 @@
-# pace.py feed COUNT MS | compute COUNT MS | pass MS | sort MS | pulse COUNT MS
+# fixed_cost.py feed COUNT MS | compute COUNT MS | pass MS | sort MS | pulse COUNT MS
+# Takes a fixed time over each piece, however long it has waited for its neighbors.
 # feed and pass sleep MS over each 64 kB, and compute spends it on the processor.
 # sort reads everything, sleeps MS once, and then writes it all.
 # pulse computes for 60% of each MS, while a child counts its input.
