@@ -4,36 +4,9 @@
 set -euo pipefail
 . "$(dirname "$0")/lib/helpers.sh"
 
-# It splices to or from a server that does nothing until there's a file named go. It makes one named
-# ready once it keeps its pipe locked.
-cat > held.py <<'END'
-import os, socket, sys, time
-is_fetching = sys.argv[1] == "fetch"
-near, far = socket.socketpair()
-near.setsockopt(socket.SOL_SOCKET, socket.SO_SNDBUF, 1)
-if os.fork() == 0:
-    near.close(); os.close(0); os.close(1)
-    if is_fetching:
-        far.send(b"early\n")
-    time.sleep(0.3)
-    open("ready", "w")
-    deadline = time.monotonic() + 20
-    while not os.path.exists("go") and time.monotonic() < deadline:
-        time.sleep(0.05)
-    if not os.path.exists("go"):
-        open("gave-up", "w")
-    if is_fetching:
-        far.send(b"late\n")
-    else:
-        print(len(far.makefile("rb").read()), file=open("part", "w"), flush=True)
-        os.rename("part", "whole")
-    os._exit(0)
-far.close()
-while os.splice(*((near.fileno(), 1) if is_fetching else (0, near.fileno())), 65536):
-    pass
-END
-fetch="$python held.py fetch"
-send="$python held.py send"
+# Their server makes a file named ready once the pipe is locked, and then waits for one named go.
+fetch="$python remote.py held fetch"
+send="$python remote.py held send"
 
 await() { echo "timeout 20 sh -c 'until [ -e $1 ]; do sleep 0.05; done'"; }
 when_ready() { eval "$(await ready)"; }
@@ -84,5 +57,5 @@ for rest in cat ''; do
 done
 
 echo "A reader that quits is reported, though its writer's pipe is locked."
-profile 0 "$python down.py" 'sleep 1'
+profile 0 "$python remote.py download" 'sleep 1'
 expect_report 'Stage 2 \(sleep\) quit before its input ended'

@@ -12,7 +12,7 @@ for rest in cat ''; do
   expect_bottleneck 'stage 1'
 done
 
-yes ACGTACGTA | head -n 100 | profile 0 "$python up.py 0 0.025 10" cat
+yes ACGTACGTA | head -n 100 | profile 0 "$python remote.py upload 0 0.025 10" cat
 expect_output 1000
 expect_bottleneck 'stage 1'
 
@@ -23,16 +23,16 @@ expect_three_seconds() {
   expect_bottleneck "$1"
 }
 
-profile 0 "$python down.py" cat
+profile 0 "$python remote.py download" cat
 expect_output $'a\nb'
 expect_three_seconds 'stage 1'
 
-profile 0 'head -c 1000000 /dev/zero' "$python up.py 3 0 65536"
+profile 0 'head -c 1000000 /dev/zero' "$python remote.py upload 3 0 65536"
 expect_output 1000000
 expect_three_seconds 'stage 2'
 
 # A real one is left out, even if it comes while a server is quiet.
-"$PROGRAM" "$python down.py" cat > out 2> report &
+"$PROGRAM" "$python remote.py download" cat > out 2> report &
 sleep 0.5; kill -STOP $!; sleep 4; kill -CONT $!; wait $!
 expect_report '^That leaves out [45]\..* suspended'
 

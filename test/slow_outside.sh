@@ -8,16 +8,9 @@ slow_writer() { for _ in $(seq 20); do sleep 0.1; head -c 1000 /dev/urandom; don
 slow_reader() { sleep 2; cat > /dev/null; }
 
 # This one polls its streams, as xz does, where cat blocks on them.
-cat > poller <<'END'
-import os, select
-os.set_blocking(0, False)
-os.set_blocking(1, False)
-while select.select([0], [], []) and (data := os.read(0, 4096)):
-    select.select([], [1], [])
-    os.write(1, data)
-END
+poller="$python copier.py polls 4096 0"
 
-for copier in cat "$python poller"; do
+for copier in cat "$poller"; do
   slow_writer | profile 0 "$copier" cat
   expect_report "^Bottleneck: the pipeline's input"
   expect_report 'Starved by it: stage 1 .*, stage 2 '
@@ -35,11 +28,11 @@ expect_report '^Bottleneck: stage 2 '
 # One that polls an input which we can't look into isn't taken to be at work meanwhile.
 mkfifo named
 { seq 3; sleep 2; } > named &
-profile 0 "$python poller" 'while read line; do sleep 0.8; done' < named
+profile 0 "$poller" 'while read line; do sleep 0.8; done' < named
 expect_report '^Bottleneck: stage 2 '
 
 # A lone stage that polls has a pipe on both sides.
-slow_writer | "$PROGRAM" "$python poller" 2> report | cat > out
+slow_writer | "$PROGRAM" "$poller" 2> report | cat > out
 expect_report "^Bottleneck: the pipeline's input"
 
 # A stage that stops in order to read or write a batch only waits for a sixth of the time.
