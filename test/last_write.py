@@ -1,7 +1,7 @@
 #!/usr/bin/env python3
 # A writer whose last bytes wouldn't fit into a pipe ends at its reader's quit, whenever they come.
 import os, subprocess, sys, tempfile
-from concurrent.futures import ThreadPoolExecutor
+from lib.cases import check
 
 # It fills a pipe, cues the reader to quit, writes once more after a delay, and waits for its input.
 writer = """
@@ -43,7 +43,7 @@ cases = [(way, microseconds) for microseconds in range(0, 600, 10) for way in wa
 quiet, kept_open = os.pipe()
 
 
-def fails(way, delay):
+def problem(way, delay):
     folder = tempfile.mkdtemp(dir=".")
     os.mkfifo(f"{folder}/cue")
     with open(f"{folder}/writer.py", "w") as script, open(f"{folder}/data", "wb") as data:
@@ -54,10 +54,8 @@ def fails(way, delay):
     command = ["timeout", "-k", "5", "20", os.environ["PROGRAM"], *stages]
     run = subprocess.run(command, cwd=folder, stdin=quiet, capture_output=True, text=True)
     if run.returncode != 0 or "was cut off when its reader quit" not in run.stderr:
-        print(f"{way}, {delay} µs after the cue: exit code {run.returncode}\n{run.stderr}")
-        return True
+        return f"exit code {run.returncode}\n{run.stderr}"
 
 
 # More at once would crowd the scripts that run beside this one.
-with ThreadPoolExecutor(2) as pool:
-    sys.exit(any(list(pool.map(lambda case: fails(*case), cases))))
+check(cases, problem, lambda way, delay: f"{way}, {delay} µs after the cue", at_once=2)

@@ -1,6 +1,7 @@
 #!/usr/bin/env python3
 # Whatever one of our own streams is, and whatever it's called, the report never goes there.
-import itertools, os, subprocess, sys, tempfile
+import itertools, os, subprocess, tempfile
+from lib.cases import check
 
 reads = b"ACGT\n" * 100
 streams = ["stdin", "stdout", "stderr"]
@@ -71,11 +72,13 @@ def problem(number, kind, naming):
         return f"ended with {run.returncode}, or didn't name --report"
 
 
-is_wrong = False
-for number, kind in itertools.product(range(3), [file, named_pipe, pipe]):
-    for naming in aliases if kind is pipe else paths | aliases:
-        if found := problem(number, kind, naming):
-            print(f"{streams[number]} is a {kind.__name__}, given by {naming}: {found}")
-            is_wrong = True
+def describe(number, kind, naming):
+    return f"{streams[number]} is a {kind.__name__}, given by {naming}"
 
-sys.exit(is_wrong)
+
+cases = [
+    (number, kind, naming)
+    for number, kind in itertools.product(range(3), [file, named_pipe, pipe])
+    for naming in (aliases if kind is pipe else paths | aliases)
+]
+check(cases, problem, describe, at_once=1)

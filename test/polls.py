@@ -1,13 +1,11 @@
 #!/usr/bin/env python3
 # However a stage waits, a wait for its server is its own, and a wait for its input isn't.
-import os, re, subprocess, sys
-from concurrent.futures import ThreadPoolExecutor
+import re, subprocess
+from lib.cases import check, need_pipe_ids, stand_in
 
-if "ino:" not in open("/proc/self/fdinfo/0").read():
-    print("this kernel's /proc doesn't identify pipes", file=open(os.environ["SKIP_FILE"], "w"))
-    sys.exit()
+need_pipe_ids()
 
-ask = f"{sys.executable} -S {os.path.dirname(__file__)}/stand_ins/ask.py"
+ask = stand_in("ask.py")
 ways = ["blocks", "select", "poll", "epoll", "nested"]
 lines = "for i in $(seq 25); do sleep 0.1; echo $i; done"
 
@@ -48,11 +46,4 @@ def problem(feeder, stages, bottleneck, savings):
         return forecast[0]
 
 
-with ThreadPoolExecutor(10) as pool:
-    problems = list(pool.map(lambda case: problem(*case), cases))
-
-for case, found in zip(cases, problems):
-    if found:
-        print(f"{case[1]}: {found}")
-
-sys.exit(any(problems))
+check(cases, problem, lambda _feeder, stages, *_: stages, at_once=10)

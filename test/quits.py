@@ -1,7 +1,7 @@
 #!/usr/bin/env python3
 # After an early quit, the same programs stop and the same ones carry on as in a plain pipeline.
 import os, subprocess, sys, tempfile
-from concurrent.futures import ThreadPoolExecutor
+from lib.cases import check
 
 # A pipe takes 64 kB, and a joint up to three times as much. Near those sizes a shell's answer varies.
 fits, overflows, overflows_twice, overflows_thrice = 40_000, 100_000, 260_000, 400_000
@@ -107,11 +107,4 @@ def problem(size, stages):
         return f"made {found[1]}, where a shell made {expected[1]}"
 
 
-with ThreadPoolExecutor(14) as pool:
-    problems = list(pool.map(lambda case: problem(*case), cases))
-
-for (size, stages), found in zip(cases, problems):
-    if found:
-        print(f"{size} bytes, {stages}: {found}")
-
-sys.exit(any(problems))
+check(cases, problem, lambda size, stages: f"{size} bytes, {stages}", at_once=14)

@@ -1,23 +1,21 @@
 #!/usr/bin/env python3
 # However the parties move their data, the run ends with the right output, and blames the slow one.
-import os, re, subprocess, sys
-from concurrent.futures import ThreadPoolExecutor
+import os, re, subprocess
+from lib.cases import check, need_pipe_ids, stand_in
 
-if "ino:" not in open("/proc/self/fdinfo/0").read():
-    print("this kernel's /proc doesn't identify pipes", file=open(os.environ["SKIP_FILE"], "w"))
-    sys.exit()
+need_pipe_ids()
 
-python = f"{sys.executable} -S {os.path.dirname(__file__)}/stand_ins"
+copier, client = stand_in("copier.py"), stand_in("remote.py")
 ways = {
-    "blocks": f"{python}/copier.py blocks 65536 PAUSE",
-    "splices": f"{python}/copier.py splices 65536 PAUSE",
-    "fetches": f"{python}/remote.py fetch PAUSE",
-    "fetches by TCP": f"{python}/remote.py fetch PAUSE tcp",
-    "fetches by sendfile": f"{python}/remote.py fetch PAUSE unix sendfile",
-    "sends": f"{python}/remote.py send PAUSE",
-    "sends by TCP": f"{python}/remote.py send PAUSE tcp",
+    "blocks": f"{copier} blocks 65536 PAUSE",
+    "splices": f"{copier} splices 65536 PAUSE",
+    "fetches": f"{client} fetch PAUSE",
+    "fetches by TCP": f"{client} fetch PAUSE tcp",
+    "fetches by sendfile": f"{client} fetch PAUSE unix sendfile",
+    "sends": f"{client} send PAUSE",
+    "sends by TCP": f"{client} send PAUSE tcp",
 }
-remote = [way for way in ways if "remote" in ways[way]]
+remote = [way for way in ways if ways[way].startswith(client)]
 
 # Each line has the ways of our feeder, of the stages and of our reader.
 lines = [["blocks", way, "blocks"] for way in remote]
@@ -57,16 +55,12 @@ def problem(line, slow):
         return verdict[0]
 
 
+def describe(line, slow):
+    return " | ".join(f"slowly {way}" if index == slow else way for index, way in enumerate(line))
+
+
 with open("in", "wb") as data:
     data.write(os.urandom(5_000_000))
 
 cases = [(line, slow) for line in lines for slow in range(len(line))]
-with ThreadPoolExecutor(6) as pool:
-    problems = list(pool.map(lambda case: problem(*case), cases))
-
-for (line, slow), found in zip(cases, problems):
-    if found:
-        names = [f"slowly {way}" if index == slow else way for index, way in enumerate(line)]
-        print(f"{' | '.join(names)}: {found}")
-
-sys.exit(any(problems))
+check(cases, problem, describe, at_once=6)

@@ -1,7 +1,7 @@
 #!/usr/bin/env python3
 # However a run is interrupted, it gives a report, and nothing that its stages started is left.
-import itertools, os, signal, subprocess, sys, tempfile, time
-from concurrent.futures import ThreadPoolExecutor
+import itertools, os, signal, subprocess, tempfile, time
+from lib.cases import check
 
 # What a program does when it's told to stop.
 habits = {
@@ -77,11 +77,4 @@ def problem(habit, place, sender):
 # A script that's started in the background would pass on an ignored SIGINT.
 signal.signal(signal.SIGINT, signal.default_int_handler)
 cases = list(itertools.product(habits, places, senders))
-with ThreadPoolExecutor(9) as pool:
-    problems = list(pool.map(lambda case: problem(*case), cases))
-
-for case, found in zip(cases, problems):
-    if found:
-        print(f"{', '.join(case)}: {found}")
-
-sys.exit(any(problems))
+check(cases, problem, lambda *case: ", ".join(case), at_once=9)
